@@ -76,30 +76,31 @@ pub proof fn ranks_form_a_queue(a: Fish, b: Fish, c: Fish) {
 }
 
 // Meeting a member of her own group who outranks her starts her wait over.
-pub fn Fish.meet(edit self, other: Fish) {
-  claim identical(self, Fish { ..old self, unchallenged: @unchallenged })
+pub fn Fish.after_meeting(self, other: Fish) -> Fish {
+  claim identical(result, Fish { ..self, unchallenged: result.unchallenged })
   claim if @sex == :female and @group() is not none and @group() == other.group() {
-    if other.sex == :male or other.size > @size { @unchallenged == 0 }
+    if other.sex == :male or other.size > @size { result.unchallenged == 0 }
   }
 
-  claim if @group() != other.group() or not other.outranks(self) { identical(self, old self) }
+  claim if @group() != other.group() or not other.outranks(self) { result == self }
 
-  if @group() is not none and @group() == other.group() and other.outranks(self) {
-    @unchallenged = 0
-  }
+  is_held_back = @group() is not none and @group() == other.group() and other.outranks(self)
+  if is_held_back { Fish { ..self, unchallenged: 0 } } else { self }
 }
 
 // Time that she spent elsewhere says nothing about who lives here, so her wait starts over.
-pub fn Fish.move_to(edit self, place: Place) {
-  claim identical(self, Fish { ..old self, place, unchallenged: 0 })
+pub fn Fish.moved_to(self, place: Place) -> Fish {
+  claim result.place == place and result.unchallenged == 0
+  claim result.sex == @sex and result.size == @size
 
-  @place = place
-  @unchallenged = 0
+  Fish { ..self, place, unchallenged: 0 }
 }
 
-pub fn Fish.eat(edit self, food: Size) {
-  @eaten += food
-  @size += food
+pub fn Fish.after_eating(self, food: Size) -> Fish {
+  claim result.size == @size + food
+  claim result.sex == @sex and result.place == @place and result.unchallenged == @unchallenged
+
+  Fish { ..self, size: @size + food, eaten: @eaten + food }
 }
 
 // The same fish one tick later. Nothing else changes a fish's sex.

@@ -1,7 +1,5 @@
 fn resident(id: FishId, size: Size, reef: ReefId = 0) -> Fish {
-  var fish = Fish.new(id, size)
-  fish.move_to(:home(reef))
-  fish
+  Fish.new(id, size).moved_to(:home(reef))
 }
 
 fn wait(edit fish: Fish, ticks: Int) {
@@ -23,10 +21,10 @@ test "a female who is left alone begins to change after 8 seconds, and is male 2
 test "a larger female of her group starts her wait over, but a smaller one or a stranger doesn't" {
   var fish = resident(0, 9000)
   wait(edit fish, 50)
-  fish.meet(resident(1, 8999))
-  fish.meet(resident(2, 20_000, reef: 1))
+  fish = fish.after_meeting(resident(1, 8999))
+  fish = fish.after_meeting(resident(2, 20_000, reef: 1))
   expect fish.unchallenged == 50
-  fish.meet(resident(3, 9001))
+  fish = fish.after_meeting(resident(3, 9001))
   expect fish.unchallenged == 0
 }
 
@@ -34,7 +32,7 @@ test "even a small male holds her back" {
   var male = resident(1, 3000), fish = resident(0, 9000)
   wait(edit male, 400)
   wait(edit fish, 50)
-  fish.meet(male)
+  fish = fish.after_meeting(male)
   expect fish.unchallenged == 0
 }
 
@@ -42,14 +40,13 @@ test "of two females of one size, only the younger is held back" {
   var elder = resident(0, 9000), younger = resident(1, 9000)
   wait(edit elder, 10)
   wait(edit younger, 10)
-  elder.meet(younger)
-  younger.meet(elder)
+  elder = elder.after_meeting(younger)
+  younger = younger.after_meeting(elder)
   expect (elder.unchallenged, younger.unchallenged) == (10, 0)
 }
 
 test "nobody begins to change away from home" {
-  var fish = Fish.new(0, 9000)
-  fish.move_to(each(Place.netted, Place.adrift, Place.scouting(0)))
+  var fish = Fish.new(0, 9000).moved_to(each(Place.netted, Place.adrift, Place.scouting(0)))
   wait(edit fish, 1000)
   expect fish.sex == :female
 }
@@ -58,7 +55,7 @@ test "a youngster has to eat her way to maturity before she can change" {
   var fish = resident(0, 2499)
   wait(edit fish, 1000)
   expect fish.sex == :female
-  fish.eat(1)
+  fish = fish.after_eating(1)
   wait(edit fish, 1)
   expect fish.sex == :changing(0)
 }
