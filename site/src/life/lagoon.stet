@@ -1,0 +1,61 @@
+// The map. Places are in the lagoon's own units, with y running down, and a big fish is 9 long.
+import shading { Vec2, vec2 }
+import ../rules/coral { Richness }
+import ../rules/fish { ReefId }
+
+pub type Shape = rock | brain | staghorn | fan | plates | tubes | anemone
+
+// Each reef has a name, and a shape and a color that much of its coral shares.
+pub data Style { name: Literal, shape: Shape, color: u32 }
+
+const styles: [Style; 12] = [
+  Style { name: "Fan Garden", shape: :fan, color: 0xe0459b },
+  Style { name: "Staghorn Rise", shape: :staghorn, color: 0xff8a5c },
+  Style { name: "Organ Pipes", shape: :tubes, color: 0xa070f0 },
+  Style { name: "Anemone Bank", shape: :anemone, color: 0xff6f91 },
+  Style { name: "The Terraces", shape: :plates, color: 0xe8734a },
+  Style { name: "Brain Rock", shape: :brain, color: 0xe88a9a },
+  Style { name: "Bare Knuckle", shape: :staghorn, color: 0xb08cff },
+  Style { name: "Ember Fans", shape: :fan, color: 0xff5a45 },
+  Style { name: "The Chimneys", shape: :tubes, color: 0xff8c42 },
+  Style { name: "Lilac Steps", shape: :plates, color: 0xb985e8 },
+  Style { name: "Tassel Bed", shape: :anemone, color: 0xc77dff },
+  Style { name: "Rose Thicket", shape: :staghorn, color: 0xff6fae },
+]
+
+pub const most_reefs = styles.size
+
+// `lushness` is the richness that shows. It follows the coral's own slowly, so growth looks smooth.
+pub data Reef { id: ReefId, at: Vec2, lushness: F32 }
+
+pub fn Reef.style(self) -> Style { styles[@id] }
+
+// How far its coral spreads to either side.
+pub fn Reef.radius(self) -> F32 { 6.5 + @lushness * 0.85 }
+
+// The sea floor is seen at a slant, so a circle on it is this much less tall than it's wide.
+pub const slant: F32 = 0.62
+
+pub data Lagoon { size: Vec2, reefs: List<Reef> = [] }
+
+// A tall window gets a tall lagoon.
+pub fn Lagoon.new(is_tall: Bool) -> Lagoon {
+  Lagoon { size: if is_tall { vec2(104, 200) } else { vec2(192, 120) } }
+}
+
+// `place` is a share of the way along the lagoon and across it.
+pub data Plot { place: Vec2, richness: Richness }
+
+pub const first_plots: [Plot; 7] = [
+  Plot { place: vec2(0.5, 0.56), richness: 9 },
+  Plot { place: vec2(0.75, 0.76), richness: 7 },
+  Plot { place: vec2(0.38, 0.24), richness: 6 },
+  Plot { place: vec2(0.84, 0.42), richness: 5 },
+  Plot { place: vec2(0.28, 0.73), richness: 4 },
+  Plot { place: vec2(0.14, 0.42), richness: 3 },
+  Plot { place: vec2(0.64, 0.22), richness: 2 },
+]
+
+pub fn Lagoon.place_of(self, plot: Plot) -> Vec2 {
+  if @size.x > @size.y { plot.place * @size } else { vec2(plot.place.y, plot.place.x) * @size }
+}

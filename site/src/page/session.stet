@@ -1,0 +1,33 @@
+// The world that the page shows, and how it's being looked at.
+import browser
+import shading { Vec2, vec2 }
+import ../draw/scene
+import ../life/world { World }
+import ./lens { Lens }
+
+const step_seconds = 1.0 / 60.0
+
+// The world is all on the CPU, so it outlives the loss of the GPU.
+var world = World.new()
+var unspent = step_seconds / 4.0
+
+pub var lens = Lens { lagoon_size: vec2(1, 1) }
+
+pub fn begin(window: Vec2) {
+  @world = World.new(is_tall: window.y > window.x)
+  @lens = Lens { lagoon_size: @world.lagoon.size, window }
+}
+
+// Steps are all the same length, so the world runs the same way on any screen.
+pub fn advance(seconds: F64) {
+  @unspent += seconds
+  while @unspent >= step_seconds {
+    @world.step(F32(step_seconds))
+    @unspent -= step_seconds
+  }
+}
+
+pub fn draw(canvas: HTMLCanvasElement, window: Vec2) {
+  @lens.window = window
+  scene.draw(@world, @lens.camera(), canvas)
+}
