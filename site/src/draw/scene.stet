@@ -1,8 +1,10 @@
 // Puts the picture together, from the floor up.
 import browser
+import gpu
 import graphics { Frame, RenderPass }
 import shading { Camera2d, black, transparent }
 import ../life/world { World }
+import ./garden
 import ./water { Water }
 
 pub fn draw(world: World, camera: Camera2d, canvas: HTMLCanvasElement) {
@@ -15,7 +17,7 @@ pub fn draw(world: World, camera: Camera2d, canvas: HTMLCanvasElement) {
 
   seabed = frame.render_to_texture(frame.width, frame.height, transparent, (edit pass) => {
     pass.camera = camera
-    draw_seabed(edit pass)
+    draw_seabed(edit pass, world, sea)
   })
 
   frame.render_to_screen(black, (edit pass) => {
@@ -27,4 +29,18 @@ pub fn draw(world: World, camera: Camera2d, canvas: HTMLCanvasElement) {
   })
 }
 
-fn draw_seabed(edit pass: RenderPass) { pass.fill(pixel => water.sand(pixel.position_2d())) }
+fn draw_seabed(edit pass: RenderPass, world: World, sea: Water) {
+  pass.fill(pixel => water.sand(pixel.position_2d()))
+  pass.draw_quads(
+    gpu.Buffer.of(world.lagoon.reefs.map(garden.halo)),
+    :alpha,
+    halo => halo.quad(),
+    (pixel, halo) => halo.color_at(pixel.position_2d()),
+  )
+  pass.draw_quads(
+    gpu.Buffer.of(garden.colonies(world.lagoon.reefs)),
+    :alpha,
+    colony => colony.quad(),
+    (pixel, colony) => colony.color_at(pixel.position_2d(), sea),
+  )
+}

@@ -81,5 +81,5 @@ pub fn Water.seen_through(self, color: Rgb, at: Vec2) -> Rgb {
   depth = @depth(at)
   lit = color * (0.85 + @caustics(at) * mix(1.1, 0.2, depth))
   haze = rgb(0.002, 0.17, 0.32).mix(rgb(0.001, 0.025, 0.11), depth)
-  lit.mix(haze, mix(0.1, 0.97, depth * depth)) + rgb(0.05, 0.22, 0.24) * @beams(at)
+  lit.mix(haze, mix(0.04, 0.97, depth * depth)) + rgb(0.05, 0.22, 0.24) * @beams(at)
 }

@@ -31,7 +31,7 @@ pub data Reef { id: ReefId, at: Vec2, lushness: F32 }
 pub fn Reef.style(self) -> Style { styles[@id] }
 
 // How far its coral spreads to either side.
-pub fn Reef.radius(self) -> F32 { 6.5 + @lushness * 0.85 }
+pub fn Reef.radius(self) -> F32 { 7.5 + @lushness * 1.05 }
 
 // The sea floor is seen at a slant, so a circle on it is this much less tall than it's wide.
 pub const slant: F32 = 0.62
