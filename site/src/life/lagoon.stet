@@ -1,5 +1,7 @@
 // The map. Places are in the lagoon's own units, with y running down, and a big fish is 9 long.
-import shading { Vec2, vec2 }
+import math { tau }
+import random { Rng }
+import shading { Vec2, direction, vec2 }
 import ../rules/coral { Richness }
 import ../rules/fish { ReefId }
 
@@ -32,6 +34,16 @@ pub fn Reef.style(self) -> Style { styles[@id] }
 
 // How far its coral spreads to either side.
 pub fn Reef.radius(self) -> F32 { 7.5 + @lushness * 1.05 }
+
+// Its fish keep to an oval, which reaches this far to either side of its `middle`.
+pub fn Reef.range(self) -> F32 { @radius() + 6 }
+
+pub fn Reef.middle(self) -> Vec2 { @at - vec2(0, 2) }
+
+pub fn Reef.random_spot(self, edit luck: Rng) -> Vec2 {
+  (turn, outward) = luck.float32_pair()
+  @middle() + direction(turn * tau) * vec2(1, 0.72) * (@range() * (0.55 + outward * 0.45))
+}
 
 // The sea floor is seen at a slant, so a circle on it is this much less tall than it's wide.
 pub const slant: F32 = 0.62

@@ -1,0 +1,24 @@
+// All that there is to a fish beyond the society's record of her: her body, and what's on her mind.
+import shading { Vec2 }
+import ../rules/choice { Rivals, Temper }
+import ../rules/fish { Fish }
+import ./body { Body }
+
+// `morsel` is where she means to take her next bite.
+pub data Wrasse { body: Body, temper: Temper, morsel: Vec2, rivals: Rivals = Rivals() }
+
+pub fn Wrasse.new(at: Vec2, temper: Temper) -> Wrasse {
+  Wrasse { body: Body.new(at), temper, morsel: at }
+}
+
+// From nose to tail, in the lagoon's units.
+pub fn length_of(one: Fish) -> F32 { 2.6 + F32(one.size).sqrt() * 0.055 }
+
+// How far she has changed, from 0.0 for a female to 1.0 for a male.
+pub fn change_of(one: Fish) -> F32 {
+  match one.sex {
+    :female => 0
+    :changing(ticks) => F32(ticks) / F32(fish.change_ticks)
+    :male => 1
+  }
+}
