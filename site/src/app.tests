@@ -1,4 +1,8 @@
+import shading { Vec2, vec2 }
 import test_tabs { BrowserTab, TestColor, css, open_blank_tab, open_tab, wait }
+import ./life/world { World }
+import ./life/wrasse
+import ./rules/fish { Fish }
 
 with test_tabs
 
@@ -45,4 +49,51 @@ test "a rich reef has far more coral than a poor one, and open sand has none" {
   poor = count_around(tab, 614.0, 122.0, 70.0, is_coral)
   expect rich > 12 and 0 < poor < rich / 2
   expect count_around(tab, 480.0, 520.0, 40.0, is_coral) == 0
+}
+
+fn color_in_lagoon(tab: BrowserTab, at: Vec2) -> TestColor {
+  color_at(tab, F64(at.x) * 5.0, F64(at.y) * 5.0)
+}
+
+// The page starts with the same world as `World.new`, in which every fish faces right. `spot` is in
+// half lengths from her middle.
+fn color_on(tab: BrowserTab, world: World, one: Fish, spot: Vec2) -> TestColor {
+  color_in_lagoon(tab, world.wrasses[one.id].body.at + spot * (wrasse.length_of(one) / 2))
+}
+
+// The large fish that no other overlaps at the start.
+fn in_the_clear(world: World) -> List<Fish> {
+  world.society.fish.values().filter(
+    one => one.size > 5000
+      and world.wrasses.all(
+        (id, other) => id == one.id or not other.body.is_near(world.wrasses[one.id].body.at, 6.5)
+      )
+  )
+}
+
+fn is_yellow(color: TestColor) -> Bool { color.r > 200 and color.g > 150 and color.b < 130 }
+
+test "a female is yellow, and a male has a blue head and a green body" {
+  set_time_limit(120s)
+  (tab, world) = (open_lagoon(), World.new())
+  females = in_the_clear(world).filter(one => one.sex == :female)
+  males = in_the_clear(world).filter(one => one.sex == :male)
+  expect females.size >= 3 and males.size >= 1
+  for one in females { expect is_yellow(color_on(tab, world, one, vec2(0, -0.15))) }
+  for one in males {
+    (head, flank) =
+      (color_on(tab, world, one, vec2(0.56, 0)), color_on(tab, world, one, vec2(-0.15, 0)))
+    expect head.b > 180 and head.b > head.g + 60
+    expect flank.g > 180 and flank.g > flank.r + 60 and flank.g > flank.b + 40
+  }
+}
+
+test "a fish who is changing has a rainbow along her body" {
+  set_time_limit(120s)
+  (tab, world) = (open_lagoon(), World.new())
+  heir = world.society.queue(1)[0]
+  colors = List.filled_by(12, k => color_on(tab, world, heir, vec2(F32(k) * 0.1 - 0.55, 0)))
+  expect colors.any(color => color.r > 200 and color.g < 120)
+  expect colors.any(color => color.g > 200 and color.r < 140)
+  expect colors.any(color => color.b > 200 and color.g < 140)
 }

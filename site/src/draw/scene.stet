@@ -4,6 +4,7 @@ import gpu
 import graphics { Frame, RenderPass }
 import shading { Camera2d, black, transparent }
 import ../life/world { World }
+import ./figure { Figure }
 import ./garden
 import ./water { Water }
 
@@ -15,9 +16,16 @@ pub fn draw(world: World, camera: Camera2d, canvas: HTMLCanvasElement) {
     lagoon_size: world.lagoon.size,
   }
 
+  figures = gpu.Buffer.of(figures_in(world))
   seabed = frame.render_to_texture(frame.width, frame.height, transparent, (edit pass) => {
     pass.camera = camera
     draw_seabed(edit pass, world, sea)
+    pass.draw_quads(
+      figures,
+      :alpha,
+      one => one.shadow_quad(),
+      (pixel, _) => figure.shadow_at(pixel.uv),
+    )
   })
 
   frame.render_to_screen(black, (edit pass) => {
@@ -26,6 +34,8 @@ pub fn draw(world: World, camera: Camera2d, canvas: HTMLCanvasElement) {
       at = pixel.position_2d()
       sea.seen_through(pixel.sample(seabed, pixel.uv + sea.sway(at) / camera.size).rgb(), at)
     })
+
+    draw_fish(edit pass, figures, sea)
   })
 }
 
@@ -43,4 +53,20 @@ fn draw_seabed(edit pass: RenderPass, world: World, sea: Water) {
     colony => colony.quad(),
     (pixel, colony) => colony.color_at(pixel.position_2d(), sea),
   )
+}
+
+// Small fish go in front, so that none is hidden, and those who are changing go in front of all.
+fn figures_in(world: World) -> List<Figure> {
+  figures = world.society.fish.map((id, one) => Figure.of(one, world.wrasses[id]))
+  figures.sorted_by(one => (one.is_changing(), -one.length))
+}
+
+fn draw_fish(edit pass: RenderPass, figures: gpu.Buffer<Figure>, sea: Water) {
+  pass.draw_quads(
+    figures,
+    :alpha,
+    one => one.aura_quad(),
+    (pixel, one) => one.aura_at(pixel.position_2d(), sea),
+  )
+  pass.draw_quads(figures, :alpha, one => one.quad(), (pixel, one) => one.color_at(pixel.uv, sea))
 }

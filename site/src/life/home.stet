@@ -27,7 +27,10 @@ fn graze(edit world: World, id: FishId, reef: Reef) {
   edit wrasse = world.wrasses[id]
   if wrasse.body.is_near(wrasse.morsel, 2.5) {
     _ = world.society.feed(id)
-    wrasse.morsel = reef.random_spot(edit world.luck)
+
+    // Half of them circle each way, so they keep running into each other.
+    wrasse.morsel =
+      reef.spot_after(wrasse.morsel, if id % 2 == 0 { 1 } else { -1 }, edit world.luck)
   }
 
   wrasse.body.aim(wrasse.morsel, dawdle)

@@ -40,9 +40,19 @@ pub fn Reef.range(self) -> F32 { @radius() + 6 }
 
 pub fn Reef.middle(self) -> Vec2 { @at - vec2(0, 2) }
 
+const range_shape = vec2(1, 0.74)
+
 pub fn Reef.random_spot(self, edit luck: Rng) -> Vec2 {
   (turn, outward) = luck.float32_pair()
-  @middle() + direction(turn * tau) * vec2(1, 0.72) * (@range() * (0.55 + outward * 0.45))
+  @middle() + direction(turn * tau) * range_shape * (@range() * (0.65 + outward * 0.35))
+}
+
+// A spot that's some way farther round the reef, clockwise if `way` is 1.0 and back if it's -1.0.
+pub fn Reef.spot_after(self, from: Vec2, way: F32, edit luck: Rng) -> Vec2 {
+  (turn, outward) = luck.float32_pair()
+  bearing = ((from - @middle()) / range_shape).normalize() else vec2(1, 0)
+  onward = bearing.rotate(direction(way * (0.7 + turn * 0.8)))
+  @middle() + onward * range_shape * (@range() * (0.7 + outward * 0.4))
 }
 
 // The sea floor is seen at a slant, so a circle on it is this much less tall than it's wide.
