@@ -3,6 +3,7 @@ import browser
 import gpu
 import graphics
 import shading { Vec2, vec2 }
+import ./page/hands
 import ./page/session
 
 // A hidden tab gets no frames, so no more seconds than this are made up when it comes back.
@@ -53,6 +54,11 @@ view Page() {
       role="img"
       aria-label="A lagoon, where groups of wrasses live on patches of coral."
       on.mount={@screen = element}
+      on.pointerdown={hands.press(event)}
+      on.pointermove={hands.move(event)}
+      on.pointerup={hands.lift(event)}
+      on.pointercancel={hands.cancel(event)}
+      on.wheel.prevent={hands.turn_wheel(event)}
     ></canvas>
     if @has_gpu == false { <p class="notice">"This page needs WebGPU."</p> }
   </main>

@@ -97,3 +97,12 @@ test "a fish who is changing has a rainbow along her body" {
   expect colors.any(color => color.g > 200 and color.r < 140)
   expect colors.any(color => color.b > 200 and color.g < 140)
 }
+
+test "the wheel zooms in on the middle reef, until its coral covers what was sand" {
+  set_time_limit(120s)
+  tab = open_lagoon()
+  expect count_around(tab, 640.0, 330.0, 15.0, is_coral) == 0
+  for _ in 0..4 { tab.scroll_by(css("canvas"), 0.0, -400.0) }
+  wait(50ms)
+  expect count_around(tab, 640.0, 330.0, 15.0, is_coral) > 10
+}

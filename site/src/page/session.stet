@@ -1,6 +1,7 @@
 // The world that the page shows, and how it's being looked at.
 import browser
 import shading { Vec2, vec2 }
+import extra/gestures { Motion }
 import ../draw/scene
 import ../life/world { World }
 import ./lens { Lens }
@@ -11,11 +12,11 @@ const step_seconds = 1.0 / 60.0
 var world = World.new()
 var unspent = step_seconds / 4.0
 
-pub var lens = Lens { lagoon_size: vec2(1, 1) }
+pub var lens = Lens.new(vec2(1, 1), vec2(1, 1))
 
 pub fn begin(window: Vec2) {
   @world = World.new(is_tall: window.y > window.x)
-  @lens = Lens { lagoon_size: @world.lagoon.size, window }
+  @lens = Lens.new(@world.lagoon.size, window)
 }
 
 // Steps are all the same length, so the world runs the same way on any screen.
@@ -31,3 +32,5 @@ pub fn draw(canvas: HTMLCanvasElement, window: Vec2) {
   @lens.window = window
   scene.draw(@world, @lens.camera(), canvas)
 }
+
+pub fn move_lens(motion: Motion) { @lens.follow(motion) }
