@@ -17,6 +17,7 @@ pub fn populate(edit world: World) {
     size = 400 + (founders - k) * 320 + world.luck.below(300)
     id = world.add_fish(size, world.lagoon.reefs[reef].random_spot(edit world.luck), temper)
     world.settle(id, reef)
+    world.wrasses[id].next_trip_at = world.luck.below(150 * fish.ticks_per_second)
   }
 
   mingle(edit world, fish.long_enough + fish.change_ticks)

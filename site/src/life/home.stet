@@ -1,22 +1,44 @@
 // Life on a reef. Everyone grazes, and the head of the group makes the rounds of the others.
-import ../rules/fish { Fish, FishId }
+import ../rules/fish { Fish, FishId, ReefId }
 import ./body { dash, dawdle }
 import ./lagoon { Reef }
+import ./travel
 import ./world { World }
 
 // The head goes to see anyone who hasn't been put in her place for this many ticks.
 const overdue = fish.long_enough * 2 / 5
 
 pub fn live_on(edit world: World, reef: Reef) {
+  travel.recall_heir(edit world, reef.id)
   present = world.present_at(reef.id)
   for place, one in present {
     if place == 0 and most_overdue(present[1..]) is some(junior) {
       goal = world.wrasses[junior].body.at
       world.wrasses[one.id].body.aim(goal, dash)
+    } else if is_ready_to_scout(world, one, reef.id) {
+      set_out(edit world, one.id, reef.id, present[..place])
     } else {
       graze(edit world, one.id, reef)
     }
   }
+}
+
+// The head of a group has nothing to gain by leaving it.
+fn is_ready_to_scout(world: World, one: Fish, reef: ReefId) -> Bool {
+  one.sex == :female
+    and world.now >= world.wrasses[one.id].next_trip_at
+    and world.society.members(reef).any(other => other.outranks(one))
+}
+
+// Before she goes, she sizes up any of her seniors whom she hasn't met lately.
+fn set_out(edit world: World, id: FishId, home: ReefId, seniors: [Fish]) {
+  if seniors.first_where(senior => not world.wrasses[id].rivals.has(senior.id)) is some(senior) {
+    goal = world.wrasses[senior.id].body.at
+    return world.wrasses[id].body.aim(goal, dash)
+  }
+
+  target = world.random_neighbor(home)
+  travel.go_scouting(edit world, id, home, target)
 }
 
 fn most_overdue(juniors: [Fish]) -> FishId? {

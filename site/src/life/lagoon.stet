@@ -42,6 +42,10 @@ pub fn Reef.middle(self) -> Vec2 { @at - vec2(0, 2) }
 
 const range_shape = vec2(1, 0.74)
 
+pub fn Reef.is_in_range(self, at: Vec2) -> Bool {
+  ((at - @middle()) / range_shape).length() < @range()
+}
+
 pub fn Reef.random_spot(self, edit luck: Rng) -> Vec2 {
   (turn, outward) = luck.float32_pair()
   @middle() + direction(turn * tau) * range_shape * (@range() * (0.65 + outward * 0.35))
@@ -58,11 +62,36 @@ pub fn Reef.spot_after(self, from: Vec2, way: F32, edit luck: Rng) -> Vec2 {
 // The sea floor is seen at a slant, so a circle on it is this much less tall than it's wide.
 pub const slant: F32 = 0.62
 
+const short_swim: F32 = 76
+
 pub data Lagoon { size: Vec2, reefs: List<Reef> = [] }
 
 // A tall window gets a tall lagoon.
 pub fn Lagoon.new(is_tall: Bool) -> Lagoon {
   Lagoon { size: if is_tall { vec2(104, 200) } else { vec2(192, 120) } }
+}
+
+// Somewhere that's clear of the edges.
+pub fn Lagoon.random_place(self, edit luck: Rng) -> Vec2 {
+  (x, y) = luck.float32_pair()
+  (vec2(x, y) * 0.76 + vec2(0.12, 0.12)) * @size
+}
+
+pub fn Lagoon.nearest_reef(self, at: Vec2) -> Reef {
+  @reefs.min_by(reef => (reef.middle() - at).length()) else panic("the lagoon has no reefs")
+}
+
+// The reefs that a fish from this one would swim to. They're those within a short swim, and always
+// the nearest two.
+pub fn Lagoon.neighbors(self, id: ReefId) -> List<ReefId> {
+  others =
+    @reefs.filter(reef => reef.id != id).map(reef => ((reef.at - @reefs[id].at).length(), reef.id))
+  var near = List<ReefId>()
+  for (distance, other) in others.sorted_by(pair => pair.0) {
+    if near.size < 2 or distance < short_swim { near.push(other) }
+  }
+
+  near
 }
 
 // `place` is a share of the way along the lagoon and across it.

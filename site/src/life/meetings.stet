@@ -2,9 +2,10 @@
 // from changing, or learns of a rival.
 import shading { Vec2 }
 import ../rules/fish { FishId }
+import ./travel
 import ./world { World }
 
-const meeting_distance: F32 = 7
+pub const meeting_distance: F32 = 7
 const elbow_room: F32 = 5
 
 pub fn hold(edit world: World) {
@@ -20,6 +21,7 @@ pub fn hold(edit world: World) {
       if gap.length_squared() < meeting_distance * meeting_distance {
         introduce(edit world, a, b)
         keep_apart(edit world, a, b, gap)
+        settle_dispute(edit world, a, b)
       }
     }
   }
@@ -36,4 +38,15 @@ fn keep_apart(edit world: World, a: FishId, b: FishId, gap: Vec2) {
   push = gap.normalize_or_zero() * (max(elbow_room - gap.length(), 0) * 1.3)
   world.wrasses[a].body.nudge -= push
   world.wrasses[b].body.nudge += push
+}
+
+// A reef has room for one male, so when two of them meet there, the smaller has to go.
+fn settle_dispute(edit world: World, a: FishId, b: FishId) {
+  (first, second) = (world.society.fish[a], world.society.fish[b])
+  :home(reef) = first.place else return
+  if first.sex != :male or second.sex != :male or second.place != first.place { return }
+
+  (winner, loser) = if first.outranks(second) { (a, b) } else { (b, a) }
+  travel.send_wandering(edit world, loser)
+  world.record(:driven_off(loser, winner, reef))
 }

@@ -4,12 +4,14 @@ import random { Rng }
 import shading { Vec2 }
 import ../rules/choice { Temper }
 import ../rules/coral { Richness }
-import ../rules/fish { Fish, FishId, ReefId }
+import ../rules/fish { Fish, FishId, ReefId, ticks_per_second }
 import ../rules/society { Society }
 import ./founding
 import ./home
+import ./journal { Journal, News }
 import ./lagoon { Lagoon, Reef }
 import ./meetings
+import ./travel
 import ./wrasse { Wrasse }
 
 // `wrasses` has the same ids as the society's fish. `time` is in seconds, and `now` is in ticks.
@@ -18,6 +20,7 @@ pub data World {
   luck: Rng,
   society: Society = Society(),
   wrasses: Map<FishId, Wrasse> = Map(),
+  journal: Journal = Journal(),
   time: F64 = 0.0,
   now: Int = 0,
 }
@@ -31,16 +34,32 @@ pub fn World.new(seed: Int = 1, is_tall: Bool = false) -> World {
 
 pub fn World.step(edit self, seconds: F32) {
   @time += seconds
-  while F64(@now) < @time * F64(fish.ticks_per_second) { @tick() }
+  while F64(@now) < @time * F64(ticks_per_second) { @tick() }
   for _, edit wrasse in @wrasses { wrasse.body.swim(seconds) }
 }
 
 fn World.tick(edit self) {
   @now += 1
   meetings.hold(edit self)
-  @society.tick()
+  @tick_society()
   for reef in copy @lagoon.reefs { home.live_on(edit self, reef) }
+  for id in @wrasses.keys() { travel.carry_on(edit self, id) }
 }
+
+fn World.tick_society(edit self) {
+  before = @society.fish.values()
+  @society.tick()
+  for was in before {
+    sex = @society.fish[was.id].sex
+    if was.sex == :female and sex != :female and was.group() is some(reef) {
+      @record(:began_changing(was.id, reef))
+    }
+
+    if was.sex != :male and sex == :male { @record(:became_male(was.id)) }
+  }
+}
+
+pub fn World.record(edit self, news: News) { @journal.record(@now, news) }
 
 fn World.add_reef(edit self, at: Vec2, richness: Richness) {
   id = @society.found_reef(richness)
@@ -61,7 +80,14 @@ pub fn World.remove_fish(edit self, id: FishId) {
 // She takes up life at this reef, as a member of its group.
 pub fn World.settle(edit self, id: FishId, reef: ReefId) {
   @society.relocate(id, :home(reef))
-  @wrasses[id].morsel = @lagoon.reefs[reef].random_spot(edit @luck)
+  edit wrasse = @wrasses[id]
+  wrasse.errand = :grazing
+  wrasse.morsel = @lagoon.reefs[reef].random_spot(edit @luck)
+  wrasse.next_trip_at = @now + @luck.between(40, 260) * ticks_per_second
+}
+
+pub fn World.random_neighbor(edit self, reef: ReefId) -> ReefId {
+  @luck.choice(@lagoon.neighbors(reef)) else panic("the lagoon has only one reef")
 }
 
 // The members of a group who are at home, from the head down.

@@ -1,11 +1,26 @@
 // All that there is to a fish beyond the society's record of her: her body, and what's on her mind.
 import shading { Vec2 }
 import ../rules/choice { Rivals, Temper }
-import ../rules/fish { Fish }
+import ../rules/fish { Fish, FishId, ReefId }
 import ./body { Body }
+import ./journal { Known }
 
-// `morsel` is where she means to take her next bite.
-pub data Wrasse { body: Body, temper: Temper, morsel: Vec2, rivals: Rivals = Rivals() }
+// `fallback` is the reef that she'll go to if this one is no better. `ticks` counts from when she
+// gets there.
+pub data Visit { reef: ReefId, fallback: Known? = none, met: List<FishId> = [], ticks: Int = 0 }
+
+pub type Errand = grazing | visiting(Visit) | homing(ReefId) | wandering(to: Vec2)
+
+// `morsel` is where she means to take her next bite, and `next_trip_at` is the tick when she'll
+// next feel like scouting.
+pub data Wrasse {
+  body: Body,
+  temper: Temper,
+  morsel: Vec2,
+  rivals: Rivals = Rivals(),
+  errand: Errand = :grazing,
+  next_trip_at: Int = 0,
+}
 
 pub fn Wrasse.new(at: Vec2, temper: Temper) -> Wrasse {
   Wrasse { body: Body.new(at), temper, morsel: at }

@@ -39,7 +39,7 @@ pub proof fn nobody_goes_round_in_circles(temper: Temper, a: Prospect, b: Prospe
 }
 
 // She forgets a rival whom she hasn't met for this many ticks.
-const memory_ticks = 20 * fish.ticks_per_second
+const memory_ticks = 30 * fish.ticks_per_second
 
 data Sighting { reef: ReefId, at: Int }
 
@@ -64,3 +64,5 @@ pub fn Rivals.forget_stale(edit self, now: Int) {
 pub fn Rivals.count_at(self, reef: ReefId) -> Size {
   @sightings.count((_, sighting) => sighting.reef == reef)
 }
+
+pub fn Rivals.has(self, id: FishId) -> Bool { @sightings.has(id) }

@@ -27,13 +27,13 @@ test "she counts each larger fish once, at the reef where it lives" {
   expect (rivals.count_at(0), rivals.count_at(1), rivals.count_at(2)) == (1, 1, 0)
 }
 
-test "she drops a rival whom she has outgrown, or hasn't met for 20 seconds" {
+test "she drops a rival whom she has outgrown, or hasn't met for 30 seconds" {
   var rivals = Rivals()
   rivals.note(resident(0, 5000, 0), resident(1, 6000, 0), 0)
   rivals.note(resident(0, 5000, 0), resident(2, 9000, 0), 0)
   rivals.note(resident(0, 6500, 0), resident(1, 6000, 0), 10)
-  rivals.forget_stale(199)
+  rivals.forget_stale(299)
   expect rivals.count_at(0) == 1
-  rivals.forget_stale(200)
+  rivals.forget_stale(300)
   expect rivals.count_at(0) == 0
 }

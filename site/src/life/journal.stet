@@ -1,0 +1,28 @@
+// A short record of what has happened lately, for the page to tell and to draw.
+import ../rules/choice { Prospect }
+import ../rules/fish { FishId, ReefId }
+
+// A reef, as one fish found it.
+pub data Known { reef: ReefId, prospect: Prospect }
+
+pub type News =
+  | transferred(who: FishId, from: Known, to: Known)
+  | settled(who: FishId, reef: ReefId)
+  | began_changing(who: FishId, reef: ReefId)
+  | became_male(who: FishId)
+  | driven_off(who: FishId, by: FishId, reef: ReefId)
+
+// `at` is a tick.
+pub data Entry { number: Int, at: Int, news: News }
+
+const entries_kept = 24
+
+pub type Journal { pub readonly entries: List<Entry> = [] }
+
+pub fn Journal.new() -> Journal { Journal {} }
+
+pub fn Journal.record(edit self, now: Int, news: News) {
+  number = (@entries.last()?.number else 0) + 1
+  @entries.push(Entry { number, at: now, news })
+  if @entries.size > entries_kept { _ = @entries.remove(0) }
+}

@@ -1,0 +1,63 @@
+import ./trials { has_news, line_at, run, run_until }
+
+// The last in line at the richest reef, who has had time to meet the others there.
+fn junior_of(edit world: World) -> FishId {
+  run(edit world, 15)
+  for _, edit wrasse in world.wrasses { wrasse.next_trip_at = 99_999 }
+  world.present_at(0).last()?.id else panic("the reef is empty")
+}
+
+test "a scout stays where the coral is as rich and the queue is shorter" {
+  var world = World.new()
+  id = junior_of(edit world)
+  world.society.set_richness(6, 9)
+  go_scouting(edit world, id, 0, 6)
+  expect line_at(world, 0).has(id)
+
+  expect run_until(edit world, 20, later => later.society.fish[id].place is :home(_))
+  expect line_at(world, 6).has(id) and not line_at(world, 0).has(id)
+  expect has_news(
+    world,
+    news => news is :transferred(who, from, to) and who == id and from.reef == 0 and to.reef == 6,
+  )
+}
+
+test "a scout counts the rivals that she meets, and goes home if the reef is worse" {
+  var world = World.new()
+  id = junior_of(edit world)
+  world.society.set_richness(1, 1)
+  go_scouting(edit world, id, 0, 1)
+  expect known_to(world, id, 1).prospect.rivals == 0
+
+  expect run_until(edit world, 20, later => later.wrasses[id].errand is :homing(_))
+  rivals = world.present_at(1).count(one => one.outranks(world.society.fish[id]))
+  expect known_to(world, id, 1).prospect.rivals == rivals > 4
+  expect run_until(edit world, 10, later => later.society.fish[id].place == :home(0))
+}
+
+test "a largest female who is away when her male disappears is back in time to replace him" {
+  var world = World.new()
+  [male, heir, ..] = line_at(world, 0) else panic("the group is too small")
+  go_scouting(edit world, heir, 0, 2)
+  run(edit world, 3)
+  world.remove_fish(male)
+  run(edit world, 15)
+  expect world.society.fish[heir].sex is :changing(_)
+  expect world.society.members(0).count(one => one.sex != :female) == 1
+}
+
+test "of two males on one reef, the smaller is driven off" {
+  var world = World.new()
+  (larger, smaller) = (line_at(world, 0)[0], line_at(world, 6)[0])
+  world.settle(larger, 6)
+  expect run_until(edit world, 20, later => later.society.fish[smaller].place == :adrift)
+  expect line_at(world, 6)[0] == larger
+  expect has_news(world, news => news == :driven_off(smaller, larger, 6))
+}
+
+test "a female with no group finds one" {
+  var world = World.new()
+  id = line_at(world, 0)[3]
+  send_wandering(edit world, id)
+  expect run_until(edit world, 60, later => later.society.fish[id].place is :home(_))
+}
