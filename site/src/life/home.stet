@@ -28,6 +28,7 @@ fn is_ready_to_scout(world: World, one: Fish, reef: ReefId) -> Bool {
   one.sex == :female
     and world.now >= world.wrasses[one.id].next_trip_at
     and world.society.members(reef).any(other => other.outranks(one))
+    and not travel.has_rival_away(world, one.id, reef)
 }
 
 // Before she goes, she sizes up any of her seniors whom she hasn't met lately.
@@ -37,7 +38,7 @@ fn set_out(edit world: World, id: FishId, home: ReefId, seniors: [Fish]) {
     return world.wrasses[id].body.aim(goal, dash)
   }
 
-  target = world.random_neighbor(home)
+  target = world.wrasses[id].urge?.reef else world.random_neighbor(home)
   travel.go_scouting(edit world, id, home, target)
 }
 

@@ -1,6 +1,7 @@
 // A short record of what has happened lately, for the page to tell and to draw.
 import ../rules/choice { Prospect }
 import ../rules/fish { FishId, ReefId }
+import ./cascade { Cause }
 
 // A reef, as one fish found it.
 pub data Known { reef: ReefId, prospect: Prospect }
@@ -13,7 +14,7 @@ pub type News =
   | driven_off(who: FishId, by: FishId, reef: ReefId)
 
 // `at` is a tick.
-pub data Entry { number: Int, at: Int, news: News }
+pub data Entry { number: Int, at: Int, news: News, cause: Cause }
 
 const entries_kept = 24
 
@@ -21,8 +22,8 @@ pub type Journal { pub readonly entries: List<Entry> = [] }
 
 pub fn Journal.new() -> Journal { Journal {} }
 
-pub fn Journal.record(edit self, now: Int, news: News) {
+pub fn Journal.record(edit self, now: Int, news: News, cause: Cause) {
   number = (@entries.last()?.number else 0) + 1
-  @entries.push(Entry { number, at: now, news })
+  @entries.push(Entry { number, at: now, news, cause })
   if @entries.size > entries_kept { _ = @entries.remove(0) }
 }

@@ -2,6 +2,7 @@
 // from changing, or learns of a rival.
 import shading { Vec2 }
 import ../rules/fish { FishId }
+import ./cascade
 import ./travel
 import ./world { World }
 
@@ -48,5 +49,7 @@ fn settle_dispute(edit world: World, a: FishId, b: FishId) {
 
   (winner, loser) = if first.outranks(second) { (a, b) } else { (b, a) }
   travel.send_wandering(edit world, loser)
-  world.record(:driven_off(loser, winner, reef))
+  cause = cascade.cause_at(world, reef)
+  world.wrasses[loser].cause = cause
+  world.record(:driven_off(loser, winner, reef), cause)
 }

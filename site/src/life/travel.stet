@@ -1,16 +1,18 @@
 // Journeys between reefs. A female visits a neighboring reef, meets the fish who live there, and
 // then either stays or goes home. A fish with no group looks for one in much the same way.
-import shading { Vec2 }
+import shading { Vec2, vec2 }
 import ../rules/choice { Prospect }
 import ../rules/fish { Fish, FishId, ReefId, ticks_per_second }
 import ./body { cruise, dash, dawdle }
+import ./cascade
 import ./journal { Known }
+import ./lagoon { Reef }
 import ./meetings { meeting_distance }
 import ./world { World }
 import ./wrasse { Visit }
 
 // A visitor makes up her mind after this many ticks, even if there are some she hasn't met.
-const longest_visit = 9 * ticks_per_second
+const longest_visit = 15 * ticks_per_second
 const shortest_visit = 2 * ticks_per_second
 
 pub fn carry_on(edit world: World, id: FishId) {
@@ -29,7 +31,7 @@ pub fn go_scouting(edit world: World, id: FishId, home: ReefId, reef: ReefId) {
 
 // She can taste the coral, but only knows of the rivals that she has met.
 pub fn known_to(world: World, id: FishId, reef: ReefId) -> Known {
-  rivals = world.wrasses[id].rivals.count_at(reef)
+  rivals = world.wrasses[id].rivals.count_in(world.society.members(reef))
   Known { reef, prospect: Prospect { richness: world.society.corals[reef].richness, rivals } }
 }
 
@@ -49,13 +51,31 @@ fn look_round(edit world: World, id: FishId, take visit: Visit) {
     }
   }
 
-  if visit.ticks >= (if strangers.is_empty() { shortest_visit } else { longest_visit }) {
+  is_done = strangers.is_empty() and not has_rival_away(world, id, visit.reef)
+  if visit.ticks >= (if is_done { shortest_visit } else { longest_visit }) {
     return decide(edit world, id, visit)
   }
 
-  goal = strangers.min_by(place => (place - at).length()) else reef.middle()
-  world.wrasses[id].body.aim(goal, if visit.ticks > 0 { dash } else { cruise })
+  goal = strangers.min_by(place => (place - at).length()) else loitering_spot(reef, visit.ticks)
+  world.wrasses[id].body.aim(
+    goal,
+    if visit.ticks > 0 and not strangers.is_empty() { dash } else { cruise },
+  )
   world.wrasses[id].errand = :visiting(visit)
+}
+
+fn loitering_spot(reef: Reef, ticks: Int) -> Vec2 {
+  reef.middle() + vec2((F32(ticks) * 0.08).sin() * reef.radius(), 0)
+}
+
+// A queue looks short while some of it is out scouting, so she waits for them to come back. Two
+// fish never wait for each other, since only one of them outranks the other.
+pub fn has_rival_away(world: World, id: FishId, reef: ReefId) -> Bool {
+  world.society.members(reef).any(
+    member => member.place is :scouting(_)
+      and member.outranks(world.society.fish[id])
+      and not world.wrasses[id].rivals.has(member.id)
+  )
 }
 
 fn decide(edit world: World, id: FishId, visit: Visit) {
@@ -70,13 +90,27 @@ fn decide(edit world: World, id: FishId, visit: Visit) {
     return
   }
 
-  if not world.wrasses[id].temper.would_move(fallback.prospect, here.prospect) {
-    world.wrasses[id].errand = :homing(fallback.reef)
-  } else if one.group() is none {
-    world.wrasses[id].errand = :homing(here.reef)
+  is_better = world.wrasses[id].temper.would_move(fallback.prospect, here.prospect)
+  if one.group() is none {
+    world.wrasses[id].errand = :homing(if is_better { here.reef } else { fallback.reef })
   } else {
+    end_scouting(edit world, id, fallback, here, is_better)
+  }
+}
+
+fn end_scouting(edit world: World, id: FishId, home: Known, here: Known, moves: Bool) {
+  urge = world.wrasses[id].urge.take()
+  if moves {
     world.settle(id, here.reef)
-    world.record(:transferred(id, fallback, here))
+    world.record(:transferred(id, home, here), urge?.cause else :nature)
+  } else {
+    world.wrasses[id].errand = :homing(home.reef)
+  }
+
+  if urge is some(prompt) {
+    cascade.pass_on(edit world, id, home.reef, prompt, moves)
+  } else if moves {
+    cascade.stir(edit world, home.reef, :nature)
   }
 }
 
@@ -100,8 +134,12 @@ fn go_home(edit world: World, id: FishId, reef: ReefId) {
     )
   }
 
+  cause = world.wrasses[id].cause
   world.settle(id, reef)
-  if one.group() is none { world.record(:settled(id, reef)) }
+  if one.group() is none {
+    world.record(:settled(id, reef), cause)
+    cascade.stir(edit world, reef, cause)
+  }
 }
 
 fn is_heir(world: World, one: Fish) -> Bool {

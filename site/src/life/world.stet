@@ -6,6 +6,7 @@ import ../rules/choice { Temper }
 import ../rules/coral { Richness }
 import ../rules/fish { Fish, FishId, ReefId, ticks_per_second }
 import ../rules/society { Society }
+import ./cascade { Cause }
 import ./founding
 import ./home
 import ./journal { Journal, News }
@@ -52,14 +53,16 @@ fn World.tick_society(edit self) {
   for was in before {
     sex = @society.fish[was.id].sex
     if was.sex == :female and sex != :female and was.group() is some(reef) {
-      @record(:began_changing(was.id, reef))
+      @record(:began_changing(was.id, reef), cascade.cause_at(self, reef))
     }
 
     if was.sex != :male and sex == :male { @record(:became_male(was.id)) }
   }
 }
 
-pub fn World.record(edit self, news: News) { @journal.record(@now, news) }
+pub fn World.record(edit self, news: News, cause: Cause = :nature) {
+  @journal.record(@now, news, cause)
+}
 
 fn World.add_reef(edit self, at: Vec2, richness: Richness) {
   id = @society.found_reef(richness)
@@ -82,6 +85,7 @@ pub fn World.settle(edit self, id: FishId, reef: ReefId) {
   @society.relocate(id, :home(reef))
   edit wrasse = @wrasses[id]
   wrasse.errand = :grazing
+  wrasse.urge = none
   wrasse.morsel = @lagoon.reefs[reef].random_spot(edit @luck)
   wrasse.next_trip_at = @now + @luck.between(40, 260) * ticks_per_second
 }

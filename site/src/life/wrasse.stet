@@ -3,6 +3,7 @@ import shading { Vec2 }
 import ../rules/choice { Rivals, Temper }
 import ../rules/fish { Fish, FishId, ReefId }
 import ./body { Body }
+import ./cascade { Cause, Urge }
 import ./journal { Known }
 
 // `fallback` is the reef that she'll go to if this one is no better. `ticks` counts from when she
@@ -12,7 +13,8 @@ pub data Visit { reef: ReefId, fallback: Known? = none, met: List<FishId> = [], 
 pub type Errand = grazing | visiting(Visit) | homing(ReefId) | wandering(to: Vec2)
 
 // `morsel` is where she means to take her next bite, and `next_trip_at` is the tick when she'll
-// next feel like scouting.
+// next feel like scouting. Until `rests_until`, no stir will move her. `cause` is why she has no
+// group, if she hasn't one.
 pub data Wrasse {
   body: Body,
   temper: Temper,
@@ -20,6 +22,9 @@ pub data Wrasse {
   rivals: Rivals = Rivals(),
   errand: Errand = :grazing,
   next_trip_at: Int = 0,
+  rests_until: Int = 0,
+  urge: Urge? = none,
+  cause: Cause = :nature,
 }
 
 pub fn Wrasse.new(at: Vec2, temper: Temper) -> Wrasse {

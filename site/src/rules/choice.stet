@@ -1,21 +1,21 @@
 // How a female chooses between a long wait on rich coral and a short one on poor coral.
 import ./coral { Richness }
-import ./fish { Fish, FishId, ReefId }
+import ./fish { Fish, FishId }
 
 // What a fish knows of a reef. `rivals` is how many she has met there who'd be ahead of her.
 pub data Prospect { richness: Richness, rivals: Size }
 
 // One level of richness is worth 10 to every fish, but they differ in what a rival costs them.
 pub table Temper | cost_of_a_rival: Int {
-  patient        | 9
-  steady         | 13
-  impatient      | 19
+  patient        | 11
+  steady         | 14
+  impatient      | 17
 }
 
 const worth_of_richness = 10
 
 // A reef has to beat her own by more than this, which stops her from dithering between two.
-const loyalty = 6
+const loyalty = 3
 
 pub fn Temper.appeal(self, prospect: Prospect) -> Int {
   worth_of_richness * prospect.richness - @cost_of_a_rival * prospect.rivals
@@ -41,28 +41,23 @@ pub proof fn nobody_goes_round_in_circles(temper: Temper, a: Prospect, b: Prospe
 // She forgets a rival whom she hasn't met for this many ticks.
 const memory_ticks = 30 * fish.ticks_per_second
 
-data Sighting { reef: ReefId, at: Int }
-
-// The rivals that one fish has met lately. She has no other way to know how long a queue is.
-pub type Rivals { sightings: Map<FishId, Sighting> = Map() }
+// The rivals that one fish has met lately, each with the tick when she last did.
+pub type Rivals { last_met: Map<FishId, Int> = Map() }
 
 pub fn Rivals.new() -> Rivals { Rivals {} }
 
-// Anyone who outranks her is a rival at the reef that they belong to.
+pub fn Rivals.has(self, id: FishId) -> Bool { @last_met.has(id) }
+
 pub fn Rivals.note(edit self, observer: Fish, met: Fish, now: Int) {
-  if met.group() is some(reef) and met.outranks(observer) {
-    @sightings[met.id] = Sighting { reef, at: now }
-  } else {
-    @sightings.swap_remove(met.id)
-  }
+  claim @has(met.id) == met.outranks(observer)
+  claim every other: FishId { other == met.id or @has(other) == old @has(other) }
+
+  if met.outranks(observer) { @last_met[met.id] = now } else { @last_met.swap_remove(met.id) }
 }
 
 pub fn Rivals.forget_stale(edit self, now: Int) {
-  @sightings.retain((_, sighting) => now - sighting.at < memory_ticks)
+  @last_met.retain((_, then) => now - then < memory_ticks)
 }
 
-pub fn Rivals.count_at(self, reef: ReefId) -> Size {
-  @sightings.count((_, sighting) => sighting.reef == reef)
-}
-
-pub fn Rivals.has(self, id: FishId) -> Bool { @sightings.has(id) }
+// How long she thinks her wait in this group would be. Those that she hasn't met don't count.
+pub fn Rivals.count_in(self, group: [Fish]) -> Size { group.count(member => @has(member.id)) }

@@ -1,0 +1,74 @@
+// How one change leads to the next. When a reef gains or loses a fish, or its coral changes, those
+// who stand to gain grow restless. That only sends them to look. Whether they move still
+// depends on whom they meet, and each one who does move stirs another reef.
+import ../rules/choice { Prospect }
+import ../rules/fish { Fish, FishId, ReefId, ticks_per_second }
+import ./world { World }
+
+// Whether something goes back to a move of the viewer's.
+pub type Cause = nature | viewer
+
+// A wish to see `reef`, because of something that happened at `stirred`.
+pub data Urge { reef: ReefId, stirred: ReefId, cause: Cause }
+
+const rest = 40 * ticks_per_second
+
+data Candidate { id: FishId, size: Size, reef: ReefId, appeal: Int }
+
+// The largest who would gain goes to look, since she'd only push out any smaller one who had got
+// there first.
+pub fn stir(edit world: World, reef: ReefId, cause: Cause) {
+  if cause == :viewer { world.lagoon.reefs[reef].disturbed_at = world.now }
+
+  var found = List<Candidate>()
+  for neighbor in world.lagoon.neighbors(reef) {
+    found.append(candidates(world, reef, neighbor))
+    found.append(candidates(world, neighbor, reef))
+  }
+
+  keenest = found.max_by(one => (one.size, one.appeal)) else return
+  edit wrasse = world.wrasses[keenest.id]
+  wrasse.urge = Urge { reef: keenest.reef, stirred: reef, cause }
+  wrasse.next_trip_at = world.now + ticks_per_second
+}
+
+// A scout has made up her mind. If she moved, the stir passes to the reef at the other end of her
+// journey. If she didn't, it passes to the next fish.
+pub fn pass_on(edit world: World, id: FishId, home: ReefId, urge: Urge, has_moved: Bool) {
+  world.wrasses[id].rests_until = world.now + rest
+  other_end = if urge.stirred == home { urge.reef } else { home }
+  stir(edit world, if has_moved { other_end } else { urge.stirred }, urge.cause)
+}
+
+// The females of one reef who would do better at another. A fish who has just been to look is left
+// in peace, or else crowds would slosh back and forth for minutes.
+fn candidates(world: World, from: ReefId, to: ReefId) -> List<Candidate> {
+  var found = List<Candidate>()
+  for one in world.present_at(from) {
+    wrasse = world.wrasses[one.id]
+    if one.sex != :female or wrasse.urge is not none or world.now < wrasse.rests_until { continue }
+
+    (here, there) = (true_prospect(world, one, from), true_prospect(world, one, to))
+    if wrasse.temper.would_move(here, there) {
+      appeal = wrasse.temper.appeal(there)
+      found.push(Candidate { id: one.id, size: one.size, reef: to, appeal })
+    }
+  }
+
+  found
+}
+
+fn true_prospect(world: World, one: Fish, reef: ReefId) -> Prospect {
+  Prospect {
+    richness: world.society.corals[reef].richness,
+    rivals: world.society.members(reef).count(other => other.outranks(one)),
+  }
+}
+
+// What happens on a reef is put down to the viewer for this many ticks after a stir of theirs.
+const aftermath = 14 * ticks_per_second
+
+pub fn cause_at(world: World, reef: ReefId) -> Cause {
+  is_recent = world.lagoon.reefs[reef].disturbed_at is some(then) and world.now - then <= aftermath
+  if is_recent { :viewer } else { :nature }
+}

@@ -1,0 +1,40 @@
+import ./trials { line_at, run }
+
+fn transfers_due_to_viewer(world: World) -> List<(ReefId, ReefId)> {
+  world.journal.entries.filter_map(entry => match entry.news {
+    :transferred(_, from, to) if entry.cause == :viewer => some((from.reef, to.reef))
+    else => none
+  })
+}
+
+test "one vacancy sets off a chain of transfers, each from or to the reef that the last one stirred" {
+  var world = World.new()
+  vacant = each(0, 3, 4)
+  run(edit world, 3)
+  world.remove_fish(line_at(world, vacant)[0])
+  stir(edit world, vacant, :viewer)
+  run(edit world, 60)
+
+  chain = transfers_due_to_viewer(world)
+  expect chain.size >= 3
+  var stirred = vacant
+  for (from, to) in chain {
+    expect from == stirred or to == stirred
+    stirred = if from == stirred { to } else { from }
+  }
+}
+
+test "a cascade dies down" {
+  var world = World.new()
+  world.remove_fish(line_at(world, 0)[0])
+  stir(edit world, 0, :viewer)
+  run(edit world, 240)
+  expect world.wrasses.all((_, wrasse) => wrasse.urge?.cause != :viewer)
+}
+
+test "nothing is put down to a viewer who has done nothing" {
+  var world = World.new()
+  run(edit world, 120)
+  expect world.journal.entries.size > 0
+  expect world.journal.entries.all(entry => entry.cause == :nature)
+}
