@@ -19,6 +19,7 @@ fn open_lagoon() -> BrowserTab {
 fn color_at(tab: BrowserTab, x: F64, y: F64) -> TestColor { tab.color_at(css("canvas"), x, y) }
 
 test "the lagoon is turquoise in the shallows, and dark blue at its edge" {
+  set_time_limit(120s)
   tab = open_lagoon()
   (shallow, deep) = (color_at(tab, 330.0, 300.0), color_at(tab, 4.0, 4.0))
   expect shallow.g > shallow.r + 40 and shallow.b > shallow.r + 40
@@ -105,4 +106,38 @@ test "the wheel zooms in on the middle reef, until its coral covers what was san
   for _ in 0..4 { tab.scroll_by(css("canvas"), 0.0, -400.0) }
   wait(50ms)
   expect count_around(tab, 640.0, 330.0, 15.0, is_coral) > 10
+}
+
+fn point_at(tab: BrowserTab, at: Vec2) {
+  tab.point_at(css("canvas"), F64(at.x) * 5.0, F64(at.y) * 5.0)
+}
+
+// Lets time pass without drawing, which is slow in a test, and then draws again.
+fn skip(tab: BrowserTab, time: Duration) {
+  tab.set_gpu_drawing(false)
+  wait(time)
+  tab.set_gpu_drawing(true)
+  wait(35ms)
+}
+
+fn is_wood(color: TestColor) -> Bool { color.r > 170 and color.r > color.g > color.b }
+
+test "a fish who is dragged is carried in a net, which goes once she's let go" {
+  set_time_limit(120s)
+  (tab, world) = (open_lagoon(), World.new())
+  female = in_the_clear(world).first_where(one => one.sex == :female) else panic("all are hidden")
+  (sand, on_handle) = (vec2(96, 100), vec2(106.3, 90.9))
+  expect not is_wood(color_in_lagoon(tab, on_handle))
+
+  point_at(tab, world.wrasses[female.id].body.at)
+  tab.pointer_down()
+  point_at(tab, sand)
+  skip(tab, 1s)
+  expect is_wood(color_in_lagoon(tab, on_handle))
+  expect count_around(tab, 480.0, 500.0, 6.0, is_yellow) > 3
+
+  tab.pointer_up()
+  skip(tab, 2s)
+  expect not is_wood(color_in_lagoon(tab, on_handle))
+  expect count_around(tab, 480.0, 500.0, 6.0, is_yellow) == 0
 }

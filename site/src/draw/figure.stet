@@ -100,9 +100,10 @@ fn Figure.fin_edge(self, point: Vec2) -> F32 {
 
 // A rainbow passes slowly from her nose to her tail, and leaves the male's colors behind it.
 fn Figure.blend(self, female: Rgb, male: Rgb, point: Vec2, time: F32) -> Rgb {
-  passed = point.x - mix(1.1, -3, @change) + sin(point.y * 14 + time * 2) * 0.04
+  along = (1 - point.x) / 2.2 + sin(point.y * 14 + time * 2) * 0.02
+  reached = @change * 3.6 - 0.05 - along
   shimmer = rainbow(point.x * 0.75 + point.y * 0.35 + time * 0.3) * 1.15
-  female.mix(shimmer, smoothstep(0, 0.3, passed)).mix(male, smoothstep(1.4, 1.8, passed))
+  female.mix(shimmer, smoothstep(0, 0.2, reached)).mix(male, smoothstep(2.3, 2.5, reached))
 }
 
 fn Figure.body_color(self, point: Vec2, pixel: F32, time: F32) -> Rgb {
@@ -169,14 +170,15 @@ pub fn Figure.aura_quad(self) -> Quad {
   Quad.square(@at, if @is_changing() { @length * 1.25 } else { 0 })
 }
 
-// It's a ring of rainbow rays, with shade inside it to set off her own colors.
+// It's a ring of rainbow with rays outside it, and shade inside to set off her own colors.
 pub fn Figure.aura_at(self, at: Vec2, sea: Water) -> Rgba {
   offset = (at - @at) / (@length * 1.25)
   (reach, angle) = (offset.length(), offset.y.atan2(offset.x + 0.0001))
-  rays = 0.75 + sin(angle * 13 + sea.time) * sin(angle * 5 - sea.time * 0.7) * 0.25
-  ring = smoothstep(0.45, 0.68, reach)
-  color =
-    rgb(0.01, 0.02, 0.09).mix(rainbow(angle / tau + sea.time * 0.15) + white * 0.12, ring * ring)
-  strength = smoothstep(0, 0.06, @change) * smoothstep(1, 0.94, @change)
-  color.with_alpha(smoothstep(rays, 0.55 * rays, reach) * strength * 0.8)
+  flicker = 0.5 + sin(angle * 23 + sea.time) * sin(angle * 9 - sea.time * 0.7) * 0.5
+  shade = smoothstep(0.53, 0.4, reach)
+  ring = smoothstep(0.06, 0, abs(reach - 0.55))
+  rays = smoothstep(0.72 + flicker * 0.28, 0.5, reach).powi(2) * 0.5
+  color = (rainbow(angle / tau + sea.time * 0.15) + white * 0.15).mix(rgb(0.01, 0.02, 0.1), shade)
+  strength = smoothstep(0, 0.04, @change) * smoothstep(1, 0.96, @change)
+  color.with_alpha(max(ring * 0.75, rays) * strength)
 }

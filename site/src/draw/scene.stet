@@ -6,6 +6,7 @@ import shading { Camera2d, black, transparent }
 import ../life/world { World }
 import ./figure { Figure }
 import ./garden
+import ./hoop { Hoop }
 import ./water { Water }
 
 pub fn draw(world: World, camera: Camera2d, canvas: HTMLCanvasElement) {
@@ -36,6 +37,12 @@ pub fn draw(world: World, camera: Camera2d, canvas: HTMLCanvasElement) {
     })
 
     draw_fish(edit pass, figures, sea)
+    pass.draw_quads(
+      gpu.Buffer.of([Hoop.of(world.net)]),
+      :alpha,
+      hoop => hoop.quad(),
+      (pixel, hoop) => hoop.color_at(pixel.position_2d(), sea),
+    )
   })
 }
 

@@ -12,6 +12,8 @@ pub type News =
   | began_changing(who: FishId, reef: ReefId)
   | became_male(who: FishId)
   | driven_off(who: FishId, by: FishId, reef: ReefId)
+  | netted(who: FishId, from: ReefId?)
+  | released(who: FishId, on: ReefId?)
 
 // `at` is a tick.
 pub data Entry { number: Int, at: Int, news: News, cause: Cause }

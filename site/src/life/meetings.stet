@@ -15,7 +15,8 @@ pub fn hold(edit world: World) {
     wrasse.rivals.forget_stale(world.now)
   }
 
-  swimmers = world.wrasses.map((id, wrasse) => (id, wrasse.body.at))
+  swimmers =
+    world.wrasses.map((id, wrasse) => (id, wrasse.body.at)).filter(pair => pair.0 != world.net.held)
   for i, (a, here) in swimmers {
     for (b, there) in swimmers[..i] {
       gap = there - here

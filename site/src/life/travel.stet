@@ -17,7 +17,7 @@ const shortest_visit = 2 * ticks_per_second
 
 pub fn carry_on(edit world: World, id: FishId) {
   match copy world.wrasses[id].errand {
-    :grazing => {}
+    :grazing | :held => {}
     :visiting(visit) => look_round(edit world, id, visit)
     :homing(reef) => go_home(edit world, id, reef)
     :wandering(goal) => wander(edit world, id, goal)

@@ -12,6 +12,7 @@ import ./home
 import ./journal { Journal, News }
 import ./lagoon { Lagoon, Reef }
 import ./meetings
+import ./net { Net }
 import ./travel
 import ./wrasse { Wrasse }
 
@@ -22,6 +23,7 @@ pub data World {
   society: Society = Society(),
   wrasses: Map<FishId, Wrasse> = Map(),
   journal: Journal = Journal(),
+  net: Net = Net {},
   time: F64 = 0.0,
   now: Int = 0,
 }

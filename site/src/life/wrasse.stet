@@ -10,7 +10,7 @@ import ./journal { Known }
 // gets there.
 pub data Visit { reef: ReefId, fallback: Known? = none, met: List<FishId> = [], ticks: Int = 0 }
 
-pub type Errand = grazing | visiting(Visit) | homing(ReefId) | wandering(to: Vec2)
+pub type Errand = grazing | visiting(Visit) | homing(ReefId) | wandering(to: Vec2) | held
 
 // `morsel` is where she means to take her next bite, and `next_trip_at` is the tick when she'll
 // next feel like scouting. Until `rests_until`, no stir will move her. `cause` is why she has no

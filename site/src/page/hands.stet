@@ -1,18 +1,64 @@
 // Turns the pointer's events into things done to the lagoon or to the view of it.
+import shading { Vec2, vec2 }
 import extra/gestures
+import ../rules/fish { FishId }
 import ./session
 
+// What the press that's under way is doing. A touch only becomes netting once it has moved or been
+// held for a moment, so that a tap can pick out a fish without disturbing her.
+type Grip = free | touching(FishId) | netting
+
 var pointers = gestures.Pointers.new()
+var grip = Grip.free
 
-pub fn press(event: PointerEvent) { @pointers.press(event) }
+fn point_of(event: PointerEvent) -> Vec2 { vec2(F32(event.x), F32(event.y)) }
 
-pub fn move(event: PointerEvent) {
-  if @pointers.move(event) is some(motion) { session.move_lens(motion) }
+pub fn press(event: PointerEvent) {
+  if event.button != 0 { return }
+  @pointers.press(event)
+
+  // A second finger turns the press into a pinch.
+  if @pointers.count() > 1 { return let_go() }
+  if session.fish_at(point_of(event)) is some(id) {
+    @grip = :touching(id)
+    net_after_a_moment()
+  }
 }
 
-pub fn lift(event: PointerEvent) { @pointers.lift(event) }
+action net_after_a_moment() {
+  restart if running
 
-pub fn cancel(event: PointerEvent) { @pointers.cancel(event) }
+  await sleep(220ms)
+  close_net()
+}
+
+fn close_net() {
+  :touching(id) = @grip else return
+  @grip = :netting
+  session.scoop(id)
+}
+
+pub fn move(event: PointerEvent) {
+  motion = @pointers.move(event) else return
+  if @grip == :free { return session.move_lens(motion) }
+  close_net()
+  session.move_net(point_of(event))
+}
+
+pub fn lift(event: PointerEvent) {
+  @pointers.lift(event)
+  let_go()
+}
+
+pub fn cancel(event: PointerEvent) {
+  @pointers.cancel(event)
+  let_go()
+}
+
+fn let_go() {
+  if @grip == :netting { session.release() }
+  @grip = :free
+}
 
 pub fn turn_wheel(event: PointerEvent) {
   session.move_lens(gestures.wheel(event, always_zooms: true))

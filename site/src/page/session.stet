@@ -3,7 +3,9 @@ import browser
 import shading { Vec2, vec2 }
 import extra/gestures { Motion }
 import ../draw/scene
+import ../life/net
 import ../life/world { World }
+import ../rules/fish { FishId }
 import ./lens { Lens }
 
 const step_seconds = 1.0 / 60.0
@@ -26,6 +28,8 @@ pub fn advance(seconds: F64) {
     @world.step(F32(step_seconds))
     @unspent -= step_seconds
   }
+
+  net.carry(edit @world, F32(seconds))
 }
 
 pub fn draw(canvas: HTMLCanvasElement, window: Vec2) {
@@ -34,3 +38,16 @@ pub fn draw(canvas: HTMLCanvasElement, window: Vec2) {
 }
 
 pub fn move_lens(motion: Motion) { @lens.follow(motion) }
+
+// ## The viewer's moves. Their points are in the window's pixels.
+
+// A fish is easy to catch, even when it's only a few pixels long.
+pub fn fish_at(point: Vec2) -> FishId? {
+  net.fish_near(@world, @lens.place_under(point), max(5, 26 / @lens.scale()))
+}
+
+pub fn scoop(id: FishId) { net.scoop(edit @world, id) }
+
+pub fn move_net(point: Vec2) { @world.net.hand = @lens.place_under(point) }
+
+pub fn release() { net.release(edit @world) }

@@ -1,0 +1,71 @@
+// The viewer's net. It holds one fish at a time, and never harms her.
+import shading { Vec2, mix, vec2 }
+import ../rules/fish { FishId, ReefId }
+import ./cascade
+import ./world { World }
+import ./wrasse { Visit }
+
+// `at` is the middle of the bag, which trails behind `hand`. `presence` fades it in and out.
+pub data Net {
+  hand: Vec2 = Vec2.zero(),
+  at: Vec2 = Vec2.zero(),
+  held: FishId? = none,
+  presence: F32 = 0,
+}
+
+// The nearest fish to a place, if any is within reach of it.
+pub fn fish_near(world: World, at: Vec2, reach: F32) -> FishId? {
+  (id, distance) =
+    try world.wrasses.map((id, one) => (id, (one.body.at - at).length())).min_by(pair => pair.1)
+  if distance <= reach { id } else { none }
+}
+
+pub fn scoop(edit world: World, id: FishId) {
+  claim world.society.population() == old world.society.population()
+
+  one = world.society.fish.get(id) else return
+  if world.net.held is not none { return }
+
+  at = world.wrasses[id].body.at
+  world.net = Net { hand: at, at, held: id }
+  world.society.relocate(id, :netted)
+  world.wrasses[id].errand = :held
+  world.wrasses[id].urge = none
+  world.record(:netted(id, one.group()), :viewer)
+  if one.group() is some(reef) { cascade.stir(edit world, reef, :viewer) }
+}
+
+// A fish who is let go on a reef joins its group. Anywhere else, she has to find one for herself.
+pub fn release(edit world: World) {
+  claim world.society.population() == old world.society.population()
+
+  id = world.net.held.take() else return
+  landing = reef_under(world, world.net.hand)
+  world.record(:released(id, landing), :viewer)
+  if landing is some(reef) {
+    world.settle(id, reef)
+    cascade.stir(edit world, reef, :viewer)
+  } else {
+    world.society.relocate(id, :adrift)
+    world.wrasses[id].errand =
+      :visiting(Visit { reef: world.lagoon.nearest_reef(world.net.hand).id })
+    world.wrasses[id].cause = :viewer
+  }
+}
+
+pub fn reef_under(world: World, at: Vec2) -> ReefId? {
+  reef = world.lagoon.nearest_reef(at)
+  if reef.is_in_range(at) { reef.id } else { none }
+}
+
+// The net moves in the viewer's own time, even while the world is paused.
+pub fn carry(edit world: World, seconds: F32) {
+  edit net = world.net
+  net.at = net.at.mix(net.hand, min(seconds * 9, 1))
+  net.presence = mix(net.presence, if net.held is none { 0 } else { 1 }, min(seconds * 10, 1))
+  if net.held is some(id) {
+    edit body = world.wrasses[id].body
+    body.at = net.at + vec2((body.stroke * 0.3).sin() * 0.7, 0)
+    body.aim(net.hand, 3)
+  }
+}

@@ -1,0 +1,58 @@
+import ./trials { has_news, line_at, run, run_until }
+
+fn carry_to(edit world: World, place: Vec2) {
+  world.net.hand = place
+  for _ in 0..20 { carry(edit world, 0.05) }
+}
+
+test "a fish in the net belongs to no group, and joins the one where she's let go" {
+  var world = World.new()
+  id = line_at(world, 0)[3]
+  scoop(edit world, id)
+  expect world.society.fish[id].group() is none and world.society.population() == 45
+
+  carry_to(edit world, world.lagoon.reefs[5].at)
+  expect world.wrasses[id].body.is_near(world.lagoon.reefs[5].at, 1)
+  release(edit world)
+  expect line_at(world, 5).has(id) and not line_at(world, 0).has(id)
+  expect world.society.population() == 45
+}
+
+test "a fish who is let go over sand finds a group for herself" {
+  var world = World.new()
+  id = line_at(world, 0)[3]
+  scoop(edit world, id)
+  carry_to(edit world, vec2(96, 110))
+  release(edit world)
+  expect world.society.fish[id].place == :adrift
+  expect run_until(edit world, 60, later => later.society.fish[id].place is :home(_))
+}
+
+test "a male who is held in the net, even over his own reef, holds nobody back" {
+  var world = World.new()
+  [male, heir, ..] = line_at(world, 0) else panic("the group is too small")
+  scoop(edit world, male)
+  run(edit world, 9)
+  expect world.journal.entries.any(
+    entry => entry.news == :began_changing(heir, 0) and entry.cause == :viewer
+  )
+}
+
+test "if he's put back in time, nobody changes" {
+  var world = World.new()
+  scoop(edit world, line_at(world, 0)[0])
+  run(edit world, 2)
+  carry_to(edit world, world.lagoon.reefs[0].at)
+  release(edit world)
+  run(edit world, 20)
+  expect not has_news(world, news => news is :began_changing(_, _))
+}
+
+test "the net takes the nearest fish within reach, and only one at a time" {
+  var world = World.new()
+  expect fish_near(world, world.wrasses[20].body.at, 5) == 20
+  expect fish_near(world, vec2(2, 2), 5) is none
+  scoop(edit world, 20)
+  scoop(edit world, 21)
+  expect world.society.fish.filter((_, one) => one.place == :netted).keys() == [20]
+}
