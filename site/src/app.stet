@@ -3,6 +3,8 @@ import browser
 import gpu
 import graphics
 import shading { Vec2, vec2 }
+import widgets/toasts
+import ./page/controls { Toolbar }
 import ./page/hands
 import ./page/session
 
@@ -49,7 +51,7 @@ task play {
 }
 
 view Page() {
-  <main>
+  <main class="dark">
     <canvas
       role="img"
       aria-label="A lagoon, where groups of wrasses live on patches of coral."
@@ -60,6 +62,8 @@ view Page() {
       on.pointercancel={hands.cancel(event)}
       on.wheel.prevent={hands.turn_wheel(event)}
     ></canvas>
-    if @has_gpu == false { <p class="notice">"This page needs WebGPU."</p> }
+    <Toolbar/>
+    <toasts.ToastList/>
+    if @has_gpu == false { <p class="notice panel">"This page needs WebGPU."</p> }
   </main>
 }

@@ -141,3 +141,16 @@ test "a fish who is dragged is carried in a net, which goes once she's let go" {
   expect not is_wood(color_in_lagoon(tab, on_handle))
   expect count_around(tab, 480.0, 500.0, 6.0, is_yellow) == 0
 }
+
+test "holding the coral tool on open sand grows a reef there" {
+  set_time_limit(120s)
+  tab = open_lagoon()
+  tab.set_gpu_drawing(false)
+  tab.click("Grow reef")
+  point_at(tab, vec2(20, 98))
+  tab.pointer_down()
+  wait(3s)
+  tab.pointer_up()
+  skip(tab, 1s)
+  expect count_around(tab, 100.0, 480.0, 45.0, is_coral) > 10
+}

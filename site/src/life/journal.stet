@@ -14,6 +14,8 @@ pub type News =
   | driven_off(who: FishId, by: FishId, reef: ReefId)
   | netted(who: FishId, from: ReefId?)
   | released(who: FishId, on: ReefId?)
+  | planted(ReefId)
+  | enriched(ReefId)
 
 // `at` is a tick.
 pub data Entry { number: Int, at: Int, news: News, cause: Cause }
@@ -25,6 +27,11 @@ pub type Journal { pub readonly entries: List<Entry> = [] }
 pub fn Journal.new() -> Journal { Journal {} }
 
 pub fn Journal.record(edit self, now: Int, news: News, cause: Cause) {
+  // One long press enriches a reef many times over, which is only news once.
+  if news is :enriched(reef) and @entries.last() is some(last) {
+    if last.news == news or last.news == :planted(reef) { return }
+  }
+
   number = (@entries.last()?.number else 0) + 1
   @entries.push(Entry { number, at: now, news, cause })
   if @entries.size > entries_kept { _ = @entries.remove(0) }

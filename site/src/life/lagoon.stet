@@ -29,7 +29,13 @@ pub const most_reefs = styles.size
 
 // `lushness` is the richness that shows. It follows the coral's own slowly, so growth looks smooth.
 // `disturbed_at` is the tick when one of the viewer's moves last reached it.
-pub data Reef { id: ReefId, at: Vec2, lushness: F32, disturbed_at: Int? = none }
+pub data Reef {
+  id: ReefId,
+  at: Vec2,
+  natural_richness: Int,
+  lushness: F32,
+  disturbed_at: Int? = none,
+}
 
 pub fn Reef.style(self) -> Style { styles[@id] }
 

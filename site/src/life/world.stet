@@ -8,6 +8,7 @@ import ../rules/fish { Fish, FishId, ReefId, ticks_per_second }
 import ../rules/society { Society }
 import ./cascade { Cause }
 import ./founding
+import ./growth
 import ./home
 import ./journal { Journal, News }
 import ./lagoon { Lagoon, Reef }
@@ -30,7 +31,10 @@ pub data World {
 
 pub fn World.new(seed: Int = 1, is_tall: Bool = false) -> World {
   var world = World { lagoon: Lagoon.new(is_tall), luck: random.new(seed) }
-  for plot in lagoon.first_plots { world.add_reef(world.lagoon.place_of(plot), plot.richness) }
+  for plot in lagoon.first_plots {
+    _ = world.add_reef(world.lagoon.place_of(plot), plot.richness)
+  }
+
   founding.populate(edit world)
   world
 }
@@ -45,6 +49,7 @@ fn World.tick(edit self) {
   @now += 1
   meetings.hold(edit self)
   @tick_society()
+  growth.turn_seasons(edit self)
   for reef in copy @lagoon.reefs { home.live_on(edit self, reef) }
   for id in @wrasses.keys() { travel.carry_on(edit self, id) }
 }
@@ -66,9 +71,10 @@ pub fn World.record(edit self, news: News, cause: Cause = :nature) {
   @journal.record(@now, news, cause)
 }
 
-fn World.add_reef(edit self, at: Vec2, richness: Richness) {
+pub fn World.add_reef(edit self, at: Vec2, richness: Richness) -> ReefId {
   id = @society.found_reef(richness)
-  @lagoon.reefs.push(Reef { id, at, lushness: F32(richness) })
+  @lagoon.reefs.push(Reef { id, at, natural_richness: richness, lushness: F32(richness) })
+  id
 }
 
 pub fn World.add_fish(edit self, size: Size, at: Vec2, temper: Temper) -> FishId {

@@ -1,12 +1,19 @@
 // Turns the pointer's events into things done to the lagoon or to the view of it.
 import shading { Vec2, vec2 }
 import extra/gestures
+import widgets/toasts
 import ../rules/fish { FishId }
 import ./session
 
+pub type Tool = net | coral
+
+pub var tool = Tool.net
+
+pub fn choose(next: Tool) { @tool = next }
+
 // What the press that's under way is doing. A touch only becomes netting once it has moved or been
 // held for a moment, so that a tap can pick out a fish without disturbing her.
-type Grip = free | touching(FishId) | netting
+type Grip = free | touching(FishId) | netting | tending(Vec2)
 
 var pointers = gestures.Pointers.new()
 var grip = Grip.free
@@ -19,9 +26,22 @@ pub fn press(event: PointerEvent) {
 
   // A second finger turns the press into a pinch.
   if @pointers.count() > 1 { return let_go() }
-  if session.fish_at(point_of(event)) is some(id) {
+  if @tool == :coral {
+    @grip = :tending(point_of(event))
+    keep_tending()
+  } else if session.fish_at(point_of(event)) is some(id) {
     @grip = :touching(id)
     net_after_a_moment()
+  }
+}
+
+// The reef goes on growing for as long as the press lasts.
+action keep_tending() {
+  restart if running
+
+  while @grip is :tending(point) {
+    if not session.tend(point) { return toasts.show("That reef is as rich as coral can be.") }
+    await sleep(550ms)
   }
 }
 
@@ -40,9 +60,14 @@ fn close_net() {
 
 pub fn move(event: PointerEvent) {
   motion = @pointers.move(event) else return
-  if @grip == :free { return session.move_lens(motion) }
-  close_net()
-  session.move_net(point_of(event))
+  match @grip {
+    :free => session.move_lens(motion)
+    :tending(_) => {}
+    :touching(_) | :netting => {
+      close_net()
+      session.move_net(point_of(event))
+    }
+  }
 }
 
 pub fn lift(event: PointerEvent) {

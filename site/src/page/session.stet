@@ -3,6 +3,7 @@ import browser
 import shading { Vec2, vec2 }
 import extra/gestures { Motion }
 import ../draw/scene
+import ../life/growth
 import ../life/net
 import ../life/world { World }
 import ../rules/fish { FishId }
@@ -30,6 +31,7 @@ pub fn advance(seconds: F64) {
   }
 
   net.carry(edit @world, F32(seconds))
+  growth.show(edit @world, F32(seconds))
 }
 
 pub fn draw(canvas: HTMLCanvasElement, window: Vec2) {
@@ -51,3 +53,5 @@ pub fn scoop(id: FishId) { net.scoop(edit @world, id) }
 pub fn move_net(point: Vec2) { @world.net.hand = @lens.place_under(point) }
 
 pub fn release() { net.release(edit @world) }
+
+pub fn tend(point: Vec2) -> Bool { growth.tend(edit @world, @lens.place_under(point)) }

@@ -1,0 +1,71 @@
+// How reefs grow and dwindle, by the viewer's hand and with the seasons.
+import shading { Vec2, vec2 }
+import ../rules/coral { Richness }
+import ../rules/fish { ReefId, ticks_per_second }
+import ./cascade { Cause }
+import ./world { World }
+import ./lagoon
+
+// The least distance between two reefs, and from a reef to the lagoon's edge.
+const spacing: F32 = 31
+const margin = vec2(13, 14)
+
+const seedling: Richness = 2
+
+// Where a new reef would go if the viewer pressed here. It's none if there's no room for one.
+pub fn free_plot(world: World, at: Vec2) -> Vec2? {
+  plot = at.max(margin).min(world.lagoon.size - margin)
+  is_crowded = world.lagoon.reefs.any(reef => (reef.at - plot).length() < spacing)
+  if is_crowded or world.lagoon.reefs.size == lagoon.most_reefs { none } else { plot }
+}
+
+// Plants a new reef if there's room, and otherwise enriches the nearest. Returns false if that one
+// is as rich as coral can be.
+pub fn tend(edit world: World, at: Vec2) -> Bool {
+  if free_plot(world, at) is some(plot) {
+    plant(edit world, plot)
+    return true
+  }
+
+  reef = world.lagoon.nearest_reef(at).id
+  richer = Richness.of(world.society.corals[reef].richness + 1) else return false
+  set_richness(edit world, reef, richer, :viewer)
+  world.record(:enriched(reef), :viewer)
+  true
+}
+
+fn plant(edit world: World, at: Vec2) {
+  id = world.add_reef(at, seedling)
+  edit reef = world.lagoon.reefs[id]
+  reef.lushness = 0
+  reef.natural_richness = world.luck.between(4, 7)
+  world.record(:planted(id), :viewer)
+  cascade.stir(edit world, id, :viewer)
+}
+
+fn set_richness(edit world: World, reef: ReefId, richness: Richness, cause: Cause) {
+  world.society.set_richness(reef, richness)
+  cascade.stir(edit world, reef, cause)
+}
+
+const season = 45 * ticks_per_second
+
+// Each season, one reef moves a level toward what its spot can support, give or take a little. So
+// the queues never settle for good, and a reef that the viewer has enriched slowly thins again.
+pub fn turn_seasons(edit world: World) {
+  if world.now % season != 0 { return }
+  reef = world.luck.below(world.lagoon.reefs.size)
+  richness = world.society.corals[reef].richness
+  aim = world.lagoon.reefs[reef].natural_richness + world.luck.between(-1, 1)
+  if Richness.of(richness + (aim - richness).clamp(-1, 1)) is some(next) and next != richness {
+    set_richness(edit world, reef, next, :nature)
+  }
+}
+
+// Coral sprouts and shrinks in the viewer's own time, even while the world is paused.
+pub fn show(edit world: World, seconds: F32) {
+  for edit reef in world.lagoon.reefs {
+    gap = F32(world.society.corals[reef.id].richness) - reef.lushness
+    reef.lushness += gap * min(seconds * 2, 1)
+  }
+}
