@@ -19,9 +19,10 @@ pub data Figure {
   stroke: F32,
   change: F32,
   youth: F32,
+  opacity: F32,
 }
 
-pub fn Figure.of(one: Fish, swimmer: Wrasse) -> Figure {
+pub fn Figure.of(one: Fish, swimmer: Wrasse, now: F32) -> Figure {
   body = swimmer.body
   Figure {
     at: body.at,
@@ -31,7 +32,14 @@ pub fn Figure.of(one: Fish, swimmer: Wrasse) -> Figure {
     stroke: body.stroke,
     change: wrasse.change_of(one),
     youth: saturate(1 - F32(one.size) / F32(fish.mature_size)),
+    opacity: opacity_of(swimmer, now),
   }
+}
+
+// A fry fades in, and an old fish fades out. `now` is in ticks.
+fn opacity_of(swimmer: Wrasse, now: F32) -> F32 {
+  if swimmer.errand is :departing(gone_at) { return saturate((F32(gone_at) - now) / 50) }
+  saturate((now - F32(swimmer.born_at)) / 10)
 }
 
 pub fn Figure.is_changing(self) -> Bool { 0 < @change < 1 }
@@ -65,7 +73,7 @@ pub fn Figure.color_at(self, uv: Vec2, sea: Water) -> Rgba? {
   color = ink
     .mix(@fin_color(point, sea.time), coverage(fins, pixel))
     .mix(@body_color(point, pixel, sea.time), coverage(body, pixel))
-  color.with_alpha(outline * mix(0.85, 1, coverage(body, pixel)))
+  color.with_alpha(outline * @opacity * mix(0.85, 1, coverage(body, pixel)))
 }
 
 const ink = rgb(0.004, 0.01, 0.04)
@@ -161,8 +169,8 @@ pub fn Figure.shadow_quad(self) -> Quad {
   Quad.rectangle(@at + vec2(1.2, 5), vec2(0.4 + abs(@facing) * 0.8, 0.4) * @length, 0)
 }
 
-pub fn shadow_at(uv: Vec2) -> Rgba {
-  ink.with_alpha(smoothstep(0.5, 0.1, (uv - vec2(0.5, 0.5)).length()) * 0.4)
+pub fn Figure.shadow_at(self, uv: Vec2) -> Rgba {
+  ink.with_alpha(smoothstep(0.5, 0.1, (uv - vec2(0.5, 0.5)).length()) * 0.4 * @opacity)
 }
 
 // A fish who is changing shines, so that she can be picked out from across the lagoon.

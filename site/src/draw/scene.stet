@@ -25,7 +25,7 @@ pub fn draw(world: World, camera: Camera2d, canvas: HTMLCanvasElement) {
       figures,
       :alpha,
       one => one.shadow_quad(),
-      (pixel, _) => figure.shadow_at(pixel.uv),
+      (pixel, one) => one.shadow_at(pixel.uv),
     )
   })
 
@@ -64,7 +64,7 @@ fn draw_seabed(edit pass: RenderPass, world: World, sea: Water) {
 
 // Small fish go in front, so that none is hidden, and those who are changing go in front of all.
 fn figures_in(world: World) -> List<Figure> {
-  figures = world.society.fish.map((id, one) => Figure.of(one, world.wrasses[id]))
+  figures = world.society.fish.map((id, one) => Figure.of(one, world.wrasses[id], world.clock()))
   figures.sorted_by(one => (one.is_changing(), -one.length))
 }
 

@@ -5,11 +5,16 @@ import ../rules/choice { Prospect }
 import ../rules/fish { Fish, FishId, ReefId, ticks_per_second }
 import ./world { World }
 
-// Whether something goes back to a move of the viewer's.
-pub type Cause = nature | viewer
+// Whether something goes back to a move of the viewer's. Nature's own chains of scouts are cut
+// short, or the lagoon would never be calm enough for the viewer's to stand out.
+pub table Cause | most_links: Int {
+  nature        | 2
+  viewer        | 16
+}
 
-// A wish to see `reef`, because of something that happened at `stirred`.
-pub data Urge { reef: ReefId, stirred: ReefId, cause: Cause }
+// A wish to see `reef`, because of something that happened at `stirred`. `link` counts how many
+// scouts have gone before her in the chain.
+pub data Urge { reef: ReefId, stirred: ReefId, cause: Cause, link: Int }
 
 const rest = 40 * ticks_per_second
 
@@ -17,7 +22,8 @@ data Candidate { id: FishId, size: Size, reef: ReefId, appeal: Int }
 
 // The largest who would gain goes to look, since she'd only push out any smaller one who had got
 // there first.
-pub fn stir(edit world: World, reef: ReefId, cause: Cause) {
+pub fn stir(edit world: World, reef: ReefId, cause: Cause, link: Int = 0) {
+  if link == cause.most_links { return }
   if cause == :viewer { world.lagoon.reefs[reef].disturbed_at = world.now }
 
   var found = List<Candidate>()
@@ -28,7 +34,7 @@ pub fn stir(edit world: World, reef: ReefId, cause: Cause) {
 
   keenest = found.max_by(one => (one.size, one.appeal)) else return
   edit wrasse = world.wrasses[keenest.id]
-  wrasse.urge = Urge { reef: keenest.reef, stirred: reef, cause }
+  wrasse.urge = Urge { reef: keenest.reef, stirred: reef, cause, link }
   wrasse.next_trip_at = world.now + ticks_per_second
 }
 
@@ -37,7 +43,12 @@ pub fn stir(edit world: World, reef: ReefId, cause: Cause) {
 pub fn pass_on(edit world: World, id: FishId, home: ReefId, urge: Urge, has_moved: Bool) {
   world.wrasses[id].rests_until = world.now + rest
   other_end = if urge.stirred == home { urge.reef } else { home }
-  stir(edit world, if has_moved { other_end } else { urge.stirred }, urge.cause)
+  stir(
+    edit world,
+    if has_moved { other_end } else { urge.stirred },
+    urge.cause,
+    link: urge.link + 1,
+  )
 }
 
 // The females of one reef who would do better at another. A fish who has just been to look is left

@@ -1,6 +1,7 @@
 // Fills a new lagoon with fish. They all arrive as females, and get their males by the usual rules.
 import ../rules/choice { Prospect, Temper }
 import ../rules/fish { FishId, ReefId }
+import ./generations { lifespan }
 import ./meetings
 import ./world { World }
 
@@ -17,12 +18,20 @@ pub fn populate(edit world: World) {
     size = 400 + (founders - k) * 320 + world.luck.below(300)
     id = world.add_fish(size, world.lagoon.reefs[reef].random_spot(edit world.luck), temper)
     world.settle(id, reef)
-    world.wrasses[id].next_trip_at = world.luck.below(150 * fish.ticks_per_second)
+    give_a_past(edit world, id, lifespan * (founders - k) / (founders + 4))
   }
 
   mingle(edit world, fish.long_enough + fish.change_ticks)
   world.remove_fish(world.society.queue(widowed_reef)[0].id)
   mingle(edit world, fish.long_enough + fish.change_ticks * 2 / 5)
+}
+
+// The larger a founder is, the older she is, and each is at her own point between scouting trips.
+fn give_a_past(edit world: World, id: FishId, age: Int) {
+  edit wrasse = world.wrasses[id]
+  wrasse.born_at = -age
+  wrasse.departs_at = lifespan - age + world.luck.below(lifespan / 10)
+  wrasse.next_trip_at = world.luck.below(150 * fish.ticks_per_second)
 }
 
 fn best_reef(world: World, temper: Temper) -> ReefId {

@@ -8,13 +8,18 @@ import ./world { World }
 // The head goes to see anyone who hasn't been put in her place for this many ticks.
 const overdue = fish.long_enough * 2 / 5
 
+// In a large group he may not get round in time, so after this many she goes to find him.
+const long_overdue = fish.long_enough * 3 / 5
+
 pub fn live_on(edit world: World, reef: Reef) {
   travel.recall_heir(edit world, reef.id)
   present = world.present_at(reef.id)
   for place, one in present {
+    if world.wrasses[one.id].errand != :grazing { continue }
     if place == 0 and most_overdue(present[1..]) is some(junior) {
-      goal = world.wrasses[junior].body.at
-      world.wrasses[one.id].body.aim(goal, dash)
+      swim_up_to(edit world, one.id, junior)
+    } else if place > 0 and one.unchallenged > long_overdue {
+      swim_up_to(edit world, one.id, present[0].id)
     } else if is_ready_to_scout(world, one, reef.id) {
       set_out(edit world, one.id, reef.id, present[..place])
     } else {
@@ -34,8 +39,7 @@ fn is_ready_to_scout(world: World, one: Fish, reef: ReefId) -> Bool {
 // Before she goes, she sizes up any of her seniors whom she hasn't met lately.
 fn set_out(edit world: World, id: FishId, home: ReefId, seniors: [Fish]) {
   if seniors.first_where(senior => not world.wrasses[id].rivals.has(senior.id)) is some(senior) {
-    goal = world.wrasses[senior.id].body.at
-    return world.wrasses[id].body.aim(goal, dash)
+    return swim_up_to(edit world, id, senior.id)
   }
 
   target = world.wrasses[id].urge?.reef else world.random_neighbor(home)
@@ -44,6 +48,11 @@ fn set_out(edit world: World, id: FishId, home: ReefId, seniors: [Fish]) {
 
 fn most_overdue(juniors: [Fish]) -> FishId? {
   juniors.filter(one => one.unchallenged > overdue).max_by(one => one.unchallenged)?.id
+}
+
+fn swim_up_to(edit world: World, id: FishId, other: FishId) {
+  goal = world.wrasses[other].body.at
+  world.wrasses[id].body.aim(goal, dash)
 }
 
 fn graze(edit world: World, id: FishId, reef: Reef) {

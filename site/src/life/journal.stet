@@ -14,6 +14,8 @@ pub type News =
   | driven_off(who: FishId, by: FishId, reef: ReefId)
   | netted(who: FishId, from: ReefId?)
   | released(who: FishId, on: ReefId?)
+  | hatched(who: FishId)
+  | departed(who: FishId, from: ReefId?)
   | planted(ReefId)
   | enriched(ReefId)
 

@@ -5,6 +5,7 @@ import ../rules/choice { Prospect }
 import ../rules/fish { Fish, FishId, ReefId, ticks_per_second }
 import ./body { cruise, dash, dawdle }
 import ./cascade
+import ./generations
 import ./journal { Known }
 import ./lagoon { Reef }
 import ./meetings { meeting_distance }
@@ -21,6 +22,8 @@ pub fn carry_on(edit world: World, id: FishId) {
     :visiting(visit) => look_round(edit world, id, visit)
     :homing(reef) => go_home(edit world, id, reef)
     :wandering(goal) => wander(edit world, id, goal)
+    :spawning(peak) => generations.rush(edit world, id, peak)
+    :departing(gone_at) => generations.slip_away(edit world, id, gone_at)
   }
 }
 
@@ -107,11 +110,7 @@ fn end_scouting(edit world: World, id: FishId, home: Known, here: Known, moves: 
     world.wrasses[id].errand = :homing(home.reef)
   }
 
-  if urge is some(prompt) {
-    cascade.pass_on(edit world, id, home.reef, prompt, moves)
-  } else if moves {
-    cascade.stir(edit world, home.reef, :nature)
-  }
+  if urge is some(prompt) { cascade.pass_on(edit world, id, home.reef, prompt, moves) }
 }
 
 // A roving male moves in where there's no male, or a smaller one. He leaves a reef alone while one

@@ -8,6 +8,7 @@ import ../rules/fish { Fish, FishId, ReefId, ticks_per_second }
 import ../rules/society { Society }
 import ./cascade { Cause }
 import ./founding
+import ./generations { Egg, lifespan }
 import ./growth
 import ./home
 import ./journal { Journal, News }
@@ -23,6 +24,7 @@ pub data World {
   luck: Rng,
   society: Society = Society(),
   wrasses: Map<FishId, Wrasse> = Map(),
+  eggs: List<Egg> = [],
   journal: Journal = Journal(),
   net: Net = Net {},
   time: F64 = 0.0,
@@ -50,6 +52,7 @@ fn World.tick(edit self) {
   meetings.hold(edit self)
   @tick_society()
   growth.turn_seasons(edit self)
+  generations.pass(edit self)
   for reef in copy @lagoon.reefs { home.live_on(edit self, reef) }
   for id in @wrasses.keys() { travel.carry_on(edit self, id) }
 }
@@ -79,7 +82,8 @@ pub fn World.add_reef(edit self, at: Vec2, richness: Richness) -> ReefId {
 
 pub fn World.add_fish(edit self, size: Size, at: Vec2, temper: Temper) -> FishId {
   id = @society.arrive(size)
-  @wrasses[id] = Wrasse.new(at, temper)
+  @wrasses[id] =
+    Wrasse.new(at, temper, @now, @now + @luck.between(lifespan * 4 / 5, lifespan * 6 / 5))
   id
 }
 
@@ -95,7 +99,7 @@ pub fn World.settle(edit self, id: FishId, reef: ReefId) {
   wrasse.errand = :grazing
   wrasse.urge = none
   wrasse.morsel = @lagoon.reefs[reef].random_spot(edit @luck)
-  wrasse.next_trip_at = @now + @luck.between(40, 260) * ticks_per_second
+  wrasse.next_trip_at = @now + @luck.between(60, 360) * ticks_per_second
 }
 
 pub fn World.random_neighbor(edit self, reef: ReefId) -> ReefId {
@@ -106,3 +110,6 @@ pub fn World.random_neighbor(edit self, reef: ReefId) -> ReefId {
 pub fn World.present_at(self, reef: ReefId) -> List<Fish> {
   @society.queue(reef).filter(one => one.place is :home(_))
 }
+
+// The time in ticks, with a fraction, for things that fade smoothly.
+pub fn World.clock(self) -> F32 { F32(@time * F64(ticks_per_second)) }

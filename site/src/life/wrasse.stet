@@ -10,7 +10,14 @@ import ./journal { Known }
 // gets there.
 pub data Visit { reef: ReefId, fallback: Known? = none, met: List<FishId> = [], ticks: Int = 0 }
 
-pub type Errand = grazing | visiting(Visit) | homing(ReefId) | wandering(to: Vec2) | held
+pub type Errand =
+  | grazing
+  | visiting(Visit)
+  | homing(ReefId)
+  | wandering(to: Vec2)
+  | held
+  | spawning(peak: Vec2)
+  | departing(gone_at: Int)
 
 // `morsel` is where she means to take her next bite, and `next_trip_at` is the tick when she'll
 // next feel like scouting. Until `rests_until`, no stir will move her. `cause` is why she has no
@@ -19,6 +26,8 @@ pub data Wrasse {
   body: Body,
   temper: Temper,
   morsel: Vec2,
+  born_at: Int,
+  departs_at: Int,
   rivals: Rivals = Rivals(),
   errand: Errand = :grazing,
   next_trip_at: Int = 0,
@@ -27,8 +36,8 @@ pub data Wrasse {
   cause: Cause = :nature,
 }
 
-pub fn Wrasse.new(at: Vec2, temper: Temper) -> Wrasse {
-  Wrasse { body: Body.new(at), temper, morsel: at }
+pub fn Wrasse.new(at: Vec2, temper: Temper, born_at: Int, departs_at: Int) -> Wrasse {
+  Wrasse { body: Body.new(at), temper, morsel: at, born_at, departs_at }
 }
 
 // From nose to tail, in the lagoon's units.
