@@ -115,9 +115,10 @@ fn point_at(tab: BrowserTab, at: Vec2) {
 // Lets time pass without drawing, which is slow in a test, and then draws again.
 fn skip(tab: BrowserTab, time: Duration) {
   tab.set_gpu_drawing(false)
+  tab.set_frame_rate(5)
   wait(time)
   tab.set_gpu_drawing(true)
-  wait(35ms)
+  wait(200ms)
 }
 
 fn is_wood(color: TestColor) -> Bool { color.r > 170 and color.r > color.g > color.b }

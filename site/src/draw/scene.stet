@@ -7,6 +7,8 @@ import ../life/world { World }
 import ./figure { Figure }
 import ./garden
 import ./hoop { Hoop }
+import ./mark { Mark }
+import ./signs
 import ./water { Water }
 
 pub fn draw(world: World, camera: Camera2d, canvas: HTMLCanvasElement) {
@@ -36,7 +38,9 @@ pub fn draw(world: World, camera: Camera2d, canvas: HTMLCanvasElement) {
       sea.seen_through(pixel.sample(seabed, pixel.uv + sea.sway(at) / camera.size).rgb(), at)
     })
 
+    draw_marks(edit pass, signs.under_fish(world), sea)
     draw_fish(edit pass, figures, sea)
+    draw_marks(edit pass, signs.over_fish(world), sea)
     pass.draw_quads(
       gpu.Buffer.of([Hoop.of(world.net)]),
       :alpha,
@@ -76,4 +80,13 @@ fn draw_fish(edit pass: RenderPass, figures: gpu.Buffer<Figure>, sea: Water) {
     (pixel, one) => one.aura_at(pixel.position_2d(), sea),
   )
   pass.draw_quads(figures, :alpha, one => one.quad(), (pixel, one) => one.color_at(pixel.uv, sea))
+}
+
+fn draw_marks(edit pass: RenderPass, marks: [Mark], sea: Water) {
+  pass.draw_quads(
+    gpu.Buffer.of(marks),
+    :alpha,
+    one => one.quad,
+    (pixel, one) => one.color_at(pixel.uv, sea),
+  )
 }

@@ -1,0 +1,31 @@
+import ../life/net
+import ../life/trials { line_at, run, run_until }
+
+fn is_gold_arrow(one: Mark) -> Bool { one.form == :arrow and one.color.rgb() == gold }
+
+test "a transfer that the viewer set off leaves gold arrows that point the way she went" {
+  var world = World.new()
+  expect not under_fish(world).any(is_gold_arrow)
+  net.scoop(edit world, line_at(world, 0)[0])
+  expect run_until(edit world, 60, later => under_fish(later).any(is_gold_arrow))
+
+  entry = world.journal.entries.first_where(
+    one => one.cause == :viewer and one.news is :transferred(_, _, _)
+  )
+  some(:transferred(_, from, to)) = entry?.news else panic("nobody moved")
+  (start, end) = (world.lagoon.reefs[from.reef].at, world.lagoon.reefs[to.reef].at)
+  for arrow in under_fish(world).filter(is_gold_arrow) {
+    expect arrow.quad.across.dot(end - start) > 0
+    expect (arrow.quad.center - start.mix(end, 0.5)).length() < (end - start).length() * 0.6
+  }
+}
+
+test "a ring closes round the largest female while her male is away" {
+  var world = World.new()
+  [male, heir, ..] = line_at(world, 0) else panic("the group is too small")
+  expect not over_fish(world).any(one => one.form == :ring)
+  net.scoop(edit world, male)
+  run(edit world, 4)
+  [ring] = over_fish(world).filter(one => one.form == :ring) else panic("there should be one ring")
+  expect ring.quad.center == world.wrasses[heir].body.at and 0.49 < ring.sweep < 0.53
+}
