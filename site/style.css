@@ -22,3 +22,38 @@ canvas { position: fixed; inset: 0; width: 100%; height: 100%; touch-action: non
 .toolbar .segmented { background: none; border: none; }
 .toolbar button { color: var(--faint); }
 .toolbar button[aria-pressed="true"] { color: #04283f; background: #bff3f7; }
+
+.heading, .tag, .journal { position: fixed; pointer-events: none; text-shadow: 0 1px 3px #021c33, 0 0 10px rgb(2 28 51 / 0.7); }
+.heading { top: 14px; left: 20px; z-index: 1; }
+.heading h1 { margin: 0; font: italic 500 clamp(1.2rem, 2.1vw, 1.9rem) / 1.2 var(--font-heading); letter-spacing: 0; }
+.census { display: flex; gap: 14px; margin: 4px 0 0; padding: 0; list-style: none; font-size: 0.82rem; color: #d3eef4; }
+.census li { display: flex; align-items: center; gap: 5px; margin: 0; }
+
+.bead { display: block; flex: none; width: 10px; aspect-ratio: 1; border-radius: 50%; }
+.bead.female { background: #ffd52e; }
+.bead.changing { background: conic-gradient(#f44, #fd3, #3e6, #3df, #85f, #f4b, #f44); }
+.bead.male { background: linear-gradient(90deg, #4a62ff 42%, white 42% 56%, #25e08a 56%); }
+.bead.away { opacity: 0.35; }
+
+.tag { translate: -50%; display: grid; justify-items: center; gap: 2px; white-space: nowrap; font-size: 0.78rem; line-height: 1.2; }
+.tag small { color: #ffc2d4; font-size: 0.9em; }
+.queue { display: flex; align-items: center; gap: 2px; padding: 3px 6px; border-radius: 9px; background: rgb(3 26 48 / 0.5); }
+.queue:empty { display: none; }
+
+.journal { left: 20px; bottom: 16px; max-width: calc(50vw - 220px); font-size: 0.82rem; line-height: 1.35; }
+.journal ol { margin: 0; padding: 0; list-style: none; }
+.journal li { margin: 0; color: #d3eef4; animation: appear 0.6s; }
+.journal li.yours, .tally { color: var(--gold); }
+.journal li:nth-last-child(3) { opacity: 0.85; }
+.journal li:nth-last-child(4) { opacity: 0.7; }
+.journal li:nth-last-child(5) { opacity: 0.5; }
+.tally { margin: 6px 0 0; font-weight: 600; }
+@keyframes appear { from { opacity: 0; } }
+
+/* A narrow window has no room beside the toolbar, so a shorter journal goes above it. */
+@media (max-width: 900px), (max-height: 500px) {
+  .journal { left: 12px; bottom: 66px; max-width: calc(100vw - 24px); font-size: 0.75rem; }
+  .journal li:nth-last-child(n + 3) { display: none; }
+  .tag { font-size: 0.62rem; }
+  .queue { zoom: 0.7; }
+}

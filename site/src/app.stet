@@ -6,6 +6,7 @@ import shading { Vec2, vec2 }
 import widgets/toasts
 import ./page/controls { Toolbar }
 import ./page/hands
+import ./page/panels { Heading, Journal, Tags }
 import ./page/session
 
 // A hidden tab gets no frames, so no more seconds than this are made up when it comes back.
@@ -62,8 +63,14 @@ view Page() {
       on.pointercancel={hands.cancel(event)}
       on.wheel.prevent={hands.turn_wheel(event)}
     ></canvas>
-    <Toolbar/>
+    <Heading/>
+    if @has_gpu == false {
+      <p class="notice panel">"This page needs WebGPU."</p>
+    } else {
+      <Tags/>
+      <Journal/>
+      <Toolbar/>
+    }
     <toasts.ToastList/>
-    if @has_gpu == false { <p class="notice panel">"This page needs WebGPU."</p> }
   </main>
 }

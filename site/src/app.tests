@@ -1,5 +1,6 @@
 import shading { Vec2, vec2 }
 import test_tabs { BrowserTab, TestColor, css, open_blank_tab, open_tab, wait }
+import ./life/lagoon { Reef }
 import ./life/world { World }
 import ./life/wrasse
 import ./rules/fish { Fish }
@@ -154,4 +155,51 @@ test "holding the coral tool on open sand grows a reef there" {
   tab.pointer_up()
   skip(tab, 1s)
   expect count_around(tab, 100.0, 480.0, 45.0, is_coral) > 10
+}
+
+test "the page counts the fish, and labels each reef with its coral and its queue" {
+  set_time_limit(120s)
+  (tab, world) = (open_lagoon(), World.new())
+  expect tab.texts(css(".census li")) == ["38 females", "1 changing", "6 males"]
+  expect tab.texts(css(".tag .name"))[..2] == ["Fan Garden coral 9", "Staghorn Rise coral 7"]
+  expect tab.count(css(".tag .bead")) == 45 and tab.count(css(".tag .bead.male:first-child")) == 6
+
+  for reef in 0..7 {
+    expect tab.count(css(".tag:nth-of-type({reef + 1}) .bead")) == world.society.members(reef).size
+  }
+
+  box = tab.bounding_box(css(".tag", showing: "Brain Rock"))
+  expect (box.x + box.width / 2.0 - 134.0).abs() < 2.0 and 280.0 < box.y < 330.0
+}
+
+fn is_gold(color: TestColor) -> Bool { color.r > 190 and color.r > color.g > color.b + 40 }
+
+// Looks along the middle of the arc between two reefs, for longer than the gap between arrows.
+fn has_trail(tab: BrowserTab, from: Reef, to: Reef) -> Bool {
+  span = to.middle() - from.middle()
+  middle = from.middle() + span * 0.5 + span.perpendicular() * 0.1125
+  List
+    .filled_by(16, k => middle + span.normalize_or_zero() * (F32(k) * 0.25 - 2))
+    .any(at => is_gold(color_in_lagoon(tab, at)))
+}
+
+test "moving one male sets off a change and transfers, which the page tells of and draws" {
+  set_time_limit(240s)
+  (tab, world) = (open_lagoon(), World.new())
+  tab.set_gpu_drawing(false)
+  point_at(tab, world.wrasses[0].body.at)
+  tab.pointer_down()
+  point_at(tab, world.lagoon.reefs[5].at)
+  tab.pointer_up()
+  tab.set_frame_rate(5)
+  wait(400ms)
+  expect tab.texts(css(".journal li.yours"))[..2]
+    == ["You netted Juno at Fan Garden.", "You let Juno go at Brain Rock."]
+  expect tab.texts(css(".tally")) == ["In the wake of your move: 0 transfers, 0 changes"]
+
+  skip(tab, 25s)
+  expect tab.texts(css(".tally")) == ["In the wake of your move: 3 transfers, 1 change"]
+  expect tab.is_visible("Sage moved to Anemone Bank, for a shorter wait.")
+  (garden, bank, rise) = (world.lagoon.reefs[0], world.lagoon.reefs[3], world.lagoon.reefs[1])
+  expect has_trail(tab, garden, bank) and not has_trail(tab, garden, rise)
 }

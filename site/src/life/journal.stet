@@ -22,13 +22,18 @@ pub type News =
 // `at` is a tick.
 pub data Entry { number: Int, at: Int, news: News, cause: Cause }
 
+// The transfers and changes of sex that go back to the viewer, since their latest move.
+pub data Tally { transfers: Int = 0, changes: Int = 0 }
+
 const entries_kept = 24
 
-pub type Journal { pub readonly entries: List<Entry> = [] }
+pub type Journal { pub readonly entries: List<Entry> = [], pub readonly tally: Tally? = none }
 
 pub fn Journal.new() -> Journal { Journal {} }
 
 pub fn Journal.record(edit self, now: Int, news: News, cause: Cause) {
+  if cause == :viewer { @count(news) }
+
   // One long press enriches a reef many times over, which is only news once.
   if news is :enriched(reef) and @entries.last() is some(last) {
     if last.news == news or last.news == :planted(reef) { return }
@@ -37,4 +42,12 @@ pub fn Journal.record(edit self, now: Int, news: News, cause: Cause) {
   number = (@entries.last()?.number else 0) + 1
   @entries.push(Entry { number, at: now, news, cause })
   if @entries.size > entries_kept { _ = @entries.remove(0) }
+}
+
+fn Journal.count(edit self, news: News) {
+  if news is :netted(_, _) | :planted(_) | :enriched(_) { @tally = Tally {} }
+  if edit @tally is some(tally) {
+    if news is :transferred(_, _, _) { tally.transfers += 1 }
+    if news is :began_changing(_, _) { tally.changes += 1 }
+  }
 }

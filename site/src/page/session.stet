@@ -8,6 +8,7 @@ import ../life/net
 import ../life/world { World }
 import ../rules/fish { FishId }
 import ./lens { Lens }
+import ./report { Report }
 
 const step_seconds = 1.0 / 60.0
 
@@ -15,11 +16,20 @@ const step_seconds = 1.0 / 60.0
 var world = World.new()
 var unspent = step_seconds / 4.0
 
+pub var report = Report {}
 pub var lens = Lens.new(vec2(1, 1), vec2(1, 1))
 
 pub fn begin(window: Vec2) {
   @world = World.new(is_tall: window.y > window.x)
   @lens = Lens.new(@world.lagoon.size, window)
+  @report = Report.of(@world)
+}
+
+task keep_reporting {
+  loop {
+    await sleep(200ms)
+    @report = Report.of(@world)
+  }
 }
 
 // Steps are all the same length, so the world runs the same way on any screen.
@@ -35,7 +45,7 @@ pub fn advance(seconds: F64) {
 }
 
 pub fn draw(canvas: HTMLCanvasElement, window: Vec2) {
-  @lens.window = window
+  if @lens.window != window { @lens.window = window }
   scene.draw(@world, @lens.camera(), canvas)
 }
 

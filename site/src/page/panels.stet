@@ -1,0 +1,47 @@
+// The words that float over the lagoon.
+import ./report { Tag }
+import ./session
+
+pub view Heading() {
+  <header class="heading">
+    <h1>"Changing Colors on the Reef"</h1>
+    <ul class="census">
+      <li><i class="bead female"></i>{session.report.females.with_noun("female", "females")}</li>
+      <li><i class="bead changing"></i>"{session.report.changing} changing"</li>
+      <li><i class="bead male"></i>{session.report.males.with_noun("male", "males")}</li>
+    </ul>
+  </header>
+}
+
+pub view Tags() {
+  for tag in session.report.tags { <ReefTag tag={tag}/> }
+}
+
+// A reef's name and richness, and its queue from the head down.
+view ReefTag(tag: Tag) {
+  live point = session.lens.point_of(tag.at)
+
+  <div
+    class="tag"
+    style.left="{@point.x.to_int_clamped()}px"
+    style.top="{@point.y.to_int_clamped()}px"
+  >
+    <span class="name">{tag.name}" "<small>"coral {tag.richness}"</small></span>
+    <span class="queue" role="img" aria-label="{tag.beads.size} fish">
+      for bead in tag.beads {
+        <i class="bead {bead.sex}" class.away={bead.is_away} style.width="{bead.width}px"></i>
+      }
+    </span>
+  </div>
+}
+
+pub view Journal() {
+  <section class="journal" aria-label="What has happened">
+    <ol>
+      for line in session.report.lines { <li class.yours={line.is_viewers}>{line.text}</li> }
+    </ol>
+    <p class="tally" role="status">
+      {session.report.tally else "Drag a blue-headed male to another reef, and see what follows."}
+    </p>
+  </section>
+}

@@ -1,0 +1,52 @@
+// Puts the lagoon's doings into words.
+import ../life/journal { Known, News }
+import ../life/world { World }
+import ../rules/fish { FishId, ReefId }
+
+const roll = """
+  Juno Pip Marlo Sunny Remy Kai Indigo Wren Nori Saffron Cove Dory Ziggy Bo Lark Mango Quill Rio
+  Sage Tam Umi Vesper Ash Billie Cleo Dune Echo Fig Gale Haze Io Jude Kit Lumi Miso Nova Olive Pax
+  Quince River Sol Teal Uma Val Wynn Yuzu Zest Arlo Basil Cricket Dot Ember Finn Gem Honey Isa Jet
+  Kiwi Lou Moss Nell Opal Pepper Rue Skye Tansy Vale Willow Yarrow Zuri Alba Briar Clem Dew Elm Fable
+  Ginger Hollis Ivy Jules Koa Lemon Maple Nico Ocean Poppy Robin Sorrel Toffee Winnie
+  """
+
+const names: List<Text> = roll.words().list().map(word => "{word}")
+
+// Names are handed down, so the second to bear one is "Juno 2".
+pub fn name_of(id: FishId) -> Text {
+  name = names[id % names.size]
+  if id < names.size { name } else { "{name} {id / names.size + 1}" }
+}
+
+pub fn reef_name(world: World, reef: ReefId) -> Text { world.lagoon.reefs[reef].style().name }
+
+pub fn headline(world: World, news: News) -> Text {
+  match news {
+    :transferred(who, from, to) =>
+      "{name_of(who)} moved to {reef_name(world, to.reef)}, for {reason(from, to)}."
+    :settled(who, reef) => "{name_of(who)} settled at {reef_name(world, reef)}."
+    :began_changing(who, reef) => "{name_of(who)} began to change at {reef_name(world, reef)}."
+    :became_male(who) => "{name_of(who)} is now a male."
+    :driven_off(who, by, reef) =>
+      "{name_of(by)} drove {name_of(who)} from {reef_name(world, reef)}."
+    :netted(who, some(reef)) => "You netted {name_of(who)} at {reef_name(world, reef)}."
+    :netted(who, none) => "You netted {name_of(who)}."
+    :released(who, some(reef)) => "You let {name_of(who)} go at {reef_name(world, reef)}."
+    :released(who, none) => "You let {name_of(who)} go over the sand."
+    :hatched(who) => "{name_of(who)} hatched."
+    :departed(who, some(reef)) => "Old {name_of(who)} slipped away from {reef_name(world, reef)}."
+    :departed(who, none) => "Old {name_of(who)} slipped away."
+    :planted(reef) => "You planted {reef_name(world, reef)}."
+    :enriched(reef) => "You enriched {reef_name(world, reef)}."
+  }
+}
+
+fn reason(from: Known, to: Known) -> Str {
+  if to.prospect.richness <= from.prospect.richness { return "a shorter wait" }
+  if to.prospect.rivals < from.prospect.rivals {
+    "richer coral and a shorter wait"
+  } else {
+    "richer coral"
+  }
+}
