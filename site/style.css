@@ -50,10 +50,22 @@ canvas { position: fixed; inset: 0; width: 100%; height: 100%; touch-action: non
 .tally { margin: 6px 0 0; font-weight: 600; }
 @keyframes appear { from { opacity: 0; } }
 
+canvas.over-fish { cursor: grab; }
+canvas.coral { cursor: cell; }
+
+.profile { top: 14px; right: 14px; z-index: 2; width: 260px; padding: 10px 14px 12px; font-size: 0.82rem; line-height: 1.35; pointer-events: none; }
+.profile h2 { display: flex; align-items: baseline; gap: 7px; margin: 0; font-size: 1.15rem; }
+.profile small { font: 0.75rem var(--font-sans); color: var(--faint); }
+.profile p { margin: 2px 0 0; color: var(--faint); }
+.profile .standing { color: white; }
+.profile label { gap: 4px; margin-top: 6px; font-size: 0.75rem; font-weight: 400; color: white; }
+.profile progress { width: 100%; height: 5px; }
+
 /* A narrow window has no room beside the toolbar, so a shorter journal goes above it. */
 @media (max-width: 900px), (max-height: 500px) {
   .journal { left: 12px; bottom: 66px; max-width: calc(100vw - 24px); font-size: 0.75rem; }
   .journal li:nth-last-child(n + 3) { display: none; }
+  .profile { top: 8px; right: 8px; width: min(100vw - 16px, 380px); background: #062440; }
   .tag { font-size: 0.62rem; }
   .queue { zoom: 0.7; }
 }

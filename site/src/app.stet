@@ -6,7 +6,7 @@ import shading { Vec2, vec2 }
 import widgets/toasts
 import ./page/controls { Toolbar }
 import ./page/hands
-import ./page/panels { Heading, Journal, Tags }
+import ./page/panels { Card, Heading, Journal, Tags }
 import ./page/session
 
 // A hidden tab gets no frames, so no more seconds than this are made up when it comes back.
@@ -56,11 +56,14 @@ view Page() {
     <canvas
       role="img"
       aria-label="A lagoon, where groups of wrasses live on patches of coral."
+      class={hands.tool.name}
+      class.over-fish={session.is_over_fish}
       on.mount={@screen = element}
       on.pointerdown={hands.press(event)}
       on.pointermove={hands.move(event)}
       on.pointerup={hands.lift(event)}
       on.pointercancel={hands.cancel(event)}
+      on.pointerleave={hands.leave()}
       on.wheel.prevent={hands.turn_wheel(event)}
     ></canvas>
     <Heading/>
@@ -69,6 +72,7 @@ view Page() {
     } else {
       <Tags/>
       <Journal/>
+      <Card/>
       <Toolbar/>
     }
     <toasts.ToastList/>

@@ -203,3 +203,21 @@ test "moving one male sets off a change and transfers, which the page tells of a
   (garden, bank, rise) = (world.lagoon.reefs[0], world.lagoon.reefs[3], world.lagoon.reefs[1])
   expect has_trail(tab, garden, bank) and not has_trail(tab, garden, rise)
 }
+
+test "a tap on a fish shows its card without netting it, and a tap on sand puts the card away" {
+  set_time_limit(120s)
+  (tab, world) = (open_lagoon(), World.new())
+  tab.set_gpu_drawing(false)
+  point_at(tab, world.wrasses[0].body.at)
+  tab.pointer_down()
+  tab.pointer_up()
+  point_at(tab, vec2(20, 98))
+  wait(400ms)
+  expect tab.has_text(css(".profile h2"), "Juno") and tab.has_text(css(".profile h2"), "male, 15.")
+  expect tab.texts(css(".profile .standing")) == ["Head of Fan Garden"]
+  expect tab.count(css(".journal li.yours")) == 0
+
+  tab.pointer_down()
+  tab.pointer_up()
+  expect tab.count(css(".profile")) == 0
+}

@@ -4,6 +4,7 @@ import gpu
 import graphics { Frame, RenderPass }
 import shading { Camera2d, black, transparent }
 import ../life/world { World }
+import ./cursor { Cursor }
 import ./figure { Figure }
 import ./garden
 import ./hoop { Hoop }
@@ -11,7 +12,7 @@ import ./mark { Mark }
 import ./signs
 import ./water { Water }
 
-pub fn draw(world: World, camera: Camera2d, canvas: HTMLCanvasElement) {
+pub fn draw(world: World, cursor: Cursor, camera: Camera2d, canvas: HTMLCanvasElement) {
   var frame = Frame.new(canvas)
   sea = Water {
     time: F32(world.time),
@@ -38,7 +39,7 @@ pub fn draw(world: World, camera: Camera2d, canvas: HTMLCanvasElement) {
       sea.seen_through(pixel.sample(seabed, pixel.uv + sea.sway(at) / camera.size).rgb(), at)
     })
 
-    draw_marks(edit pass, signs.under_fish(world), sea)
+    draw_marks(edit pass, signs.under_fish(world) + cursor.marks(world), sea)
     draw_fish(edit pass, figures, sea)
     draw_marks(edit pass, signs.over_fish(world), sea)
     pass.draw_quads(

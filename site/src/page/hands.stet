@@ -9,7 +9,10 @@ pub type Tool = net | coral
 
 pub var tool = Tool.net
 
-pub fn choose(next: Tool) { @tool = next }
+pub fn choose(next: Tool) {
+  @tool = next
+  leave()
+}
 
 // What the press that's under way is doing. A touch only becomes netting once it has moved or been
 // held for a moment, so that a tap can pick out a fish without disturbing her.
@@ -31,6 +34,7 @@ pub fn press(event: PointerEvent) {
     keep_tending()
   } else if session.fish_at(point_of(event)) is some(id) {
     @grip = :touching(id)
+    session.pick(id)
     net_after_a_moment()
   }
 }
@@ -59,6 +63,7 @@ fn close_net() {
 }
 
 pub fn move(event: PointerEvent) {
+  if @pointers.count() == 0 { return hover(point_of(event)) }
   motion = @pointers.move(event) else return
   match @grip {
     :free => session.move_lens(motion)
@@ -70,8 +75,19 @@ pub fn move(event: PointerEvent) {
   }
 }
 
+fn hover(point: Vec2) {
+  if @tool == :net {
+    session.hover(session.fish_at(point), none)
+  } else {
+    session.hover(none, point)
+  }
+}
+
+pub fn leave() { session.hover(none, none) }
+
 pub fn lift(event: PointerEvent) {
-  @pointers.lift(event)
+  is_tap = @pointers.lift(event)
+  if is_tap and @grip == :free { session.pick(none) }
   let_go()
 }
 

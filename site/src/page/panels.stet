@@ -45,3 +45,16 @@ pub view Journal() {
     </p>
   </section>
 }
+
+pub view Card() {
+  if session.profile is some(profile) {
+    <aside class="profile panel" aria-label="About this fish">
+      <h2><i class="bead {profile.sex}"></i>{profile.name}<small>{profile.about}</small></h2>
+      <p class="standing">{profile.standing}</p>
+      <p>{profile.doing}</p>
+      if profile.gauge is some(gauge) {
+        <label>{gauge.label}<progress value={gauge.share}></progress></label>
+      }
+    </aside>
+  }
+}

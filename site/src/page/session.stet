@@ -2,12 +2,14 @@
 import browser
 import shading { Vec2, vec2 }
 import extra/gestures { Motion }
+import ../draw/cursor { Cursor }
 import ../draw/scene
 import ../life/growth
 import ../life/net
 import ../life/world { World }
 import ../rules/fish { FishId }
 import ./lens { Lens }
+import ./profile { Profile }
 import ./report { Report }
 
 const step_seconds = 1.0 / 60.0
@@ -17,18 +19,33 @@ var world = World.new()
 var unspent = step_seconds / 4.0
 
 pub var report = Report {}
+pub var profile: Profile? = none
+
+// The card is about the fish that was last touched, or else the one under the pointer.
+var picked: FishId? = none
+var hovered: FishId? = none
+var planting_at: Vec2? = none
+
+pub live is_over_fish = @hovered is not none
 pub var lens = Lens.new(vec2(1, 1), vec2(1, 1))
 
 pub fn begin(window: Vec2) {
   @world = World.new(is_tall: window.y > window.x)
   @lens = Lens.new(@world.lagoon.size, window)
+  (@picked, @hovered) = (none, none)
+  refresh()
+}
+
+fn refresh() {
   @report = Report.of(@world)
+  @profile = if (@picked else @hovered) is some(id) { Profile.of(@world, id) } else { none }
+  if @profile is none { @picked = none }
 }
 
 task keep_reporting {
   loop {
     await sleep(200ms)
-    @report = Report.of(@world)
+    refresh()
   }
 }
 
@@ -46,7 +63,12 @@ pub fn advance(seconds: F64) {
 
 pub fn draw(canvas: HTMLCanvasElement, window: Vec2) {
   if @lens.window != window { @lens.window = window }
-  scene.draw(@world, @lens.camera(), canvas)
+  scene.draw(
+    @world,
+    Cursor { fish: @picked else @hovered, planting_at: @planting_at },
+    @lens.camera(),
+    canvas,
+  )
 }
 
 pub fn move_lens(motion: Motion) { @lens.follow(motion) }
@@ -56,6 +78,16 @@ pub fn move_lens(motion: Motion) { @lens.follow(motion) }
 // A fish is easy to catch, even when it's only a few pixels long.
 pub fn fish_at(point: Vec2) -> FishId? {
   net.fish_near(@world, @lens.place_under(point), max(5, 26 / @lens.scale()))
+}
+
+pub fn hover(fish: FishId?, planting_point: Vec2?) {
+  @hovered = fish
+  @planting_at = planting_point.map(point => @lens.place_under(point))
+}
+
+pub fn pick(id: FishId?) {
+  @picked = id
+  refresh()
 }
 
 pub fn scoop(id: FishId) { net.scoop(edit @world, id) }
