@@ -23,6 +23,9 @@ canvas { position: fixed; inset: 0; width: 100%; height: 100%; touch-action: non
 .toolbar button { color: var(--faint); }
 .toolbar button[aria-pressed="true"] { color: #04283f; background: #bff3f7; }
 
+.help { max-width: min(34rem, 100vw - 24px); background: #062440; }
+.help p { color: #d3eef4; }
+
 .heading, .tag, .journal { position: fixed; pointer-events: none; text-shadow: 0 1px 3px #021c33, 0 0 10px rgb(2 28 51 / 0.7); }
 .heading { top: 14px; left: 20px; z-index: 1; }
 .heading h1 { margin: 0; font: italic 500 clamp(1.2rem, 2.1vw, 1.9rem) / 1.2 var(--font-heading); letter-spacing: 0; }

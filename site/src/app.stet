@@ -4,6 +4,7 @@ import gpu
 import graphics
 import shading { Vec2, vec2 }
 import widgets/toasts
+import widgets/tooltips
 import ./page/controls { Toolbar }
 import ./page/hands
 import ./page/panels { Card, Heading, Journal, Tags }
@@ -52,7 +53,7 @@ task play {
 }
 
 view Page() {
-  <main class="dark">
+  <main class="dark" on.keydown={controls.press_key(event)}>
     <canvas
       role="img"
       aria-label="A lagoon, where groups of wrasses live on patches of coral."
@@ -76,5 +77,6 @@ view Page() {
       <Toolbar/>
     }
     <toasts.ToastList/>
+    <tooltips.Tooltips/>
   </main>
 }

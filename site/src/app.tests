@@ -42,7 +42,9 @@ fn count_around(tab: BrowserTab, x: F64, y: F64, reach: F64, passes: fn(TestColo
   count
 }
 
-fn is_coral(color: TestColor) -> Bool { color.r > color.g + 25 }
+// Coral is anything from lavender to orange. Sand has far less red, and a yellow fish far less
+// blue.
+fn is_coral(color: TestColor) -> Bool { color.r > color.g + 6 and color.b > color.g - 60 }
 
 test "a rich reef has far more coral than a poor one, and open sand has none" {
   set_time_limit(120s)
@@ -220,4 +222,46 @@ test "a tap on a fish shows its card without netting it, and a tap on sand puts 
   tab.pointer_down()
   tab.pointer_up()
   expect tab.count(css(".profile")) == 0
+}
+
+test "pausing holds the world still, and fast forward hurries it" {
+  set_time_limit(120s)
+  tab = open_lagoon()
+  tab.set_gpu_drawing(false)
+  tab.set_frame_rate(5)
+  tab.press("p")
+  wait(20s)
+  expect tab.attribute("Pause", "aria-pressed") == "true" and tab.is_visible("1 changing")
+
+  // The change that's under way at the start has 17 seconds to go.
+  tab.click("Fast forward")
+  wait(5s)
+  expect tab.is_visible("0 changing") and tab.is_visible("7 males")
+
+  tab.click("New lagoon")
+  expect tab.is_visible("6 males") and tab.count(css(".journal li")) == 0
+}
+
+test "the help opens and closes" {
+  set_time_limit(120s)
+  tab = open_lagoon()
+  tab.set_gpu_drawing(false)
+  tab.click("How it works")
+  expect tab.has_text(css("dialog"), "eight seconds")
+  tab.click("Back to the reef")
+  expect tab.count(css("dialog")) == 0
+}
+
+test "the world carries on where it was after the GPU has been lost" {
+  set_time_limit(120s)
+  tab = open_lagoon()
+  tab.set_gpu_drawing(false)
+  tab.click("Grow reef")
+  point_at(tab, vec2(20, 98))
+  tab.pointer_down()
+  tab.pointer_up()
+  tab.lose_gpu(missing_for: 1s)
+  skip(tab, 6s)
+  expect tab.count(css(".tag")) == 8
+  expect count_around(tab, 100.0, 480.0, 20.0, is_coral) > 2
 }

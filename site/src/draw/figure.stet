@@ -27,7 +27,7 @@ pub fn Figure.of(one: Fish, swimmer: Wrasse, now: F32) -> Figure {
   Figure {
     at: body.at,
     length: wrasse.length_of(one),
-    facing: max(abs(body.facing), 0.2).copysign(body.facing),
+    facing: max(abs(body.facing), 0.3).copysign(body.facing),
     tilt: vec2(abs(body.velocity.x) + 4, body.velocity.y * 0.8).normalize_or_zero(),
     stroke: body.stroke,
     change: wrasse.change_of(one),

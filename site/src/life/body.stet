@@ -38,5 +38,5 @@ pub fn Body.swim(edit self, seconds: F32) {
 
   // She doesn't turn round for a slight drift backward.
   side = if @velocity.x.abs() > 0.8 { @velocity.x } else { @facing }
-  @facing = mix(@facing, F32(1).copysign(side), min(seconds * 7, 1))
+  @facing = mix(@facing, F32(1).copysign(side), min(seconds * 9, 1))
 }

@@ -52,7 +52,10 @@ fn most_overdue(juniors: [Fish]) -> FishId? {
 
 fn swim_up_to(edit world: World, id: FishId, other: FishId) {
   goal = world.wrasses[other].body.at
-  world.wrasses[id].body.aim(goal, dash)
+
+  // A fish who is changing takes her time, and shows herself off.
+  is_changing = world.society.fish[id].sex is :changing(_)
+  world.wrasses[id].body.aim(goal, if is_changing { dawdle } else { dash })
 }
 
 fn graze(edit world: World, id: FishId, reef: Reef) {

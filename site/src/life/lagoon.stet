@@ -75,7 +75,7 @@ pub data Lagoon { size: Vec2, reefs: List<Reef> = [] }
 
 // A tall window gets a tall lagoon.
 pub fn Lagoon.new(is_tall: Bool) -> Lagoon {
-  Lagoon { size: if is_tall { vec2(104, 200) } else { vec2(192, 120) } }
+  Lagoon { size: if is_tall { vec2(104, 216) } else { vec2(192, 120) } }
 }
 
 // Somewhere that's clear of the edges.
@@ -115,5 +115,9 @@ pub const first_plots: [Plot; 7] = [
 ]
 
 pub fn Lagoon.place_of(self, plot: Plot) -> Vec2 {
-  if @size.x > @size.y { plot.place * @size } else { vec2(plot.place.y, plot.place.x) * @size }
+  if @size.x > @size.y {
+    plot.place * @size
+  } else {
+    vec2(plot.place.y, plot.place.x * 0.9 + 0.02) * @size
+  }
 }

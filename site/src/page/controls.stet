@@ -1,16 +1,104 @@
-// The bar of buttons along the bottom.
+// The bar of buttons along the bottom, their keys, and the help.
 import icons { Icon }
+import widgets/dialog
+import widgets/shortcuts { Command }
 import ./hands
+import ./session
+
+type Action = net | coral | pause | hurry | start_over | help
+
+const commands: List<Command<Action>> = [
+  Command { id: :net, label: "Net", keys: "n" },
+  Command { id: :coral, label: "Grow reef", keys: "g" },
+  Command { id: :pause, label: "Pause", keys: "p" },
+  Command { id: :hurry, label: "Fast forward", keys: "f" },
+  Command { id: :help, label: "How it works", keys: "?" },
+]
+
+var listener = shortcuts.Listener()
+var shows_help = false
+
+fn run(chosen: Action) {
+  match chosen {
+    :net => hands.choose(:net)
+    :coral => hands.choose(:coral)
+    :pause => session.toggle_pace(:paused)
+    :hurry => session.toggle_pace(:fast)
+    :start_over => session.begin(session.lens.window, seed: Random.below(1_000_000))
+    :help => @shows_help = true
+  }
+}
+
+pub fn press_key(event: KeyEvent) {
+  if @listener.press(event, commands) is some(chosen) {
+    run(chosen)
+  } else {
+    hands.press_key(event)
+  }
+}
 
 pub view Toolbar() {
   <footer class="toolbar panel">
     <div class="segmented" role="group" aria-label="Tool">
-      <button aria-pressed={hands.tool == :net} on.click={hands.choose(:net)}>
+      <button
+        aria-pressed={hands.tool == :net}
+        data-tip="Drag a fish to move it"
+        data-tip-keys="N"
+        on.click={run(:net)}
+      >
         <Icon name={icons.fish}/>"Net"
       </button>
-      <button aria-pressed={hands.tool == :coral} on.click={hands.choose(:coral)}>
+      <button
+        aria-pressed={hands.tool == :coral}
+        data-tip="Press and hold on sand or coral"
+        data-tip-keys="G"
+        on.click={run(:coral)}
+      >
         <Icon name={icons.sprout}/>"Grow reef"
       </button>
     </div>
+    <IconButton
+      label="Pause"
+      icon={icons.pause}
+      aria-pressed={session.pace == :paused}
+      on.click={run(:pause)}
+    />
+    <IconButton
+      label="Fast forward"
+      icon={icons.fast_forward}
+      aria-pressed={session.pace == :fast}
+      on.click={run(:hurry)}
+    />
+    <IconButton label="New lagoon" icon={icons.rotate_ccw} on.click={run(:start_over)}/>
+    <IconButton label="How it works" icon={icons.info} on.click={run(:help)}/>
   </footer>
+  if @shows_help { <Help/> }
+}
+
+view IconButton(label: Str, icon: icons.Drawing, ...button) {
+  <button class="ghost icon" aria-label={label} data-tip={label} ...><Icon name={icon}/></button>
+}
+
+view Help() {
+  <dialog.Dialog class="help" aria-label="How it works" on.close={@shows_help = false}>
+    <h2>"How it works"</h2>
+    <p>
+      "Every wrasse begins as a yellow female. Each reef's females queue by size behind one "
+      "blue-headed male, as the beads under it show. If one goes eight seconds without meeting him "
+      "or a larger female, she begins to change, and a rainbow passes over her."
+    </p>
+    <p>
+      "Rich coral makes a fish grow faster, but its queue is long. So females visit their "
+      "neighbors, count the rivals they meet, and move if they like their chances better. Gold "
+      "arrows mark the moves that go back to one of yours."
+    </p>
+    <p>
+      "Drag a fish to net it, or tap one to see what's on its mind. With Grow reef, press and hold "
+      "on sand or coral. Scroll or pinch to look closer."
+    </p>
+    <shortcuts.Sheet commands={commands}/>
+    <footer>
+      <button class="primary" on.click={@shows_help = false}>"Back to the reef"</button>
+    </footer>
+  </dialog.Dialog>
 }

@@ -104,3 +104,9 @@ fn let_go() {
 pub fn turn_wheel(event: PointerEvent) {
   session.move_lens(gestures.wheel(event, always_zooms: true))
 }
+
+// The arrows, + and - move the view.
+pub fn press_key(event: KeyEvent) {
+  window = session.lens.window
+  if gestures.key(event, F64(window.x), F64(window.y)) is some(motion) { session.move_lens(motion) }
+}

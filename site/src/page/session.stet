@@ -14,6 +14,14 @@ import ./report { Report }
 
 const step_seconds = 1.0 / 60.0
 
+pub table Pace | speed: F64 {
+  paused       | 0.0
+  normal       | 1.0
+  fast         | 4.0
+}
+
+pub var pace = Pace.normal
+
 // The world is all on the CPU, so it outlives the loss of the GPU.
 var world = World.new()
 var unspent = step_seconds / 4.0
@@ -29,8 +37,8 @@ var planting_at: Vec2? = none
 pub live is_over_fish = @hovered is not none
 pub var lens = Lens.new(vec2(1, 1), vec2(1, 1))
 
-pub fn begin(window: Vec2) {
-  @world = World.new(is_tall: window.y > window.x)
+pub fn begin(window: Vec2, seed: Int = 1) {
+  @world = World.new(seed, is_tall: window.y > window.x)
   @lens = Lens.new(@world.lagoon.size, window)
   (@picked, @hovered) = (none, none)
   refresh()
@@ -49,9 +57,13 @@ task keep_reporting {
   }
 }
 
+pub fn toggle_pace(chosen: Pace) {
+  @pace = if @pace == chosen { :normal } else { chosen }
+}
+
 // Steps are all the same length, so the world runs the same way on any screen.
 pub fn advance(seconds: F64) {
-  @unspent += seconds
+  @unspent += seconds * @pace.speed
   while @unspent >= step_seconds {
     @world.step(F32(step_seconds))
     @unspent -= step_seconds
