@@ -1,5 +1,6 @@
 import shading { Vec2, vec2 }
 import test_tabs { BrowserTab, TestColor, css, open_blank_tab, open_tab, wait }
+import ./draw/scenery
 import ./life/lagoon { Reef }
 import ./life/world { World }
 import ./life/wrasse
@@ -264,4 +265,22 @@ test "the world carries on where it was after the GPU has been lost" {
   skip(tab, 6s)
   expect tab.count(css(".tag")) == 8
   expect count_around(tab, 100.0, 480.0, 20.0, is_coral) > 2
+}
+
+fn is_grass(color: TestColor) -> Bool { color.g > color.b + 12 and color.r < 100 }
+
+test "seagrass grows between the reefs, and the manta's shadow crosses the floor" {
+  set_time_limit(120s)
+  tab = open_lagoon()
+  tufts = scenery.seagrass(World.new().lagoon)
+    .filter(tuft => 70 < tuft.base.x < 120 and 90 < tuft.base.y < 104)
+  for tuft in tufts.sorted_by(one => -one.height)[..3] {
+    row = List.filled_by(16, k => tuft.base + vec2(F32(k) * 0.2 - 1.6, tuft.height * -0.55))
+    expect row.any(at => is_grass(color_in_lagoon(tab, at)))
+  }
+
+  crossing = scenery.manta(World.new().lagoon, 31).center
+  before = color_in_lagoon(tab, crossing)
+  skip(tab, 30.8s)
+  expect color_in_lagoon(tab, crossing).b < before.b - 20
 }

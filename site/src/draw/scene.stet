@@ -9,6 +9,7 @@ import ./figure { Figure }
 import ./garden
 import ./hoop { Hoop }
 import ./mark { Mark }
+import ./scenery
 import ./signs
 import ./water { Water }
 
@@ -60,17 +61,30 @@ fn draw_seabed(edit pass: RenderPass, world: World, sea: Water) {
     (pixel, halo) => halo.color_at(pixel.position_2d()),
   )
   pass.draw_quads(
-    gpu.Buffer.of(garden.colonies(world.lagoon.reefs)),
+    gpu.Buffer.of(scenery.seagrass(world.lagoon)),
+    :alpha,
+    tuft => tuft.quad(),
+    (pixel, tuft) => tuft.color_at(pixel.position_2d(), sea),
+  )
+  pass.draw_quads(
+    gpu.Buffer.of(scenery.strays(world.lagoon) + garden.colonies(world.lagoon.reefs)),
     :alpha,
     colony => colony.quad(),
     (pixel, colony) => colony.color_at(pixel.position_2d(), sea),
   )
+  pass.draw_quads(
+    gpu.Buffer.of([scenery.manta(world.lagoon, sea.time)]),
+    :alpha,
+    quad => quad,
+    (pixel, _) => scenery.manta_shadow(pixel.uv, sea.time),
+  )
 }
 
-// Small fish go in front, so that none is hidden, and those who are changing go in front of all.
+// Small females go in front of large ones, males in front of them, and those who are changing in
+// front of all.
 fn figures_in(world: World) -> List<Figure> {
   figures = world.society.fish.map((id, one) => Figure.of(one, world.wrasses[id], world.clock()))
-  figures.sorted_by(one => (one.is_changing(), -one.length))
+  figures.sorted_by(one => (one.is_changing(), one.change, -one.length))
 }
 
 fn draw_fish(edit pass: RenderPass, figures: gpu.Buffer<Figure>, sea: Water) {
