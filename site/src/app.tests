@@ -284,3 +284,14 @@ test "seagrass grows between the reefs, and the manta's shadow crosses the floor
   skip(tab, 30.8s)
   expect color_in_lagoon(tab, crossing).b < before.b - 20
 }
+
+test "at night the sand is dark, but the coral glows" {
+  set_time_limit(240s)
+  tab = open_lagoon()
+  by_day = color_at(tab, 330.0, 300.0)
+  tab.set_gpu_drawing(false)
+  tab.click("Fast forward")
+  skip(tab, 42s)
+  expect color_at(tab, 330.0, 300.0).g < by_day.g * 2 / 3
+  expect count_around(tab, 480.0, 326.0, 60.0, color => is_coral(color) and color.r > 140) > 8
+}

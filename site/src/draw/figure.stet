@@ -73,7 +73,9 @@ pub fn Figure.color_at(self, uv: Vec2, sea: Water) -> Rgba? {
   color = ink
     .mix(@fin_color(point, sea.time), coverage(fins, pixel))
     .mix(@body_color(point, pixel, sea.time), coverage(body, pixel))
-  color.with_alpha(outline * @opacity * mix(0.85, 1, coverage(body, pixel)))
+  (color * white.mix(rgb(0.85, 0.85, 1), sea.night)).with_alpha(
+    outline * @opacity * mix(0.85, 1, coverage(body, pixel))
+  )
 }
 
 const ink = rgb(0.004, 0.01, 0.04)

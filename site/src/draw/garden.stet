@@ -1,11 +1,11 @@
 // Lays out what grows on each reef. The richer a reef is, the more colonies it has, and the larger
 // and brighter they are.
 import shading {
-  Quad, Rgba, Vec2, direction, mix, noise, random, rgb, saturate, smoothstep, srgb, vec2,
+  Quad, Rgb, Rgba, Vec2, direction, mix, noise, random, rgb, saturate, smoothstep, srgb, vec2,
 }
 import ../life/lagoon { Reef, Shape, slant }
 import ./colony { Colony }
-import ./water
+import ./water { Water }
 
 const rocks_per_reef = 11
 const colonies_per_reef = 34
@@ -62,18 +62,24 @@ fn coral(reef: Reef, k: Int) -> Colony {
   }
 }
 
-// Grazing fish keep a ring of sand bare and pale round each reef.
-pub data Halo { at: Vec2, radius: F32, strength: F32 }
+// Grazing fish keep a ring of sand bare and pale round each reef. At night it takes the reef's
+// `glow`.
+pub data Halo { at: Vec2, radius: F32, strength: F32, glow: Rgb }
 
 pub fn halo(reef: Reef) -> Halo {
-  Halo { at: reef.at + vec2(0, 2), radius: reef.radius() + 9, strength: saturate(reef.lushness) }
+  Halo {
+    at: reef.at + vec2(0, 2),
+    radius: reef.radius() + 9,
+    strength: saturate(reef.lushness),
+    glow: srgb(reef.style().color) * (0.08 + reef.lushness * 0.018),
+  }
 }
 
 pub fn Halo.quad(self) -> Quad { Quad.rectangle(@at, vec2(2, 2 * slant) * @radius, 0) }
 
-pub fn Halo.color_at(self, at: Vec2) -> Rgba {
+pub fn Halo.color_at(self, at: Vec2, sea: Water) -> Rgba {
   outward = water.on_floor(at - @at).length() / @radius + noise(at * 0.3) * 0.1
-  sand = rgb(0.06, 0.44, 0.47) * (0.9 + noise(at * 3) * 0.2)
+  sand = (rgb(0.06, 0.44, 0.47) + @glow * sea.night) * (0.9 + noise(at * 3) * 0.2)
   sand.mix(rgb(0.004, 0.05, 0.1), smoothstep(0.74, 0.42, outward))
     .with_alpha(smoothstep(1, 0.62, outward) * 0.8 * @strength)
 }

@@ -15,11 +15,7 @@ import ./water { Water }
 
 pub fn draw(world: World, cursor: Cursor, camera: Camera2d, canvas: HTMLCanvasElement) {
   var frame = Frame.new(canvas)
-  sea = Water {
-    time: F32(world.time),
-    pixel: camera.size.y / F32(frame.height),
-    lagoon_size: world.lagoon.size,
-  }
+  sea = Water.new(world.time, camera.size.y / F32(frame.height), world.lagoon.size)
 
   figures = gpu.Buffer.of(figures_in(world))
   seabed = frame.render_to_texture(frame.width, frame.height, transparent, (edit pass) => {
@@ -58,7 +54,7 @@ fn draw_seabed(edit pass: RenderPass, world: World, sea: Water) {
     gpu.Buffer.of(world.lagoon.reefs.map(garden.halo)),
     :alpha,
     halo => halo.quad(),
-    (pixel, halo) => halo.color_at(pixel.position_2d()),
+    (pixel, halo) => halo.color_at(pixel.position_2d(), sea),
   )
   pass.draw_quads(
     gpu.Buffer.of(scenery.seagrass(world.lagoon)),

@@ -1,11 +1,23 @@
 // The sand, and the water and light that everything is seen through.
+import math { tau }
 import shading {
   Rgb, Vec2, cos, direction, fract, mix, noise, rgb, saturate, sin, smoothstep, vec2,
 }
 import ../life/lagoon { slant }
 
-// What every shader needs to know. `pixel` is the size of one in the lagoon's units.
-pub data Water { time: F32, pixel: F32, lagoon_size: Vec2 }
+// What every shader needs to know. `pixel` is the size of one in the lagoon's units, and
+// `night` runs from 0.0 to 1.0.
+pub data Water { time: F32, pixel: F32, lagoon_size: Vec2, sunlight: Rgb, night: F32 }
+
+const day_seconds = 260.0
+
+// The world starts in the morning, and its nights are short.
+pub fn Water.new(time: F64, pixel: F32, lagoon_size: Vec2) -> Water {
+  sun_height = F32((time / day_seconds * tau + 0.7).sin())
+  (day, night) = (smoothstep(-0.35, 0.25, sun_height), smoothstep(-0.4, -0.8, sun_height))
+  sunlight = rgb(1.35, 0.52, 1.05).mix(rgb(1, 1, 1), day).mix(rgb(0.2, 0.13, 0.36), night)
+  Water { time: F32(time), pixel, lagoon_size, sunlight, night }
+}
 
 // How much of a pixel a shape covers, given the distance to its edge, which is negative inside it.
 pub fn coverage(distance: F32, pixel: F32) -> F32 { saturate(0.5 - distance / pixel) }
@@ -79,7 +91,15 @@ fn Water.beams(self, at: Vec2) -> F32 {
 // How something of this color on the floor looks from above.
 pub fn Water.seen_through(self, color: Rgb, at: Vec2) -> Rgb {
   depth = @depth(at)
-  lit = color * (0.85 + @caustics(at) * mix(1.1, 0.2, depth))
-  haze = rgb(0.002, 0.17, 0.32).mix(rgb(0.001, 0.025, 0.11), depth)
-  lit.mix(haze, mix(0.04, 0.97, depth * depth)) + rgb(0.05, 0.22, 0.24) * @beams(at)
+  caustics = @caustics(at) * mix(1.1, 0.2, depth)
+
+  // A low sun turns the beams and the caustics amber.
+  amber = rgb(0.36, 0.1, 0.03) * saturate(@sunlight.r - @sunlight.g - 0.07)
+
+  // Coral glows at night. It's the only thing on the floor with much red in it.
+  glow = color * rgb(1.1, 0.7, 1.3) * (smoothstep(0.05, 0.45, color.r) * @night)
+  lit = color * @sunlight * (0.85 + caustics) + amber * (caustics * caustics * 0.9) + glow
+  haze = rgb(0.002, 0.17, 0.32).mix(rgb(0.001, 0.025, 0.11), depth) * @sunlight
+  beams = (rgb(0.05, 0.22, 0.24) * @sunlight + amber * 2) * @beams(at)
+  lit.mix(haze, mix(0.04, 0.97, depth * depth)) + beams
 }
