@@ -43,14 +43,14 @@ canvas { position: fixed; inset: 0; width: 100%; height: 100%; touch-action: non
 .queue { display: flex; align-items: center; gap: 2px; padding: 3px 6px; border-radius: 9px; background: rgb(3 26 48 / 0.5); }
 .queue:empty { display: none; }
 
-.journal { left: 20px; bottom: 16px; max-width: calc(50vw - 220px); font-size: 0.82rem; line-height: 1.35; }
+.journal { left: 12px; bottom: 12px; max-width: calc(50vw - 190px); padding: 8px 12px; border-radius: 14px; background: rgb(3 26 48 / 0.62); text-shadow: none; font-size: 0.82rem; line-height: 1.35; }
 .journal ol { margin: 0; padding: 0; list-style: none; }
 .journal li { margin: 0; color: #d3eef4; animation: appear 0.6s; }
 .journal li.yours, .tally { color: var(--gold); }
 .journal li:nth-last-child(3) { opacity: 0.85; }
-.journal li:nth-last-child(4) { opacity: 0.7; }
-.journal li:nth-last-child(5) { opacity: 0.5; }
-.tally { margin: 6px 0 0; font-weight: 600; }
+.journal li:nth-last-child(4) { opacity: 0.6; }
+.tally { margin: 0; font-weight: 600; }
+.journal li:last-child { margin-bottom: 3px; }
 @keyframes appear { from { opacity: 0; } }
 
 canvas.over-fish { cursor: grab; }
@@ -66,8 +66,8 @@ canvas.coral { cursor: cell; }
 
 /* A narrow window has no room beside the toolbar, so a shorter journal goes above it. */
 @media (max-width: 900px), (max-height: 500px) {
-  .journal { left: 12px; bottom: 66px; max-width: calc(100vw - 24px); font-size: 0.75rem; }
-  .journal li:nth-last-child(n + 3) { display: none; }
+  .journal { left: 12px; bottom: 62px; max-width: calc(100vw - 24px); padding: 5px 10px; font-size: 0.75rem; }
+  .journal li:nth-last-child(n + 2) { display: none; }
   .profile { top: 8px; right: 8px; width: min(100vw - 16px, 380px); background: #062440; }
   .tag { font-size: 0.62rem; }
   .queue { zoom: 0.7; }

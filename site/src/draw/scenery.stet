@@ -86,8 +86,8 @@ pub fn Tuft.color_at(self, at: Vec2, sea: Water) -> Rgba {
   for blade in 0..4 {
     k = F32(blade) - 1.5
     along = point.y / (0.65 + fract(@seed * 7 + k * 0.37) * 0.35)
-    middle = k * 0.06 + (k * 0.2 + swell + @seed * 0.2 - 0.1) * point.y * point.y
-    edge = min(edge, abs(point.x - middle) - 0.055 * (1 - along.powi(3)))
+    middle = k * 0.035 + (k * 0.2 + swell + @seed * 0.2 - 0.1) * point.y * point.y
+    edge = min(edge, abs(point.x - middle) - 0.05 * (1 - along.powi(3)) * saturate(0.4 + along * 2))
   }
 
   green = rgb(0.012, 0.3, 0.2).mix(rgb(0.05, 0.38, 0.16), @seed)

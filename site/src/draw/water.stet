@@ -96,10 +96,11 @@ pub fn Water.seen_through(self, color: Rgb, at: Vec2) -> Rgb {
   // A low sun turns the beams and the caustics amber.
   amber = rgb(0.36, 0.1, 0.03) * saturate(@sunlight.r - @sunlight.g - 0.07)
 
-  // Coral glows at night. It's the only thing on the floor with much red in it.
-  glow = color * rgb(1.1, 0.7, 1.3) * (smoothstep(0.05, 0.45, color.r) * @night)
+  // Coral glows at night, and shows through haze. Nothing else on the floor has much red in it.
+  is_coral = smoothstep(0.05, 0.45, color.r)
+  glow = color * rgb(1.1, 0.7, 1.3) * (is_coral * @night)
   lit = color * @sunlight * (0.85 + caustics) + amber * (caustics * caustics * 0.9) + glow
   haze = rgb(0.002, 0.17, 0.32).mix(rgb(0.001, 0.025, 0.11), depth) * @sunlight
   beams = (rgb(0.05, 0.22, 0.24) * @sunlight + amber * 2) * @beams(at)
-  lit.mix(haze, mix(0.04, 0.97, depth * depth)) + beams
+  lit.mix(haze, mix(0.04, 0.97, depth * depth) * (1 - is_coral * 0.6)) + beams
 }

@@ -8,7 +8,7 @@ import ./lagoon
 
 // The least distance between two reefs, and from a reef to the lagoon's edge.
 const spacing: F32 = 31
-const margin = vec2(13, 14)
+const margin = vec2(16, 20)
 
 const seedling: Richness = 2
 

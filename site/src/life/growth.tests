@@ -1,6 +1,6 @@
 import ./trials { line_at, run }
 
-const open_sand = vec2(96, 104)
+const open_sand = vec2(96, 100)
 
 test "tending open sand plants a reef, and tending it again enriches that one, up to a limit" {
   var world = World.new()

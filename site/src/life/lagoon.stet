@@ -118,6 +118,6 @@ pub fn Lagoon.place_of(self, plot: Plot) -> Vec2 {
   if @size.x > @size.y {
     plot.place * @size
   } else {
-    vec2(plot.place.y, plot.place.x * 0.9 + 0.02) * @size
+    vec2(plot.place.y, plot.place.x * 0.86 + 0.03) * @size
   }
 }

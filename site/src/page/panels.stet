@@ -41,7 +41,7 @@ pub view Journal() {
       for line in session.report.lines { <li class.yours={line.is_viewers}>{line.text}</li> }
     </ol>
     <p class="tally" role="status">
-      {session.report.tally else "Drag a blue-headed male to another reef, and see what follows."}
+      {session.report.tally else "Drag a blue-headed male to another reef."}
     </p>
   </section>
 }

@@ -23,7 +23,7 @@ pub data Report {
   tally: Text? = none,
 }
 
-const lines_shown = 5
+const lines_shown = 4
 
 pub fn Report.of(world: World) -> Report {
   entries = world.journal.entries
