@@ -66,9 +66,14 @@ canvas.coral { cursor: cell; }
 
 /* A narrow window has no room beside the toolbar, so a shorter journal goes above it. */
 @media (max-width: 900px), (max-height: 500px) {
-  .journal { left: 12px; bottom: 62px; max-width: calc(100vw - 24px); padding: 5px 10px; font-size: 0.75rem; }
+  .journal { left: 12px; bottom: 72px; max-width: calc(100vw - 24px); padding: 5px 10px; font-size: 0.75rem; }
   .journal li:nth-last-child(n + 2) { display: none; }
   .profile { top: 8px; right: 8px; width: min(100vw - 16px, 380px); background: #062440; }
   .tag { font-size: 0.62rem; }
   .queue { zoom: 0.7; }
+}
+
+/* Buttons are larger on a touch screen, so on a phone the tools go without their icons. */
+@media (max-width: 430px) {
+  .toolbar .segmented svg { display: none; }
 }

@@ -1,7 +1,9 @@
 import shading { Vec2, vec2 }
 import test_tabs { BrowserTab, TestColor, css, open_blank_tab, open_tab, wait }
 import ./draw/scenery
+import ./draw/signs
 import ./life/lagoon { Reef }
+import ./life/net
 import ./life/world { World }
 import ./life/wrasse
 import ./rules/fish { Fish }
@@ -101,6 +103,11 @@ test "a fish who is changing has a rainbow along her body" {
   expect colors.any(color => color.r > 200 and color.g < 120)
   expect colors.any(color => color.g > 200 and color.r < 140)
   expect colors.any(color => color.b > 200 and color.g < 140)
+
+  // The ring round her is red on her right, and green farther round.
+  (right, lower_left) =
+    (color_on(tab, world, heir, vec2(1.37, 0)), color_on(tab, world, heir, vec2(-0.66, 1.2)))
+  expect right.r > right.g + 40 and lower_left.g > lower_left.r + 40
 }
 
 test "the wheel zooms in on the middle reef, until its coral covers what was sand" {
@@ -294,4 +301,83 @@ test "at night the sand is dark, but the coral glows" {
   skip(tab, 42s)
   expect color_at(tab, 330.0, 300.0).g < by_day.g * 2 / 3
   expect count_around(tab, 480.0, 326.0, 60.0, color => is_coral(color) and color.r > 140) > 8
+}
+
+test "on a phone, a pinch plants nothing, a tap does, and the controls fit" {
+  set_time_limit(120s)
+  (tab, canvas) = (open_blank_tab(), css("canvas"))
+  tab.add_gpu()
+  tab.add_touch_screen()
+  tab.resize(390, 800)
+  tab.visit("/")
+  tab.set_gpu_drawing(false)
+  wait(50ms)
+  bar = tab.bounding_box(css(".toolbar"))
+  expect bar.x >= 0.0 and bar.x + bar.width <= 390.0
+
+  tab.tap("Grow reef")
+  tab.finger_down(canvas, 60.0, 80.0)
+  tab.finger_down(canvas, 120.0, 200.0, finger: 2)
+  wait(400ms)
+  tab.finger_up(finger: 2)
+  tab.finger_up()
+  expect tab.count(css(".journal li.yours")) == 0
+
+  tab.finger_down(canvas, 195.0, 370.0)
+  tab.finger_up()
+  wait(400ms)
+  expect tab.texts(css(".journal li.yours")) == ["You enriched Fan Garden."]
+  tab.finger_down(canvas, 195.0, 370.0)
+  tab.finger_up()
+  expect tab.is_visible("That reef is as rich as coral can be.")
+}
+
+// Moves the page and a copy of its world on together, so the copy says where to look.
+fn skip_both(tab: BrowserTab, edit world: World, frames: Int) {
+  tab.set_gpu_drawing(false)
+  wait(1s * (frames - 2) / 60)
+  tab.set_gpu_drawing(true)
+  wait(1s * 2 / 60)
+  for _ in 0..frames { world.step(F32(1.0 / 60.0)) }
+}
+
+// The world as it is once `open_lagoon` has returned.
+fn opened_world() -> World {
+  var world = World.new()
+  for _ in 0..2 { world.step(F32(1.0 / 60.0)) }
+  world
+}
+
+fn is_white(color: TestColor) -> Bool { min(color.r, min(color.g, color.b)) > 190 }
+
+test "a white ring closes round the heir of a netted male" {
+  set_time_limit(120s)
+  tab = open_lagoon()
+  var world = opened_world()
+  [male, heir, ..] = world.society.queue(0) else panic("the group is too small")
+  point_at(tab, world.wrasses[male.id].body.at)
+  tab.pointer_down()
+  point_at(tab, vec2(20, 98))
+  net.scoop(edit world, male.id)
+  skip_both(tab, edit world, 240)
+
+  // It's half closed, so it has reached her right and not her left.
+  (at, radius) = (world.wrasses[heir.id].body.at, wrasse.length_of(heir) * 0.69)
+  across = List.filled_by(10, k => radius - 1 + F32(k) * 0.2)
+  expect across.any(reach => is_white(color_in_lagoon(tab, at + vec2(0.8, -0.6) * reach)))
+  expect not across.any(reach => is_white(color_in_lagoon(tab, at + vec2(-0.8, -0.6) * reach)))
+}
+
+test "spawning leaves a cloud of pale eggs" {
+  set_time_limit(120s)
+  tab = open_lagoon()
+  var world = opened_world(), ahead = opened_world(), frames = 0
+  while ahead.eggs.is_empty() {
+    ahead.step(F32(1.0 / 60.0))
+    frames += 1
+  }
+
+  skip_both(tab, edit world, frames + 120)
+  eggs = signs.under_fish(world).filter(one => (one.quad.center - world.eggs[0].at).length() < 5)
+  expect eggs.count(one => is_white(color_in_lagoon(tab, one.quad.center))) > 15
 }

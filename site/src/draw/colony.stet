@@ -95,7 +95,8 @@ fn fan(point: Vec2, seed: F32) -> Surface {
   outline = (point - vec2(0, 0.78)).length() - 0.78 + scallops * reach * 0.8
   wander = noise(point * 3 + vec2(seed * 40, 0))
   rib = abs(sin(angle * 7 + wander * 2.2)) * reach / 7 - 0.016
-  mesh = 0.045 - (vec2(angle * 5.5 + wander, reach * 8 + wander).map(fract) - vec2(0.5, 0.5)).length() * 0.13
+  mesh = 0.045
+    - (vec2(angle * 5.5 + wander, reach * 8 + wander).map(fract) - vec2(0.5, 0.5)).length() * 0.13
   stem = distance_to_line(point, Vec2.zero(), vec2(0, 0.3)) - 0.04
   Surface {
     edge: min(stem, max(outline, min(min(rib, mesh), -0.04 - outline))),

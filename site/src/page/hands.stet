@@ -15,8 +15,9 @@ pub fn choose(next: Tool) {
 }
 
 // What the press that's under way is doing. A touch only becomes netting once it has moved or been
-// held for a moment, so that a tap can pick out a fish without disturbing her.
-type Grip = free | touching(FishId) | netting | tending(Vec2)
+// held for a moment, so that a tap can pick out a fish without disturbing her. Aiming the coral
+// tool waits a moment too, in case a second finger is on its way for a pinch.
+type Grip = free | touching(FishId) | netting | aiming(Vec2) | tending(Vec2)
 
 var pointers = gestures.Pointers.new()
 var grip = Grip.free
@@ -30,7 +31,7 @@ pub fn press(event: PointerEvent) {
   // A second finger turns the press into a pinch.
   if @pointers.count() > 1 { return let_go() }
   if @tool == :coral {
-    @grip = :tending(point_of(event))
+    @grip = :aiming(point_of(event))
     keep_tending()
   } else if session.fish_at(point_of(event)) is some(id) {
     @grip = :touching(id)
@@ -43,10 +44,15 @@ pub fn press(event: PointerEvent) {
 action keep_tending() {
   restart if running
 
-  while @grip is :tending(point) {
-    if not session.tend(point) { return toasts.show("That reef is as rich as coral can be.") }
-    await sleep(550ms)
-  }
+  await sleep(150ms)
+  if @grip is :aiming(point) { @grip = :tending(point) }
+  while @grip is :tending(point) and tend(point) { await sleep(550ms) }
+}
+
+fn tend(point: Vec2) -> Bool {
+  has_grown = session.tend(point)
+  if not has_grown { toasts.show("That reef is as rich as coral can be.") }
+  has_grown
 }
 
 action net_after_a_moment() {
@@ -67,7 +73,7 @@ pub fn move(event: PointerEvent) {
   motion = @pointers.move(event) else return
   match @grip {
     :free => session.move_lens(motion)
-    :tending(_) => {}
+    :aiming(_) | :tending(_) => {}
     :touching(_) | :netting => {
       close_net()
       session.move_net(point_of(event))
@@ -88,6 +94,7 @@ pub fn leave() { session.hover(none, none) }
 pub fn lift(event: PointerEvent) {
   is_tap = @pointers.lift(event)
   if is_tap and @grip == :free { session.pick(none) }
+  if @grip is :aiming(point) { _ = tend(point) }
   let_go()
 }
 
