@@ -61,3 +61,15 @@ test "a female with no group finds one" {
   send_wandering(edit world, id)
   expect run_until(edit world, 60, later => later.society.fish[id].place is :home(_))
 }
+
+test "a roving male takes a smaller male's reef, but not a larger's, or one where a fish is changing" {
+  var world = World.new()
+  (reef, moves_in) = each((6, true), (0, false), (1, false))
+  rover = line_at(world, 2)[0]
+  world.society.relocate(rover, :adrift)
+  world.wrasses[rover].body.at = world.lagoon.reefs[reef].at
+  world.wrasses[rover].errand = :visiting(Visit { reef })
+  expect run_until(edit world, 16, later => later.wrasses[rover].errand is not :visiting(_))
+  expect (world.society.fish[rover].group() == reef or world.wrasses[rover].errand == :homing(reef))
+    == moves_in
+}
