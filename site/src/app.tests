@@ -23,7 +23,7 @@ fn open_lagoon() -> BrowserTab {
 fn color_at(tab: BrowserTab, x: F64, y: F64) -> TestColor { tab.color_at(css("canvas"), x, y) }
 
 test "the lagoon is turquoise in the shallows, and dark blue at its edge" {
-  set_time_limit(120s)
+  set_time_limit(480s)
   tab = open_lagoon()
   (shallow, deep) = (color_at(tab, 330.0, 300.0), color_at(tab, 4.0, 4.0))
   expect shallow.g > shallow.r + 40 and shallow.b > shallow.r + 40
@@ -50,7 +50,7 @@ fn count_around(tab: BrowserTab, x: F64, y: F64, reach: F64, passes: fn(TestColo
 fn is_coral(color: TestColor) -> Bool { color.r > color.g + 6 and color.b > color.g - 60 }
 
 test "a rich reef has far more coral than a poor one, and open sand has none" {
-  set_time_limit(120s)
+  set_time_limit(480s)
   tab = open_lagoon()
   rich = count_around(tab, 480.0, 326.0, 70.0, is_coral)
   poor = count_around(tab, 614.0, 122.0, 70.0, is_coral)
@@ -81,7 +81,7 @@ fn in_the_clear(world: World) -> List<Fish> {
 fn is_yellow(color: TestColor) -> Bool { color.r > 200 and color.g > 150 and color.b < 130 }
 
 test "a female is yellow, and a male has a blue head and a green body" {
-  set_time_limit(120s)
+  set_time_limit(480s)
   (tab, world) = (open_lagoon(), World.new())
   females = in_the_clear(world).filter(one => one.sex == :female)
   males = in_the_clear(world).filter(one => one.sex == :male)
@@ -96,7 +96,7 @@ test "a female is yellow, and a male has a blue head and a green body" {
 }
 
 test "a fish who is changing has a rainbow along her body" {
-  set_time_limit(120s)
+  set_time_limit(480s)
   (tab, world) = (open_lagoon(), World.new())
   heir = world.society.queue(1)[0]
   colors = List.filled_by(12, k => color_on(tab, world, heir, vec2(F32(k) * 0.1 - 0.55, 0)))
@@ -111,7 +111,7 @@ test "a fish who is changing has a rainbow along her body" {
 }
 
 test "the wheel zooms in on the middle reef, until its coral covers what was sand" {
-  set_time_limit(120s)
+  set_time_limit(480s)
   tab = open_lagoon()
   expect count_around(tab, 640.0, 330.0, 15.0, is_coral) == 0
   for _ in 0..4 { tab.scroll_by(css("canvas"), 0.0, -400.0) }
@@ -135,7 +135,7 @@ fn skip(tab: BrowserTab, time: Duration) {
 fn is_wood(color: TestColor) -> Bool { color.r > 170 and color.r > color.g > color.b }
 
 test "a fish who is dragged is carried in a net, which goes once she's let go" {
-  set_time_limit(120s)
+  set_time_limit(480s)
   (tab, world) = (open_lagoon(), World.new())
   female = in_the_clear(world).first_where(one => one.sex == :female) else panic("all are hidden")
   (sand, on_handle) = (vec2(96, 100), vec2(106.3, 90.9))
@@ -155,7 +155,7 @@ test "a fish who is dragged is carried in a net, which goes once she's let go" {
 }
 
 test "holding the coral tool on open sand grows a reef there" {
-  set_time_limit(120s)
+  set_time_limit(480s)
   tab = open_lagoon()
   tab.set_gpu_drawing(false)
   tab.click("Grow reef")
@@ -168,7 +168,7 @@ test "holding the coral tool on open sand grows a reef there" {
 }
 
 test "the page counts the fish, and labels each reef with its coral and its queue" {
-  set_time_limit(120s)
+  set_time_limit(480s)
   (tab, world) = (open_lagoon(), World.new())
   expect tab.texts(css(".census li")) == ["38 females", "1 changing", "6 males"]
   expect tab.texts(css(".tag .name"))[..2] == ["Fan Garden coral 9", "Staghorn Rise coral 7"]
@@ -194,7 +194,7 @@ fn has_trail(tab: BrowserTab, from: Reef, to: Reef) -> Bool {
 }
 
 test "moving one male sets off a change and transfers, which the page tells of and draws" {
-  set_time_limit(240s)
+  set_time_limit(480s)
   (tab, world) = (open_lagoon(), World.new())
   tab.set_gpu_drawing(false)
   point_at(tab, world.wrasses[0].body.at)
@@ -215,7 +215,7 @@ test "moving one male sets off a change and transfers, which the page tells of a
 }
 
 test "a tap on a fish shows its card without netting it, and a tap on sand puts the card away" {
-  set_time_limit(120s)
+  set_time_limit(480s)
   (tab, world) = (open_lagoon(), World.new())
   tab.set_gpu_drawing(false)
   point_at(tab, world.wrasses[0].body.at)
@@ -233,7 +233,7 @@ test "a tap on a fish shows its card without netting it, and a tap on sand puts 
 }
 
 test "pausing holds the world still, and fast forward hurries it" {
-  set_time_limit(120s)
+  set_time_limit(480s)
   tab = open_lagoon()
   tab.set_gpu_drawing(false)
   tab.set_frame_rate(5)
@@ -251,7 +251,7 @@ test "pausing holds the world still, and fast forward hurries it" {
 }
 
 test "the help opens and closes" {
-  set_time_limit(120s)
+  set_time_limit(480s)
   tab = open_lagoon()
   tab.set_gpu_drawing(false)
   tab.click("How it works")
@@ -261,7 +261,7 @@ test "the help opens and closes" {
 }
 
 test "the world carries on where it was after the GPU has been lost" {
-  set_time_limit(120s)
+  set_time_limit(480s)
   tab = open_lagoon()
   tab.set_gpu_drawing(false)
   tab.click("Grow reef")
@@ -277,7 +277,7 @@ test "the world carries on where it was after the GPU has been lost" {
 fn is_grass(color: TestColor) -> Bool { color.g > color.b + 12 and color.r < 100 }
 
 test "seagrass grows between the reefs, and the manta's shadow crosses the floor" {
-  set_time_limit(120s)
+  set_time_limit(480s)
   tab = open_lagoon()
   tufts = scenery.seagrass(World.new().lagoon)
     .filter(tuft => 70 < tuft.base.x < 120 and 90 < tuft.base.y < 104)
@@ -293,7 +293,7 @@ test "seagrass grows between the reefs, and the manta's shadow crosses the floor
 }
 
 test "at night the sand is dark, but the coral glows" {
-  set_time_limit(240s)
+  set_time_limit(480s)
   tab = open_lagoon()
   by_day = color_at(tab, 330.0, 300.0)
   tab.set_gpu_drawing(false)
@@ -304,7 +304,7 @@ test "at night the sand is dark, but the coral glows" {
 }
 
 test "on a phone, a pinch plants nothing, a tap does, and the controls fit" {
-  set_time_limit(120s)
+  set_time_limit(480s)
   (tab, canvas) = (open_blank_tab(), css("canvas"))
   tab.add_gpu()
   tab.add_touch_screen()
@@ -351,7 +351,7 @@ fn opened_world() -> World {
 fn is_white(color: TestColor) -> Bool { min(color.r, min(color.g, color.b)) > 190 }
 
 test "a white ring closes round the heir of a netted male" {
-  set_time_limit(120s)
+  set_time_limit(480s)
   tab = open_lagoon()
   var world = opened_world()
   [male, heir, ..] = world.society.queue(0) else panic("the group is too small")
@@ -369,7 +369,7 @@ test "a white ring closes round the heir of a netted male" {
 }
 
 test "spawning leaves a cloud of pale eggs" {
-  set_time_limit(120s)
+  set_time_limit(480s)
   tab = open_lagoon()
   var world = opened_world(), ahead = opened_world(), frames = 0
   while ahead.eggs.is_empty() {

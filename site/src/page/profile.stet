@@ -60,7 +60,8 @@ fn comparison(world: World, id: FishId, visit: Visit) -> Text {
   rivals = there.rivals.with_noun("rival", "rivals")
   found = "Looking at {reef_name(world, visit.reef)}: coral {there.richness}, {rivals} met so far."
   other = visit.fallback else return found
-  "{found} {reef_name(world, other.reef)} has coral {other.prospect.richness} and {other.prospect.rivals.with_noun("rival", "rivals")}."
+  others = other.prospect.rivals.with_noun("rival", "rivals")
+  "{found} {reef_name(world, other.reef)} has coral {other.prospect.richness} and {others}."
 }
 
 fn gauge_of(one: Fish) -> Gauge? {
@@ -71,9 +72,12 @@ fn gauge_of(one: Fish) -> Gauge? {
       label: "Growing up",
       share: F64(one.size) / F64(fish.mature_size),
     }
-    :female => Gauge {
-      label: "Unchallenged for {one.unchallenged / ticks_per_second} of {fish.long_enough / ticks_per_second} seconds",
-      share: F64(one.unchallenged) / F64(fish.long_enough),
+    :female => {
+      (waited, needed) = (one.unchallenged / ticks_per_second, fish.long_enough / ticks_per_second)
+      Gauge {
+        label: "Unchallenged for {waited} of {needed} seconds",
+        share: F64(one.unchallenged) / F64(fish.long_enough),
+      }
     }
   }
 }
