@@ -35,6 +35,7 @@ pub type Fish {
 // Every wrasse starts life as a female.
 pub fn Fish.new(id: FishId, size: Size) -> Fish {
   claim result.sex == :female and result.unchallenged == 0 and result.eaten == 0
+  claim result.id == id and result.size == size and result.place == :adrift
 
   Fish { id, size, first_size: size }
 }
@@ -46,14 +47,23 @@ pub fn Place.group(self) -> ReefId? {
   }
 }
 
-pub fn Fish.group(self) -> ReefId? { @place.group() }
+pub fn Fish.group(self) -> ReefId? {
+  claim every reef: ReefId {
+    (result == reef) == (@place == :home(reef) or @place == :scouting(reef))
+  }
+
+  @place.group()
+}
 
 // Males come first, then those that are changing, and then females. Next it goes by size, and the
 // elder wins a tie.
 pub fn Fish.outranks(self, other: Fish) -> Bool {
-  claim if @sex == :male and other.sex == :female { result }
+  claim if @sex != :female and other.sex == :female { result }
   claim if @sex == :female and other.sex != :female { not result }
-  claim if @sex == other.sex and @size != other.size { result == (@size > other.size) }
+  claim if @sex == :male and other.sex is :changing(_) { result }
+  claim if @sex == other.sex or (@sex is :changing(_) and other.sex is :changing(_)) {
+    result == (if @size == other.size { @id < other.id } else { @size > other.size })
+  }
 
   if @sex.standing() != other.sex.standing() { return @sex.standing() > other.sex.standing() }
   if @size != other.size { return @size > other.size }
@@ -75,11 +85,20 @@ pub proof fn ranks_form_a_queue(a: Fish, b: Fish, c: Fish) {
   claim if a.outranks(b) and b.outranks(c) { a.outranks(c) }
 }
 
+// Whether meeting `other` should start a female's wait over. It's worded from the brief and the
+// README, apart from `outranks`, so that a slip there can't change it too. Ids go by age.
+pub spec fn holds_back(other: Fish, female: Fish) -> Bool {
+  is_larger = other.size > female.size or (other.size == female.size and other.id < female.id)
+  female.group() is not none
+    and other.group() == female.group()
+    and (other.sex is :male | :changing(_) or is_larger)
+}
+
 // Meeting a member of her own group who outranks her starts her wait over.
 pub fn Fish.after_meeting(self, other: Fish) -> Fish {
   claim identical(result, Fish { ..self, unchallenged: result.unchallenged })
-  claim if @sex == :female and @group() is not none and @group() == other.group() {
-    if other.sex == :male or other.size > @size { result.unchallenged == 0 }
+  claim if @sex == :female {
+    result.unchallenged == (if holds_back(other, self) { 0 } else { @unchallenged })
   }
 
   claim if @group() != other.group() or not other.outranks(self) { result == self }
@@ -90,14 +109,13 @@ pub fn Fish.after_meeting(self, other: Fish) -> Fish {
 
 // Time that she spent elsewhere says nothing about who lives here, so her wait starts over.
 pub fn Fish.moved_to(self, place: Place) -> Fish {
-  claim result.place == place and result.unchallenged == 0
-  claim result.sex == @sex and result.size == @size
+  claim identical(result, Fish { ..self, place, unchallenged: 0 })
 
   Fish { ..self, place, unchallenged: 0 }
 }
 
 pub fn Fish.after_eating(self, food: Size) -> Fish {
-  claim result.size == @size + food
+  claim result.size == @size + food and result.eaten == @eaten + food
   claim result.sex == @sex and result.place == @place and result.unchallenged == @unchallenged
 
   Fish { ..self, size: @size + food, eaten: @eaten + food }

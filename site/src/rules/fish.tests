@@ -59,3 +59,11 @@ test "a youngster has to eat her way to maturity before she can change" {
   wait(edit fish, 1)
   expect fish.sex == :changing(0)
 }
+
+test "a fish who is changing holds her back, even a smaller one" {
+  var changing = resident(1, 3000), fish = resident(0, 9000)
+  wait(edit changing, 100)
+  wait(edit fish, 50)
+  expect changing.sex is :changing(_)
+  expect fish.after_meeting(changing).unchallenged == 0
+}

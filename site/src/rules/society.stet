@@ -18,6 +18,25 @@ pub type Society {
   claim @fish.size == @arrivals - @departures
   // Every milligram that was eaten was made by coral, and none was eaten twice.
   claim @food_made == @corals.sum(c => c.food) + @fish.values().sum(f => f.eaten) + @food_gone
+  // The rest hold for any method that's added later too. Only `arrive` and `depart` change which
+  // fish there are.
+  claim every method except [arrive, depart] {
+    every id: FishId { @fish.has(id) == (old @fish).has(id) }
+  }
+  // Only `feed` changes a fish's size.
+  claim every method except [feed] {
+    every id, was in old @fish { not @fish.has(id) or @fish[id].size == was.size }
+  }
+  // Only `tick` changes her sex, or brings a change nearer.
+  claim every method except [tick] {
+    every id, was in old @fish {
+      if @fish.get(id) is some(one) { one.sex == was.sex and one.unchallenged <= was.unchallenged }
+    }
+  }
+  // Only `relocate` takes her into a group or out of one.
+  claim every method except [relocate] {
+    every id, was in old @fish { not @fish.has(id) or @fish[id].place == was.place }
+  }
 
 pub fn Society.new() -> Society { Society {} }
 
@@ -39,6 +58,11 @@ pub proof fn no_fish_is_in_two_groups(society: Society, here: ReefId, there: Ree
 
 // A reef's group, from its head to the last in line.
 pub fn Society.queue(self, reef: ReefId) -> List<Fish> {
+  claim is_permutation(result, @members(reef))
+  claim every later in 0..result.size {
+    every earlier in 0..later { not result[later].outranks(result[earlier]) }
+  }
+
   var queue = @members(reef)
   queue.sort_with((a, b) => a.outranks(b))
   queue
@@ -71,6 +95,7 @@ pub fn Society.relocate(edit self, id: FishId, place: Place) {
   require @fish.has(id)
   claim @population() == old @population()
   claim @fish.get(id) == (old @fish[id]).moved_to(place)
+  claim identical(@corals, old @corals)
   claim every other: FishId { other == id or @fish.get(other) == (old @fish).get(other) }
 
   @fish[id] = @fish[id].moved_to(place)
