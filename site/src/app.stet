@@ -5,10 +5,18 @@ import graphics
 import shading { Vec2, vec2 }
 import widgets/toasts
 import widgets/tooltips
+import ./life/founding
+import ./life/world { World }
 import ./page/controls { Toolbar }
 import ./page/hands
 import ./page/panels { Card, Heading, Journal, Tags }
 import ./page/session
+import ./rules/society { Society }
+
+// Whatever the page does, a fish's wait only goes up once the tick's meetings have been held.
+claim never uses Society.tick except [World.meet_and_age, founding.mingle]
+claim never uses World.meet_and_age except [World.tick]
+claim never uses founding.mingle except [World.new]
 
 // A hidden tab gets no frames, so no more seconds than this are made up when it comes back.
 const longest_gap = 0.25

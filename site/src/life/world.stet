@@ -48,18 +48,43 @@ pub fn World.step(edit self, seconds: F32) {
 }
 
 fn World.tick(edit self) {
+  claim World.meet_and_age.calls.size == 1
+
   @now += 1
-  meetings.hold(edit self)
-  @tick_society()
+  @meet_and_age()
   growth.turn_seasons(edit self)
   generations.pass(edit self)
   for reef in copy @lagoon.reefs { home.live_on(edit self, reef) }
   for id in @wrasses.keys() { travel.carry_on(edit self, id) }
 }
 
-fn World.tick_society(edit self) {
+// Once the lagoon is founded, this is the only way that time passes for a fish, as app.stet claims.
+fn World.meet_and_age(edit self) {
+  // A female's count is of the ticks at home since she last swam by someone who holds her back.
+  claim every id, was in old @society.fish {
+    if was.sex == :female {
+      so_far = if meetings.is_held_back(old self, was) { 0 } else { was.unchallenged }
+      @society.fish[id].unchallenged == (if was.place is :home(_) { so_far + 1 } else { 0 })
+    }
+  }
+
+  // She begins to change when that comes to 8 seconds and she weighs 2.5 g, and at no other time.
+  claim every id, was in old @society.fish {
+    if was.sex == :female {
+      one = @society.fish[id]
+      (one.sex != :female) == (one.unchallenged >= 8 * ticks_per_second and was.size >= 2500)
+    }
+  }
+
+  meetings.hold(edit self)
   before = @society.fish.values()
   @society.tick()
+  @record_changes(before)
+}
+
+fn World.record_changes(edit self, before: [Fish]) {
+  claim identical(@society, old @society)
+
   for was in before {
     sex = @society.fish[was.id].sex
     if was.sex == :female and sex != :female and was.group() is some(reef) {

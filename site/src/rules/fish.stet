@@ -94,12 +94,14 @@ pub spec fn holds_back(other: Fish, female: Fish) -> Bool {
     and (other.sex is :male | :changing(_) or is_larger)
 }
 
+pub spec fn Fish.restarted_if(self, is_held_back: Bool) -> Fish {
+  if is_held_back { Fish { ..self, unchallenged: 0 } } else { self }
+}
+
 // Meeting a member of her own group who outranks her starts her wait over.
 pub fn Fish.after_meeting(self, other: Fish) -> Fish {
   claim identical(result, Fish { ..self, unchallenged: result.unchallenged })
-  claim if @sex == :female {
-    result.unchallenged == (if holds_back(other, self) { 0 } else { @unchallenged })
-  }
+  claim if @sex == :female { result == @restarted_if(holds_back(other, self)) }
 
   claim if @group() != other.group() or not other.outranks(self) { result == self }
 

@@ -154,7 +154,9 @@ pub fn Society.set_richness(edit self, reef: ReefId, richness: Richness) {
 
 pub fn Society.tick(edit self) {
   claim @population() == old @population()
-  claim every id, one in old @fish { @fish.get(id) == one.after_tick() }
+  claim every id, one in old @fish {
+    one.after_tick() returns _ and @fish.get(id) == one.after_tick()
+  }
 
   for reef in 0..@corals.size {
     crop = @corals[reef].crop()
