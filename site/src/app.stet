@@ -6,6 +6,8 @@ import shading { Vec2, vec2 }
 import widgets/toasts
 import widgets/tooltips
 import ./life/founding
+import ./life/generations
+import ./life/home
 import ./life/world { World }
 import ./page/controls { Toolbar }
 import ./page/hands
@@ -17,6 +19,17 @@ import ./rules/society { Society }
 claim never uses Society.tick except [World.meet_and_age, founding.mingle]
 claim never uses World.meet_and_age except [World.tick]
 claim never uses founding.mingle except [World.new]
+
+// Fish only eat as they graze, only arrive by hatching, and only go by slipping away.
+claim never uses Society.feed except [home.graze]
+claim never uses Society.arrive except [generations.hatch, World.new]
+claim never uses Society.depart except [generations.slip_away, World.new]
+
+// All three come with the passing of time, so no move of the viewer's can do them.
+claim never uses home.graze except [World.tick]
+claim never uses generations.hatch except [World.tick]
+claim never uses generations.slip_away except [World.tick]
+claim never uses World.tick except [session.advance]
 
 // A hidden tab gets no frames, so no more seconds than this are made up when it comes back.
 const longest_gap = 0.25

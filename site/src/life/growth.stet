@@ -3,6 +3,7 @@ import shading { Vec2, vec2 }
 import ../rules/coral { Richness }
 import ../rules/fish { ReefId, ticks_per_second }
 import ./cascade { Cause }
+import ./net { keeps_net }
 import ./world { World }
 import ./lagoon
 
@@ -22,6 +23,8 @@ pub fn free_plot(world: World, at: Vec2) -> Vec2? {
 // Plants a new reef if there's room, and otherwise enriches the nearest. Returns false if that one
 // is as rich as coral can be.
 pub fn tend(edit world: World, at: Vec2) -> Bool {
+  claim identical(world.society.fish, old world.society.fish) and keeps_net(old world, world)
+
   if free_plot(world, at) is some(plot) {
     plant(edit world, plot)
     return true
@@ -64,6 +67,8 @@ pub fn turn_seasons(edit world: World) {
 
 // Coral sprouts and shrinks in the viewer's own time, even while the world is paused.
 pub fn show(edit world: World, seconds: F32) {
+  claim identical(world.society, old world.society) and keeps_net(old world, world)
+
   for edit reef in world.lagoon.reefs {
     gap = F32(world.society.corals[reef.id].richness) - reef.lushness
     reef.lushness += gap * min(seconds * 2, 1)

@@ -1,6 +1,7 @@
 // The viewer's net. It holds one fish at a time, and never harms her.
 import shading { Vec2, mix, vec2 }
-import ../rules/fish { FishId, ReefId }
+import ../rules/fish { FishId, Place, ReefId }
+import ../rules/society { Society }
 import ./cascade
 import ./world { World }
 import ./wrasse { Visit }
@@ -13,6 +14,17 @@ pub data Net {
   presence: F32 = 0,
 }
 
+spec fn is_in_net(world: World, id: FishId) -> Bool {
+  world.net.held == id
+    and world.society.fish.get(id)?.place == :netted
+    and world.wrasses.get(id)?.errand == :held
+}
+
+// A fish who was in the net is still there, and so still alive and in no group.
+pub spec fn keeps_net(before: World, after: World) -> Bool {
+  if before.net.held is some(id) and is_in_net(before, id) { is_in_net(after, id) } else { true }
+}
+
 // The nearest fish to a place, if any is within reach of it.
 pub fn fish_near(world: World, at: Vec2, reach: F32) -> FishId? {
   (id, distance) =
@@ -20,8 +32,24 @@ pub fn fish_near(world: World, at: Vec2, reach: F32) -> FishId? {
   if distance <= reach { id } else { none }
 }
 
+// Nothing is different but where one fish is, and that her wait has started over. So nobody has
+// come, gone, grown or changed sex, and no food has been eaten.
+spec fn has_only_moved(before: Society, after: Society, id: FishId, place: Place) -> Bool {
+  before.fish.get(id) is some(was)
+    and after.fish.get(id) == was.moved_to(place)
+    and identical(after.corals, before.corals)
+    and every other: FishId {
+      other == id or after.fish.get(other) == before.fish.get(other)
+    }
+}
+
 pub fn scoop(edit world: World, id: FishId) {
   claim world.society.population() == old world.society.population()
+  claim if old world.net.held is none and (old world.society.fish).has(id) {
+    is_in_net(world, id) and has_only_moved(old world.society, world.society, id, :netted)
+  } else {
+    identical(world, old world)
+  }
 
   one = world.society.fish.get(id) else return
   if world.net.held is not none { return }
@@ -38,6 +66,19 @@ pub fn scoop(edit world: World, id: FishId) {
 // A fish who is let go on a reef joins its group. Anywhere else, she has to find one for herself.
 pub fn release(edit world: World) {
   claim world.society.population() == old world.society.population()
+  claim world.net.held is none
+  claim if old world.net.held is some(id) {
+    place: Place = if reef_under(old world, old world.net.hand) is some(reef) {
+      :home(reef)
+    } else {
+      :adrift
+    }
+
+    has_only_moved(old world.society, world.society, id, place)
+      and world.wrasses[id].errand != :held
+  } else {
+    identical(world, old world)
+  }
 
   id = world.net.held.take() else return
   landing = reef_under(world, world.net.hand)
@@ -60,6 +101,8 @@ pub fn reef_under(world: World, at: Vec2) -> ReefId? {
 
 // The net moves in the viewer's own time, even while the world is paused.
 pub fn carry(edit world: World, seconds: F32) {
+  claim identical(world.society, old world.society) and keeps_net(old world, world)
+
   edit net = world.net
   net.at = net.at.mix(net.hand, min(seconds * 9, 1))
   net.presence = mix(net.presence, if net.held is none { 0 } else { 1 }, min(seconds * 10, 1))
