@@ -3,6 +3,7 @@
 // depends on whom they meet, and each one who does move stirs another reef.
 import ../rules/choice { Prospect }
 import ../rules/fish { Fish, FishId, ReefId, ticks_per_second }
+import ./net { keeps_net }
 import ./world { World }
 
 // Whether something goes back to a move of the viewer's. Nature's own chains of scouts are cut
@@ -23,6 +24,8 @@ data Candidate { id: FishId, size: Size, reef: ReefId, appeal: Int }
 // The largest who would gain goes to look, since she'd only push out any smaller one who had got
 // there first.
 pub fn stir(edit world: World, reef: ReefId, cause: Cause, link: Int = 0) {
+  claim identical(world.society, old world.society) and keeps_net(old world, world)
+
   if link == cause.most_links { return }
   if cause == :viewer { world.lagoon.reefs[reef].disturbed_at = world.now }
 

@@ -4,6 +4,7 @@ import ../rules/choice { Temper }
 import ../rules/fish { FishId, ticks_per_second }
 import ./body { dash, dawdle }
 import ./cascade
+import ./net { keeps_net }
 import ./world { World }
 import ./wrasse { Visit }
 
@@ -18,9 +19,13 @@ const spawning_interval = 3 * ticks_per_second
 pub data Egg { at: Vec2, hatches_at: Int }
 
 pub fn pass(edit world: World) {
+  claim keeps_net(old world, world)
+
   if world.now % spawning_interval == 0 and has_food_to_spare(world) { court(edit world) }
   if world.eggs.first() is some(egg) and egg.hatches_at <= world.now { hatch(edit world) }
   for id in world.wrasses.keys() {
+    invariant keeps_net(old world, world)
+
     wrasse = world.wrasses[id]
     if world.now >= wrasse.departs_at and wrasse.errand is :grazing | :wandering(_) {
       retire(edit world, id)
@@ -36,6 +41,8 @@ fn has_food_to_spare(world: World) -> Bool {
 
 // A male and his largest female rush upward together, if he can spare the time from his rounds.
 fn court(edit world: World) {
+  claim keeps_net(old world, world)
+
   reef = world.lagoon.reefs[world.luck.below(world.lagoon.reefs.size)]
   present = world.present_at(reef.id)
   [male, female, ..] = present else return
@@ -62,6 +69,8 @@ pub fn rush(edit world: World, id: FishId, peak: Vec2) {
 }
 
 fn hatch(edit world: World) {
+  claim keeps_net(old world, world)
+
   egg = world.eggs.remove(0)
   temper = Temper.all[world.luck.below(Temper.all.size)]
   id = world.add_fish(fry_size, egg.at, temper)

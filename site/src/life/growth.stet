@@ -56,6 +56,8 @@ const season = 45 * ticks_per_second
 // Each season, one reef moves a level toward what its spot can support, give or take a little. So
 // the queues never settle for good, and a reef that the viewer has enriched slowly thins again.
 pub fn turn_seasons(edit world: World) {
+  claim keeps_net(old world, world)
+
   if world.now % season != 0 { return }
   reef = world.luck.below(world.lagoon.reefs.size)
   richness = world.society.corals[reef].richness

@@ -2,6 +2,7 @@
 import ../rules/fish { Fish, FishId, ReefId }
 import ./body { dash, dawdle }
 import ./lagoon { Reef }
+import ./net { keeps_net }
 import ./travel
 import ./world { World }
 
@@ -12,9 +13,13 @@ const overdue = fish.long_enough * 2 / 5
 const long_overdue = fish.long_enough * 3 / 5
 
 pub fn live_on(edit world: World, reef: Reef) {
+  claim keeps_net(old world, world)
+
   travel.recall_heir(edit world, reef.id)
   present = world.present_at(reef.id)
   for place, one in present {
+    invariant keeps_net(old world, world)
+
     if world.wrasses[one.id].errand != :grazing { continue }
     if place == 0 and most_overdue(present[1..]) is some(junior) {
       swim_up_to(edit world, one.id, junior)

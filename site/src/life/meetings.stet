@@ -4,6 +4,7 @@ import shading { Vec2 }
 import ../rules/fish { Fish, FishId, holds_back }
 import ../rules/society { Society }
 import ./cascade
+import ./net { keeps_net }
 import ./travel
 import ./world { World }
 
@@ -41,6 +42,8 @@ pub fn hold(edit world: World) {
     }
   }
 
+  claim keeps_net(old world, world)
+
   pairs = close_pairs(world)
   prove every _, was in world.society.fish {
     is_held_back(world, was) == any pair in pairs { is_held_back_in(world.society, pair, was) }
@@ -56,6 +59,7 @@ pub fn hold(edit world: World) {
   // Disputes come last, so that a male who loses one has still held back the females beside him.
   spec met = world.society.fish
   for pair in pairs {
+    invariant keeps_net(old world, world)
     invariant every id, was in met { was.sex != :female or world.society.fish.get(id) == was }
 
     keep_apart(edit world, pair.a, pair.b, pair.gap)
@@ -69,12 +73,14 @@ spec fn is_held_back_in(society: Society, pair: Pair, female: Fish) -> Bool {
 }
 
 fn introduce_all(edit world: World, pairs: [Pair]) {
+  claim keeps_net(old world, world)
   claim every id, was in old world.society.fish {
     is_held = any pair in pairs { is_held_back_in(old world.society, pair, was) }
     was.sex != :female or world.society.fish.get(id) == was.restarted_if(is_held)
   }
 
   for at, pair in pairs {
+    invariant keeps_net(old world, world)
     invariant every id: FishId {
       world.society.fish.has(id) == (old world.society.fish).has(id)
     }
@@ -145,7 +151,7 @@ pub fn introduce(edit world: World, a: FishId, b: FishId) {
 }
 
 fn keep_apart(edit world: World, a: FishId, b: FishId, gap: Vec2) {
-  claim identical(world.society, old world.society)
+  claim identical(world.society, old world.society) and keeps_net(old world, world)
 
   push = gap.normalize_or_zero() * (max(elbow_room - gap.length(), 0) * 1.3)
   world.wrasses[a].body.nudge -= push
@@ -154,6 +160,7 @@ fn keep_apart(edit world: World, a: FishId, b: FishId, gap: Vec2) {
 
 // A reef has room for one male, so when two of them meet there, the smaller has to go.
 fn settle_dispute(edit world: World, a: FishId, b: FishId) {
+  claim keeps_net(old world, world)
   claim every id, was in old world.society.fish {
     was.sex == :male or world.society.fish.get(id) == was
   }

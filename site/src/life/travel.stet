@@ -9,6 +9,7 @@ import ./generations
 import ./journal { Known }
 import ./lagoon { Reef }
 import ./meetings { meeting_distance }
+import ./net { keeps_net }
 import ./world { World }
 import ./wrasse { Visit }
 
@@ -17,6 +18,8 @@ const longest_visit = 15 * ticks_per_second
 const shortest_visit = 2 * ticks_per_second
 
 pub fn carry_on(edit world: World, id: FishId) {
+  claim keeps_net(old world, world)
+
   match copy world.wrasses[id].errand {
     :grazing | :held => {}
     :visiting(visit) => look_round(edit world, id, visit)
@@ -147,6 +150,8 @@ fn is_heir(world: World, one: Fish) -> Bool {
 
 // A scout who has become the head of her group drops everything, and hurries back to it.
 pub fn recall_heir(edit world: World, reef: ReefId) {
+  claim keeps_net(old world, world)
+
   if world.society.queue(reef).first() is some(head) and head.place is :scouting(_) {
     world.wrasses[head.id].errand = :homing(reef)
   }

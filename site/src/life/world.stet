@@ -14,7 +14,7 @@ import ./home
 import ./journal { Journal, News }
 import ./lagoon { Lagoon, Reef }
 import ./meetings
-import ./net { Net }
+import ./net { Net, keeps_net }
 import ./travel
 import ./wrasse { Wrasse }
 
@@ -42,20 +42,38 @@ pub fn World.new(seed: Int = 1, is_tall: Bool = false) -> World {
 }
 
 pub fn World.step(edit self, seconds: F32) {
+  // However long she's held, nothing that goes on in the lagoon takes a fish from the net.
+  claim keeps_net(old self, self)
+
   @time += seconds
-  while F64(@now) < @time * F64(ticks_per_second) { @tick() }
+  while F64(@now) < @time * F64(ticks_per_second) {
+    invariant keeps_net(old self, self)
+
+    @tick()
+  }
+
   for _, edit wrasse in @wrasses { wrasse.body.swim(seconds) }
 }
 
 fn World.tick(edit self) {
   claim World.meet_and_age.calls.size == 1
+  claim keeps_net(old self, self)
 
   @now += 1
   @meet_and_age()
   growth.turn_seasons(edit self)
   generations.pass(edit self)
-  for reef in copy @lagoon.reefs { home.live_on(edit self, reef) }
-  for id in @wrasses.keys() { travel.carry_on(edit self, id) }
+  for reef in copy @lagoon.reefs {
+    invariant keeps_net(old self, self)
+
+    home.live_on(edit self, reef)
+  }
+
+  for id in @wrasses.keys() {
+    invariant keeps_net(old self, self)
+
+    travel.carry_on(edit self, id)
+  }
 }
 
 // Once the lagoon is founded, this is the only way that time passes for a fish, as app.stet claims.
@@ -76,6 +94,8 @@ fn World.meet_and_age(edit self) {
     }
   }
 
+  claim keeps_net(old self, self)
+
   meetings.hold(edit self)
   before = @society.fish.values()
   @society.tick()
@@ -83,7 +103,7 @@ fn World.meet_and_age(edit self) {
 }
 
 fn World.record_changes(edit self, before: [Fish]) {
-  claim identical(@society, old @society)
+  claim identical(self, World { ..old self, journal: @journal })
 
   for was in before {
     sex = @society.fish[was.id].sex
