@@ -37,6 +37,10 @@ pub fn go_scouting(edit world: World, id: FishId, home: ReefId, reef: ReefId) {
 
 // She can taste the coral, but only knows of the rivals that she has met.
 pub fn known_to(world: World, id: FishId, reef: ReefId) -> Known {
+  claim result.reef == reef and result.prospect.richness == world.society.corals[reef].richness
+  claim result.prospect.rivals
+    == world.society.members(reef).count(member => world.wrasses[id].rivals.has(member.id))
+
   rivals = world.wrasses[id].rivals.count_in(world.society.members(reef))
   Known { reef, prospect: Prospect { richness: world.society.corals[reef].richness, rivals } }
 }
@@ -84,7 +88,22 @@ pub fn has_rival_away(world: World, id: FishId, reef: ReefId) -> Bool {
   )
 }
 
+// She's on her way to live at this reef, or has just settled there.
+spec fn has_chosen(world: World, id: FishId, reef: ReefId) -> Bool {
+  errand = world.wrasses.get(id)?.errand
+  errand == :homing(reef)
+    or (errand == :grazing and world.society.fish.get(id)?.place == :home(reef))
+}
+
 fn decide(edit world: World, id: FishId, visit: Visit) {
+  // A female who has seen two reefs goes to the one that she prefers, whether or not she has a
+  // group.
+  claim if old world.society.fish[id].sex == :female and visit.fallback is some(first) {
+    second = known_to(old world, id, visit.reef)
+    prefers_second = old world.wrasses[id].temper.would_move(first.prospect, second.prospect)
+    has_chosen(world, id, if prefers_second { visit.reef } else { first.reef })
+  }
+
   one = world.society.fish[id]
   if one.sex != :female { return claim_territory(edit world, one, visit.reef) }
 

@@ -62,6 +62,29 @@ test "a female with no group finds one" {
   expect run_until(edit world, 60, later => later.society.fish[id].place is :home(_))
 }
 
+test "a female with no group sees two reefs, and joins the better, whichever she saw first" {
+  var world = World.new()
+  id = junior_of(edit world)
+
+  // Brain Rock has a far shorter queue than Fan Garden, and now its coral is as rich.
+  world.society.set_richness(5, 9)
+  (first, second) = each((5, 0), (0, 5))
+  world.society.relocate(id, :adrift)
+  world.wrasses[id].errand = :visiting(Visit { reef: first })
+  expect run_until(
+    edit world,
+    40,
+    later => later.wrasses[id].errand is :visiting(visit) and visit.fallback is not none,
+  )
+
+  // She picks her second reef at random, so it's chosen for her here.
+  :visiting(visit) = copy world.wrasses[id].errand else panic("she should be visiting")
+  expect visit.reef != first and visit.fallback?.reef == first
+  world.wrasses[id].errand = :visiting(Visit { ..visit, reef: second })
+  expect run_until(edit world, 60, later => later.society.fish[id].group() is not none)
+  expect world.society.fish[id].place == :home(5)
+}
+
 test "a roving male takes a smaller male's reef, but not a larger's, or one where a fish is changing" {
   var world = World.new()
   (reef, moves_in) = each((6, true), (0, false), (1, false))
