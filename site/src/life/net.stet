@@ -84,6 +84,12 @@ pub fn release(edit world: World) {
   landing = reef_under(world, world.net.hand)
   world.record(:released(id, landing), :viewer)
   if landing is some(reef) {
+    // After a quick flick the bag is far behind the hand. If she were left there, her wait would
+    // run where none of her new group could meet her.
+    if not world.lagoon.reefs[reef].is_in_range(world.wrasses[id].body.at) {
+      (world.net.at, world.wrasses[id].body.at) = (world.net.hand, world.net.hand)
+    }
+
     world.settle(id, reef)
     cascade.stir(edit world, reef, :viewer)
   } else {

@@ -18,6 +18,19 @@ test "a fish in the net belongs to no group, and joins the one where she's let g
   expect world.society.population() == 45
 }
 
+test "a fish who is flicked across the lagoon lands on the reef, and doesn't change out of turn" {
+  var world = World.new(is_tall: true)
+  (from, to) = (each(0..7), each(0..7))
+  id = line_at(world, from)[1]
+  scoop(edit world, id)
+  world.net.hand = world.lagoon.reefs[to].at
+  release(edit world)
+  landed_at = world.wrasses[id].body.at
+  run(edit world, 12)
+  expect world.society.fish[id].sex == :female
+  expect world.lagoon.reefs[to].is_in_range(landed_at)
+}
+
 test "a fish who is let go over sand finds a group for herself" {
   var world = World.new()
   id = line_at(world, 0)[3]
