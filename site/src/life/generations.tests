@@ -1,4 +1,5 @@
 import ./net
+import ./observer { Observer }
 import ./trials { has_news, line_at, run, run_until }
 
 test "an old male slips away, and a fry hatches to make up the number" {
@@ -32,13 +33,14 @@ test "more coral comes to feed more fish" {
 test "left alone for an hour, the lagoon stays full, and only a group's largest female changes" {
   set_time_limit(120s)
   var world = World.new(each(1, 2)), changes = 0, last_largest = Map<FishId, Int>()
+  var observer = Observer.new(edit world)
   for _ in 0..36_000 {
     for reef in 0..7 {
       females = world.society.members(reef).filter(one => one.sex == :female)
       if females.max_by(one => one.size) is some(largest) { last_largest[largest.id] = world.now }
     }
 
-    world.step(0.1)
+    observer.watch(edit world)
     expect 34 <= world.society.population() <= 56
     for entry in world.journal.entries {
       if entry.at == world.now and entry.news is :began_changing(who, reef) {
@@ -49,6 +51,6 @@ test "left alone for an hour, the lagoon stays full, and only a group's largest 
     }
   }
 
-  expect changes > 60
+  expect changes > 60 and changes == observer.changes
   expect world.wrasses.keys().sorted() == world.society.fish.keys().sorted()
 }

@@ -41,6 +41,23 @@ test "a fish who is let go over sand finds a group for herself" {
   expect run_until(edit world, 60, later => later.society.fish[id].place is :home(_))
 }
 
+test "a fish who is let go joins a reef anywhere in its oval, but not just outside it" {
+  var world = World.new()
+  id = line_at(world, 0)[3]
+
+  // Brain Rock's oval reaches 16.65 to either side, and 12.3 up and down.
+  (offset, joins) = each(
+    (vec2(16.5, 0), true),
+    (vec2(-16.8, 0), false),
+    (vec2(0, -12.2), true),
+    (vec2(0, 12.5), false),
+  )
+  scoop(edit world, id)
+  carry_to(edit world, world.lagoon.reefs[5].at - vec2(0, 2) + offset)
+  release(edit world)
+  expect world.society.fish[id].place == (if joins { :home(5) } else { :adrift })
+}
+
 test "a male who is held in the net, even over his own reef, holds nobody back" {
   var world = World.new()
   [male, heir, ..] = line_at(world, 0) else panic("the group is too small")
