@@ -2,6 +2,7 @@
 import shading { Vec2, vec2 }
 import extra/gestures
 import widgets/toasts
+import ../life/net
 import ../rules/fish { FishId }
 import ./session
 
@@ -92,6 +93,8 @@ fn hover(point: Vec2) {
 pub fn leave() { session.hover(none, none) }
 
 pub fn lift(event: PointerEvent) {
+  claim net.release called
+
   is_tap = @pointers.lift(event)
   if is_tap and @grip == :free { session.pick(none) }
   if @grip is :aiming(point) { _ = tend(point) }
@@ -99,12 +102,16 @@ pub fn lift(event: PointerEvent) {
 }
 
 pub fn cancel(event: PointerEvent) {
+  claim net.release called
+
   @pointers.cancel(event)
   let_go()
 }
 
+// This empties the net whatever the grip is. If the end of a drag is never heard, as when a context
+// menu swallows it, the next press has another grip while the fish is still held.
 fn let_go() {
-  if @grip == :netting { session.release() }
+  session.release()
   @grip = :free
 }
 

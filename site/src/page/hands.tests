@@ -1,0 +1,73 @@
+import test_tabs { BrowserTab, css, open_blank_tab, wait }
+import ../life/world { World }
+
+with test_tabs
+
+// The lagoon is paused, so that the fish stay where they start. Each of its units is 5 pixels.
+fn open_touch_screen() -> BrowserTab {
+  tab = open_blank_tab()
+  tab.add_gpu()
+  tab.add_touch_screen()
+  tab.resize(960, 600)
+  tab.visit("/")
+  tab.set_gpu_drawing(false)
+  tab.click("Pause")
+  wait(50ms)
+  tab
+}
+
+fn juno() -> Vec2 { World.new().wrasses[0].body.at * 5 }
+
+fn touch_juno(tab: BrowserTab) { tab.finger_down(css("canvas"), F64(juno().x), F64(juno().y)) }
+
+// What the journal says that the viewer has done, once it has had time to catch up.
+fn doings(tab: BrowserTab) -> List<Text> {
+  wait(400ms)
+  tab.texts(css(".journal li.yours"))
+}
+
+const netted = "You netted Juno at Fan Garden."
+
+test "a fish is let go where the net is when the touch ends, is canceled, or becomes a pinch" {
+  set_time_limit(480s)
+  tab = open_touch_screen()
+  touch_juno(tab)
+  tab.finger_move(css("canvas"), 134.0, 250.0)
+  expect doings(tab) == [netted] and tab.count(css(".tag .bead")) == 44
+
+  match each("lift", "cancel", "pinch") {
+    "lift" => tab.finger_up()
+    "cancel" => tab.cancel_touch()
+    else => tab.finger_down(css("canvas"), 480.0, 520.0, finger: 2)
+  }
+
+  expect doings(tab) == [netted, "You let Juno go at Brain Rock."]
+  expect tab.count(css(".tag .bead")) == 45
+}
+
+test "a touch that's canceled at once nets nobody, and the next one still can" {
+  set_time_limit(480s)
+  tab = open_touch_screen()
+  touch_juno(tab)
+  tab.cancel_touch()
+  expect doings(tab) == []
+
+  touch_juno(tab)
+  wait(300ms)
+  expect doings(tab) == [netted]
+}
+
+test "a canceled touch plants nothing, or stops the reef growing if it had begun" {
+  set_time_limit(480s)
+  tab = open_touch_screen()
+  tab.tap("Grow reef")
+  tab.finger_down(css("canvas"), 100.0, 490.0)
+  tab.cancel_touch()
+  expect doings(tab) == []
+
+  tab.finger_down(css("canvas"), 100.0, 490.0)
+  wait(300ms)
+  tab.cancel_touch()
+  wait(2s)
+  expect tab.texts(css(".tag .name"))[7..] == ["Ember Fans coral 2"]
+}
