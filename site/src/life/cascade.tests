@@ -1,3 +1,6 @@
+import ./generations
+import ./growth
+import ./net
 import ./trials { line_at, run }
 
 fn transfers_due_to_viewer(world: World) -> List<(ReefId, ReefId)> {
@@ -22,6 +25,30 @@ test "one vacancy sets off a chain of transfers, each from or to the reef that t
     expect from == stirred or to == stirred
     stirred = if from == stirred { to } else { from }
   }
+}
+
+fn is_stirred(world: World, reef: ReefId, cause: Cause) -> Bool {
+  world.wrasses.any(
+    (_, one) => one.urge is some(urge) and urge.stirred == reef and urge.cause == cause
+  )
+}
+
+test "moving a fish stirs the reef that she leaves, and then the one that she joins" {
+  var world = World.new()
+  net.scoop(edit world, line_at(world, 0)[0])
+  expect is_stirred(world, 0, :viewer) and not is_stirred(world, 5, :viewer)
+  world.net.hand = world.lagoon.reefs[5].at
+  net.release(edit world)
+  expect is_stirred(world, 5, :viewer)
+}
+
+test "richer coral stirs a reef, and so does the loss of an old fish" {
+  var world = World.new()
+  for _ in 0..3 { _ = growth.tend(edit world, world.lagoon.reefs[5].at) }
+  expect is_stirred(world, 5, :viewer) and not is_stirred(world, 0, :nature)
+  world.wrasses[line_at(world, 0)[0]].departs_at = 0
+  generations.pass(edit world)
+  expect is_stirred(world, 0, :nature)
 }
 
 test "a cascade dies down" {

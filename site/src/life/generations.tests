@@ -1,5 +1,6 @@
 import ./net
 import ./observer { Observer }
+import ./travel
 import ./trials { has_news, line_at, run, run_until }
 
 test "an old male slips away, and a fry hatches to make up the number" {
@@ -10,6 +11,23 @@ test "an old male slips away, and a fry hatches to make up the number" {
   expect not world.society.fish.has(male) and has_news(world, news => news == :departed(male, 0))
   expect run_until(edit world, 60, later => later.society.fish.has(46))
   expect world.society.fish[46].sex == :female and world.society.fish[46].size == 250
+}
+
+test "a roving male grows old too" {
+  var world = World.new()
+  travel.send_wandering(edit world, 0)
+  world.wrasses[0].departs_at = 0
+  run(edit world, 8)
+  expect not world.society.fish.has(0)
+}
+
+test "however much coral there is, spawning stops at 84 fish and eggs" {
+  var world = World.new()
+  for _ in 0..5 { _ = world.add_reef(vec2(96, 100), 10) }
+  for _ in 45..83 { _ = world.add_fish(250, vec2(96, 100), :steady) }
+  expect has_food_to_spare(world)
+  world.eggs.push(Egg { at: vec2(96, 100), hatches_at: 60 })
+  expect not has_food_to_spare(world)
 }
 
 test "not even a fish whose time has come is lost from the net" {

@@ -57,3 +57,15 @@ test "a visitor learns of a rival by meeting her, but not of one who's in the ne
   expect world.wrasses[visitor].rivals.has(rival) == not is_netted
   expect wait_of(world, visitor) == 1
 }
+
+test "a rival is forgotten 30 seconds after their last meeting" {
+  var world = scattered()
+  [male, female, ..] = line_at(world, 0) else panic("the group is too small")
+  world.now = 1000
+  introduce(edit world, male, female)
+  for (now, remembers) in [(1299, true), (1300, false)] {
+    world.now = now
+    hold(edit world)
+    expect world.wrasses[female].rivals.has(male) == remembers
+  }
+}

@@ -1,3 +1,4 @@
+import ../rules/choice { Rivals }
 import ./trials { has_news, line_at, run, run_until }
 
 // The last in line at the richest reef, who has had time to meet the others there.
@@ -33,6 +34,61 @@ test "a scout counts the rivals that she meets, and goes home if the reef is wor
   rivals = world.present_at(1).count(one => one.outranks(world.society.fish[id]))
   expect known_to(world, id, 1).prospect.rivals == rivals > 4
   expect run_until(edit world, 10, later => later.society.fish[id].place == :home(0))
+}
+
+test "before she sets out, a scout meets all her seniors, so she knows how long her own queue is" {
+  var world = World.new()
+  for _, edit wrasse in world.wrasses { wrasse.next_trip_at = 99_999 }
+  id = line_at(world, 0)[6]
+  world.wrasses[id].rivals = Rivals()
+  world.wrasses[id].next_trip_at = 0
+  expect run_until(edit world, 25, later => later.society.fish[id].place == :scouting(0))
+  expect world.wrasses[id].errand is :visiting(visit) and visit.fallback?.prospect.rivals == 6
+}
+
+test "a visitor waits for a rival who is out scouting, but not for a junior, and not for ever" {
+  var world = World.new()
+  id = line_at(world, 0)[5]
+  (absent, ticks, waits) = each(
+    (line_at(world, 2)[1], 20, true),
+    (line_at(world, 2)[1], 150, false),
+    (line_at(world, 2).last() else panic("the reef is empty"), 20, false),
+  )
+  go_scouting(edit world, absent, 2, 5)
+  go_scouting(edit world, id, 0, 2)
+  met = world.present_at(2).map(one => one.id)
+  look_round(edit world, id, Visit { reef: 2, fallback: known_to(world, id, 0), met, ticks })
+  expect (world.wrasses[id].errand is :visiting(_)) == waits
+}
+
+test "a scout isn't home again until she has swum back to her reef" {
+  var world = World.new()
+  id = line_at(world, 0)[3]
+  go_scouting(edit world, id, 0, 5)
+  world.wrasses[id].body.at = world.lagoon.reefs[5].at
+  world.wrasses[id].errand = :homing(0)
+  expect run_until(edit world, 15, later => later.society.fish[id].place == :home(0))
+  expect world.wrasses[id].body.is_near(world.lagoon.reefs[0].at, 25)
+}
+
+test "a fish who is changing doesn't go scouting, even from behind a male" {
+  var world = World.new()
+  id = line_at(world, 1)[0]
+  world.settle(id, 0)
+  world.wrasses[id].body.at = world.lagoon.reefs[0].at
+  world.wrasses[id].next_trip_at = 0
+  expect not run_until(edit world, 15, later => later.society.fish[id].place != :home(0))
+  expect world.society.fish[id].sex is :changing(_)
+}
+
+test "a fish who is changing, and has no group, looks for a territory as a male does" {
+  var world = World.new()
+  id = line_at(world, 1)[0]
+  send_wandering(edit world, id)
+  decide(edit world, id, Visit { reef: 0 })
+  expect world.wrasses[id].errand is :wandering(_)
+  decide(edit world, id, Visit { reef: 1 })
+  expect world.wrasses[id].errand == :homing(1)
 }
 
 test "a largest female who is away when her male disappears is back in time to replace him" {
