@@ -110,18 +110,14 @@ fn close_pairs(world: World) -> List<Pair> {
 
   var pairs = List<Pair>()
   for a, younger in world.wrasses {
-    invariant every pair in pairs { is_within_reach(world, pair.a, pair.b) }
     invariant every x: FishId, y: FishId {
       if is_within_reach(world, x, y) and not _rest.has(x) {
         any pair in pairs { pair.a == x and pair.b == y }
       }
     }
 
-    spec earlier = pairs
     for b, elder in world.wrasses {
       invariant every pair in pairs { is_within_reach(world, pair.a, pair.b) }
-      invariant pairs.size >= earlier.size
-        and every i in 0..earlier.size { identical(pairs[i], earlier[i]) }
       invariant every y: FishId {
         if is_within_reach(world, a, y) and not _rest.has(y) {
           any pair in pairs { pair.a == a and pair.b == y }

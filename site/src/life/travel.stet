@@ -47,6 +47,8 @@ pub fn known_to(world: World, id: FishId, reef: ReefId) -> Known {
 
 // A visitor swims up to each of the residents in turn.
 fn look_round(edit world: World, id: FishId, take visit: Visit) {
+  claim old world.wrasses[id].errand == :held or keeps_net(old world, world)
+
   (reef, at) = (world.lagoon.reefs[visit.reef], world.wrasses[id].body.at)
   if visit.ticks > 0 or reef.is_in_range(at) { visit.ticks += 1 }
 
@@ -96,6 +98,8 @@ spec fn has_chosen(world: World, id: FishId, reef: ReefId) -> Bool {
 }
 
 fn decide(edit world: World, id: FishId, visit: Visit) {
+  claim old world.wrasses[id].errand == :held or keeps_net(old world, world)
+
   // A female who has seen two reefs goes to the one that she prefers, whether or not she has a
   // group.
   claim if old world.society.fish[id].sex == :female and visit.fallback is some(first) {
@@ -147,6 +151,8 @@ fn claim_territory(edit world: World, rover: Fish, reef: ReefId) {
 }
 
 fn go_home(edit world: World, id: FishId, reef: ReefId) {
+  claim old world.wrasses[id].errand == :held or keeps_net(old world, world)
+
   (one, home) = (world.society.fish[id], world.lagoon.reefs[reef])
   if not home.is_in_range(world.wrasses[id].body.at) {
     return world.wrasses[id].body.aim(

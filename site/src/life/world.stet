@@ -46,12 +46,7 @@ pub fn World.step(edit self, seconds: F32) {
   claim keeps_net(old self, self)
 
   @time += seconds
-  while F64(@now) < @time * F64(ticks_per_second) {
-    invariant keeps_net(old self, self)
-
-    @tick()
-  }
-
+  while F64(@now) < @time * F64(ticks_per_second) { @tick() }
   for _, edit wrasse in @wrasses { wrasse.body.swim(seconds) }
 }
 
@@ -63,17 +58,8 @@ fn World.tick(edit self) {
   @meet_and_age()
   growth.turn_seasons(edit self)
   generations.pass(edit self)
-  for reef in copy @lagoon.reefs {
-    invariant keeps_net(old self, self)
-
-    home.live_on(edit self, reef)
-  }
-
-  for id in @wrasses.keys() {
-    invariant keeps_net(old self, self)
-
-    travel.carry_on(edit self, id)
-  }
+  for reef in copy @lagoon.reefs { home.live_on(edit self, reef) }
+  for id in @wrasses.keys() { travel.carry_on(edit self, id) }
 }
 
 // Once the lagoon is founded, this is the only way that time passes for a fish, as app.stet claims.
