@@ -78,6 +78,23 @@ test "if he's put back in time, nobody changes" {
   expect not has_news(world, news => news is :began_changing(_, _))
 }
 
+test "an heir doesn't change once a male or a larger female has joined her, however late" {
+  var world = World.new()
+  [male, heir, ..] = line_at(world, 5) else panic("the group is too small")
+  newcomer = line_at(world, 0)[each(0, 1)]
+  world.remove_fish(male)
+  expect run_until(edit world, 8, later => later.society.fish[heir].unchallenged == 79)
+
+  // The newcomer is let go on the far side of the reef from her.
+  middle = world.lagoon.reefs[5].middle()
+  scoop(edit world, newcomer)
+  carry_to(edit world, middle + (middle - world.wrasses[heir].body.at).normalize_or_zero() * 11)
+  release(edit world)
+  expect line_at(world, 5)[0] == newcomer
+  run(edit world, 10)
+  expect world.society.fish[heir].sex == :female and world.society.fish[newcomer].sex != :female
+}
+
 test "the net takes the nearest fish within reach, and only one at a time" {
   var world = World.new()
   expect fish_near(world, world.wrasses[20].body.at, 5) == 20

@@ -102,6 +102,17 @@ test "a largest female who is away when her male disappears is back in time to r
   expect world.society.members(0).count(one => one.sex != :female) == 1
 }
 
+test "a junior who is well into her wait doesn't take the place of an heir who is far from home" {
+  var world = World.new()
+  [male, heir, ..] = line_at(world, 5) else panic("the group is too small")
+  go_scouting(edit world, heir, 5, 0)
+  world.wrasses[heir].body.at = world.lagoon.reefs[0].at
+  for _ in 0..45 { world.society.tick() }
+  world.remove_fish(male)
+  expect run_until(edit world, 20, later => later.society.queue(5)[0].sex != :female)
+  expect line_at(world, 5)[0] == heir
+}
+
 test "of two males on one reef, the smaller is driven off" {
   var world = World.new()
   (larger, smaller) = (line_at(world, 0)[0], line_at(world, 6)[0])
