@@ -46,8 +46,6 @@ test "more coral comes to feed more fish" {
   expect world.society.population() > 55
 }
 
-// A near twin can outgrow her, or a larger fish can move in, just before her wait is up and before
-// the two have met. So she has to have been the largest at some time in that wait.
 test "left alone for an hour, the lagoon stays full, and only a group's largest female changes" {
   set_time_limit(120s)
   var world = World.new(each(1, 2)), changes = 0, last_largest = Map<FishId, Int>()
@@ -62,7 +60,7 @@ test "left alone for an hour, the lagoon stays full, and only a group's largest 
     expect 34 <= world.society.population() <= 56
     for entry in world.journal.entries {
       if entry.at == world.now and entry.news is :began_changing(who, reef) {
-        expect world.now - (last_largest.get(who) else -999) < 80
+        expect last_largest.get(who) == world.now - 1
         expect world.society.members(reef).count(one => one.sex != :female) == 1
         changes += 1
       }

@@ -5,9 +5,9 @@ import ../rules/fish { Fish, FishId, Place }
 import ./world { World }
 import ./wrasse { Errand }
 
-// `waits` is how many ticks each female has spent at home since she was held back, and `led_at` is
-// the tick when there was last nobody at home to do that. `changes` counts those that have begun.
-pub data Observer { waits: Map<FishId, Int>, led_at: Map<FishId, Int> = Map(), changes: Int = 0 }
+// `waits` is how many ticks each female has spent at home since she was held back. `changes` counts
+// those that have begun.
+pub data Observer { waits: Map<FishId, Int>, changes: Int = 0 }
 
 data Sighting { fish: Fish, at: Vec2, morsel: Vec2, errand: Errand, departs_at: Int }
 
@@ -25,7 +25,7 @@ pub fn Observer.watch(edit self, edit world: World) {
 
   for seen in before {
     if world.society.fish.get(seen.fish.id) is some(one) {
-      if seen.fish.sex == :female { @check_wait(before, seen, one, now) }
+      if seen.fish.sex == :female { @check_wait(before, seen, one) }
       check_growth(world, seen, one)
     } else {
       expect seen.errand is :departing(_) and now > seen.departs_at
@@ -67,31 +67,23 @@ fn is_senior(other: Fish, female: Fish) -> Bool {
   other.sex != :female or (other.size, female.id) > (female.size, other.id)
 }
 
-fn Observer.check_wait(edit self, before: [Sighting], seen: Sighting, later: Fish, now: Int) {
+fn Observer.check_wait(edit self, before: [Sighting], seen: Sighting, later: Fish) {
   (id, female) = (seen.fish.id, seen.fish)
-  var wait = 0
+  var wait = 0, is_leading = true
   if female.place is :home(reef) {
     wait = @waits.get(id) else 0
-    var is_leading = true
     for other in before {
       if other.fish.place != :home(reef) and other.fish.place != :scouting(reef) { continue }
       if not is_senior(other.fish, female) { continue }
       if (other.at - seen.at).length_squared() < 49 { wait = 0 }
-      if other.fish.place is :home(_) { is_leading = false }
+      is_leading = false
     }
 
     wait += 1
-    if is_leading { @led_at[id] = now }
   }
 
-  expect (later.sex != :female) == (wait >= 80 and female.size >= 2500)
-  if later.sex != :female {
-    @changes += 1
-
-    // She never jumps the queue. A senior may have come home or outgrown her too late to stop her,
-    // but one wasn't there for the whole of her wait.
-    expect now - (@led_at.get(id) else -999) < 80
-  }
+  expect (later.sex != :female) == (is_leading and wait >= 80 and female.size >= 2500)
+  if later.sex != :female { @changes += 1 }
 
   @waits[id] = if later.place == female.place { wait } else { 0 }
   expect later.unchallenged == @waits[id]

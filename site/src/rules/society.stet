@@ -1,7 +1,7 @@
 // All the fish and all the coral. The rest of the program decides who swims where and so who meets
 // whom, but it can only change a Society through these methods.
 import ./coral { Coral, Richness }
-import ./fish { Fish, FishId, Place, ReefId }
+import ./fish { Fish, FishId, Place, ReefId, holds_back }
 
 // `food_gone` is what the fish who have departed had eaten.
 pub type Society {
@@ -33,6 +33,14 @@ pub type Society {
       if @fish.get(id) is some(one) { one.sex == was.sex and one.unchallenged <= was.unchallenged }
     }
   }
+  // Nobody begins to change while her group has a male, a changing fish or a larger female.
+  claim every method {
+    every id, was in old @fish {
+      if was.sex == :female and (old self).has_senior(was) and @fish.get(id) is some(one) {
+        one.sex == :female
+      }
+    }
+  }
   // Only `relocate` takes her into a group or out of one.
   claim every method except [relocate] {
     every id, was in old @fish { not @fish.has(id) or @fish[id].place == was.place }
@@ -54,6 +62,11 @@ pub proof fn no_fish_is_in_two_groups(society: Society, here: ReefId, there: Ree
   claim every one in society.members(here) {
     every other in society.members(there) { here == there or one.id != other.id }
   }
+}
+
+// It doesn't matter whether that one is at home, or whether the two have met.
+pub spec fn Society.has_senior(self, female: Fish) -> Bool {
+  any _, other in @fish { holds_back(other, female) }
 }
 
 // A reef's group, from its head to the last in line.
