@@ -34,6 +34,11 @@ pub spec fn is_held_back(world: World, female: Fish) -> Bool {
   }
 }
 
+// No female has come to the head of her group, or lost her place there.
+spec fn keeps_heads(before: Society, after: Society) -> Bool {
+  every female: Fish { after.has_senior(female) == before.has_senior(female) }
+}
+
 pub fn hold(edit world: World) {
   // A female's wait starts over if she's meeting anyone who holds her back, and only then.
   claim every id, was in old world.society.fish {
@@ -42,7 +47,7 @@ pub fn hold(edit world: World) {
     }
   }
 
-  claim keeps_net(old world, world)
+  claim keeps_net(old world, world) and keeps_heads(old world.society, world.society)
 
   pairs = close_pairs(world)
   prove every _, was in world.society.fish {
@@ -59,7 +64,7 @@ pub fn hold(edit world: World) {
   // Disputes come last, so that a male who loses one has still held back the females beside him.
   spec met = world.society.fish
   for pair in pairs {
-    invariant keeps_net(old world, world)
+    invariant keeps_net(old world, world) and keeps_heads(old world.society, world.society)
     invariant every id, was in met { was.sex != :female or world.society.fish.get(id) == was }
 
     keep_apart(edit world, pair.a, pair.b, pair.gap)
@@ -73,7 +78,7 @@ spec fn is_held_back_in(society: Society, pair: Pair, female: Fish) -> Bool {
 }
 
 fn introduce_all(edit world: World, pairs: [Pair]) {
-  claim keeps_net(old world, world)
+  claim keeps_net(old world, world) and keeps_heads(old world.society, world.society)
   claim every id, was in old world.society.fish {
     is_held = any pair in pairs { is_held_back_in(old world.society, pair, was) }
     was.sex != :female or world.society.fish.get(id) == was.restarted_if(is_held)
@@ -156,7 +161,8 @@ fn keep_apart(edit world: World, a: FishId, b: FishId, gap: Vec2) {
 
 // A reef has room for one male, so when two of them meet there, the smaller has to go.
 fn settle_dispute(edit world: World, a: FishId, b: FishId) {
-  claim keeps_net(old world, world)
+  require a != b
+  claim keeps_net(old world, world) and keeps_heads(old world.society, world.society)
   claim every id, was in old world.society.fish {
     was.sex == :male or world.society.fish.get(id) == was
   }

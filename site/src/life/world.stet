@@ -72,11 +72,13 @@ fn World.meet_and_age(edit self) {
     }
   }
 
-  // She begins to change when that comes to 8 seconds and she weighs 2.5 g, and at no other time.
+  // She begins to change when that has come to 8 seconds, she weighs 2.5 g and she's the head of
+  // her group, and at no other time.
   claim every id, was in old @society.fish {
     if was.sex == :female {
       one = @society.fish[id]
-      (one.sex != :female) == (one.unchallenged >= 8 * ticks_per_second and was.size >= 2500)
+      is_ready = one.unchallenged >= 8 * ticks_per_second and was.size >= 2500
+      (one.sex != :female) == (is_ready and not (old @society).has_senior(was))
     }
   }
 

@@ -84,8 +84,9 @@ view Help() {
     <h2>"How it works"</h2>
     <p>
       "Every wrasse begins as a yellow female. Each reef's females queue by size behind one "
-      "blue-headed male, as the beads under it show. If one goes eight seconds without meeting him "
-      "or a larger female, she begins to change, and a rainbow passes over her."
+      "blue-headed male, as the beads under it show. Once he's gone, and the largest has spent "
+      "eight seconds without meeting anyone ahead of her, she begins to change, and a rainbow "
+      "passes over her."
     </p>
     <p>
       "Rich coral makes a fish grow faster, but its queue is long. So females visit their "

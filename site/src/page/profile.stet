@@ -73,10 +73,12 @@ fn gauge_of(one: Fish) -> Gauge? {
       share: F64(one.size) / F64(fish.mature_size),
     }
     :female => {
-      (waited, needed) = (one.unchallenged / ticks_per_second, fish.long_enough / ticks_per_second)
+      // Her count goes on past the end while a senior whom she hasn't met is ahead of her.
+      ticks = min(one.unchallenged, fish.long_enough)
+      (waited, needed) = (ticks / ticks_per_second, fish.long_enough / ticks_per_second)
       Gauge {
         label: "Unchallenged for {waited} of {needed} seconds",
-        share: F64(one.unchallenged) / F64(fish.long_enough),
+        share: F64(ticks) / F64(fish.long_enough),
       }
     }
   }

@@ -21,6 +21,13 @@ test "the card follows an heir through her wait and her change" {
   expect gauge.label == "Becoming a male" and 0.49 < gauge.share < 0.52
 }
 
+test "the card of a junior who has waited too long stops at the end of the wait" {
+  var world = World.new()
+  for _ in 0..100 { world.society.tick() }
+  expect Profile.of(world, line_at(world, 0)[1])?.gauge
+    == Gauge { label: "Unchallenged for 8 of 8 seconds", share: 1.0 }
+}
+
 test "a scout's card compares the two reefs" {
   var world = World.new()
   id = line_at(world, 0)[3]

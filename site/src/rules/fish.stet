@@ -98,6 +98,13 @@ pub spec fn Fish.restarted_if(self, is_held_back: Bool) -> Fish {
   if is_held_back { Fish { ..self, unchallenged: 0 } } else { self }
 }
 
+// Whether `other` is ahead of her in her own group's queue.
+fn Fish.is_behind(self, other: Fish) -> Bool {
+  claim if @sex == :female { result == holds_back(other, self) }
+
+  @group() is not none and @group() == other.group() and other.outranks(self)
+}
+
 // Meeting a member of her own group who outranks her starts her wait over.
 pub fn Fish.after_meeting(self, other: Fish) -> Fish {
   claim identical(result, Fish { ..self, unchallenged: result.unchallenged })
@@ -105,8 +112,7 @@ pub fn Fish.after_meeting(self, other: Fish) -> Fish {
 
   claim if @group() != other.group() or not other.outranks(self) { result == self }
 
-  is_held_back = @group() is not none and @group() == other.group() and other.outranks(self)
-  if is_held_back { Fish { ..self, unchallenged: 0 } } else { self }
+  if @is_behind(other) { Fish { ..self, unchallenged: 0 } } else { self }
 }
 
 // Time that she spent elsewhere says nothing about who lives here, so her wait starts over.
@@ -123,14 +129,16 @@ pub fn Fish.after_eating(self, food: Size) -> Fish {
   Fish { ..self, size: @size + food, eaten: @eaten + food }
 }
 
-// The same fish one tick later. Nothing else changes a fish's sex.
-pub fn Fish.after_tick(self) -> Fish {
+// The same fish one tick later. Nothing else changes a fish's sex. A long wait isn't enough, since
+// a senior may be out scouting or only just have come, so she has to head her group too.
+pub fn Fish.after_tick(self, everyone: [Fish]) -> Fish {
   claim identical(result, Fish { ..self, sex: result.sex, unchallenged: result.unchallenged })
   claim result.unchallenged == (if @place is :home(_) { @unchallenged + 1 } else { 0 })
 
-  // She begins to change when she has waited long enough at home, and never sooner.
+  // The head begins to change when she has waited long enough at home, and never sooner.
   claim if @sex == :female {
-    (result.sex != :female) == (result.unchallenged >= long_enough and @size >= mature_size)
+    is_ready = result.unchallenged >= long_enough and @size >= mature_size
+    (result.sex != :female) == (is_ready and not any other in everyone { holds_back(other, self) })
   }
 
   // The change is slow, and never goes backward.
@@ -142,8 +150,9 @@ pub fn Fish.after_tick(self) -> Fish {
   claim if @sex == :male { result.sex == :male }
 
   unchallenged = if @place is :home(_) { @unchallenged + 1 } else { 0 }
+  is_due = unchallenged >= long_enough and @size >= mature_size
   sex: Sex = match @sex {
-    :female if unchallenged >= long_enough and @size >= mature_size => :changing(0)
+    :female if is_due and not everyone.any(other => @is_behind(other)) => :changing(0)
     :female => :female
     :changing(ticks) if ticks + 1 < change_ticks => :changing(ticks + 1)
     :changing(_) | :male => :male

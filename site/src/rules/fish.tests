@@ -3,7 +3,7 @@ fn resident(id: FishId, size: Size, reef: ReefId = 0) -> Fish {
 }
 
 fn wait(edit fish: Fish, ticks: Int) {
-  for _ in 0..ticks { fish = fish.after_tick() }
+  for _ in 0..ticks { fish = fish.after_tick([]) }
 }
 
 test "a female who is left alone begins to change after 8 seconds, and is male 28 later" {
@@ -16,6 +16,14 @@ test "a female who is left alone begins to change after 8 seconds, and is male 2
   expect fish.sex == :changing(279)
   wait(edit fish, 1)
   expect fish.sex == :male
+}
+
+test "a female who has waited long enough still doesn't change until she's the head of her group" {
+  var fish = resident(0, 9000)
+  senior = resident(1, 9001).moved_to(each(Place.home(0), Place.scouting(0)))
+  for _ in 0..1000 { fish = fish.after_tick([senior]) }
+  expect fish.sex == :female
+  expect fish.after_tick([resident(2, 8999), resident(3, 20_000, reef: 1)]).sex == :changing(0)
 }
 
 test "a larger female of her group starts her wait over, but a smaller one or a stranger doesn't" {

@@ -168,7 +168,8 @@ pub fn Society.set_richness(edit self, reef: ReefId, richness: Richness) {
 pub fn Society.tick(edit self) {
   claim @population() == old @population()
   claim every id, one in old @fish {
-    one.after_tick() returns _ and @fish.get(id) == one.after_tick()
+    everyone = (old @fish).values()
+    one.after_tick(everyone) returns _ and @fish.get(id) == one.after_tick(everyone)
   }
 
   for reef in 0..@corals.size {
@@ -177,5 +178,6 @@ pub fn Society.tick(edit self) {
     @food_made += crop
   }
 
-  for _, edit one in @fish { one = one.after_tick() }
+  before = @fish.values()
+  for _, edit one in @fish { one = one.after_tick(before) }
 }
