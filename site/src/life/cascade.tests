@@ -51,6 +51,16 @@ test "richer coral stirs a reef, and so does the loss of an old fish" {
   expect is_stirred(world, 0, :nature)
 }
 
+test "netting a male sets off transfers even if his heir envies a richer reef, since she won't go" {
+  var world = World.new()
+  world.society.set_richness(3, 10)
+  [male, heir, ..] = line_at(world, 6) else panic("the group is too small")
+  net.scoop(edit world, male)
+  run(edit world, 60)
+  expect transfers_due_to_viewer(world).size >= 2
+  expect world.society.fish[heir].group() == 6
+}
+
 test "a cascade dies down" {
   var world = World.new()
   world.remove_fish(line_at(world, 0)[0])
