@@ -26,6 +26,15 @@ data Candidate { id: FishId, size: Size, reef: ReefId, appeal: Int }
 pub fn stir(edit world: World, reef: ReefId, cause: Cause, link: Int = 0) {
   claim identical(world.society, old world.society) and keeps_net(old world, world)
 
+  // A chain would end with a fish who won't set out, so only a female who is at home and has
+  // someone ahead of her is stirred.
+  claim every id, wrasse in world.wrasses {
+    if wrasse.urge != (old world.wrasses)[id].urge {
+      one = world.society.fish[id]
+      one.sex == :female and one.place is :home(_) and world.society.has_senior(one)
+    }
+  }
+
   if link == cause.most_links { return }
   if cause == :viewer { world.lagoon.reefs[reef].disturbed_at = world.now }
 
