@@ -4,6 +4,7 @@
 import ../rules/choice { Prospect }
 import ../rules/fish { Fish, FishId, ReefId, ticks_per_second }
 import ./net { keeps_net }
+import ./travel
 import ./world { World }
 
 // Whether something goes back to a move of the viewer's. Nature's own chains of scouts are cut
@@ -21,18 +22,20 @@ const rest = 40 * ticks_per_second
 
 data Candidate { id: FishId, size: Size, reef: ReefId, appeal: Int }
 
+// A chain would end with a fish who won't set out, so only these are stirred.
+spec fn is_free_to_go(world: World, id: FishId) -> Bool {
+  world.society.fish.get(id) is some(one)
+    and one.sex == :female
+    and one.place is :home(_)
+    and world.society.has_senior(one)
+}
+
 // The largest who would gain goes to look, since she'd only push out any smaller one who had got
 // there first.
 pub fn stir(edit world: World, reef: ReefId, cause: Cause, link: Int = 0) {
   claim identical(world.society, old world.society) and keeps_net(old world, world)
-
-  // A chain would end with a fish who won't set out, so only a female who is at home and has
-  // someone ahead of her is stirred.
   claim every id, wrasse in world.wrasses {
-    if wrasse.urge != (old world.wrasses)[id].urge {
-      one = world.society.fish[id]
-      one.sex == :female and one.place is :home(_) and world.society.has_senior(one)
-    }
+    wrasse.urge == (old world.wrasses)[id].urge or is_free_to_go(old world, id)
   }
 
   if link == cause.most_links { return }
@@ -40,6 +43,8 @@ pub fn stir(edit world: World, reef: ReefId, cause: Cause, link: Int = 0) {
 
   var found = List<Candidate>()
   for neighbor in world.lagoon.neighbors(reef) {
+    invariant every one in found { is_free_to_go(old world, one.id) }
+
     found.append(candidates(world, reef, neighbor))
     found.append(candidates(world, neighbor, reef))
   }
@@ -66,10 +71,13 @@ pub fn pass_on(edit world: World, id: FishId, home: ReefId, urge: Urge, has_move
 // The females of one reef who would do better at another. A fish who has just been to look is left
 // in peace, or else crowds would slosh back and forth for minutes.
 fn candidates(world: World, from: ReefId, to: ReefId) -> List<Candidate> {
+  claim every one in result { is_free_to_go(world, one.id) }
+
   var found = List<Candidate>()
   for one in world.present_at(from) {
     wrasse = world.wrasses[one.id]
-    if one.sex != :female or wrasse.urge is not none or world.now < wrasse.rests_until { continue }
+    if wrasse.urge is not none or world.now < wrasse.rests_until { continue }
+    if not travel.would_scout(world, one) { continue }
 
     (here, there) = (true_prospect(world, one, from), true_prospect(world, one, to))
     if wrasse.temper.would_move(here, there) {

@@ -33,11 +33,9 @@ pub fn live_on(edit world: World, reef: Reef) {
   }
 }
 
-// The head of a group has nothing to gain by leaving it.
 fn is_ready_to_scout(world: World, one: Fish, reef: ReefId) -> Bool {
-  one.sex == :female
-    and world.now >= world.wrasses[one.id].next_trip_at
-    and world.society.members(reef).any(other => other.outranks(one))
+  world.now >= world.wrasses[one.id].next_trip_at
+    and travel.would_scout(world, one)
     and not travel.has_rival_away(world, one.id, reef)
 }
 

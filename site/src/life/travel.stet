@@ -30,6 +30,13 @@ pub fn carry_on(edit world: World, id: FishId) {
   }
 }
 
+// The head of a group has nothing to gain by leaving it.
+pub fn would_scout(world: World, one: Fish) -> Bool {
+  claim result == (one.sex == :female and world.society.has_senior(one))
+
+  one.sex == :female and world.society.fish.any((_, other) => one.is_behind(other))
+}
+
 pub fn go_scouting(edit world: World, id: FishId, home: ReefId, reef: ReefId) {
   world.society.relocate(id, :scouting(home))
   world.wrasses[id].errand = :visiting(Visit { reef, fallback: known_to(world, id, home) })

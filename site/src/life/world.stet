@@ -141,6 +141,10 @@ pub fn World.random_neighbor(edit self, reef: ReefId) -> ReefId {
 
 // The members of a group who are at home, from the head down.
 pub fn World.present_at(self, reef: ReefId) -> List<Fish> {
+  claim every one in result {
+    one.place == :home(reef) and @society.fish.get(one.id) == one
+  }
+
   @society.queue(reef).filter(one => one.place is :home(_))
 }
 

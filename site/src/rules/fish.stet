@@ -99,7 +99,7 @@ pub spec fn Fish.restarted_if(self, is_held_back: Bool) -> Fish {
 }
 
 // Whether `other` is ahead of her in her own group's queue.
-fn Fish.is_behind(self, other: Fish) -> Bool {
+pub fn Fish.is_behind(self, other: Fish) -> Bool {
   claim if @sex == :female { result == holds_back(other, self) }
 
   @group() is not none and @group() == other.group() and other.outranks(self)
