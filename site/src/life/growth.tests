@@ -11,6 +11,13 @@ test "tending open sand plants a reef, and tending it again enriches that one, u
   expect world.lagoon.reefs.size == 8 and world.society.corals[7].richness == 10
 }
 
+test "tending a wide reef enriches it, even where a small one's middle is nearer" {
+  var world = World.new()
+  _ = tend(edit world, vec2(96, 98.5))
+  _ = tend(edit world, vec2(96, 81.5))
+  expect (world.society.corals[0].richness, world.society.corals[7].richness) == (10, 2)
+}
+
 test "a rich new reef draws a group from its neighbors, and one of them becomes its male" {
   var world = World.new()
   for _ in 0..7 { _ = tend(edit world, open_sand) }

@@ -58,6 +58,16 @@ test "a fish who is let go joins a reef anywhere in its oval, but not just outsi
   expect world.society.fish[id].place == (if joins { :home(5) } else { :adrift })
 }
 
+test "a fish who is let go on a wide reef joins it, even where a small one's middle is nearer" {
+  var world = World.new()
+  id = line_at(world, 5)[3]
+  _ = world.add_reef(vec2(96, 98.5), 2)
+  scoop(edit world, id)
+  carry_to(edit world, vec2(96, 81.5))
+  release(edit world)
+  expect world.society.fish[id].place == :home(0)
+}
+
 test "a male who is held in the net, even over his own reef, holds nobody back" {
   var world = World.new()
   [male, heir, ..] = line_at(world, 0) else panic("the group is too small")
