@@ -1,3 +1,4 @@
+import random
 import ./trials { line_at, run }
 
 const open_sand = vec2(96, 100)
@@ -34,6 +35,22 @@ test "wherever the viewer presses, reefs stay apart and inside the lagoon" (
   for i, reef in world.lagoon.reefs {
     expect 10 < reef.at.x < 182 and 10 < reef.at.y < 110
     expect world.lagoon.reefs[..i].all(other => (other.at - reef.at).length() >= 31)
+  }
+}
+
+test "a press in a reef's oval never goes to a reef whose oval it's outside" (seed: u32) {
+  var world = World.new(), luck = random.new(seed)
+  for _ in 0..60 {
+    at = world.lagoon.random_place(edit luck)
+    before = world.society.corals.map(coral => coral.richness)
+    under = world.lagoon.reefs.filter(reef => reef.is_in_range(at)).map(reef => reef.id)
+    _ = tend(edit world, at)
+    show(edit world, 1)
+    if under.is_empty() { continue }
+    expect world.lagoon.reefs.size == before.size
+    for id, richness in before {
+      expect under.has(id) or world.society.corals[id].richness == richness
+    }
   }
 }
 

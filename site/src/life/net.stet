@@ -101,6 +101,13 @@ pub fn release(edit world: World) {
 }
 
 pub fn reef_under(world: World, at: Vec2) -> ReefId? {
+  // It's only sand if it's in no reef's oval.
+  claim if result is some(id) {
+    any reef in world.lagoon.reefs { reef.id == id and reef.is_in_range(at) }
+  } else {
+    every reef in world.lagoon.reefs { not reef.is_in_range(at) }
+  }
+
   reef = world.lagoon.nearest_reef(at)
   if reef.is_in_range(at) { reef.id } else { none }
 }
