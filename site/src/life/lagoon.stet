@@ -84,8 +84,11 @@ pub fn Lagoon.random_place(self, edit luck: Rng) -> Vec2 {
   (vec2(x, y) * 0.76 + vec2(0.12, 0.12)) * @size
 }
 
+// A wide reef whose oval the place is in comes before a small one whose middle is nearer.
 pub fn Lagoon.nearest_reef(self, at: Vec2) -> Reef {
-  @reefs.min_by(reef => (reef.middle() - at).length()) else panic("the lagoon has no reefs")
+  under = @reefs.filter(reef => reef.is_in_range(at))
+  choices = if under.is_empty() { @reefs[..] } else { under[..] }
+  choices.min_by(reef => (reef.middle() - at).length()) else panic("the lagoon has no reefs")
 }
 
 // The reefs that a fish from this one would swim to. They're those within a short swim, and always
