@@ -45,6 +45,26 @@ test "a fish is let go where the net is when the touch ends, is canceled, or bec
   expect tab.count(css(".tag .bead")) == 45
 }
 
+fn drag_juno_to(tab: BrowserTab, x: F64, y: F64) {
+  tab.point_at(css("canvas"), F64(juno().x), F64(juno().y))
+  tab.pointer_down()
+  tab.point_at(css("canvas"), x, y)
+}
+
+fn press_often(tab: BrowserTab, key: Str) {
+  for _ in 0..25 { tab.press(key) }
+}
+
+test "a fish can be carried to another reef by panning with the arrow keys" {
+  set_time_limit(480s)
+  tab = open_touch_screen()
+  drag_juno_to(tab, 600.0, 100.0)
+  press_often(tab, "+")
+  press_often(tab, "left")
+  tab.pointer_up()
+  expect doings(tab) == [netted, "You let Juno go at Brain Rock."]
+}
+
 test "a touch that's canceled at once nets nobody, and the next one still can" {
   set_time_limit(480s)
   tab = open_touch_screen()
