@@ -65,6 +65,45 @@ test "a fish can be carried to another reef by panning with the arrow keys" {
   expect doings(tab) == [netted, "You let Juno go at Brain Rock."]
 }
 
+test "a fish is let go under the pointer, however the view has changed since it last moved" {
+  set_time_limit(480s)
+  tab = open_touch_screen()
+  drag_juno_to(tab, 600.0, 100.0)
+  for key in ["+", "right", "down"] { press_often(tab, key) }
+
+  // Brain Rock is here once the whole lagoon shows again.
+  tab.point_at(css("canvas"), 134.0, 250.0)
+  match each("0", "-", "wheel") {
+    "wheel" => for _ in 0..10 { tab.scroll_by(css("canvas"), 0.0, 400.0) }
+    key => press_often(tab, key)
+  }
+
+  tab.pointer_up()
+  expect doings(tab) == [netted, "You let Juno go at Brain Rock."]
+}
+
+test "the coral tool's ring stays round the pointer as the view moves" {
+  set_time_limit(480s)
+  tab = open_blank_tab()
+  tab.add_gpu()
+  tab.resize(960, 600)
+  tab.visit("/")
+  tab.set_gpu_drawing(false)
+  for key in ["p", "g"] { tab.press(key) }
+  wait(50ms)
+  for key in ["+", "left", "down"] { press_often(tab, key) }
+  tab.point_at(css("canvas"), 480.0, 495.0)
+  tab.press("0")
+  tab.set_gpu_drawing(true)
+  wait(50ms)
+
+  // It's white, and 50 pixels to either side. Sand has far less red.
+  for x in [430.0, 530.0] {
+    row = List.filled_by(7, k => tab.color_at(css("canvas"), x + F64(k - 3), 495.0))
+    expect row.any(color => color.r > 150)
+  }
+}
+
 test "a touch that's canceled at once nets nobody, and the next one still can" {
   set_time_limit(480s)
   tab = open_touch_screen()
