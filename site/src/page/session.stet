@@ -32,7 +32,9 @@ pub var profile: Profile? = none
 // The card is about the fish that was last touched, or else the one under the pointer.
 var picked: FishId? = none
 var hovered: FishId? = none
-var planting_at: Vec2? = none
+
+// It's in the window's pixels, so that it stays with the pointer as the view moves.
+var planting_point: Vec2? = none
 
 pub live is_over_fish = @hovered is not none
 pub var lens = Lens.new(vec2(1, 1), vec2(1, 1))
@@ -75,15 +77,16 @@ pub fn advance(seconds: F64) {
 
 pub fn draw(canvas: HTMLCanvasElement, window: Vec2) {
   if @lens.window != window { @lens.window = window }
-  scene.draw(
-    @world,
-    Cursor { fish: @picked else @hovered, planting_at: @planting_at },
-    @lens.camera(),
-    canvas,
-  )
+  planting_at = @planting_point.map(point => @lens.place_under(point))
+  scene.draw(@world, Cursor { fish: @picked else @hovered, planting_at }, @lens.camera(), canvas)
 }
 
-pub fn move_lens(motion: Motion) { @lens.follow(motion) }
+// A net that's in use stays with the pointer, so the lagoon moves under it.
+pub fn move_lens(motion: Motion) {
+  hand = @lens.point_of(@world.net.hand)
+  @lens.follow(motion)
+  if @world.net.held is not none { move_net(hand) }
+}
 
 // ## The viewer's moves. Their points are in the window's pixels.
 
@@ -92,9 +95,9 @@ pub fn fish_at(point: Vec2) -> FishId? {
   net.fish_near(@world, @lens.place_under(point), max(5, 26 / @lens.scale()))
 }
 
-pub fn hover(fish: FishId?, planting_point: Vec2?) {
+pub fn hover(fish: FishId?, planting: Vec2?) {
   @hovered = fish
-  @planting_at = planting_point.map(point => @lens.place_under(point))
+  @planting_point = planting
 }
 
 pub fn pick(id: FishId?) {
