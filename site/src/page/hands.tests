@@ -130,3 +130,19 @@ test "a canceled touch plants nothing, or stops the reef growing if it had begun
   wait(2s)
   expect tab.texts(css(".tag .name"))[7..] == ["Ember Fans coral 2"]
 }
+
+test "the keys move the view, whichever button has the focus" {
+  set_time_limit(480s)
+  tab = open_touch_screen()
+  tag = css(".tag", showing: "Brain Rock")
+  for button in ["Net", "Grow reef", "Pause", "Fast forward", "New lagoon", "How it works"] {
+    tab.focus(button)
+    whole = tab.bounding_box(tag).x
+    tab.press("+")
+    zoomed = tab.bounding_box(tag).x
+    tab.press("left")
+    expect zoomed < whole and zoomed < tab.bounding_box(tag).x
+    tab.press("0")
+    expect tab.bounding_box(tag).x == whole
+  }
+}
