@@ -95,7 +95,7 @@ view Help() {
     </p>
     <p>
       "Drag a fish to net it, or tap one to see what's on its mind. With Grow reef, press and hold "
-      "on sand or coral. Scroll or pinch to look closer."
+      "on sand or coral. Scroll, pinch or press + to look closer, and use the arrows to move about."
     </p>
     <shortcuts.Sheet commands={commands}/>
     <footer>

@@ -119,8 +119,9 @@ pub fn turn_wheel(event: PointerEvent) {
   session.move_lens(gestures.wheel(event, always_zooms: true))
 }
 
-// The arrows, + and - move the view.
+// The arrows, +, - and 0 move the view. `gestures.key` would leave them to a button that has the
+// focus, but none of the toolbar's uses them.
 pub fn press_key(event: KeyEvent) {
-  window = session.lens.window
-  if gestures.key(event, F64(window.x), F64(window.y)) is some(motion) { session.move_lens(motion) }
+  (key, window) = (KeyEvent { ..event, target_is_self: true }, session.lens.window)
+  if gestures.key(key, F64(window.x), F64(window.y)) is some(motion) { session.move_lens(motion) }
 }
