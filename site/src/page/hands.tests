@@ -1,5 +1,8 @@
 import test_tabs { BrowserTab, css, open_blank_tab, wait }
 import ../life/world { World }
+import ./viewer {
+  journal_of, lift_at_brain_rock, move_to, open_window, press_at, press_juno, standing_on_card,
+}
 
 with test_tabs
 
@@ -145,4 +148,43 @@ test "the keys move the view, whichever button has the focus" {
     tab.press("0")
     expect tab.bounding_box(tag).x == whole
   }
+}
+
+fn beads_at(tab: BrowserTab, reef: Int) -> Int {
+  tab.count(css(".tag:nth-of-type({reef + 1}) .bead"))
+}
+
+test "a long press on a scout shows her card, and leaves her in her group" {
+  set_time_limit(480s)
+  tab = open_window()
+  wait(15s)
+  tab.click("Pause")
+  press_at(tab, 887, 133)
+  wait(2s)
+  tab.pointer_up()
+  expect not journal_of(tab).any(line => line.contains("River"))
+  expect tab.has_text(css(".profile h2"), "River")
+  expect standing_on_card(tab) == ["Behind 8 others at Fan Garden"]
+  expect (beads_at(tab, 0), beads_at(tab, 6)) == (10, 4)
+}
+
+test "after a long press on a male, the lagoon goes on as if it had been left alone" {
+  set_time_limit(480s)
+  tab = open_window()
+  press_juno(tab)
+  wait(3s)
+  tab.pointer_up()
+  wait(57s)
+  expect journal_of(tab)
+    == ["Zest hatched.", "Saffron is now a male.", "Zest settled at Organ Pipes."]
+  expect tab.texts(css(".tally")) == ["Drag a blue-headed male to another reef."]
+}
+
+test "a drag nets the fish that was pressed, even if he has swum on" {
+  set_time_limit(480s)
+  tab = open_window()
+  press_juno(tab)
+  wait(2s)
+  lift_at_brain_rock(tab)
+  expect doings(tab)[..2] == [netted, "You let Juno go at Brain Rock."]
 }

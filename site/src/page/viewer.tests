@@ -1,0 +1,35 @@
+// Helpers for the tests that use a mouse on the opening lagoon, in a window of 1280 by 800.
+import test_tabs { BrowserTab, css, open_blank_tab, wait }
+
+// Nothing is drawn, which is much quicker.
+pub fn open_window() -> BrowserTab {
+  tab = open_blank_tab()
+  tab.add_gpu()
+  tab.visit("/")
+  tab.set_gpu_drawing(false)
+  tab.set_frame_rate(5)
+  tab
+}
+
+pub fn move_to(tab: BrowserTab, x: Int, y: Int) { tab.point_at(css("canvas"), F64(x), F64(y)) }
+
+pub fn press_at(tab: BrowserTab, x: Int, y: Int) {
+  move_to(tab, x, y)
+  tab.pointer_down()
+}
+
+// He's only here at the start.
+pub fn press_juno(tab: BrowserTab) { press_at(tab, 528, 424) }
+
+pub fn lift_at_brain_rock(tab: BrowserTab) {
+  move_to(tab, 180, 335)
+  tab.pointer_up()
+}
+
+// What the journal says, once it has had time to catch up.
+pub fn journal_of(tab: BrowserTab) -> List<Text> {
+  wait(200ms)
+  tab.texts(css(".journal li"))
+}
+
+pub fn standing_on_card(tab: BrowserTab) -> List<Text> { tab.texts(css(".profile .standing")) }
