@@ -3,11 +3,13 @@ import browser
 import gpu
 import graphics
 import shading { Vec2, vec2 }
+import extra/gestures { Pointers }
 import widgets/toasts
 import widgets/tooltips
 import ./life/founding
 import ./life/generations
 import ./life/home
+import ./life/net
 import ./life/world { World }
 import ./page/controls { Toolbar }
 import ./page/hands
@@ -30,6 +32,9 @@ claim never uses home.graze except [World.tick]
 claim never uses generations.hatch except [World.tick]
 claim never uses generations.slip_away except [World.tick]
 claim never uses World.tick except [session.advance]
+
+// Only a drag nets. A pointer that moves has no motion for as long as its press may still be a tap.
+claim before net.scoop { Pointers.move returned some(_) }
 
 // A hidden tab gets no frames, so no more seconds than this are made up when it comes back.
 const longest_gap = 0.25
