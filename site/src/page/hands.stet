@@ -15,9 +15,9 @@ pub fn choose(next: Tool) {
   leave()
 }
 
-// What the press that's under way is doing. A touch only becomes netting once it has moved or been
-// held for a moment, so that a tap can pick out a fish without disturbing her. Aiming the coral
-// tool waits a moment too, in case a second finger is on its way for a pinch.
+// What the press that's under way is doing. A touch only becomes netting once it's a drag, so that
+// a press of any length can pick out a fish without disturbing her. Aiming the coral tool waits a
+// moment, in case a second finger is on its way for a pinch.
 type Grip = free | touching(FishId) | netting | aiming(Vec2) | tending(Vec2)
 
 var pointers = gestures.Pointers.new()
@@ -37,7 +37,6 @@ pub fn press(event: PointerEvent) {
   } else if session.fish_at(point_of(event)) is some(id) {
     @grip = :touching(id)
     session.pick(id)
-    net_after_a_moment()
   }
 }
 
@@ -54,13 +53,6 @@ fn tend(point: Vec2) -> Bool {
   has_grown = session.tend(point)
   if not has_grown { toasts.show("That reef is as rich as coral can be.") }
   has_grown
-}
-
-action net_after_a_moment() {
-  restart if running
-
-  await sleep(220ms)
-  close_net()
 }
 
 fn close_net() {

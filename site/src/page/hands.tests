@@ -115,7 +115,7 @@ test "a touch that's canceled at once nets nobody, and the next one still can" {
   expect doings(tab) == []
 
   touch_juno(tab)
-  wait(300ms)
+  tab.finger_move(css("canvas"), 134.0, 250.0)
   expect doings(tab) == [netted]
 }
 
@@ -187,4 +187,14 @@ test "a drag nets the fish that was pressed, even if he has swum on" {
   wait(2s)
   lift_at_brain_rock(tab)
   expect doings(tab)[..2] == [netted, "You let Juno go at Brain Rock."]
+}
+
+test "a long press that wanders by a few pixels only shows the card" {
+  set_time_limit(480s)
+  tab = open_touch_screen()
+  touch_juno(tab)
+  wait(1s)
+  tab.finger_move(css("canvas"), F64(juno().x) + 2.0, F64(juno().y) - 2.0)
+  tab.finger_up()
+  expect doings(tab) == [] and standing_on_card(tab) == ["Head of Fan Garden"]
 }
