@@ -198,3 +198,39 @@ test "a long press that wanders by a few pixels only shows the card" {
   tab.finger_up()
   expect doings(tab) == [] and standing_on_card(tab) == ["Head of Fan Garden"]
 }
+
+test "a drag from a fish who is slipping away nets nobody, and he leaves once" {
+  set_time_limit(480s)
+  tab = open_window()
+  wait(97s)
+  tab.click("Pause")
+  press_at(tab, 699, 399)
+  lift_at_brain_rock(tab)
+  expect doings(tab) == [] and tab.is_visible("Slipping away to the open sea.")
+
+  tab.click("Pause")
+  var told = Set<Text>()
+  for _ in 0..50 {
+    for line in journal_of(tab) {
+      if line.contains("Juno") or line.contains("Kai") { told.add(line) }
+    }
+  }
+
+  expect told == Set.of(["Old Juno slipped away from Fan Garden."])
+  expect tab.count(css(".profile")) == 0
+  expect tab.count(css(".tag:nth-of-type(6) .bead.male:first-child")) == 1
+}
+
+fn brain_rock_x(tab: BrowserTab) -> F64 { tab.bounding_box(css(".tag", showing: "Brain Rock")).x }
+
+test "a drag moves the view if the fish that was pressed has since begun to slip away, or gone" {
+  set_time_limit(480s)
+  tab = open_window()
+  press_juno(tab)
+  for key in ["+", "f"] { tab.press(key) }
+  wait(each(97s, 107s) / 4)
+  before = brain_rock_x(tab)
+  move_to(tab, 578, 424)
+  tab.pointer_up()
+  expect doings(tab) == [] and brain_rock_x(tab) == before + 50.0
+}
