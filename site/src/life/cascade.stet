@@ -3,6 +3,7 @@
 // depends on whom they meet, and each one who does move stirs another reef.
 import ../rules/choice { Prospect }
 import ../rules/fish { Fish, FishId, ReefId, ticks_per_second }
+import ./generations { keeps_farewells }
 import ./net { keeps_net }
 import ./travel
 import ./world { World }
@@ -34,6 +35,7 @@ spec fn is_free_to_go(world: World, id: FishId) -> Bool {
 // there first.
 pub fn stir(edit world: World, reef: ReefId, cause: Cause, link: Int = 0) {
   claim identical(world.society, old world.society) and keeps_net(old world, world)
+  claim keeps_farewells(old world, world)
   claim every id, wrasse in world.wrasses {
     wrasse.urge == (old world.wrasses)[id].urge or is_free_to_go(old world, id)
   }

@@ -18,13 +18,29 @@ const spawning_interval = 3 * ticks_per_second
 
 pub data Egg { at: Vec2, hatches_at: Int }
 
+// She has gone, or is slipping away and is in no group and no net.
+spec fn has_left(world: World, id: FishId) -> Bool {
+  is_going = world.wrasses.get(id)?.errand is some(:departing(_))
+    and world.society.fish.get(id)?.place == :adrift
+  id < world.society.arrivals
+    and world.net.held != id
+    and (is_going or not world.society.fish.has(id))
+}
+
+// Whoever has begun to slip away never comes back.
+pub spec fn keeps_farewells(before: World, after: World) -> Bool {
+  every id: FishId { not has_left(before, id) or has_left(after, id) }
+}
+
 pub fn pass(edit world: World) {
   claim keeps_net(old world, world)
+  claim keeps_farewells(old world, world)
 
   if world.now % spawning_interval == 0 and has_food_to_spare(world) { court(edit world) }
   if world.eggs.first() is some(egg) and egg.hatches_at <= world.now { hatch(edit world) }
   for id in world.wrasses.keys() {
     invariant keeps_net(old world, world)
+    invariant keeps_farewells(old world, world)
 
     wrasse = world.wrasses[id]
     if world.now >= wrasse.departs_at and wrasse.errand is :grazing | :wandering(_) {
@@ -42,6 +58,7 @@ fn has_food_to_spare(world: World) -> Bool {
 // A male and his largest female rush upward together, if he can spare the time from his rounds.
 fn court(edit world: World) {
   claim keeps_net(old world, world)
+  claim keeps_farewells(old world, world)
 
   reef = world.lagoon.reefs[world.luck.below(world.lagoon.reefs.size)]
   present = world.present_at(reef.id)
@@ -70,6 +87,7 @@ pub fn rush(edit world: World, id: FishId, peak: Vec2) {
 
 fn hatch(edit world: World) {
   claim keeps_net(old world, world)
+  claim keeps_farewells(old world, world)
 
   egg = world.eggs.remove(0)
   temper = Temper.all[world.luck.below(Temper.all.size)]
@@ -79,6 +97,10 @@ fn hatch(edit world: World) {
 }
 
 fn retire(edit world: World, id: FishId) {
+  // Nobody begins to slip away twice.
+  proved require world.wrasses.get(id)?.errand is not some(:departing(_))
+  claim world.net.held == id or has_left(world, id)
+
   home = world.society.fish[id].group()
   world.society.relocate(id, :adrift)
   world.wrasses[id].errand = :departing(world.now + farewell_ticks)

@@ -3,6 +3,7 @@ import shading { Vec2, vec2 }
 import ../rules/coral { Richness }
 import ../rules/fish { ReefId, ticks_per_second }
 import ./cascade { Cause }
+import ./generations { keeps_farewells }
 import ./net { keeps_net }
 import ./world { World }
 import ./lagoon
@@ -24,6 +25,7 @@ pub fn free_plot(world: World, at: Vec2) -> Vec2? {
 // is as rich as coral can be.
 pub fn tend(edit world: World, at: Vec2) -> Bool {
   claim identical(world.society.fish, old world.society.fish) and keeps_net(old world, world)
+  claim keeps_farewells(old world, world)
 
   if free_plot(world, at) is some(plot) {
     plant(edit world, plot)
@@ -57,6 +59,7 @@ const season = 45 * ticks_per_second
 // the queues never settle for good, and a reef that the viewer has enriched slowly thins again.
 pub fn turn_seasons(edit world: World) {
   claim keeps_net(old world, world)
+  claim keeps_farewells(old world, world)
 
   if world.now % season != 0 { return }
   reef = world.luck.below(world.lagoon.reefs.size)
@@ -70,6 +73,7 @@ pub fn turn_seasons(edit world: World) {
 // Coral sprouts and shrinks in the viewer's own time, even while the world is paused.
 pub fn show(edit world: World, seconds: F32) {
   claim identical(world.society, old world.society) and keeps_net(old world, world)
+  claim keeps_farewells(old world, world)
 
   for edit reef in world.lagoon.reefs {
     gap = F32(world.society.corals[reef.id].richness) - reef.lushness

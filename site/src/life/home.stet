@@ -1,6 +1,7 @@
 // Life on a reef. Everyone grazes, and the head of the group makes the rounds of the others.
 import ../rules/fish { Fish, FishId, ReefId }
 import ./body { dash, dawdle }
+import ./generations { keeps_farewells }
 import ./lagoon { Reef }
 import ./net { keeps_net }
 import ./travel
@@ -14,11 +15,13 @@ const long_overdue = fish.long_enough * 3 / 5
 
 pub fn live_on(edit world: World, reef: Reef) {
   claim keeps_net(old world, world)
+  claim keeps_farewells(old world, world)
 
   travel.recall_heir(edit world, reef.id)
   present = world.present_at(reef.id)
   for place, one in present {
     invariant keeps_net(old world, world)
+    invariant keeps_farewells(old world, world)
 
     if world.wrasses[one.id].errand != :grazing { continue }
     if place == 0 and most_overdue(present[1..]) is some(junior) {

@@ -4,6 +4,7 @@ import shading { Vec2 }
 import ../rules/fish { Fish, FishId, holds_back }
 import ../rules/society { Society }
 import ./cascade
+import ./generations { keeps_farewells }
 import ./net { keeps_net }
 import ./travel
 import ./world { World }
@@ -48,6 +49,7 @@ pub fn hold(edit world: World) {
   }
 
   claim keeps_net(old world, world) and keeps_heads(old world.society, world.society)
+  claim keeps_farewells(old world, world)
 
   pairs = close_pairs(world)
   prove every _, was in world.society.fish {
@@ -65,6 +67,7 @@ pub fn hold(edit world: World) {
   spec met = world.society.fish
   for pair in pairs {
     invariant keeps_net(old world, world) and keeps_heads(old world.society, world.society)
+    invariant keeps_farewells(old world, world)
     invariant every id, was in met { was.sex != :female or world.society.fish.get(id) == was }
 
     keep_apart(edit world, pair.a, pair.b, pair.gap)
@@ -79,6 +82,7 @@ spec fn is_held_back_in(society: Society, pair: Pair, female: Fish) -> Bool {
 
 fn introduce_all(edit world: World, pairs: [Pair]) {
   claim keeps_net(old world, world) and keeps_heads(old world.society, world.society)
+  claim keeps_farewells(old world, world)
   claim every id, was in old world.society.fish {
     is_held = any pair in pairs { is_held_back_in(old world.society, pair, was) }
     was.sex != :female or world.society.fish.get(id) == was.restarted_if(is_held)
@@ -86,6 +90,7 @@ fn introduce_all(edit world: World, pairs: [Pair]) {
 
   for at, pair in pairs {
     invariant keeps_net(old world, world)
+    invariant keeps_farewells(old world, world)
     invariant every id: FishId {
       world.society.fish.has(id) == (old world.society.fish).has(id)
     }
@@ -153,6 +158,7 @@ pub fn introduce(edit world: World, a: FishId, b: FishId) {
 
 fn keep_apart(edit world: World, a: FishId, b: FishId, gap: Vec2) {
   claim identical(world.society, old world.society) and keeps_net(old world, world)
+  claim keeps_farewells(old world, world)
 
   push = gap.normalize_or_zero() * (max(elbow_room - gap.length(), 0) * 1.3)
   world.wrasses[a].body.nudge -= push
@@ -163,6 +169,7 @@ fn keep_apart(edit world: World, a: FishId, b: FishId, gap: Vec2) {
 fn settle_dispute(edit world: World, a: FishId, b: FishId) {
   require a != b
   claim keeps_net(old world, world) and keeps_heads(old world.society, world.society)
+  claim keeps_farewells(old world, world)
   claim every id, was in old world.society.fish {
     was.sex == :male or world.society.fish.get(id) == was
   }

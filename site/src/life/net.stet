@@ -3,6 +3,7 @@ import shading { Vec2, mix, vec2 }
 import ../rules/fish { FishId, Place, ReefId }
 import ../rules/society { Society }
 import ./cascade
+import ./generations { keeps_farewells }
 import ./world { World }
 import ./wrasse { Visit }
 
@@ -45,6 +46,7 @@ spec fn has_only_moved(before: Society, after: Society, id: FishId, place: Place
 
 pub fn scoop(edit world: World, id: FishId) {
   claim world.society.population() == old world.society.population()
+  claim keeps_farewells(old world, world)
   claim if old world.net.held is none and (old world.society.fish).has(id) {
     is_in_net(world, id) and has_only_moved(old world.society, world.society, id, :netted)
   } else {
@@ -66,6 +68,7 @@ pub fn scoop(edit world: World, id: FishId) {
 // A fish who is let go on a reef joins its group. Anywhere else, she has to find one for herself.
 pub fn release(edit world: World) {
   claim world.society.population() == old world.society.population()
+  claim keeps_farewells(old world, world)
   claim world.net.held is none
   claim if old world.net.held is some(id) {
     place: Place = if reef_under(old world, old world.net.hand) is some(reef) {
@@ -115,6 +118,7 @@ pub fn reef_under(world: World, at: Vec2) -> ReefId? {
 // The net moves in the viewer's own time, even while the world is paused.
 pub fn carry(edit world: World, seconds: F32) {
   claim identical(world.society, old world.society) and keeps_net(old world, world)
+  claim keeps_farewells(old world, world)
 
   edit net = world.net
   net.at = net.at.mix(net.hand, min(seconds * 9, 1))

@@ -6,8 +6,9 @@ import ./world { World }
 import ./wrasse { Errand }
 
 // `waits` is how many ticks each female has spent at home since she was held back. `changes` counts
-// those that have begun.
-pub data Observer { waits: Map<FishId, Int>, changes: Int = 0 }
+// those that have begun. `farewells` has the tick when each fish who began to slip away is to be
+// gone.
+pub data Observer { waits: Map<FishId, Int>, changes: Int = 0, farewells: Map<FishId, Int> = Map() }
 
 data Sighting { fish: Fish, at: Vec2, morsel: Vec2, errand: Errand, departs_at: Int }
 
@@ -37,6 +38,7 @@ pub fn Observer.watch(edit self, edit world: World) {
   expect newcomers.size == eggs.count(egg => egg.hatches_at <= world.now)
   expect newcomers.all(one => one.size == 250 and one.sex == :female)
   check_errands(world)
+  @check_farewells(world)
 }
 
 // Checks one move of the viewer's, which takes no time.
@@ -51,6 +53,7 @@ pub fn Observer.allow(edit self, edit world: World, move: fn(edit World)) {
   }
 
   check_errands(world)
+  @check_farewells(world)
 }
 
 fn look(world: World) -> List<Sighting> {
@@ -97,6 +100,17 @@ fn check_growth(world: World, seen: Sighting, later: Fish) {
   expect 0 < growth <= 12 + 8 * world.society.corals[reef].richness
   expect seen.errand == :grazing and (seen.morsel - seen.at).length() < 2.51
   expect (seen.at - world.lagoon.reefs[reef].at).length() < 31
+}
+
+// Once a fish has begun to slip away, she does nothing else until she's gone.
+fn Observer.check_farewells(edit self, world: World) {
+  for id, one in world.wrasses {
+    if @farewells.get(id) is some(gone_at) {
+      expect one.errand == :departing(gone_at) and world.now < gone_at
+    } else if one.errand is :departing(gone_at) {
+      @farewells[id] = gone_at
+    }
+  }
 }
 
 // What a fish is doing fits where the society says that she is.

@@ -5,7 +5,7 @@ import ../rules/choice { Prospect }
 import ../rules/fish { Fish, FishId, ReefId, ticks_per_second }
 import ./body { cruise, dash, dawdle }
 import ./cascade
-import ./generations
+import ./generations { keeps_farewells }
 import ./journal { Known }
 import ./lagoon { Reef }
 import ./meetings { meeting_distance }
@@ -19,6 +19,7 @@ const shortest_visit = 2 * ticks_per_second
 
 pub fn carry_on(edit world: World, id: FishId) {
   claim keeps_net(old world, world)
+  claim keeps_farewells(old world, world)
 
   match copy world.wrasses[id].errand {
     :grazing | :held => {}
@@ -55,6 +56,7 @@ pub fn known_to(world: World, id: FishId, reef: ReefId) -> Known {
 // A visitor swims up to each of the residents in turn.
 fn look_round(edit world: World, id: FishId, take visit: Visit) {
   claim old world.wrasses[id].errand == :held or keeps_net(old world, world)
+  claim old world.wrasses[id].errand is :departing(_) or keeps_farewells(old world, world)
 
   (reef, at) = (world.lagoon.reefs[visit.reef], world.wrasses[id].body.at)
   if visit.ticks > 0 or reef.is_in_range(at) { visit.ticks += 1 }
@@ -106,6 +108,7 @@ spec fn has_chosen(world: World, id: FishId, reef: ReefId) -> Bool {
 
 fn decide(edit world: World, id: FishId, visit: Visit) {
   claim old world.wrasses[id].errand == :held or keeps_net(old world, world)
+  claim old world.wrasses[id].errand is :departing(_) or keeps_farewells(old world, world)
 
   // A female who has seen two reefs goes to the one that she prefers, whether or not she has a
   // group.
@@ -159,6 +162,7 @@ fn claim_territory(edit world: World, rover: Fish, reef: ReefId) {
 
 fn go_home(edit world: World, id: FishId, reef: ReefId) {
   claim old world.wrasses[id].errand == :held or keeps_net(old world, world)
+  claim old world.wrasses[id].errand is :departing(_) or keeps_farewells(old world, world)
 
   (one, home) = (world.society.fish[id], world.lagoon.reefs[reef])
   if not home.is_in_range(world.wrasses[id].body.at) {
@@ -183,6 +187,7 @@ fn is_heir(world: World, one: Fish) -> Bool {
 // A scout who has become the head of her group drops everything, and hurries back to it.
 pub fn recall_heir(edit world: World, reef: ReefId) {
   claim keeps_net(old world, world)
+  claim keeps_farewells(old world, world)
 
   if world.society.queue(reef).first() is some(head) and head.place is :scouting(_) {
     world.wrasses[head.id].errand = :homing(reef)

@@ -8,7 +8,7 @@ import ../rules/fish { Fish, FishId, ReefId, ticks_per_second }
 import ../rules/society { Society }
 import ./cascade { Cause }
 import ./founding
-import ./generations { Egg, lifespan }
+import ./generations { Egg, keeps_farewells, lifespan }
 import ./growth
 import ./home
 import ./journal { Journal, News }
@@ -44,6 +44,7 @@ pub fn World.new(seed: Int = 1, is_tall: Bool = false) -> World {
 pub fn World.step(edit self, seconds: F32) {
   // However long she's held, nothing that goes on in the lagoon takes a fish from the net.
   claim keeps_net(old self, self)
+  claim keeps_farewells(old self, self)
 
   @time += seconds
   while F64(@now) < @time * F64(ticks_per_second) { @tick() }
@@ -53,6 +54,7 @@ pub fn World.step(edit self, seconds: F32) {
 fn World.tick(edit self) {
   claim World.meet_and_age.calls.size == 1
   claim keeps_net(old self, self)
+  claim keeps_farewells(old self, self)
 
   @now += 1
   @meet_and_age()
@@ -83,6 +85,7 @@ fn World.meet_and_age(edit self) {
   }
 
   claim keeps_net(old self, self)
+  claim keeps_farewells(old self, self)
 
   meetings.hold(edit self)
   before = @society.fish.values()

@@ -45,6 +45,7 @@ fn somewhere(world: World, edit luck: Rng) -> Vec2 {
 }
 
 // A restless viewer, who nets a fish every ten seconds or so, and now and then tends the coral.
+// A fish who is slipping away often catches their eye.
 fn meddle(edit world: World, edit luck: Rng) {
   if world.net.held is not none {
     if luck.below(15) == 0 { world.net.hand = somewhere(world, edit luck) }
@@ -55,6 +56,9 @@ fn meddle(edit world: World, edit luck: Rng) {
     net.scoop(edit world, heads.get(luck.below(4)) else anyone)
   } else if luck.below(1500) == 0 {
     _ = growth.tend(edit world, somewhere(world, edit luck))
+  } else {
+    leaving = world.wrasses.keys().first_where(id => world.wrasses[id].errand is :departing(_))
+    if leaving is some(id) and luck.below(100) == 0 { net.scoop(edit world, id) }
   }
 
   net.carry(edit world, 0.1)
