@@ -33,10 +33,18 @@ test "however much coral there is, spawning stops at 84 fish and eggs" {
 test "not even a fish whose time has come is lost from the net" {
   var world = World.new()
   world.wrasses[0].departs_at = 0
-  run(edit world, 3)
   net.scoop(edit world, 0)
   run(edit world, 60)
   expect world.society.fish[0].place == :netted
+}
+
+test "the net doesn't take a fish at any time after he has begun to slip away" {
+  var world = World.new()
+  world.wrasses[0].departs_at = 0
+  world.step(0.05)
+  run(edit world, each(0..=8))
+  net.scoop(edit world, 0)
+  expect world.net.held is none and world.journal.tally is none
 }
 
 test "more coral comes to feed more fish" {

@@ -44,17 +44,19 @@ spec fn has_only_moved(before: Society, after: Society, id: FishId, place: Place
     }
 }
 
+// It takes any fish but one who has begun to slip away.
 pub fn scoop(edit world: World, id: FishId) {
   claim world.society.population() == old world.society.population()
   claim keeps_farewells(old world, world)
-  claim if old world.net.held is none and (old world.society.fish).has(id) {
+  spec is_leaving = (old world.wrasses).get(id)?.errand is some(:departing(_))
+  claim if old world.net.held is none and (old world.society.fish).has(id) and not is_leaving {
     is_in_net(world, id) and has_only_moved(old world.society, world.society, id, :netted)
   } else {
     identical(world, old world)
   }
 
   one = world.society.fish.get(id) else return
-  if world.net.held is not none { return }
+  if world.net.held is not none or world.wrasses[id].errand is :departing(_) { return }
 
   at = world.wrasses[id].body.at
   world.net = Net { hand: at, at, held: id }

@@ -55,23 +55,17 @@ fn tend(point: Vec2) -> Bool {
   has_grown
 }
 
-fn close_net() {
-  :touching(id) = @grip else return
-  @grip = :netting
-  session.scoop(id)
-}
-
 pub fn move(event: PointerEvent) {
   if @pointers.count() == 0 { return hover(point_of(event)) }
   motion = @pointers.move(event) else return
-  match @grip {
-    :free => session.move_lens(motion)
-    :aiming(_) | :tending(_) => {}
-    :touching(_) | :netting => {
-      close_net()
-      session.move_net(point_of(event))
-    }
+
+  // The press is now a drag. If it has nothing to carry, it moves the view.
+  if @grip is :touching(id) {
+    @grip = if session.scoop(id) { :netting } else { :free }
   }
+
+  if @grip == :netting { session.move_net(point_of(event)) }
+  if @grip == :free { session.move_lens(motion) }
 }
 
 fn hover(point: Vec2) {

@@ -105,7 +105,11 @@ pub fn pick(id: FishId?) {
   refresh()
 }
 
-pub fn scoop(id: FishId) { net.scoop(edit @world, id) }
+// Returns whether the net has her.
+pub fn scoop(id: FishId) -> Bool {
+  net.scoop(edit @world, id)
+  @world.net.held == id
+}
 
 pub fn move_net(point: Vec2) { @world.net.hand = @lens.place_under(point) }
 
