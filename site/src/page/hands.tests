@@ -234,3 +234,53 @@ test "a drag moves the view if the fish that was pressed has since begun to slip
   tab.pointer_up()
   expect doings(tab) == [] and brain_rock_x(tab) == before + 50.0
 }
+
+fn open_to_grow() -> BrowserTab {
+  tab = open_window()
+  for key in ["p", "g"] { tab.press(key) }
+  tab
+}
+
+// Each reef's name and coral, once the labels have had time to catch up.
+fn corals(tab: BrowserTab) -> List<Text> {
+  wait(200ms)
+  tab.texts(css(".tag .name"))
+}
+
+test "with Grow reef on, a drag moves the view and grows nothing" {
+  set_time_limit(480s)
+  tab = open_to_grow()
+  tab.press("+")
+  before = brain_rock_x(tab)
+  press_at(tab, 640, 700)
+  move_to(tab, 840, 600)
+  wait(1.5s)
+  tab.pointer_up()
+  expect journal_of(tab) == [] and brain_rock_x(tab) > before
+  expect corals(tab).size == 7 and corals(tab)[0] == "Fan Garden coral 9"
+}
+
+test "with Grow reef on, a tap grows one step as it's lifted" {
+  set_time_limit(480s)
+  tab = open_to_grow()
+  before = corals(tab)
+  press_at(tab, 640, 667)
+  expect corals(tab) == before
+  tab.pointer_up()
+  wait(2s)
+  expect corals(tab) == before + ["Ember Fans coral 2"]
+}
+
+test "with Grow reef on, a held press goes on at its spot when the pointer strays" {
+  set_time_limit(480s)
+  tab = open_to_grow()
+  before = corals(tab)
+  press_at(tab, 640, 667)
+  wait(1s)
+  move_to(tab, 840, 600)
+  wait(1s)
+  tab.pointer_up()
+  expect corals(tab) == before + ["Ember Fans coral 5"]
+  tag = tab.bounding_box(css(".tag", showing: "Ember Fans"))
+  expect (tag.x + tag.width / 2.0 - 640.0).abs() < 2.0
+}
