@@ -281,6 +281,57 @@ test "with Grow reef on, a held press goes on at its spot when the pointer stray
   wait(1s)
   tab.pointer_up()
   expect corals(tab) == before + ["Ember Fans coral 5"]
+  expect is_ember_fans_centered(tab)
+}
+
+fn is_ember_fans_centered(tab: BrowserTab) -> Bool {
   tag = tab.bounding_box(css(".tag", showing: "Ember Fans"))
-  expect (tag.x + tag.width / 2.0 - 640.0).abs() < 2.0
+  (tag.x + tag.width / 2.0 - 640.0).abs() < 2.0
+}
+
+test "with Grow reef on, any press that's dragged within 0.3 seconds only moves the view" {
+  set_time_limit(480s)
+  (tab, canvas) = (open_to_grow(), css("canvas"))
+  untouched = corals(tab)
+
+  // These are on sand, on coral and on a fish.
+  for (x, y) in [(1000.0, 80.0), (640.0, 450.0), (500.0, 430.0)] {
+    for delay in [0ms, 160ms, 290ms] {
+      for key in ["0", "+"] { tab.press(key) }
+      before = brain_rock_x(tab)
+      tab.finger_down(canvas, x, y)
+      wait(delay)
+      tab.finger_move(canvas, x + 40.0, y)
+      wait(1s)
+      tab.finger_up()
+      expect corals(tab) == untouched and brain_rock_x(tab) == before + 40.0
+    }
+  }
+}
+
+test "with Grow reef on, a press grows the same coral however the view moves meanwhile" {
+  set_time_limit(480s)
+  tab = open_to_grow()
+  untouched = corals(tab)
+
+  // The view moves during a tap, before a hold has begun to grow, or after.
+  (before_move, after_move, richness) = each((100ms, 190ms, 2), (100ms, 1.4s, 4), (310ms, 1.2s, 4))
+  for way in ["left", "up", "+", "wheel"] {
+    tab.click("New lagoon")
+    press_at(tab, 640, 667)
+    wait(before_move)
+    for _ in 0..4 {
+      if way == "wheel" {
+        tab.scroll_by(css("canvas"), 0.0, -200.0)
+      } else {
+        for key in ["+", way] { tab.press(key) }
+      }
+    }
+
+    wait(after_move)
+    tab.pointer_up()
+    tab.press("0")
+    expect corals(tab) == untouched + ["Ember Fans coral {richness}"]
+    expect is_ember_fans_centered(tab)
+  }
 }
