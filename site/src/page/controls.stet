@@ -50,7 +50,7 @@ pub view Toolbar() {
       </button>
       <button
         aria-pressed={hands.tool == :coral}
-        data-tip="Press and hold on sand or coral"
+        data-tip="Tap or hold still on sand or coral"
         data-tip-keys="G"
         on.click={run(:coral)}
       >
@@ -94,8 +94,9 @@ view Help() {
       "arrows mark the moves that go back to one of yours."
     </p>
     <p>
-      "Drag a fish to net it, or tap one to see what's on its mind. With Grow reef, press and hold "
-      "on sand or coral. Scroll, pinch or press + to look closer, and use the arrows to move about."
+      "Tap or hold a fish to see what's on its mind. Drag one to net it, unless it's old and "
+      "already slipping away. With Grow reef, tap or hold still on sand or coral. Scroll, pinch or "
+      "press + to look closer, and drag the sand or use the arrows to move about."
     </p>
     <shortcuts.Sheet commands={commands}/>
     <footer>

@@ -17,7 +17,8 @@ pub fn choose(next: Tool) {
 
 // What the press that's under way is doing. A touch only becomes netting once it's a drag, so that
 // a press of any length can pick out a fish without disturbing her. Aiming the coral tool waits a
-// moment, in case a second finger is on its way for a pinch.
+// moment, in case a drag or a pinch is on its way. Its spot is a place in the lagoon, so that
+// moving the view doesn't change what grows.
 type Grip = free | touching(FishId) | netting | aiming(Vec2) | tending(Vec2)
 
 var pointers = gestures.Pointers.new()
@@ -32,7 +33,7 @@ pub fn press(event: PointerEvent) {
   // A second finger turns the press into a pinch.
   if @pointers.count() > 1 { return let_go() }
   if @tool == :coral {
-    @grip = :aiming(point_of(event))
+    @grip = :aiming(session.lens.place_under(point_of(event)))
     keep_tending()
   } else if session.fish_at(point_of(event)) is some(id) {
     @grip = :touching(id)
@@ -44,13 +45,13 @@ pub fn press(event: PointerEvent) {
 action keep_tending() {
   restart if running
 
-  await sleep(150ms)
-  if @grip is :aiming(point) { @grip = :tending(point) }
-  while @grip is :tending(point) and tend(point) { await sleep(550ms) }
+  await sleep(300ms)
+  if @grip is :aiming(place) { @grip = :tending(place) }
+  while @grip is :tending(place) and tend(place) { await sleep(550ms) }
 }
 
-fn tend(point: Vec2) -> Bool {
-  has_grown = session.tend(point)
+fn tend(place: Vec2) -> Bool {
+  has_grown = session.tend(place)
   if not has_grown { toasts.show("That reef is as rich as coral can be.") }
   has_grown
 }
@@ -59,13 +60,18 @@ pub fn move(event: PointerEvent) {
   if @pointers.count() == 0 { return hover(point_of(event)) }
   motion = @pointers.move(event) else return
 
-  // The press is now a drag. If it has nothing to carry, it moves the view.
-  if @grip is :touching(id) {
-    @grip = if session.scoop(id) { :netting } else { :free }
+  // The press is now a drag. If it has no fish to carry or coral to go on with, it moves the view.
+  match @grip {
+    :touching(id) => @grip = if session.scoop(id) { :netting } else { :free }
+    :aiming(_) => @grip = :free
+    :free | :netting | :tending(_) => {}
   }
 
   if @grip == :netting { session.move_net(point_of(event)) }
-  if @grip == :free { session.move_lens(motion) }
+  if @grip == :free {
+    session.move_lens(motion)
+    if @tool == :coral and not event.touch { hover(point_of(event)) }
+  }
 }
 
 fn hover(point: Vec2) {
@@ -83,7 +89,7 @@ pub fn lift(event: PointerEvent) {
 
   is_tap = @pointers.lift(event)
   if is_tap and @grip == :free { session.pick(none) }
-  if @grip is :aiming(point) { _ = tend(point) }
+  if @grip is :aiming(place) { _ = tend(place) }
   let_go()
 }
 

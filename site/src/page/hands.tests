@@ -95,7 +95,10 @@ test "the coral tool's ring stays round the pointer as the view moves" {
   for key in ["p", "g"] { tab.press(key) }
   wait(50ms)
   for key in ["+", "left", "down"] { press_often(tab, key) }
+  is_dragged = each(false, true)
+  if is_dragged { press_at(tab, 300, 300) }
   tab.point_at(css("canvas"), 480.0, 495.0)
+  if is_dragged { tab.pointer_up() }
   tab.press("0")
   tab.set_gpu_drawing(true)
   wait(50ms)

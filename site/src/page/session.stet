@@ -88,7 +88,7 @@ pub fn move_lens(motion: Motion) {
   if @world.net.held is not none { move_net(hand) }
 }
 
-// ## The viewer's moves. Their points are in the window's pixels.
+// ## The viewer's moves. Points are in the window's pixels, and places in the lagoon's units.
 
 // A fish is easy to catch, even when it's only a few pixels long.
 pub fn fish_at(point: Vec2) -> FishId? {
@@ -115,4 +115,4 @@ pub fn move_net(point: Vec2) { @world.net.hand = @lens.place_under(point) }
 
 pub fn release() { net.release(edit @world) }
 
-pub fn tend(point: Vec2) -> Bool { growth.tend(edit @world, @lens.place_under(point)) }
+pub fn tend(place: Vec2) -> Bool { growth.tend(edit @world, place) }
