@@ -1,0 +1,33 @@
+import test_tabs { BrowserTab, css, wait }
+import ./viewer { journal_of, lift_at_brain_rock, open_window, press_juno }
+
+with test_tabs
+
+fn is_journal_clear(tab: BrowserTab) -> Bool {
+  journal = tab.bounding_box(css(".journal"))
+  not tab.bounding_boxes(css(".tag .name, .tag .queue")).any(label => label.overlaps(journal))
+}
+
+test "four lines and a tally keep clear of every reef's name and queue" {
+  set_time_limit(480s)
+  tab = open_window()
+  press_juno(tab)
+  lift_at_brain_rock(tab)
+  wait(25s)
+  expect journal_of(tab).size == 4 and tab.has_text(css(".tally"), "In the wake of your move")
+  expect is_journal_clear(tab)
+}
+
+test "a reef's name and its coral are at least 11 pixels, in a large window or on a phone" {
+  set_time_limit(480s)
+  tab = open_window()
+  for (width, height) in [(1280, 800), (390, 800), (800, 390)] {
+    tab.resize(width, height)
+    wait(200ms)
+
+    // A line is 1.2 times as tall as its letters, to the nearest 64th of a pixel.
+    for line in tab.bounding_boxes(css(".tag .name, .tag small")) {
+      expect line.height >= 11.0 * 1.2 - 1.0 / 64.0
+    }
+  }
+}
