@@ -1,5 +1,5 @@
 import test_tabs { BrowserTab, css, wait }
-import ./viewer { journal_of, lift_at_brain_rock, open_window, press_juno }
+import ./viewer { journal_of, lift_at_brain_rock, open_window, press_at, press_juno }
 
 with test_tabs
 
@@ -16,6 +16,31 @@ test "four lines and a tally keep clear of every reef's name and queue" {
   wait(25s)
   expect journal_of(tab).size == 4 and tab.has_text(css(".tally"), "In the wake of your move")
   expect is_journal_clear(tab)
+}
+
+test "the journal keeps clear all through a cascade, in any common window of a computer" {
+  set_time_limit(480s)
+  tab = open_window()
+  press_juno(tab)
+  lift_at_brain_rock(tab)
+
+  // The Terraces is the nearest reef. When it's rich, its label is lower and its queue longer.
+  if each(false, true) {
+    tab.press("g")
+    press_at(tab, 358, 584)
+    wait(4s)
+    tab.pointer_up()
+    expect tab.is_visible("The Terraces coral 10")
+  }
+
+  tab.press("f")
+  for _ in 0..15 {
+    for (width, height) in [(1280, 800), (1280, 720), (1366, 768), (1440, 900), (1920, 1080)] {
+      tab.resize(width, height)
+      wait(200ms)
+      expect is_journal_clear(tab)
+    }
+  }
 }
 
 test "a reef's name and its coral are at least 11 pixels, in a large window or on a phone" {
