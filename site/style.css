@@ -6,6 +6,7 @@
   --radius: 12px;
   --font-heading: "Iowan Old Style", Palatino, Georgia, serif;
   --glass: rgb(3 26 48 / 0.74);
+  --plate: rgb(3 26 48 / 0.82);  /* It's dark enough to read a name on, even over white. */
   --faint: #a9d3de;
   --gold: #ffd66b;
 }
@@ -26,8 +27,8 @@ canvas { position: fixed; inset: 0; width: 100%; height: 100%; touch-action: non
 .help { max-width: min(34rem, 100vw - 24px); background: #062440; }
 .help p { color: #d3eef4; }
 
-.heading, .tag, .journal { position: fixed; pointer-events: none; text-shadow: 0 1px 3px #021c33, 0 0 10px rgb(2 28 51 / 0.7); }
-.heading { top: 14px; left: 20px; z-index: 1; }
+.heading, .tag, .journal { position: fixed; pointer-events: none; }
+.heading { top: 14px; left: 20px; z-index: 1; text-shadow: 0 1px 3px #021c33, 0 0 10px rgb(2 28 51 / 0.7); }
 .heading h1 { margin: 0; font: italic 500 clamp(1.2rem, 2.1vw, 1.9rem) / 1.2 var(--font-heading); letter-spacing: 0; }
 .census { display: flex; gap: 14px; margin: 4px 0 0; padding: 0; list-style: none; font-size: 0.82rem; color: #d3eef4; }
 .census li { display: flex; align-items: center; gap: 5px; margin: 0; }
@@ -38,18 +39,19 @@ canvas { position: fixed; inset: 0; width: 100%; height: 100%; touch-action: non
 .bead.male { background: linear-gradient(90deg, #4a62ff 42%, white 42% 56%, #25e08a 56%); }
 .bead.away { opacity: 0.35; }
 
-.tag { translate: -50%; display: grid; justify-items: center; gap: 2px; white-space: nowrap; font-size: 0.78rem; line-height: 1.2; }
-.tag small { color: #ffc2d4; font-size: 0.9em; }
+.tag { translate: -50%; display: grid; justify-items: center; gap: 3px; white-space: nowrap; font-size: max(0.78rem, 11px); line-height: 1.2; }
+.tag .name { padding: 0 6px; border-radius: 9px; background: var(--plate); box-shadow: 0 0 0 1px var(--plate); }
+.tag small { display: inline-block; color: #ffc2d4; font-size: max(0.9em, 11px); }
 .queue { display: flex; align-items: center; gap: 2px; padding: 3px 6px; border-radius: 9px; background: rgb(3 26 48 / 0.5); }
 .queue:empty { display: none; }
 
-.journal { left: 12px; bottom: 12px; max-width: calc(50vw - 190px); padding: 8px 12px; border-radius: 14px; background: rgb(3 26 48 / 0.62); text-shadow: none; font-size: 0.82rem; line-height: 1.35; }
+.journal { left: 12px; bottom: 12px; max-width: calc(50vw - 190px); padding: 8px 12px; border-radius: 14px; background: rgb(3 26 48 / 0.62); font-size: 0.82rem; line-height: 1.35; }
 .journal ol { margin: 0; padding: 0; list-style: none; }
-.journal li { margin: 0; color: #d3eef4; animation: appear 0.6s; }
+.journal li { margin: 0; padding-left: 0.8em; text-indent: -0.8em; color: #d3eef4; animation: appear 0.6s; }
 .journal li.yours, .tally { color: var(--gold); }
 .journal li:nth-last-child(3) { opacity: 0.85; }
 .journal li:nth-last-child(4) { opacity: 0.6; }
-.tally { margin: 0; font-weight: 600; }
+.tally { margin: 0; font-weight: 600; text-wrap: balance; }
 .journal li:last-child { margin-bottom: 3px; }
 @keyframes appear { from { opacity: 0; } }
 
@@ -64,12 +66,17 @@ canvas.coral { cursor: cell; }
 .profile label { gap: 4px; margin-top: 6px; font-size: 0.75rem; font-weight: 400; color: white; }
 .profile progress { width: 100%; height: 5px; }
 
+/* The journal stops short of The Terraces' label, which is 22% of the lagoon left of its middle. */
+@media (min-width: 1100px) {
+  .journal { max-width: calc(50vw - 0.22 * min(100vw, 160vh) - 100px); }
+}
+
 /* A narrow window has no room beside the toolbar, so a shorter journal goes above it. */
 @media (max-width: 900px), (max-height: 500px) {
   .journal { left: 12px; bottom: 72px; max-width: calc(100vw - 24px); padding: 5px 10px; font-size: 0.75rem; }
   .journal li:nth-last-child(n + 2) { display: none; }
   .profile { top: 8px; right: 8px; width: min(100vw - 16px, 380px); background: #062440; }
-  .tag { font-size: 0.62rem; }
+  .tag { font-size: max(0.7rem, 11px); }
   .queue { zoom: 0.7; }
 }
 
