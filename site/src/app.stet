@@ -9,6 +9,7 @@ import widgets/tooltips
 import ./life/founding
 import ./life/generations
 import ./life/home
+import ./life/keeper
 import ./life/net
 import ./life/world { World }
 import ./page/controls { Toolbar }
@@ -32,6 +33,17 @@ claim never uses home.graze except [World.tick]
 claim never uses generations.hatch except [World.tick]
 claim never uses generations.slip_away except [World.tick]
 claim never uses World.tick except [session.advance]
+
+// The lagoon only changes as frames pass, or by a press with one of the two tools.
+claim never uses keeper.step except [play]
+claim never uses keeper.animate except [play]
+claim never uses keeper.scoop except [hands.move]
+claim never uses keeper.move_net except [hands.move, session.move_lens]
+claim never uses keeper.release except [hands.let_go]
+claim never uses keeper.tend except [hands.keep_tending, hands.lift]
+
+// It's only replaced as the page opens, and by New lagoon.
+claim never uses keeper.start_over except [begin, controls.start_over]
 
 // Only a drag nets. A pointer that moves has no motion for as long as its press may still be a tap.
 claim before net.scoop { Pointers.move returned some(_) }

@@ -24,9 +24,13 @@ fn run(chosen: Action) {
     :coral => hands.choose(:coral)
     :pause => session.toggle_pace(:paused)
     :hurry => session.toggle_pace(:fast)
-    :start_over => session.begin(session.lens.window, seed: Random.below(1_000_000))
+    :start_over => start_over()
     :help => @shows_help = true
   }
+}
+
+fn start_over() {
+  session.begin(session.lens.window, seed: Random.below(1_000_000))
 }
 
 pub fn press_key(event: KeyEvent) {

@@ -1,12 +1,11 @@
-// The world that the page shows, and how it's being looked at.
+// How fast the world runs, and how it's being looked at.
 import browser
 import shading { Vec2, vec2 }
 import extra/gestures { Motion }
 import ../draw/cursor { Cursor }
 import ../draw/scene
-import ../life/growth
+import ../life/keeper
 import ../life/net
-import ../life/world { World }
 import ../rules/fish { FishId }
 import ./lens { Lens }
 import ./profile { Profile }
@@ -21,9 +20,6 @@ pub table Pace | speed: F64 {
 }
 
 pub var pace = Pace.normal
-
-// The world is all on the CPU, so it outlives the loss of the GPU.
-var world = World.new()
 var unspent = step_seconds / 4.0
 
 pub var report = Report {}
@@ -40,15 +36,15 @@ pub live is_over_fish = @hovered is not none
 pub var lens = Lens.new(vec2(1, 1), vec2(1, 1))
 
 pub fn begin(window: Vec2, seed: Int = 1) {
-  @world = World.new(seed, is_tall: window.y > window.x)
-  @lens = Lens.new(@world.lagoon.size, window)
+  keeper.start_over(seed, is_tall: window.y > window.x)
+  @lens = Lens.new(keeper.world.lagoon.size, window)
   (@picked, @hovered) = (none, none)
   refresh()
 }
 
 fn refresh() {
-  @report = Report.of(@world)
-  @profile = if (@picked else @hovered) is some(id) { Profile.of(@world, id) } else { none }
+  @report = Report.of(keeper.world)
+  @profile = if (@picked else @hovered) is some(id) { Profile.of(keeper.world, id) } else { none }
   if @profile is none { @picked = none }
 }
 
@@ -67,32 +63,36 @@ pub fn toggle_pace(chosen: Pace) {
 pub fn advance(seconds: F64) {
   @unspent += seconds * @pace.speed
   while @unspent >= step_seconds {
-    @world.step(F32(step_seconds))
+    keeper.step(F32(step_seconds))
     @unspent -= step_seconds
   }
 
-  net.carry(edit @world, F32(seconds))
-  growth.show(edit @world, F32(seconds))
+  keeper.animate(F32(seconds))
 }
 
 pub fn draw(canvas: HTMLCanvasElement, window: Vec2) {
   if @lens.window != window { @lens.window = window }
   planting_at = @planting_point.map(point => @lens.place_under(point))
-  scene.draw(@world, Cursor { fish: @picked else @hovered, planting_at }, @lens.camera(), canvas)
+  scene.draw(
+    keeper.world,
+    Cursor { fish: @picked else @hovered, planting_at },
+    @lens.camera(),
+    canvas,
+  )
 }
 
 // A net that's in use stays with the pointer, so the lagoon moves under it.
 pub fn move_lens(motion: Motion) {
-  hand = @lens.point_of(@world.net.hand)
+  hand = @lens.point_of(keeper.world.net.hand)
   @lens.follow(motion)
-  if @world.net.held is not none { move_net(hand) }
+  if keeper.world.net.held is not none { move_net(hand) }
 }
 
 // ## The viewer's moves. Points are in the window's pixels, and places in the lagoon's units.
 
 // A fish is easy to catch, even when it's only a few pixels long.
 pub fn fish_at(point: Vec2) -> FishId? {
-  net.fish_near(@world, @lens.place_under(point), max(5, 26 / @lens.scale()))
+  net.fish_near(keeper.world, @lens.place_under(point), max(5, 26 / @lens.scale()))
 }
 
 pub fn hover(fish: FishId?, planting: Vec2?) {
@@ -107,12 +107,12 @@ pub fn pick(id: FishId?) {
 
 // Returns whether the net has her.
 pub fn scoop(id: FishId) -> Bool {
-  net.scoop(edit @world, id)
-  @world.net.held == id
+  keeper.scoop(id)
+  keeper.world.net.held == id
 }
 
-pub fn move_net(point: Vec2) { @world.net.hand = @lens.place_under(point) }
+pub fn move_net(point: Vec2) { keeper.move_net(@lens.place_under(point)) }
 
-pub fn release() { net.release(edit @world) }
+pub fn release() { keeper.release() }
 
-pub fn tend(place: Vec2) -> Bool { growth.tend(edit @world, place) }
+pub fn tend(place: Vec2) -> Bool { keeper.tend(place) }

@@ -1,0 +1,34 @@
+// Keeps the world that the page shows. Only a var's own file can change it, so the page can read
+// all of this one but can't replace any of it. app.stet says who may call each function here.
+import shading { Vec2 }
+import ../rules/fish { FishId }
+import ./growth
+import ./net { Net }
+import ./world { World }
+
+// The world is all on the CPU, so it outlives the loss of the GPU.
+pub var world = World.new()
+
+pub fn start_over(seed: Int, is_tall: Bool) { @world = World.new(seed, is_tall: is_tall) }
+
+pub fn step(seconds: F32) { @world.step(seconds) }
+
+// These seconds are the viewer's own, which pass even while the world is paused.
+pub fn animate(seconds: F32) {
+  claim identical(@world.society, old @world.society)
+
+  net.carry(edit @world, seconds)
+  growth.show(edit @world, seconds)
+}
+
+pub fn scoop(id: FishId) { net.scoop(edit @world, id) }
+
+pub fn move_net(place: Vec2) {
+  claim identical(@world, World { ..old @world, net: Net { ..old @world.net, hand: place } })
+
+  @world.net.hand = place
+}
+
+pub fn release() { net.release(edit @world) }
+
+pub fn tend(place: Vec2) -> Bool { growth.tend(edit @world, place) }
