@@ -56,6 +56,8 @@ task keep_reporting {
 }
 
 pub fn toggle_pace(chosen: Pace) {
+  claim identical(keeper.world, old keeper.world)
+
   @pace = if @pace == chosen { :normal } else { chosen }
 }
 
@@ -83,6 +85,9 @@ pub fn draw(canvas: HTMLCanvasElement, window: Vec2) {
 
 // A net that's in use stays with the pointer, so the lagoon moves under it.
 pub fn move_lens(motion: Motion) {
+  claim identical(keeper.world.society, old keeper.world.society)
+  claim if old keeper.world.net.held is none { identical(keeper.world, old keeper.world) }
+
   hand = @lens.point_of(keeper.world.net.hand)
   @lens.follow(motion)
   if keeper.world.net.held is not none { move_net(hand) }
@@ -96,11 +101,15 @@ pub fn fish_at(point: Vec2) -> FishId? {
 }
 
 pub fn hover(fish: FishId?, planting: Vec2?) {
+  claim identical(keeper.world, old keeper.world)
+
   @hovered = fish
   @planting_point = planting
 }
 
 pub fn pick(id: FishId?) {
+  claim identical(keeper.world, old keeper.world)
+
   @picked = id
   refresh()
 }
