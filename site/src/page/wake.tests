@@ -1,0 +1,84 @@
+// What the gold lines and the tally say after a move, in the lagoon that the page opens with.
+import test_tabs { BrowserTab, css, wait }
+import ./viewer { lift_at_brain_rock, move_to, open_window, press_at, press_juno }
+
+with test_tabs
+
+// The page's words are up to 0.2 seconds behind the lagoon.
+fn wait_and_read(time: Duration) { wait(time + 200ms) }
+
+fn color_of(tab: BrowserTab, line: Str) -> Str {
+  if tab.texts(css(".journal li.yours")).has(line) { return "gold" }
+  if tab.texts(css(".journal li")).has(line) { "white" } else { "not shown" }
+}
+
+fn tally_of(tab: BrowserTab) -> Text {
+  tab.texts(css(".tally")).join("").replace("In the wake of your move: ", "")
+}
+
+fn grow_at(tab: BrowserTab, x: Int, y: Int, held_for: Duration = 0s) {
+  tab.click("Grow reef")
+  press_at(tab, x, y)
+  wait(held_for)
+  tab.pointer_up()
+}
+
+test "a change on a reef that the viewer planted is theirs" {
+  set_time_limit(480s)
+  tab = open_window()
+  tab.click("Pause")
+  grow_at(tab, 640, 667)
+  tab.click("Pause")
+  wait_and_read(17s)
+  expect color_of(tab, "Billie began to change at Ember Fans.") == "gold"
+  expect tally_of(tab) == "2 transfers, 1 change"
+}
+
+test "a change on a reef that a long press grew is the viewer's" {
+  set_time_limit(480s)
+  tab = open_window()
+  tab.click("Pause")
+  grow_at(tab, 640, 667, held_for: 2.2s)
+  tab.click("Pause")
+  wait_and_read(20s)
+  expect tab.is_visible("Ember Fans coral 5")
+  expect color_of(tab, "Dory began to change at Ember Fans.") == "gold"
+  expect tally_of(tab) == "7 transfers, 1 change"
+}
+
+test "a change that old age caused isn't the viewer's, even on a reef that they've just enriched" {
+  set_time_limit(480s)
+  tab = open_window()
+  wait(97s)
+  tab.click("Pause")
+  grow_at(tab, 640, 448)
+  tab.click("Pause")
+  wait_and_read(7s)
+  expect color_of(tab, "Wren began to change at Fan Garden.") == "white"
+  expect tally_of(tab) == "0 transfers, 0 changes"
+}
+
+test "a male who is kept in the net is why his heir changes, and letting him go is the same move" {
+  set_time_limit(480s)
+  tab = open_window()
+  press_juno(tab)
+  move_to(tab, 640, 667)
+  wait_and_read(10s)
+  expect color_of(tab, "Wren began to change at Fan Garden.") == "gold"
+  expect tally_of(tab) == "0 transfers, 1 change"
+
+  lift_at_brain_rock(tab)
+  wait_and_read(1s)
+  expect color_of(tab, "You let Juno go at Brain Rock.") == "gold"
+  expect tally_of(tab) == "0 transfers, 1 change"
+}
+
+test "a lagoon that's left alone has no gold and no tally" {
+  set_time_limit(480s)
+  tab = open_window()
+  wait_and_read(60s)
+  expect tab.texts(css(".journal li"))
+    == ["Zest hatched.", "Saffron is now a male.", "Zest settled at Organ Pipes."]
+  expect tab.count(css(".journal li.yours")) == 0
+  expect tally_of(tab) == "Drag a blue-headed male to another reef."
+}
