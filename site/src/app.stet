@@ -6,11 +6,13 @@ import shading { Vec2, vec2 }
 import extra/gestures { Pointers }
 import widgets/toasts
 import widgets/tooltips
+import ./life/credit
 import ./life/founding
 import ./life/generations
 import ./life/home
 import ./life/keeper
 import ./life/net
+import ./life/travel
 import ./life/world { World }
 import ./page/controls { Toolbar }
 import ./page/hands
@@ -33,6 +35,10 @@ claim never uses home.graze except [World.tick]
 claim never uses generations.hatch except [World.tick]
 claim never uses generations.slip_away except [World.tick]
 claim never uses World.tick except [session.advance]
+
+// Nobody changes groups or grows without a note of what that goes back to. A scout keeps her group.
+claim never uses Society.relocate except [credit.relocate, travel.go_scouting]
+claim never uses Society.feed except [credit.feed]
 
 // The lagoon only changes as frames pass, or by a press with one of the two tools.
 claim never uses keeper.step except [play]

@@ -1,9 +1,9 @@
 import random { Rng }
-import shading { Vec2 }
+import shading { Vec2, vec2 }
 import ./growth
 import ./historian { Historian }
 import ./net
-import ./trials { line_at }
+import ./trials { line_at, run_until }
 import ./world { World }
 
 // A lagoon, with someone making moves in it and a historian looking on.
@@ -67,7 +67,7 @@ test "in an hour of moves, each event goes back to what the rules say" {
   set_time_limit(240s)
   var outing = Outing.new(each(1, 2), each(false, true))
   outing.go_on_until(60)
-  for kind in ["transfer", "change", "eviction", "settling"] {
+  for kind in ["transfer", "change", "settling"] {
     for whose in ["no move", "the latest", "an earlier one"] {
       expect outing.historian.seen.has("{kind}: {whose}")
     }
@@ -78,4 +78,42 @@ test "in any new lagoon, each event goes back to what the rules say" (seed: u32,
   set_time_limit(240s)
   var outing = Outing.new(seed, is_tall)
   outing.go_on_until(1)
+}
+
+fn keep_everyone_home(edit world: World) {
+  for _, edit wrasse in world.wrasses {
+    (wrasse.next_trip_at, wrasse.rests_until, wrasse.departs_at) = (99_999, 99_999, 99_999)
+  }
+}
+
+// Waits for her to begin changing.
+fn cause_of_change(edit world: World, id: FishId) -> Cause {
+  expect run_until(edit world, 600, later => later.society.fish[id].sex != :female)
+  entry = world.journal.entries.last_where(one => one.news is :began_changing(who, _) and who == id)
+  entry?.cause else panic("the journal didn't tell of it")
+}
+
+test "a change goes back to the move that made her the head, even if she has to grow up first" {
+  var world = World.new()
+
+  // No hatchling who joins her has time to outgrow her.
+  fry = world.add_fish(1500, world.lagoon.reefs[0].at, :steady)
+  keep_everyone_home(edit world)
+  net.scoop(edit world, fry)
+  world.net.hand = world.lagoon.reefs[world.add_reef(vec2(96, 100), 10)].at
+  net.release(edit world)
+  expect cause_of_change(edit world, fry) == :viewer and world.now > 300
+}
+
+test "a female who outgrows the heir of a netted male changes by no move" {
+  var world = World.new()
+  keep_everyone_home(edit world)
+  [male, heir, second, ..] = line_at(world, 0) else panic("the group is too small")
+  net.scoop(edit world, male)
+  while world.society.fish[second].size < world.society.fish[heir].size + 500 {
+    if world.society.corals[0].food == 0 { world.society.tick() }
+    feed(edit world, second)
+  }
+
+  expect cause_of_change(edit world, second) == :nature
 }

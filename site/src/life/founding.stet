@@ -17,7 +17,7 @@ pub fn populate(edit world: World) {
     reef = if k < world.lagoon.reefs.size { k } else { best_reef(world, temper) }
     size = 400 + (founders - k) * 320 + world.luck.below(300)
     id = world.add_fish(size, world.lagoon.reefs[reef].random_spot(edit world.luck), temper)
-    world.settle(id, reef)
+    world.settle(id, reef, :nature)
     give_a_past(edit world, id, lifespan * (founders - k) / (founders + 4))
   }
 

@@ -4,6 +4,7 @@ import ../rules/choice { Temper }
 import ../rules/fish { FishId, ticks_per_second }
 import ./body { dash, dawdle }
 import ./cascade
+import ./credit
 import ./net { keeps_net }
 import ./world { World }
 import ./wrasse { Visit }
@@ -102,7 +103,7 @@ fn retire(edit world: World, id: FishId) {
   claim world.net.held == id or has_left(world, id)
 
   home = world.society.fish[id].group()
-  world.society.relocate(id, :adrift)
+  credit.relocate(edit world, id, :adrift, :nature)
   world.wrasses[id].errand = :departing(world.now + farewell_ticks)
   world.record(:departed(id, home))
   if home is some(reef) { cascade.stir(edit world, reef, :nature) }

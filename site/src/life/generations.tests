@@ -15,7 +15,7 @@ test "an old male slips away, and a fry hatches to make up the number" {
 
 test "a roving male grows old too" {
   var world = World.new()
-  travel.send_wandering(edit world, 0)
+  travel.send_wandering(edit world, 0, :nature)
   world.wrasses[0].departs_at = 0
   run(edit world, 8)
   expect not world.society.fish.has(0)

@@ -116,9 +116,7 @@ fn Historian.follow(edit self, world: World, entry: Entry, deed: Int?) -> Int? {
     }
     :departed(who, from) => {
       if from is some(reef) { @prompts.push(Prompt { reef, link: 0, move: none }) }
-      _ = @regroup(who, none, none)
-      _ = @roll.swap_remove(who)
-      none
+      @regroup(who, none, none)
     }
     :planted(_) | :enriched(_) => deed
   }
@@ -140,14 +138,9 @@ fn Historian.regroup(edit self, id: FishId, group: ReefId?, move: Int?) -> Int? 
 }
 
 fn Historian.weigh(edit self, world: World) {
+  @roll.retain((id, _) => world.society.fish.has(id))
   for id, edit one in @roll { one.size = world.society.fish[id].size }
-  before = copy @heads
   @find_heads(none)
-  for reef, head in before {
-    if head.move is not none and @roll[head.id].sex == :female and @heads[reef].id != head.id {
-      @seen.add("outgrowing a female whom a move made the head")
-    }
-  }
 }
 
 table standing(sex: Sex) -> Int {

@@ -1,6 +1,7 @@
 // Life on a reef. Everyone grazes, and the head of the group makes the rounds of the others.
 import ../rules/fish { Fish, FishId, ReefId }
 import ./body { dash, dawdle }
+import ./credit
 import ./generations { keeps_farewells }
 import ./lagoon { Reef }
 import ./net { keeps_net }
@@ -65,14 +66,14 @@ fn swim_up_to(edit world: World, id: FishId, other: FishId) {
 }
 
 fn graze(edit world: World, id: FishId, reef: Reef) {
-  edit wrasse = world.wrasses[id]
-  if wrasse.body.is_near(wrasse.morsel, 2.5) {
-    _ = world.society.feed(id)
+  var morsel = world.wrasses[id].morsel
+  if world.wrasses[id].body.is_near(morsel, 2.5) {
+    credit.feed(edit world, id)
 
     // Half of them circle each way, so they keep running into each other.
-    wrasse.morsel =
-      reef.spot_after(wrasse.morsel, if id % 2 == 0 { 1 } else { -1 }, edit world.luck)
+    morsel = reef.spot_after(morsel, if id % 2 == 0 { 1 } else { -1 }, edit world.luck)
+    world.wrasses[id].morsel = morsel
   }
 
-  wrasse.body.aim(wrasse.morsel, dawdle)
+  world.wrasses[id].body.aim(morsel, dawdle)
 }

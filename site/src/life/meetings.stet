@@ -179,8 +179,7 @@ fn settle_dispute(edit world: World, a: FishId, b: FishId) {
   if first.sex != :male or second.sex != :male or second.place != first.place { return }
 
   (winner, loser) = if first.outranks(second) { (a, b) } else { (b, a) }
-  travel.send_wandering(edit world, loser)
   cause = cascade.cause_at(world, reef)
-  world.wrasses[loser].cause = cause
+  travel.send_wandering(edit world, loser, cause)
   world.record(:driven_off(loser, winner, reef), cause)
 }

@@ -38,7 +38,7 @@ test "fish meet whatever either is doing" {
 test "a male holds back the female beside him, even in the tick when he's driven off" {
   var world = scattered()
   (winner, [loser, female, ..]) = (line_at(world, 0)[0], line_at(world, 6)) else panic("too few")
-  world.settle(winner, 6)
+  world.settle(winner, 6, :nature)
   for (id, x) in [(winner, F32(-5)), (loser, F32(0)), (female, F32(5))] {
     world.wrasses[id].body.at = place(x)
   }

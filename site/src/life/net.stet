@@ -3,6 +3,7 @@ import shading { Vec2, mix, vec2 }
 import ../rules/fish { FishId, Place, ReefId }
 import ../rules/society { Society }
 import ./cascade
+import ./credit
 import ./generations { keeps_farewells }
 import ./world { World }
 import ./wrasse { Visit }
@@ -60,7 +61,7 @@ pub fn scoop(edit world: World, id: FishId) {
 
   at = world.wrasses[id].body.at
   world.net = Net { hand: at, at, held: id }
-  world.society.relocate(id, :netted)
+  credit.relocate(edit world, id, :netted, :viewer)
   world.wrasses[id].errand = :held
   world.wrasses[id].urge = none
   world.record(:netted(id, one.group()), :viewer)
@@ -95,13 +96,12 @@ pub fn release(edit world: World) {
       (world.net.at, world.wrasses[id].body.at) = (world.net.hand, world.net.hand)
     }
 
-    world.settle(id, reef)
+    world.settle(id, reef, :viewer)
     cascade.stir(edit world, reef, :viewer)
   } else {
-    world.society.relocate(id, :adrift)
+    credit.relocate(edit world, id, :adrift, :viewer)
     world.wrasses[id].errand =
       :visiting(Visit { reef: world.lagoon.nearest_reef(world.net.hand).id })
-    world.wrasses[id].cause = :viewer
   }
 }
 

@@ -4,7 +4,8 @@ import shading { Vec2, vec2 }
 import ../rules/choice { Prospect }
 import ../rules/fish { Fish, FishId, ReefId, ticks_per_second }
 import ./body { cruise, dash, dawdle }
-import ./cascade
+import ./cascade { Cause }
+import ./credit
 import ./generations { keeps_farewells }
 import ./journal { Known }
 import ./lagoon { Reef }
@@ -140,8 +141,9 @@ fn decide(edit world: World, id: FishId, visit: Visit) {
 fn end_scouting(edit world: World, id: FishId, home: Known, here: Known, moves: Bool) {
   urge = world.wrasses[id].urge.take()
   if moves {
-    world.settle(id, here.reef)
-    world.record(:transferred(id, home, here), urge?.cause else :nature)
+    cause = urge?.cause else :nature
+    world.settle(id, here.reef, cause)
+    world.record(:transferred(id, home, here), cause)
   } else {
     world.wrasses[id].errand = :homing(home.reef)
   }
@@ -154,7 +156,7 @@ fn end_scouting(edit world: World, id: FishId, home: Known, here: Known, moves: 
 fn claim_territory(edit world: World, rover: Fish, reef: ReefId) {
   is_held = world.present_at(reef).any(one => one.sex is :changing(_) or one.outranks(rover))
   if is_held {
-    send_wandering(edit world, rover.id)
+    send_wandering(edit world, rover.id, world.wrasses[rover.id].cause)
   } else {
     world.wrasses[rover.id].errand = :homing(reef)
   }
@@ -173,7 +175,7 @@ fn go_home(edit world: World, id: FishId, reef: ReefId) {
   }
 
   cause = world.wrasses[id].cause
-  world.settle(id, reef)
+  world.settle(id, reef, cause)
   if one.group() is none {
     world.record(:settled(id, reef), cause)
     cascade.stir(edit world, reef, cause)
@@ -194,8 +196,8 @@ pub fn recall_heir(edit world: World, reef: ReefId) {
   }
 }
 
-pub fn send_wandering(edit world: World, id: FishId) {
-  world.society.relocate(id, :adrift)
+pub fn send_wandering(edit world: World, id: FishId, cause: Cause) {
+  credit.relocate(edit world, id, :adrift, cause)
   world.wrasses[id].errand = :wandering(world.lagoon.random_place(edit world.luck))
 }
 

@@ -74,7 +74,7 @@ test "a scout isn't home again until she has swum back to her reef" {
 test "a fish who is changing doesn't go scouting, even from behind a male" {
   var world = World.new()
   id = line_at(world, 1)[0]
-  world.settle(id, 0)
+  world.settle(id, 0, :nature)
   world.wrasses[id].body.at = world.lagoon.reefs[0].at
   world.wrasses[id].next_trip_at = 0
   expect not run_until(edit world, 15, later => later.society.fish[id].place != :home(0))
@@ -84,7 +84,7 @@ test "a fish who is changing doesn't go scouting, even from behind a male" {
 test "a fish who is changing, and has no group, looks for a territory as a male does" {
   var world = World.new()
   id = line_at(world, 1)[0]
-  send_wandering(edit world, id)
+  send_wandering(edit world, id, :nature)
   decide(edit world, id, Visit { reef: 0 })
   expect world.wrasses[id].errand is :wandering(_)
   decide(edit world, id, Visit { reef: 1 })
@@ -116,7 +116,7 @@ test "a junior who is well into her wait doesn't take the place of an heir who i
 test "of two males on one reef, the smaller is driven off" {
   var world = World.new()
   (larger, smaller) = (line_at(world, 0)[0], line_at(world, 6)[0])
-  world.settle(larger, 6)
+  world.settle(larger, 6, :nature)
   expect run_until(edit world, 20, later => later.society.fish[smaller].place == :adrift)
   expect line_at(world, 6)[0] == larger
   expect has_news(world, news => news == :driven_off(smaller, larger, 6))
@@ -125,7 +125,7 @@ test "of two males on one reef, the smaller is driven off" {
 test "a female with no group finds one" {
   var world = World.new()
   id = line_at(world, 0)[3]
-  send_wandering(edit world, id)
+  send_wandering(edit world, id, :nature)
   expect run_until(edit world, 60, later => later.society.fish[id].place is :home(_))
 }
 

@@ -7,6 +7,7 @@ import ../rules/coral { Richness }
 import ../rules/fish { Fish, FishId, ReefId, ticks_per_second }
 import ../rules/society { Society }
 import ./cascade { Cause }
+import ./credit
 import ./founding
 import ./generations { Egg, keeps_farewells, lifespan }
 import ./growth
@@ -99,7 +100,7 @@ fn World.record_changes(edit self, before: [Fish]) {
   for was in before {
     sex = @society.fish[was.id].sex
     if was.sex == :female and sex != :female and was.group() is some(reef) {
-      @record(:began_changing(was.id, reef), cascade.cause_at(self, reef))
+      @record(:began_changing(was.id, reef), @wrasses[was.id].rose_by)
     }
 
     if was.sex != :male and sex == :male { @record(:became_male(was.id)) }
@@ -129,8 +130,8 @@ pub fn World.remove_fish(edit self, id: FishId) {
 }
 
 // She takes up life at this reef, as a member of its group.
-pub fn World.settle(edit self, id: FishId, reef: ReefId) {
-  @society.relocate(id, :home(reef))
+pub fn World.settle(edit self, id: FishId, reef: ReefId, cause: Cause) {
+  credit.relocate(edit self, id, :home(reef), cause)
   edit wrasse = @wrasses[id]
   wrasse.errand = :grazing
   wrasse.urge = none

@@ -20,8 +20,9 @@ pub type Errand =
   | departing(gone_at: Int)
 
 // `morsel` is where she means to take her next bite, and `next_trip_at` is the tick when she'll
-// next feel like scouting. Until `rests_until`, no stir will move her. `cause` is why she has no
-// group, if she hasn't one.
+// next feel like scouting. Until `rests_until`, no stir will move her. `cause` is why she's in her
+// group, or in none. `rose_by` is what put her in her queue or last moved her up it, so for the
+// head of a group it's what made her that.
 pub data Wrasse {
   body: Body,
   temper: Temper,
@@ -34,6 +35,7 @@ pub data Wrasse {
   rests_until: Int = 0,
   urge: Urge? = none,
   cause: Cause = :nature,
+  rose_by: Cause = :nature,
 }
 
 pub fn Wrasse.new(at: Vec2, temper: Temper, born_at: Int, departs_at: Int) -> Wrasse {
