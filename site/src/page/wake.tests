@@ -58,6 +58,20 @@ test "a change that old age caused isn't the viewer's, even on a reef that they'
   expect tally_of(tab) == "0 transfers, 0 changes"
 }
 
+test "an eviction goes back to the move that brought the second male, however long it takes" {
+  set_time_limit(480s)
+  tab = open_window()
+  tab.click("Pause")
+  press_juno(tab)
+  move_to(tab, 960, 600)
+  tab.pointer_up()
+  tab.click("Pause")
+  wait_and_read(20s)
+  expect color_of(tab, "Juno drove Saffron from Staghorn Rise.") == "gold"
+  expect color_of(tab, "Saffron is now a male.") == "white"
+  expect tally_of(tab) == "1 transfer, 1 change"
+}
+
 test "a male who is kept in the net is why his heir changes, and letting him go is the same move" {
   set_time_limit(480s)
   tab = open_window()
