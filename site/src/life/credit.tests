@@ -67,7 +67,7 @@ test "in an hour of moves, each event goes back to what the rules say" {
   set_time_limit(240s)
   var outing = Outing.new(each(1, 2), each(false, true))
   outing.go_on_until(60)
-  for kind in ["transfer", "change", "settling"] {
+  for kind in ["transfer", "change", "eviction", "settling"] {
     for whose in ["no move", "the latest", "an earlier one"] {
       expect outing.historian.seen.has("{kind}: {whose}")
     }

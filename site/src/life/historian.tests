@@ -16,9 +16,10 @@ data Head { id: FishId, move: Int? }
 data Prompt { reef: ReefId, link: Int, move: Int? }
 data Scout { urge: Urge, home: ReefId, move: Int? }
 
-// `moves` is how many the viewer has begun. `seen` has each kind of event that she has checked.
+// `comings` has a fish each time that she joins a group. `moves` is how many the viewer has begun. `seen` has each kind of event that she has checked.
 pub data Historian {
   roll: Map<FishId, Member> = Map(),
+  comings: List<FishId> = [],
   heads: Map<ReefId, Head> = Map(),
   scouts: Map<FishId, Scout> = Map(),
   prompts: List<Prompt> = [],
@@ -105,9 +106,10 @@ fn Historian.follow(edit self, world: World, entry: Entry, deed: Int?) -> Int? {
       @find_heads(none)
       none
     }
-    // She takes the journal's word for these.
-    :driven_off(who, _, _) =>
-      @note("eviction", @regroup(who, none, if entry.cause == :nature { none } else { @moves }))
+    :driven_off(who, by, _) => {
+      last = @comings.last_where(id => id == who or id == by)
+      @note("eviction", @regroup(who, none, if last is some(id) { @roll[id].move } else { none }))
+    }
     :netted(who, _) => @regroup(who, none, deed)
     :released(who, reef) => @regroup(who, reef, deed)
     :hatched(who) => {
@@ -133,6 +135,7 @@ fn Historian.name_of(self, move: Int?) -> Str {
 
 fn Historian.regroup(edit self, id: FishId, group: ReefId?, move: Int?) -> Int? {
   @roll[id] = Member { ..@roll[id], group, move }
+  if group is not none { @comings.push(id) }
   @find_heads(move)
   move
 }
