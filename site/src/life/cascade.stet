@@ -97,11 +97,3 @@ fn true_prospect(world: World, one: Fish, reef: ReefId) -> Prospect {
     rivals: world.society.members(reef).count(other => other.outranks(one)),
   }
 }
-
-// What happens on a reef is put down to the viewer for this many ticks after a stir of theirs.
-const aftermath = 14 * ticks_per_second
-
-pub fn cause_at(world: World, reef: ReefId) -> Cause {
-  is_recent = world.lagoon.reefs[reef].disturbed_at is some(then) and world.now - then <= aftermath
-  if is_recent { :viewer } else { :nature }
-}

@@ -25,17 +25,36 @@ pub spec fn credits_heads(before: World, after: World, cause: Cause) -> Bool {
 pub fn relocate(edit world: World, id: FishId, place: Place, cause: Cause) {
   claim credits_heads(old world, world, cause)
 
+  // She's the latest to have come where she is, unless she's a scout who never left her group.
+  spec has_stayed =
+    place.group() is not none and place.group() == old world.society.fish[id].group()
+  claim every other, wrasse in world.wrasses {
+    before = (old world.wrasses)[other]
+    if other == id and not has_stayed {
+      wrasse.cause == cause and every _, anyone in old world.wrasses { anyone.turn < wrasse.turn }
+    } else {
+      wrasse.cause == before.cause and wrasse.turn == before.turn
+    }
+  }
+
   was = world.society.fish[id]
   world.society.relocate(id, place)
-
-  // A scout who comes home never left her group.
   if place.group() is some(reef) and was.group() == reef { return }
 
+  var last_turn = 0
   for other, edit wrasse in world.wrasses {
+    last_turn = max(last_turn, wrasse.turn)
     if other == id or world.society.fish[other].is_behind(was) { wrasse.rose_by = cause }
   }
 
   world.wrasses[id].cause = cause
+  world.wrasses[id].turn = last_turn + 1
+}
+
+// Two fish share a group because of whatever brought the one who came last.
+pub fn cause_of_sharing(world: World, a: FishId, b: FishId) -> Cause {
+  (first, second) = (world.wrasses[a], world.wrasses[b])
+  if first.turn > second.turn { first.cause } else { second.cause }
 }
 
 // Outgrowing another fish is her own doing.

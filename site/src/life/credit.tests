@@ -69,7 +69,10 @@ test "in an hour of moves, each event goes back to what the rules say" {
   outing.go_on_until(60)
   for kind in ["transfer", "change", "eviction", "settling"] {
     for whose in ["no move", "the latest", "an earlier one"] {
-      expect outing.historian.seen.has("{kind}: {whose}")
+      // A second male only comes from the net, or after an eviction, so each one has a move behind
+      // it.
+      is_possible = kind != "eviction" or whose != "no move"
+      expect outing.historian.seen.has("{kind}: {whose}") == is_possible
     }
   }
 }
@@ -116,4 +119,20 @@ test "a female who outgrows the heir of a netted male changes by no move" {
   }
 
   expect cause_of_change(edit world, second) == :nature
+}
+
+test "an eviction goes back to the male who came last, whether he wins or loses" {
+  var world = World.new()
+  (larger, smaller) = (line_at(world, 0)[0], line_at(world, 6)[0])
+  (first, last) = each((larger, smaller), (smaller, larger))
+
+  // Both come in the same tick, as they can while the lagoon is paused.
+  reef = world.add_reef(vec2(96, 100), 2)
+  (first_cause, last_cause) = each((Cause.viewer, Cause.nature), (Cause.nature, Cause.viewer))
+  world.settle(first, reef, first_cause)
+  world.settle(last, reef, last_cause)
+  expect run_until(edit world, 30, later => later.society.fish[smaller].place == :adrift)
+  expect world.journal.entries.any(
+    entry => entry.news == :driven_off(smaller, larger, reef) and entry.cause == last_cause
+  )
 }

@@ -3,7 +3,7 @@
 import shading { Vec2 }
 import ../rules/fish { Fish, FishId, holds_back }
 import ../rules/society { Society }
-import ./cascade
+import ./credit
 import ./generations { keeps_farewells }
 import ./net { keeps_net }
 import ./travel
@@ -179,7 +179,7 @@ fn settle_dispute(edit world: World, a: FishId, b: FishId) {
   if first.sex != :male or second.sex != :male or second.place != first.place { return }
 
   (winner, loser) = if first.outranks(second) { (a, b) } else { (b, a) }
-  cause = cascade.cause_at(world, reef)
+  cause = credit.cause_of_sharing(world, a, b)
   travel.send_wandering(edit world, loser, cause)
   world.record(:driven_off(loser, winner, reef), cause)
 }
