@@ -12,6 +12,10 @@ fn color_of(tab: BrowserTab, line: Str) -> Str {
   if tab.texts(css(".journal li")).has(line) { "white" } else { "not shown" }
 }
 
+fn has_gold_line(tab: BrowserTab, start: Str) -> Bool {
+  tab.texts(css(".journal li.yours")).any(line => line.starts_with(start))
+}
+
 fn tally_of(tab: BrowserTab) -> Text {
   tab.texts(css(".tally")).join("").replace("In the wake of your move: ", "")
 }
@@ -55,6 +59,51 @@ test "a change that old age caused isn't the viewer's, even on a reef that they'
   tab.click("Pause")
   wait_and_read(7s)
   expect color_of(tab, "Wren began to change at Fan Garden.") == "white"
+  expect tally_of(tab) == "0 transfers, 0 changes"
+}
+
+test "the tally leaves out what comes of an earlier move, though its lines are still gold" {
+  set_time_limit(480s)
+  tab = open_window()
+  tab.click("Pause")
+  press_juno(tab)
+  lift_at_brain_rock(tab)
+  grow_at(tab, 819, 176)
+  tab.click("Pause")
+  wait_and_read(10s)
+  expect tally_of(tab) == "1 transfer, 0 changes" and has_gold_line(tab, "Dune moved")
+  expect color_of(tab, "Wren began to change at Fan Garden.") == "gold"
+
+  wait(7s)
+  expect tally_of(tab) == "2 transfers, 0 changes"
+  expect has_gold_line(tab, "Tam moved") and has_gold_line(tab, "Bo moved")
+}
+
+test "a long press keeps its tally as it goes on growing, and the next press starts over" {
+  set_time_limit(480s)
+  tab = open_window()
+  for key in ["g", "f"] { tab.press(key) }
+  press_at(tab, 640, 667)
+  var arrivals = Set<Text>()
+  while not tab.is_visible("Ember Fans coral 10") {
+    wait(200ms)
+    for line in tab.texts(css(".journal li.yours")) {
+      if line.contains(" moved to ") { arrivals.add(line) }
+    }
+  }
+
+  expect arrivals.size >= 2 and tally_of(tab).starts_with("{arrivals.size} transfers")
+  tab.press("p")
+  tab.pointer_up()
+
+  // A press that grows nothing isn't a move.
+  wait(200ms)
+  before = tally_of(tab)
+  grow_at(tab, 640, 667)
+  wait(200ms)
+  expect tally_of(tab) == before
+  grow_at(tab, 819, 176, held_for: 1s)
+  wait(200ms)
   expect tally_of(tab) == "0 transfers, 0 changes"
 }
 
