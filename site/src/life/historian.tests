@@ -4,7 +4,7 @@
 import ../page/words
 import ../rules/fish { FishId, ReefId, Sex }
 import ./cascade { Cause, Urge }
-import ./journal { Entry }
+import ./journal { Entry, Tally }
 import ./world { World }
 
 // `move` is what her being in that group, or in none, goes back to.
@@ -25,6 +25,7 @@ pub data Historian {
   prompts: List<Prompt> = [],
   lines_read: Int = 0,
   moves: Int = 0,
+  tally: Tally = Tally {},
   seen: Set<Text> = Set(),
 }
 
@@ -56,7 +57,7 @@ pub fn Historian.watch(edit self, edit world: World, seconds: F32 = 0.1) {
 // Follows something that the viewer does as part of the move with this number.
 pub fn Historian.allow(edit self, edit world: World, move: Int, deed: fn(edit World)) {
   deed(edit world)
-  @moves = max(@moves, move)
+  if move > @moves { (@moves, @tally) = (move, Tally {}) }
   for reef in world.lagoon.reefs { @prompts.push(Prompt { reef: reef.id, link: 0, move }) }
   @catch_up(world, move)
 }
@@ -74,8 +75,12 @@ fn Historian.catch_up(edit self, world: World, deed: Int?) {
     if not agrees(entry.cause, move) {
       panic("{words.headline(world, entry.news)} That goes back to {@name_of(move)}.")
     }
+
+    if move == @moves and entry.news is :transferred(_, _, _) { @tally.transfers += 1 }
+    if move == @moves and entry.news is :began_changing(_, _) { @tally.changes += 1 }
   }
 
+  expect world.journal.tally == (if @moves == 0 { none } else { some(@tally) })
   @weigh(world)
   @follow_scouts(world)
 
