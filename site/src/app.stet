@@ -9,7 +9,9 @@ import widgets/tooltips
 import ./life/credit
 import ./life/founding
 import ./life/generations
+import ./life/growth
 import ./life/home
+import ./life/journal
 import ./life/keeper
 import ./life/net
 import ./life/travel
@@ -39,6 +41,11 @@ claim never uses World.tick except [session.advance]
 // Nobody changes groups or grows without a note of what that goes back to. A scout keeps her group.
 claim never uses Society.relocate except [credit.relocate, travel.go_scouting]
 claim never uses Society.feed except [credit.feed]
+
+// Only the two tools make a move, and only a held press can ask which is the latest. So whatever
+// else goes back to a move has been handed it.
+claim never uses journal.Journal.begin_move except [net.scoop, growth.tend]
+claim never uses journal.Journal.resume_move except [growth.tend]
 
 // The lagoon only changes as frames pass, or by a press with one of the two tools.
 claim never uses keeper.step except [play]

@@ -69,7 +69,7 @@ fn add_ripples(edit marks: List<Mark>, world: World, reef: Reef) {
 // last long enough for a whole chain to show at once.
 fn add_trail(edit marks: List<Mark>, world: World, entry: Entry) {
   :transferred(_, from, to) = entry.news else return
-  (color, size, life) = if entry.cause == :viewer {
+  (color, size, life) = if entry.cause is :viewer(_) {
     (gold, F32(1.5), F32(36))
   } else {
     (pale, F32(1), F32(7))
@@ -143,7 +143,7 @@ fn add_burst(edit marks: List<Mark>, world: World, entry: Entry) {
 // A scout leaves a wake, which is gold if the viewer's move has sent her.
 fn add_wake(edit marks: List<Mark>, world: World, one: Fish) {
   swimmer = world.wrasses[one.id]
-  color = if swimmer.urge?.cause == :viewer { gold } else { pale }
+  color = if swimmer.urge?.cause is some(:viewer(_)) { gold } else { pale }
   back = swimmer.body.velocity * -0.09
   tail = swimmer.body.at + back.normalize_or_zero() * (wrasse.length_of(one) * 0.5)
   for k in 0..7 {

@@ -10,7 +10,7 @@ test "a transfer that the viewer set off leaves gold arrows that point the way s
   expect run_until(edit world, 60, later => under_fish(later).any(is_gold_arrow))
 
   entry = world.journal.entries.first_where(
-    one => one.cause == :viewer and one.news is :transferred(_, _, _)
+    one => one.cause is :viewer(_) and one.news is :transferred(_, _, _)
   )
   some(:transferred(_, from, to)) = entry?.news else panic("nobody moved")
   (start, end) = (world.lagoon.reefs[from.reef].at, world.lagoon.reefs[to.reef].at)

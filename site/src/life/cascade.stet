@@ -4,15 +4,19 @@
 import ../rules/choice { Prospect }
 import ../rules/fish { Fish, FishId, ReefId, ticks_per_second }
 import ./generations { keeps_farewells }
+import ./journal { Move }
 import ./net { keeps_net }
 import ./travel
 import ./world { World }
 
-// Whether something goes back to a move of the viewer's. Nature's own chains of scouts are cut
-// short, or the lagoon would never be calm enough for the viewer's to stand out.
-pub table Cause | most_links: Int {
-  nature        | 2
-  viewer        | 16
+// What something goes back to, which is one of the viewer's moves or none.
+pub type Cause = nature | viewer(Move)
+
+// Nature's own chains of scouts are cut short, or the lagoon would never be calm enough for the
+// viewer's to stand out.
+table most_links(cause: Cause) -> Int {
+  :nature    => 2
+  :viewer(_) => 16
 }
 
 // A wish to see `reef`, because of something that happened at `stirred`. `link` counts how many
@@ -40,8 +44,8 @@ pub fn stir(edit world: World, reef: ReefId, cause: Cause, link: Int = 0) {
     wrasse.urge == (old world.wrasses)[id].urge or is_free_to_go(old world, id)
   }
 
-  if link == cause.most_links { return }
-  if cause == :viewer { world.lagoon.reefs[reef].disturbed_at = world.now }
+  if link == most_links(cause) { return }
+  if cause is :viewer(_) { world.lagoon.reefs[reef].disturbed_at = world.now }
 
   var found = List<Candidate>()
   for neighbor in world.lagoon.neighbors(reef) {

@@ -5,7 +5,7 @@ import ./trials { line_at, run }
 
 fn transfers_due_to_viewer(world: World) -> List<(ReefId, ReefId)> {
   world.journal.entries.filter_map(entry => match entry.news {
-    :transferred(_, from, to) if entry.cause == :viewer => some((from.reef, to.reef))
+    :transferred(_, from, to) if entry.cause is :viewer(_) => some((from.reef, to.reef))
     else => none
   })
 }
@@ -15,7 +15,8 @@ test "one vacancy sets off a chain of transfers, each from or to the reef that t
   vacant = each(0, 3, 4)
   run(edit world, 3)
   world.remove_fish(line_at(world, vacant)[0])
-  stir(edit world, vacant, :viewer)
+  move = world.journal.begin_move()
+  stir(edit world, vacant, move)
   run(edit world, 60)
 
   chain = transfers_due_to_viewer(world)
@@ -27,28 +28,30 @@ test "one vacancy sets off a chain of transfers, each from or to the reef that t
   }
 }
 
-fn is_stirred(world: World, reef: ReefId, cause: Cause) -> Bool {
+fn is_stirred(world: World, reef: ReefId, by_viewer: Bool) -> Bool {
   world.wrasses.any(
-    (_, one) => one.urge is some(urge) and urge.stirred == reef and urge.cause == cause
+    (_, one) => one.urge is some(urge)
+      and urge.stirred == reef
+      and (urge.cause != :nature) == by_viewer
   )
 }
 
 test "moving a fish stirs the reef that she leaves, and then the one that she joins" {
   var world = World.new()
   net.scoop(edit world, line_at(world, 0)[0])
-  expect is_stirred(world, 0, :viewer) and not is_stirred(world, 5, :viewer)
+  expect is_stirred(world, 0, by_viewer: true) and not is_stirred(world, 5, by_viewer: true)
   world.net.hand = world.lagoon.reefs[5].at
   net.release(edit world)
-  expect is_stirred(world, 5, :viewer)
+  expect is_stirred(world, 5, by_viewer: true)
 }
 
 test "richer coral stirs a reef, and so does the loss of an old fish" {
   var world = World.new()
   for _ in 0..3 { _ = growth.tend(edit world, world.lagoon.reefs[5].at) }
-  expect is_stirred(world, 5, :viewer) and not is_stirred(world, 0, :nature)
+  expect is_stirred(world, 5, by_viewer: true) and not is_stirred(world, 0, by_viewer: false)
   world.wrasses[line_at(world, 0)[0]].departs_at = 0
   generations.pass(edit world)
-  expect is_stirred(world, 0, :nature)
+  expect is_stirred(world, 0, by_viewer: false)
 }
 
 test "netting a male sets off transfers even if his heir envies a richer reef, since she won't go" {
@@ -64,9 +67,10 @@ test "netting a male sets off transfers even if his heir envies a richer reef, s
 test "a cascade dies down" {
   var world = World.new()
   world.remove_fish(line_at(world, 0)[0])
-  stir(edit world, 0, :viewer)
+  move = world.journal.begin_move()
+  stir(edit world, 0, move)
   run(edit world, 240)
-  expect world.wrasses.all((_, wrasse) => wrasse.urge?.cause != :viewer)
+  expect world.wrasses.all((_, wrasse) => wrasse.urge?.cause != move)
 }
 
 test "nothing is put down to a viewer who has done nothing" {

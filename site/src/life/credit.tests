@@ -47,10 +47,14 @@ fn Outing.relocate_fish(edit self) {
 
 fn Outing.grow_reef(edit self) {
   (move, place) = (@historian.moves + 1, @somewhere())
-  for _ in 0..@luck.between(1, 4) {
+  for step in 0..@luck.between(1, 4) {
     var trial = copy @world
     if not growth.tend(edit trial, place) { return }
-    @historian.allow(edit @world, move, (edit world) => _ = growth.tend(edit world, place))
+    @historian.allow(
+      edit @world,
+      move,
+      (edit world) => _ = growth.tend(edit world, place, is_repeat: step > 0),
+    )
     growth.show(edit @world, 1)
     @linger(25)
   }
@@ -105,7 +109,7 @@ test "a change goes back to the move that made her the head, even if she has to 
   net.scoop(edit world, fry)
   world.net.hand = world.lagoon.reefs[world.add_reef(vec2(96, 100), 10)].at
   net.release(edit world)
-  expect cause_of_change(edit world, fry) == :viewer and world.now > 300
+  expect cause_of_change(edit world, fry) is :viewer(_) and world.now > 300
 }
 
 test "a female who outgrows the heir of a netted male changes by no move" {
@@ -128,7 +132,8 @@ test "an eviction goes back to the male who came last, whether he wins or loses"
 
   // Both come in the same tick, as they can while the lagoon is paused.
   reef = world.add_reef(vec2(96, 100), 2)
-  (first_cause, last_cause) = each((Cause.viewer, Cause.nature), (Cause.nature, Cause.viewer))
+  (one, another) = (world.journal.begin_move(), world.journal.begin_move())
+  (first_cause, last_cause) = each((one, another), (one, Cause.nature), (Cause.nature, one))
   world.settle(first, reef, first_cause)
   world.settle(last, reef, last_cause)
   expect run_until(edit world, 30, later => later.society.fish[smaller].place == :adrift)

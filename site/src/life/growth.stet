@@ -22,30 +22,37 @@ pub fn free_plot(world: World, at: Vec2) -> Vec2? {
 }
 
 // Plants a new reef if there's room, and otherwise enriches the nearest. Returns false if that one
-// is as rich as coral can be.
-pub fn tend(edit world: World, at: Vec2) -> Bool {
+// is as rich as coral can be. `is_repeat` means that this press has already grown something.
+pub fn tend(edit world: World, at: Vec2, is_repeat: Bool = false) -> Bool {
   claim identical(world.society.fish, old world.society.fish) and keeps_net(old world, world)
   claim keeps_farewells(old world, world)
 
   if free_plot(world, at) is some(plot) {
-    plant(edit world, plot)
+    cause = move_of_press(edit world, is_repeat)
+    plant(edit world, plot, cause)
     return true
   }
 
   reef = world.lagoon.nearest_reef(at).id
   richer = Richness.of(world.society.corals[reef].richness + 1) else return false
-  set_richness(edit world, reef, richer, :viewer)
-  world.record(:enriched(reef), :viewer)
+  cause = move_of_press(edit world, is_repeat)
+  set_richness(edit world, reef, richer, cause)
+  world.record(:enriched(reef), cause)
   true
 }
 
-fn plant(edit world: World, at: Vec2) {
+// A press is one move, however many steps of coral it grows.
+fn move_of_press(edit world: World, is_repeat: Bool) -> Cause {
+  if is_repeat { world.journal.resume_move() } else { world.journal.begin_move() }
+}
+
+fn plant(edit world: World, at: Vec2, cause: Cause) {
   id = world.add_reef(at, seedling)
   edit reef = world.lagoon.reefs[id]
   reef.lushness = 0
   reef.natural_richness = world.luck.between(4, 7)
-  world.record(:planted(id), :viewer)
-  cascade.stir(edit world, id, :viewer)
+  world.record(:planted(id), cause)
+  cascade.stir(edit world, id, cause)
 }
 
 fn set_richness(edit world: World, reef: ReefId, richness: Richness, cause: Cause) {

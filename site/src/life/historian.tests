@@ -16,7 +16,8 @@ data Head { id: FishId, move: Int? }
 data Prompt { reef: ReefId, link: Int, move: Int? }
 data Scout { urge: Urge, home: ReefId, move: Int? }
 
-// `comings` has a fish each time that she joins a group. `moves` is how many the viewer has begun. `seen` has each kind of event that she has checked.
+// `comings` has a fish each time that she joins a group. `moves` is how many the viewer has begun.
+// `seen` has each kind of event that she has checked.
 pub data Historian {
   roll: Map<FishId, Member> = Map(),
   comings: List<FishId> = [],
@@ -62,7 +63,9 @@ pub fn Historian.allow(edit self, edit world: World, move: Int, deed: fn(edit Wo
   @catch_up(world, move)
 }
 
-fn agrees(cause: Cause, move: Int?) -> Bool { (cause == :nature) == (move is none) }
+fn agrees(cause: Cause, move: Int?) -> Bool {
+  if cause is :viewer(made) { move == made.number } else { move is none }
+}
 
 fn Historian.catch_up(edit self, world: World, deed: Int?) {
   for entry in world.journal.entries {

@@ -31,4 +31,6 @@ pub fn move_net(place: Vec2) {
 
 pub fn release() { net.release(edit @world) }
 
-pub fn tend(place: Vec2) -> Bool { growth.tend(edit @world, place) }
+pub fn tend(place: Vec2, is_repeat: Bool) -> Bool {
+  growth.tend(edit @world, place, is_repeat: is_repeat)
+}

@@ -59,13 +59,14 @@ pub fn scoop(edit world: World, id: FishId) {
   one = world.society.fish.get(id) else return
   if world.net.held is not none or world.wrasses[id].errand is :departing(_) { return }
 
+  cause = world.journal.begin_move()
   at = world.wrasses[id].body.at
   world.net = Net { hand: at, at, held: id }
-  credit.relocate(edit world, id, :netted, :viewer)
+  credit.relocate(edit world, id, :netted, cause)
   world.wrasses[id].errand = :held
   world.wrasses[id].urge = none
-  world.record(:netted(id, one.group()), :viewer)
-  if one.group() is some(reef) { cascade.stir(edit world, reef, :viewer) }
+  world.record(:netted(id, one.group()), cause)
+  if one.group() is some(reef) { cascade.stir(edit world, reef, cause) }
 }
 
 // A fish who is let go on a reef joins its group. Anywhere else, she has to find one for herself.
@@ -87,8 +88,11 @@ pub fn release(edit world: World) {
   }
 
   id = world.net.held.take() else return
+
+  // This is the rest of the move that netted her, even if another has begun since.
+  cause = world.wrasses[id].cause
   landing = reef_under(world, world.net.hand)
-  world.record(:released(id, landing), :viewer)
+  world.record(:released(id, landing), cause)
   if landing is some(reef) {
     // After a quick flick the bag is far behind the hand. If she were left there, her wait would
     // run where none of her new group could meet her.
@@ -96,10 +100,10 @@ pub fn release(edit world: World) {
       (world.net.at, world.wrasses[id].body.at) = (world.net.hand, world.net.hand)
     }
 
-    world.settle(id, reef, :viewer)
-    cascade.stir(edit world, reef, :viewer)
+    world.settle(id, reef, cause)
+    cascade.stir(edit world, reef, cause)
   } else {
-    credit.relocate(edit world, id, :adrift, :viewer)
+    credit.relocate(edit world, id, :adrift, cause)
     world.wrasses[id].errand =
       :visiting(Visit { reef: world.lagoon.nearest_reef(world.net.hand).id })
   }

@@ -74,7 +74,7 @@ test "a male who is held in the net, even over his own reef, holds nobody back" 
   scoop(edit world, male)
   run(edit world, 9)
   expect world.journal.entries.any(
-    entry => entry.news == :began_changing(heir, 0) and entry.cause == :viewer
+    entry => entry.news == :began_changing(heir, 0) and entry.cause is :viewer(_)
   )
 }
 

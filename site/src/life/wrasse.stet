@@ -21,8 +21,9 @@ pub type Errand =
 
 // `morsel` is where she means to take her next bite, and `next_trip_at` is the tick when she'll
 // next feel like scouting. Until `rests_until`, no stir will move her. `cause` is why she's in her
-// group, or in none, and of two fish the one with the higher `turn` came there last. `rose_by` is what put her in her queue or last moved her up it, so for the
-// head of a group it's what made her that.
+// group, or in none, and of two fish the one with the higher `turn` came there last. `rose_by` is
+// what put her in her queue or last moved her up it, so for the head of a group it's what made her
+// that.
 pub data Wrasse {
   body: Body,
   temper: Temper,

@@ -47,11 +47,15 @@ action keep_tending() {
 
   await sleep(300ms)
   if @grip is :aiming(place) { @grip = :tending(place) }
-  while @grip is :tending(place) and tend(place) { await sleep(550ms) }
+  var is_repeat = false
+  while @grip is :tending(place) and tend(place, is_repeat) {
+    is_repeat = true
+    await sleep(550ms)
+  }
 }
 
-fn tend(place: Vec2) -> Bool {
-  has_grown = session.tend(place)
+fn tend(place: Vec2, is_repeat: Bool) -> Bool {
+  has_grown = session.tend(place, is_repeat)
   if not has_grown { toasts.show("That reef is as rich as coral can be.") }
   has_grown
 }
@@ -89,7 +93,7 @@ pub fn lift(event: PointerEvent) {
 
   is_tap = @pointers.lift(event)
   if is_tap and @grip == :free { session.pick(none) }
-  if @grip is :aiming(place) { _ = tend(place) }
+  if @grip is :aiming(place) { _ = tend(place, is_repeat: false) }
   let_go()
 }
 

@@ -35,7 +35,7 @@ pub fn Report.of(world: World) -> Report {
     lines: entries[max(entries.size - lines_shown, 0)..].map(entry => Line {
       number: entry.number,
       text: words.headline(world, entry.news),
-      is_viewers: entry.cause == :viewer,
+      is_viewers: entry.cause is :viewer(_),
     }),
     tally: world.journal.tally.map(tally => {
       (transfers, changes) = (

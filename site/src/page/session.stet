@@ -124,4 +124,4 @@ pub fn move_net(point: Vec2) { keeper.move_net(@lens.place_under(point)) }
 
 pub fn release() { keeper.release() }
 
-pub fn tend(place: Vec2) -> Bool { keeper.tend(place) }
+pub fn tend(place: Vec2, is_repeat: Bool) -> Bool { keeper.tend(place, is_repeat) }

@@ -107,6 +107,20 @@ test "a long press keeps its tally as it goes on growing, and the next press sta
   expect tally_of(tab) == "0 transfers, 0 changes"
 }
 
+test "a press that's held while a new lagoon opens is the first move there" {
+  set_time_limit(480s)
+  tab = open_window()
+  for key in ["p", "g"] { tab.press(key) }
+  press_at(tab, 640, 667)
+  wait(1s)
+  tab.focus("New lagoon")
+  tab.press("enter")
+  expect tab.count(css(".tag")) == 7
+  wait(1s)
+  expect color_of(tab, "You planted Ember Fans.") == "gold"
+  expect tally_of(tab) == "0 transfers, 0 changes"
+}
+
 test "an eviction goes back to the move that brought the second male, however long it takes" {
   set_time_limit(480s)
   tab = open_window()
