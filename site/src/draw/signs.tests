@@ -1,3 +1,4 @@
+import ../life/cascade { Cause }
 import ../life/net
 import ../life/trials { line_at, run, run_until }
 
@@ -18,6 +19,25 @@ test "a transfer that the viewer set off leaves gold arrows that point the way s
     expect arrow.quad.across.dot(end - start) > 0
     expect (arrow.quad.center - start.mix(end, 0.5)).length() < (end - start).length() * 0.6
   }
+}
+
+test "a scout's wake, her arrows and the ripples are gold for any move, and never for none" {
+  var world = World.new()
+  world.society.set_richness(5, 10)
+  (earlier, latest) = (world.journal.begin_move(), world.journal.begin_move())
+  cause = each(earlier, latest, Cause.nature)
+  cascade.stir(edit world, 5, cause)
+
+  var forms = Set<mark.Form>()
+  for _ in 0..40 {
+    run(edit world, 1)
+    for one in under_fish(world) + over_fish(world) {
+      if one.color.rgb() == gold { forms.add(one.form) }
+    }
+  }
+
+  expect world.journal.entries.any(entry => entry.news is :transferred(_, _, _))
+  expect forms.size == (if cause == :nature { 0 } else { 3 })
 }
 
 test "a ring closes round the largest female while her male is away" {

@@ -64,6 +64,16 @@ test "netting a male sets off transfers even if his heir envies a richer reef, s
   expect world.society.fish[heir].group() == 6
 }
 
+test "a chain has 16 scouts at most if it goes back to any move, and 2 if it goes back to none" {
+  var world = World.new()
+  world.society.set_richness(5, 10)
+  (earlier, latest) = (world.journal.begin_move(), world.journal.begin_move())
+  (cause, most) = each((earlier, 16), (latest, 16), (Cause.nature, 2))
+  link = each(most - 1, most)
+  stir(edit world, 5, cause, link: link)
+  expect world.wrasses.any((_, wrasse) => wrasse.urge?.cause == cause) == (link < most)
+}
+
 test "a cascade dies down" {
   var world = World.new()
   world.remove_fish(line_at(world, 0)[0])
