@@ -1,9 +1,11 @@
 // What a fish's place in life goes back to. It's noted as it comes about, because the change that
 // follows may be many minutes off. app.stet claims that fish only change groups or grow through
 // here.
-import ../rules/fish { FishId, Place, ReefId }
+import ../rules/fish { Fish, FishId, Place, ReefId }
 import ./cascade { Cause }
+import ./net { has_only_moved }
 import ./world { World }
+import ./wrasse { Wrasse }
 
 // The group that she heads, if she's a female with nobody ahead of her.
 spec fn group_led_by(world: World, id: FishId) -> ReefId? {
@@ -22,7 +24,18 @@ pub spec fn credits_heads(before: World, after: World, cause: Cause) -> Bool {
   }
 }
 
+// Nothing is different but the society, and what each fish's place goes back to.
+spec fn only_credits(before: World, after: World) -> Bool {
+  identical(after, World { ..before, society: after.society, wrasses: after.wrasses })
+    and every id: FishId {
+      after.wrasses.has(id) == before.wrasses.has(id)
+        and identical(after.wrasses.get(id)?.errand, before.wrasses.get(id)?.errand)
+    }
+}
+
 pub fn relocate(edit world: World, id: FishId, place: Place, cause: Cause) {
+  claim only_credits(old world, world)
+    and has_only_moved(old world.society, world.society, id, place)
   claim credits_heads(old world, world, cause)
 
   // She's the latest to have come where she is, unless she's a scout who never left her group.
@@ -41,14 +54,28 @@ pub fn relocate(edit world: World, id: FishId, place: Place, cause: Cause) {
   world.society.relocate(id, place)
   if place.group() is some(reef) and was.group() == reef { return }
 
-  var last_turn = 0
-  for other, edit wrasse in world.wrasses {
-    last_turn = max(last_turn, wrasse.turn)
-    if other == id or world.society.fish[other].is_behind(was) { wrasse.rose_by = cause }
+  turn = next_turn(world)
+  move_up_behind(edit world, was, cause)
+  edit wrasse = world.wrasses[id]
+  (wrasse.cause, wrasse.turn, wrasse.rose_by) = (cause, turn, cause)
+}
+
+fn next_turn(world: World) -> Int {
+  claim every _, wrasse in world.wrasses { wrasse.turn < result }
+
+  (world.wrasses.map((_, wrasse) => wrasse.turn).max() else 0) + 1
+}
+
+fn move_up_behind(edit world: World, gone: Fish, cause: Cause) {
+  claim only_credits(old world, world) and identical(world.society, old world.society)
+  claim every id, was in old world.wrasses {
+    rose_by = if world.society.fish[id].is_behind(gone) { cause } else { was.rose_by }
+    identical(world.wrasses[id], Wrasse { ..was, rose_by })
   }
 
-  world.wrasses[id].cause = cause
-  world.wrasses[id].turn = last_turn + 1
+  for id, edit wrasse in world.wrasses {
+    if world.society.fish[id].is_behind(gone) { wrasse.rose_by = cause }
+  }
 }
 
 // Two fish share a group because of whatever brought the one who came last.

@@ -45,6 +45,9 @@ fn is_ready_to_scout(world: World, one: Fish, reef: ReefId) -> Bool {
 
 // Before she goes, she sizes up any of her seniors whom she hasn't met lately.
 fn set_out(edit world: World, id: FishId, home: ReefId, seniors: [Fish]) {
+  claim old world.wrasses[id].errand == :held or keeps_net(old world, world)
+  claim old world.wrasses[id].errand is :departing(_) or keeps_farewells(old world, world)
+
   if seniors.first_where(senior => not world.wrasses[id].rivals.has(senior.id)) is some(senior) {
     return swim_up_to(edit world, id, senior.id)
   }
@@ -66,6 +69,9 @@ fn swim_up_to(edit world: World, id: FishId, other: FishId) {
 }
 
 fn graze(edit world: World, id: FishId, reef: Reef) {
+  claim keeps_net(old world, world)
+  claim keeps_farewells(old world, world)
+
   var morsel = world.wrasses[id].morsel
   if world.wrasses[id].body.is_near(morsel, 2.5) {
     credit.feed(edit world, id)

@@ -36,7 +36,7 @@ pub fn fish_near(world: World, at: Vec2, reach: F32) -> FishId? {
 
 // Nothing is different but where one fish is, and that her wait has started over. So nobody has
 // come, gone, grown or changed sex, and no food has been eaten.
-spec fn has_only_moved(before: Society, after: Society, id: FishId, place: Place) -> Bool {
+pub spec fn has_only_moved(before: Society, after: Society, id: FishId, place: Place) -> Bool {
   before.fish.get(id) is some(was)
     and after.fish.get(id) == was.moved_to(place)
     and identical(after.corals, before.corals)

@@ -10,7 +10,7 @@ import ./generations { keeps_farewells }
 import ./journal { Known }
 import ./lagoon { Reef }
 import ./meetings { meeting_distance }
-import ./net { keeps_net }
+import ./net { has_only_moved, keeps_net }
 import ./world { World }
 import ./wrasse { Visit }
 
@@ -139,6 +139,10 @@ fn decide(edit world: World, id: FishId, visit: Visit) {
 }
 
 fn end_scouting(edit world: World, id: FishId, home: Known, here: Known, moves: Bool) {
+  claim old world.wrasses[id].errand == :held or keeps_net(old world, world)
+  claim old world.wrasses[id].errand is :departing(_) or keeps_farewells(old world, world)
+  claim has_chosen(world, id, if moves { here.reef } else { home.reef })
+
   urge = world.wrasses[id].urge.take()
   if moves {
     cause = urge?.cause else :nature
@@ -197,6 +201,13 @@ pub fn recall_heir(edit world: World, reef: ReefId) {
 }
 
 pub fn send_wandering(edit world: World, id: FishId, cause: Cause) {
+  claim has_only_moved(old world.society, world.society, id, :adrift)
+  claim old world.wrasses[id].errand == :held or keeps_net(old world, world)
+  claim old world.wrasses[id].errand is :departing(_) or keeps_farewells(old world, world)
+  claim if old world.society.fish[id].place is :home(_) {
+    keeps_net(old world, world) and keeps_farewells(old world, world)
+  }
+
   credit.relocate(edit world, id, :adrift, cause)
   world.wrasses[id].errand = :wandering(world.lagoon.random_place(edit world.luck))
 }
