@@ -3,6 +3,7 @@
 // depends on whom they meet, and each one who does move stirs another reef.
 import ../rules/choice { Prospect }
 import ../rules/fish { Fish, FishId, ReefId, ticks_per_second }
+import ./credit { keeps_credits }
 import ./generations { keeps_farewells }
 import ./journal { Move }
 import ./net { keeps_net }
@@ -43,6 +44,8 @@ pub fn stir(edit world: World, reef: ReefId, cause: Cause, link: Int = 0) {
   claim every id, wrasse in world.wrasses {
     wrasse.urge == (old world.wrasses)[id].urge or is_free_to_go(old world, id)
   }
+
+  claim keeps_credits(old world, world)
 
   if link == most_links(cause) { return }
   if cause is :viewer(_) { world.lagoon.reefs[reef].disturbed_at = world.now }

@@ -24,6 +24,14 @@ pub spec fn credits_heads(before: World, after: World, cause: Cause) -> Bool {
   }
 }
 
+pub spec fn keeps_credits(before: World, after: World) -> Bool {
+  every id, wrasse in after.wrasses {
+    before.wrasses.get(id) is some(was)
+      and wrasse.cause == was.cause
+      and wrasse.rose_by == was.rose_by
+  }
+}
+
 // Nothing is different but the society, and what each fish's place goes back to.
 spec fn only_credits(before: World, after: World) -> Bool {
   identical(after, World { ..before, society: after.society, wrasses: after.wrasses })

@@ -4,7 +4,7 @@ import ../rules/choice { Temper }
 import ../rules/fish { FishId, ticks_per_second }
 import ./body { dash, dawdle }
 import ./cascade
-import ./credit
+import ./credit { credits_heads }
 import ./net { keeps_net }
 import ./world { World }
 import ./wrasse { Visit }
@@ -101,6 +101,7 @@ fn retire(edit world: World, id: FishId) {
   // Nobody begins to slip away twice.
   proved require world.wrasses.get(id)?.errand is not some(:departing(_))
   claim world.net.held == id or has_left(world, id)
+  claim credits_heads(old world, world, :nature)
 
   home = world.society.fish[id].group()
   credit.relocate(edit world, id, :adrift, :nature)

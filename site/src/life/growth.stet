@@ -4,6 +4,7 @@ import ../rules/coral { Richness }
 import ../rules/fish { ReefId, ticks_per_second }
 import ./cascade { Cause }
 import ./generations { keeps_farewells }
+import ./journal { has_begun_move, keeps_tally }
 import ./net { keeps_net }
 import ./world { World }
 import ./lagoon
@@ -26,6 +27,17 @@ pub fn free_plot(world: World, at: Vec2) -> Vec2? {
 pub fn tend(edit world: World, at: Vec2, is_repeat: Bool = false) -> Bool {
   claim identical(world.society.fish, old world.society.fish) and keeps_net(old world, world)
   claim keeps_farewells(old world, world)
+
+  // A press begins a move with its first step, and one that grows nothing isn't a move.
+  claim result == (world.society.corals != old world.society.corals)
+  claim if result and (not is_repeat or old world.journal.moves == 0) {
+    has_begun_move(old world.journal, world.journal)
+  } else {
+    keeps_tally(old world.journal, world.journal)
+  }
+
+  // Coral makes nobody the head of a group, so it never takes the credit for one who is.
+  claim every id, wrasse in world.wrasses { wrasse.rose_by == (old world.wrasses)[id].rose_by }
 
   if free_plot(world, at) is some(plot) {
     cause = move_of_press(edit world, is_repeat)

@@ -64,7 +64,8 @@ pub fn Journal.begin_move(edit self) -> Cause {
 
 // A press that's held while New lagoon is chosen is the first move in that one.
 pub fn Journal.resume_move(edit self) -> Cause {
-  claim (old @moves == 0 or identical(self, old self)) and @is_latest(result)
+  claim @is_latest(result)
+  claim if old @moves == 0 { has_begun_move(old self, self) } else { identical(self, old self) }
 
   if @moves == 0 { @begin_move() } else { :viewer(Move { number: @moves }) }
 }
@@ -73,6 +74,7 @@ pub fn Journal.record(edit self, now: Int, news: News, cause: Cause) {
   // The tally goes up by one for a transfer or a change that goes back to the latest move, and
   // nothing else alters it.
   claim @moves == old @moves
+  claim news is :transferred(_, _, _) | :began_changing(_, _) or keeps_tally(old self, self)
   claim if old @tally is some(was) {
     transfers = if @is_latest(cause) and news is :transferred(_, _, _) { 1 } else { 0 }
     changes = if @is_latest(cause) and news is :began_changing(_, _) { 1 } else { 0 }

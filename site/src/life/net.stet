@@ -3,8 +3,9 @@ import shading { Vec2, mix, vec2 }
 import ../rules/fish { FishId, Place, ReefId }
 import ../rules/society { Society }
 import ./cascade
-import ./credit
+import ./credit { credits_heads }
 import ./generations { keeps_farewells }
+import ./journal { has_begun_move, keeps_tally }
 import ./world { World }
 import ./wrasse { Visit }
 
@@ -56,6 +57,14 @@ pub fn scoop(edit world: World, id: FishId) {
     identical(world, old world)
   }
 
+  // A netting begins a move, which is why she's in the net and why any heir now heads her group.
+  claim if world.net.held != old world.net.held {
+    move = world.wrasses[id].cause
+    has_begun_move(old world.journal, world.journal)
+      and world.journal.is_latest(move)
+      and credits_heads(old world, world, move)
+  }
+
   one = world.society.fish.get(id) else return
   if world.net.held is not none or world.wrasses[id].errand is :departing(_) { return }
 
@@ -87,12 +96,18 @@ pub fn release(edit world: World) {
     identical(world, old world)
   }
 
-  id = world.net.held.take() else return
-
   // This is the rest of the move that netted her, even if another has begun since.
+  claim keeps_tally(old world.journal, world.journal)
+  claim if old world.net.held is some(id) {
+    move = (old world.wrasses)[id].cause
+    world.wrasses[id].cause == move and credits_heads(old world, world, move)
+  }
+
+  id = world.net.held.take() else return
   cause = world.wrasses[id].cause
   landing = reef_under(world, world.net.hand)
   world.record(:released(id, landing), cause)
+  prove keeps_tally(old world.journal, world.journal)
   if landing is some(reef) {
     // After a quick flick the bag is far behind the hand. If she were left there, her wait would
     // run where none of her new group could meet her.

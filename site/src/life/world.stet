@@ -131,6 +131,10 @@ pub fn World.remove_fish(edit self, id: FishId) {
 
 // She takes up life at this reef, as a member of its group.
 pub fn World.settle(edit self, id: FishId, reef: ReefId, cause: Cause) {
+  claim credit.credits_heads(old self, self, cause) and identical(@journal, old @journal)
+  claim @wrasses[id].cause
+    == (if old @society.fish[id].group() == reef { old @wrasses[id].cause } else { cause })
+
   credit.relocate(edit self, id, :home(reef), cause)
   edit wrasse = @wrasses[id]
   wrasse.errand = :grazing
