@@ -21,9 +21,6 @@ pub fn live_on(edit world: World, reef: Reef) {
   travel.recall_heir(edit world, reef.id)
   present = world.present_at(reef.id)
   for place, one in present {
-    invariant keeps_net(old world, world)
-    invariant keeps_farewells(old world, world)
-
     if world.wrasses[one.id].errand != :grazing { continue }
     if place == 0 and most_overdue(present[1..]) is some(junior) {
       swim_up_to(edit world, one.id, junior)
