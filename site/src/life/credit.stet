@@ -1,6 +1,5 @@
-// What a fish's place in life goes back to. It's noted as it comes about, because the change that
-// follows may be many minutes off. app.stet claims that fish only change groups or grow through
-// here.
+// What a fish's place in life goes back to. It's noted as it comes about, because the change or the
+// eviction that follows may be minutes off. Fish only change groups or grow through here.
 import ../rules/fish { Fish, FishId, Place, ReefId }
 import ./cascade { Cause }
 import ./net { has_only_moved }
@@ -14,7 +13,7 @@ spec fn group_led_by(world: World, id: FishId) -> ReefId? {
 }
 
 // A female who has come to the head of a group owes it to `cause`, and one who was there already
-// owes it to what she did before.
+// keeps the cause that she had.
 pub spec fn credits_heads(before: World, after: World, cause: Cause) -> Bool {
   every id, wrasse in after.wrasses {
     if group_led_by(after, id) is some(reef) {
@@ -24,6 +23,7 @@ pub spec fn credits_heads(before: World, after: World, cause: Cause) -> Bool {
   }
 }
 
+// Each fish's place goes back to what it did before.
 pub spec fn keeps_credits(before: World, after: World) -> Bool {
   every id, wrasse in after.wrasses {
     before.wrasses.get(id) is some(was)

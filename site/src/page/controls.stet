@@ -95,7 +95,8 @@ view Help() {
     <p>
       "Rich coral makes a fish grow faster, but its queue is long. So females visit their "
       "neighbors, count the rivals they meet, and move if they like their chances better. Gold "
-      "arrows mark the moves that go back to one of yours."
+      "arrows and lines mark what goes back to any move of yours, and the tally counts what came of "
+      "your latest."
     </p>
     <p>
       "Tap or hold a fish to see what's on its mind. Drag one to net it, unless it's old and "
