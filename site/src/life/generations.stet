@@ -101,6 +101,8 @@ fn retire(edit world: World, id: FishId) {
   // Nobody begins to slip away twice.
   proved require world.wrasses.get(id)?.errand is not some(:departing(_))
   claim world.net.held == id or has_left(world, id)
+  claim old world.wrasses[id].errand == :held or keeps_net(old world, world)
+  claim keeps_farewells(old world, world)
   claim credits_heads(old world, world, :nature)
 
   home = world.society.fish[id].group()
