@@ -68,7 +68,7 @@ fn add_ripples(edit marks: List<Mark>, world: World, reef: Reef) {
 // Arrows flow along the way that a fish has moved. Those that go back to the viewer are gold, and
 // last long enough for a whole chain to show at once.
 fn add_trail(edit marks: List<Mark>, world: World, entry: Entry) {
-  :transferred(_, from, to) = entry.news else return
+  :transferred(_, from, to, _) = entry.news else return
   (color, size, life) = if entry.cause is :viewer(_) {
     (gold, F32(1.5), F32(36))
   } else {

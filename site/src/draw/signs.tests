@@ -1,6 +1,6 @@
 import ../life/cascade { Cause }
 import ../life/net
-import ../life/trials { line_at, run, run_until }
+import ../life/trials { stage_move, line_at, run, run_until }
 
 fn is_gold_arrow(one: Mark) -> Bool { one.form == :arrow and one.color.rgb() == gold }
 
@@ -11,9 +11,9 @@ test "a transfer that the viewer set off leaves gold arrows that point the way s
   expect run_until(edit world, 60, later => under_fish(later).any(is_gold_arrow))
 
   entry = world.journal.entries.first_where(
-    one => one.cause is :viewer(_) and one.news is :transferred(_, _, _)
+    one => one.cause is :viewer(_) and one.news is :transferred(_, _, _, _)
   )
-  some(:transferred(_, from, to)) = entry?.news else panic("nobody moved")
+  some(:transferred(_, from, to, _)) = entry?.news else panic("nobody moved")
   (start, end) = (world.lagoon.reefs[from.reef].at, world.lagoon.reefs[to.reef].at)
   for arrow in under_fish(world).filter(is_gold_arrow) {
     expect arrow.quad.across.dot(end - start) > 0
@@ -24,7 +24,7 @@ test "a transfer that the viewer set off leaves gold arrows that point the way s
 test "a scout's wake, her arrows and the ripples are gold for any move, and never for none" {
   var world = World.new()
   world.society.set_richness(5, 10)
-  (earlier, latest) = (world.journal.begin_move(), world.journal.begin_move())
+  (earlier, latest) = (stage_move(edit world), stage_move(edit world))
   cause = each(earlier, latest, Cause.nature)
   cascade.stir(edit world, 5, cause)
 
@@ -36,7 +36,7 @@ test "a scout's wake, her arrows and the ripples are gold for any move, and neve
     }
   }
 
-  expect world.journal.entries.any(entry => entry.news is :transferred(_, _, _))
+  expect world.journal.entries.any(entry => entry.news is :transferred(_, _, _, _))
   expect forms.size == (if cause == :nature { 0 } else { 3 })
 }
 

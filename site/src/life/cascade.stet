@@ -5,13 +5,17 @@ import ../rules/choice { Prospect }
 import ../rules/fish { Fish, FishId, ReefId, ticks_per_second }
 import ./credit { keeps_credits }
 import ./generations { keeps_farewells }
-import ./journal { Move }
+import ./journal { Origin }
 import ./net { keeps_net }
 import ./travel
 import ./world { World }
 
 // What something goes back to, which is one of the viewer's moves or none.
-pub type Cause = nature | viewer(Move)
+pub type Cause = nature | viewer(Origin)
+
+pub fn Cause.move(self) -> Size? {
+  if self is :viewer(origin) { origin.move } else { none }
+}
 
 // Nature's own chains of scouts are cut short, or the lagoon would never be calm enough for the
 // viewer's to stand out.

@@ -1,11 +1,11 @@
 import ./generations
 import ./growth
 import ./net
-import ./trials { line_at, run }
+import ./trials { stage_move, line_at, run }
 
 fn transfers_due_to_viewer(world: World) -> List<(ReefId, ReefId)> {
   world.journal.entries.filter_map(entry => match entry.news {
-    :transferred(_, from, to) if entry.cause is :viewer(_) => some((from.reef, to.reef))
+    :transferred(_, from, to, _) if entry.cause is :viewer(_) => some((from.reef, to.reef))
     else => none
   })
 }
@@ -15,7 +15,7 @@ test "one vacancy sets off a chain of transfers, each from or to the reef that t
   vacant = each(0, 3, 4)
   run(edit world, 3)
   world.remove_fish(line_at(world, vacant)[0])
-  move = world.journal.begin_move()
+  move = stage_move(edit world)
   stir(edit world, vacant, move)
   run(edit world, 60)
 
@@ -67,7 +67,7 @@ test "netting a male sets off transfers even if his heir envies a richer reef, s
 test "a chain has 16 scouts at most if it goes back to any move, and 2 if it goes back to none" {
   var world = World.new()
   world.society.set_richness(5, 10)
-  (earlier, latest) = (world.journal.begin_move(), world.journal.begin_move())
+  (earlier, latest) = (stage_move(edit world), stage_move(edit world))
   (cause, most) = each((earlier, 16), (latest, 16), (Cause.nature, 2))
   link = each(most - 1, most)
   stir(edit world, 5, cause, link: link)
@@ -77,10 +77,10 @@ test "a chain has 16 scouts at most if it goes back to any move, and 2 if it goe
 test "a cascade dies down" {
   var world = World.new()
   world.remove_fish(line_at(world, 0)[0])
-  move = world.journal.begin_move()
+  move = stage_move(edit world)
   stir(edit world, 0, move)
   run(edit world, 240)
-  expect world.wrasses.all((_, wrasse) => wrasse.urge?.cause != move)
+  expect world.wrasses.all((_, wrasse) => wrasse.urge?.cause.move() != move.move())
 }
 
 test "nothing is put down to a viewer who has done nothing" {

@@ -3,7 +3,7 @@ import shading { Vec2, vec2 }
 import ./growth
 import ./historian { Historian }
 import ./net
-import ./trials { line_at, run_until }
+import ./trials { stage_move, line_at, run_until }
 import ./world { World }
 
 // A lagoon, with someone making moves in it and a historian looking on.
@@ -78,6 +78,9 @@ test "in an hour of moves, each event goes back to what the rules say" {
       is_possible = kind != "eviction" or whose != "no move"
       expect outing.historian.seen.has("{kind}: {whose}") == is_possible
     }
+
+    // Few evictions follow a step, so story.tests stages one.
+    expect kind == "eviction" or outing.historian.seen.has("{kind} after a step")
   }
 }
 
@@ -132,7 +135,7 @@ test "an eviction goes back to the male who came last, whether he wins or loses"
 
   // Both come in the same tick, as they can while the lagoon is paused.
   reef = world.add_reef(vec2(96, 100), 2)
-  (one, another) = (world.journal.begin_move(), world.journal.begin_move())
+  (one, another) = (stage_move(edit world), stage_move(edit world))
   (first_cause, last_cause) = each((one, another), (one, Cause.nature), (Cause.nature, one))
   world.settle(first, reef, first_cause)
   world.settle(last, reef, last_cause)

@@ -6,6 +6,7 @@ import ./cascade { Cause }
 import ./generations { keeps_farewells }
 import ./journal { has_begun_move, keeps_tally }
 import ./net { keeps_net }
+import ./story { Deed }
 import ./world { World }
 import ./lagoon
 
@@ -40,22 +41,26 @@ pub fn tend(edit world: World, at: Vec2, is_repeat: Bool = false) -> Bool {
   claim every id, wrasse in world.wrasses { wrasse.rose_by == (old world.wrasses)[id].rose_by }
 
   if free_plot(world, at) is some(plot) {
-    cause = move_of_press(edit world, is_repeat)
+    cause = move_of_press(edit world, :planted(world.lagoon.reefs.size), is_repeat)
     plant(edit world, plot, cause)
     return true
   }
 
   reef = world.lagoon.nearest_reef(at).id
   richer = Richness.of(world.society.corals[reef].richness + 1) else return false
-  cause = move_of_press(edit world, is_repeat)
+  cause = move_of_press(edit world, :enriched(reef), is_repeat)
   set_richness(edit world, reef, richer, cause)
   world.record(:enriched(reef), cause)
   true
 }
 
 // A press is one move, however many steps of coral it grows.
-fn move_of_press(edit world: World, is_repeat: Bool) -> Cause {
-  if is_repeat { world.journal.resume_move() } else { world.journal.begin_move() }
+fn move_of_press(edit world: World, deed: Deed, is_repeat: Bool) -> Cause {
+  if is_repeat {
+    world.journal.resume_move(world.now, deed)
+  } else {
+    world.journal.begin_move(world.now, deed)
+  }
 }
 
 fn plant(edit world: World, at: Vec2, cause: Cause) {

@@ -1,20 +1,27 @@
 // A historian, who works out what each event goes back to by README's rules, and checks the journal
 // against that. She keeps her own roll of the groups, and calls none of the code that she checks.
-// She numbers the viewer's moves from 1, and has none for what goes back to no move.
+// She numbers the viewer's moves from 1, and has none for what goes back to no move. She also
+// writes her own story of each move.
 import ../page/words
 import ../rules/fish { FishId, ReefId, Sex }
 import ./cascade { Cause, Urge }
-import ./journal { Entry, Tally }
+import ./journal { Entry, Places, Tally }
+import ./story { Step }
 import ./world { World }
 
-// `move` is what her being in that group, or in none, goes back to.
-data Member { group: ReefId?, sex: Sex, size: Int, move: Int? = none }
+// A move, and the nearest step of its story, which is 0 if there's none.
+data Source { move: Int, step: Int = 0 }
 
-data Head { id: FishId, move: Int? }
+data Account { began_at: Int, steps: List<Step> = [], stays: Int = 0 }
+
+// `source` is what her being in that group, or in none, goes back to.
+data Member { group: ReefId?, sex: Sex, size: Int, source: Source? = none }
+
+data Head { id: FishId, source: Source? }
 
 // Something that may send a scout to look, or that has.
-data Prompt { reef: ReefId, link: Int, move: Int? }
-data Scout { urge: Urge, home: ReefId, move: Int? }
+data Prompt { reef: ReefId, link: Int, source: Source? }
+data Scout { urge: Urge, home: ReefId, source: Source? }
 
 // `comings` has a fish each time that she joins a group. `moves` is how many the viewer has begun.
 // `seen` has each kind of event that she has checked.
@@ -26,6 +33,7 @@ pub data Historian {
   prompts: List<Prompt> = [],
   lines_read: Int = 0,
   moves: Int = 0,
+  accounts: Map<Int, Account> = Map(),
   tally: Tally = Tally {},
   seen: Set<Text> = Set(),
 }
@@ -48,7 +56,7 @@ pub fn Historian.watch(edit self, edit world: World, seconds: F32 = 0.1) {
   world.step(seconds)
   for reef, coral in corals {
     if world.society.corals[reef].richness != coral.richness {
-      @prompts.push(Prompt { reef, link: 0, move: none })
+      @prompts.push(Prompt { reef, link: 0, source: none })
     }
   }
 
@@ -58,56 +66,75 @@ pub fn Historian.watch(edit self, edit world: World, seconds: F32 = 0.1) {
 // Follows something that the viewer does as part of the move with this number.
 pub fn Historian.allow(edit self, edit world: World, move: Int, deed: fn(edit World)) {
   deed(edit world)
-  if move > @moves { (@moves, @tally) = (move, Tally {}) }
-  for reef in world.lagoon.reefs { @prompts.push(Prompt { reef: reef.id, link: 0, move }) }
-  @catch_up(world, move)
+  if move > @moves {
+    (@moves, @tally) = (move, Tally {})
+    @accounts[move] = Account { began_at: world.now }
+  }
+
+  source = Source { move }
+  for reef in world.lagoon.reefs { @prompts.push(Prompt { reef: reef.id, link: 0, source }) }
+  @catch_up(world, source)
 }
 
-fn agrees(cause: Cause, move: Int?) -> Bool {
-  if cause is :viewer(made) { move == made.number } else { move is none }
+fn agrees(cause: Cause, source: Source?) -> Bool {
+  if cause is :viewer(made) {
+    source == Source { move: made.move, step: made.step }
+  } else {
+    source is none
+  }
 }
 
-fn Historian.catch_up(edit self, world: World, deed: Int?) {
+fn Historian.catch_up(edit self, world: World, deed: Source?) {
   for entry in world.journal.entries {
     if entry.number <= @lines_read { continue }
     @lines_read = entry.number
 
     // In a tick, the fish feed before any of them arrives.
-    if entry.news is :transferred(_, _, _) | :settled(_, _) { @weigh(world) }
-    move = @follow(world, entry, deed)
-    if not agrees(entry.cause, move) {
-      panic("{words.headline(world, entry.news)} That goes back to {@name_of(move)}.")
+    if entry.news is :transferred(_, _, _, _) | :settled(_, _) { @weigh(world) }
+    source = @follow(world, entry, deed)
+    if not agrees(entry.cause, source) {
+      panic("{words.headline(world, entry.news)} That goes back to {@name_of(source)}.")
     }
 
-    if move == @moves and entry.news is :transferred(_, _, _) { @tally.transfers += 1 }
-    if move == @moves and entry.news is :began_changing(_, _) { @tally.changes += 1 }
+    if source?.move == @moves and entry.news is :transferred(_, _, _, _) { @tally.transfers += 1 }
+    if source?.move == @moves and entry.news is :began_changing(_, _) { @tally.changes += 1 }
   }
 
   expect world.journal.tally == (if @moves == 0 { none } else { some(@tally) })
   @weigh(world)
   @follow_scouts(world)
+  @check_stories(world)
 
   // So the journal has told of each change of group.
   expect @roll.all((id, one) => one.group == world.society.fish.get(id)?.group())
 }
 
 // Returns what it goes back to.
-fn Historian.follow(edit self, world: World, entry: Entry, deed: Int?) -> Int? {
+fn Historian.follow(edit self, world: World, entry: Entry, deed: Source?) -> Source? {
   match entry.news {
-    :transferred(who, _, to) => {
-      scout = @scouts.get(who)
+    :transferred(who, from, to, places) => {
+      scout = copy @scouts.get(who)
       expect scout is none or scout?.urge.reef == to.reef
-      @note("transfer", @regroup(who, to.reef, scout?.move))
+      expect @roll[who].group == from.reef
+      (source, place_left) = (scout?.source, @place_of(who))
+      step = @note("transfer", entry, who, source)
+      _ = @regroup(who, to.reef, step)
+      expect places == Places { from: place_left, to: @place_of(who) }
+      if edit @scouts.get(who) is some(sent) { sent.source = step }
+      source
     }
     :settled(who, reef) => {
-      move = @regroup(who, reef, @roll[who].move)
-      @prompts.push(Prompt { reef, link: 0, move })
-      @note("settling", move)
+      source = @roll[who].source
+      step = @note("settling", entry, who, source)
+      @prompts.push(Prompt { reef, link: 0, source: @regroup(who, reef, step) })
+      source
     }
     :began_changing(who, reef) => {
       expect @heads[reef].id == who
       @roll[who].sex = :changing(0)
-      @note("change", @heads[reef].move)
+      source = @heads[reef].source
+      _ = @note("change", entry, who, source)
+      source
     }
     :became_male(who) => {
       @roll[who].sex = :male
@@ -116,7 +143,9 @@ fn Historian.follow(edit self, world: World, entry: Entry, deed: Int?) -> Int? {
     }
     :driven_off(who, by, _) => {
       last = @comings.last_where(id => id == who or id == by)
-      @note("eviction", @regroup(who, none, if last is some(id) { @roll[id].move } else { none }))
+      source = if last is some(id) { @roll[id].source } else { none }
+      _ = @regroup(who, none, @note("eviction", entry, who, source))
+      source
     }
     :netted(who, _) => @regroup(who, none, deed)
     :released(who, reef) => @regroup(who, reef, deed)
@@ -125,27 +154,48 @@ fn Historian.follow(edit self, world: World, entry: Entry, deed: Int?) -> Int? {
       none
     }
     :departed(who, from) => {
-      if from is some(reef) { @prompts.push(Prompt { reef, link: 0, move: none }) }
+      if from is some(reef) { @prompts.push(Prompt { reef, link: 0, source: none }) }
       @regroup(who, none, none)
     }
     :planted(_) | :enriched(_) => deed
   }
 }
 
-fn Historian.note(edit self, kind: Str, move: Int?) -> Int? {
-  @seen.add("{kind}: {@name_of(move)}")
-  move
+// Writes the event down as a step, if it goes back to a listed move, and returns that step.
+fn Historian.note(edit self, kind: Str, entry: Entry, who: FishId, source: Source?) -> Source? {
+  @seen.add("{kind}: {@name_of(source)}")
+  Source { move, step } = try source
+  if move <= @moves - 8 { return source }
+  if step > 0 { @seen.add("{kind} after a step") }
+  edit steps = @accounts[move].steps
+  steps.push(Step { at: entry.at, who, news: entry.news, after: step })
+  Source { move, step: steps.size }
 }
 
-fn Historian.name_of(self, move: Int?) -> Str {
-  if move is none { "no move" } else if move == @moves { "the latest" } else { "an earlier one" }
+fn Historian.check_stories(self, world: World) {
+  expect world.journal.stories.size == min(@moves, 8)
+  for move in max(@moves - 7, 1)..=@moves {
+    (told, account) = (world.journal.stories[move], @accounts[move])
+    expect told.steps == account.steps
+    expect told.began_at == account.began_at and told.stays == account.stays
+  }
 }
 
-fn Historian.regroup(edit self, id: FishId, group: ReefId?, move: Int?) -> Int? {
-  @roll[id] = Member { ..@roll[id], group, move }
+fn Historian.name_of(self, source: Source?) -> Str {
+  if source is none {
+    "no move"
+  } else if source?.move == @moves {
+    "the latest"
+  } else {
+    "an earlier one"
+  }
+}
+
+fn Historian.regroup(edit self, id: FishId, group: ReefId?, source: Source?) -> Source? {
+  @roll[id] = Member { ..@roll[id], group, source }
   if group is not none { @comings.push(id) }
-  @find_heads(move)
-  move
+  @find_heads(source)
+  source
 }
 
 fn Historian.weigh(edit self, world: World) {
@@ -160,11 +210,19 @@ table standing(sex: Sex) -> Int {
   :male        => 2
 }
 
-// Whoever has just come to the head of a group owes it to this move.
-fn Historian.find_heads(edit self, move: Int?) {
+fn Historian.rank_of(self, id: FishId) -> (Int, Int, Int) {
+  (standing(@roll[id].sex), @roll[id].size, -id)
+}
+
+fn Historian.place_of(self, id: FishId) -> Int {
+  @roll.count((other, one) => one.group == @roll[id].group and @rank_of(other) >= @rank_of(id))
+}
+
+// Whoever has just come to the head of a group owes it to this source.
+fn Historian.find_heads(edit self, source: Source?) {
   var heads = Map<ReefId, Head>()
-  for id in @roll.keys().sorted_by(id => (standing(@roll[id].sex), @roll[id].size, -id)) {
-    if @roll[id].group is some(reef) { heads[reef] = Head { id, move } }
+  for id in @roll.keys().sorted_by(id => @rank_of(id)) {
+    if @roll[id].group is some(reef) { heads[reef] = Head { id, source } }
   }
 
   for reef, edit head in heads {
@@ -179,8 +237,10 @@ fn Historian.follow_scouts(edit self, world: World) {
   for id, scout in copy @scouts {
     if world.wrasses.get(id)?.urge == scout.urge { continue }
     _ = @scouts.swap_remove(id)
+    has_stayed = world.wrasses.get(id)?.errand == :homing(scout.home)
+    if has_stayed and scout.source is some(source) { @accounts[source.move].stays += 1 }
     for reef in [scout.urge.reef, scout.home] {
-      @prompts.push(Prompt { reef, link: scout.urge.link + 1, move: scout.move })
+      @prompts.push(Prompt { reef, link: scout.urge.link + 1, source: scout.source })
     }
   }
 
@@ -189,10 +249,10 @@ fn Historian.follow_scouts(edit self, world: World) {
     if @scouts.has(id) { continue }
     :home(home) = world.society.fish[id].place else panic("she was sent while she was away")
     prompt = @prompts.first_where(
-      one => one.reef == urge.stirred and one.link == urge.link and agrees(urge.cause, one.move)
+      one => one.reef == urge.stirred and one.link == urge.link and agrees(urge.cause, one.source)
     ) else panic("nothing sent her to look for the reason that she has")
-    expect urge.link < (if prompt.move is none { 2 } else { 16 })
-    @scouts[id] = Scout { urge, home, move: prompt.move }
+    expect urge.link < (if prompt.source is none { 2 } else { 16 })
+    @scouts[id] = Scout { urge, home, source: prompt.source }
   }
 
   @prompts.clear()

@@ -1,13 +1,18 @@
-// A short record of what has happened lately, for the page to tell and to draw.
+// A short record of what has happened lately, and the stories of the viewer's latest moves, for the
+// page to tell and to draw.
 import ../rules/choice { Prospect }
 import ../rules/fish { FishId, ReefId }
 import ./cascade { Cause }
+import ./story { Deed, Step, Story }
 
 // A reef, as one fish found it.
 pub data Known { reef: ReefId, prospect: Prospect }
 
+// Her true place in the queue that she left and in the one that she joined, where the head's is 1.
+pub data Places { from: Size, to: Size }
+
 pub type News =
-  | transferred(who: FishId, from: Known, to: Known)
+  | transferred(who: FishId, from: Known, to: Known, places: Places)
   | settled(who: FishId, reef: ReefId)
   | began_changing(who: FishId, reef: ReefId)
   | became_male(who: FishId)
@@ -22,27 +27,30 @@ pub type News =
 // `at` is a tick.
 pub data Entry { number: Int, at: Int, news: News, cause: Cause }
 
-// One netting together with its letting go, or one press that grows coral. They're numbered from 1.
-// Only the journal can make one, so nothing can go back to a move that was never made.
-pub type Move { pub readonly number: Int }
+// A move is one netting together with its letting go, or one press that grows coral. They're
+// numbered from 1. `step` is the nearest step of its story, or 0 for the move itself. Only the
+// journal can make an Origin, so nothing can go back to a move that was never made.
+pub type Origin { pub readonly move: Size, pub readonly step: Size = 0 }
 
 // The transfers and changes of sex that go back to the viewer's latest move.
 pub data Tally { transfers: Int = 0, changes: Int = 0 }
 
 const entries_kept = 24
+const stories_kept = 8
 
-// `moves` is how many the viewer has begun.
+// `moves` is how many the viewer has begun, and each story is kept under its move's number.
 pub type Journal {
   pub readonly entries: List<Entry> = [],
   pub readonly moves: Size = 0,
   pub readonly tally: Tally? = none,
+  pub readonly stories: Map<Size, Story> = Map(),
 }
   claim (@tally is none) == (@moves == 0)
 
 pub fn Journal.new() -> Journal { Journal {} }
 
 pub spec fn Journal.is_latest(self, cause: Cause) -> Bool {
-  cause is :viewer(move) and move.number == @moves
+  cause is :viewer(origin) and origin.move == @moves
 }
 
 // There has been one more move, and nothing has come of it yet.
@@ -54,35 +62,42 @@ pub spec fn keeps_tally(before: Journal, after: Journal) -> Bool {
   after.moves == before.moves and after.tally == before.tally
 }
 
-pub fn Journal.begin_move(edit self) -> Cause {
+pub fn Journal.begin_move(edit self, now: Int, deed: Deed) -> Cause {
   claim has_begun_move(old self, self) and @is_latest(result)
 
   @moves += 1
   @tally = Tally {}
-  :viewer(Move { number: @moves })
+  @stories[@moves] = Story.new(deed, now)
+  if @moves > stories_kept { @stories.swap_remove(@moves - stories_kept) }
+  :viewer(Origin { move: @moves })
 }
 
 // A press that's held while New lagoon is chosen is the first move in that one.
-pub fn Journal.resume_move(edit self) -> Cause {
+pub fn Journal.resume_move(edit self, now: Int, deed: Deed) -> Cause {
   claim @is_latest(result)
   claim if old @moves == 0 { has_begun_move(old self, self) } else { identical(self, old self) }
 
-  if @moves == 0 { @begin_move() } else { :viewer(Move { number: @moves }) }
+  if @moves == 0 { @begin_move(now, deed) } else { :viewer(Origin { move: @moves }) }
 }
 
-pub fn Journal.record(edit self, now: Int, news: News, cause: Cause) {
+// Returns the cause to give whatever comes of this news, which is its own step if it's one.
+pub fn Journal.record(edit self, now: Int, news: News, cause: Cause) -> ignorable Cause {
   // The tally goes up by one for a transfer or a change that goes back to the latest move, and
   // nothing else alters it.
   claim @moves == old @moves
-  claim news is :transferred(_, _, _) | :began_changing(_, _) or keeps_tally(old self, self)
+  claim news is :transferred(_, _, _, _) | :began_changing(_, _) or keeps_tally(old self, self)
   claim if old @tally is some(was) {
-    transfers = if @is_latest(cause) and news is :transferred(_, _, _) { 1 } else { 0 }
+    transfers = if @is_latest(cause) and news is :transferred(_, _, _, _) { 1 } else { 0 }
     changes = if @is_latest(cause) and news is :began_changing(_, _) { 1 } else { 0 }
     @tally?.transfers == was.transfers + transfers and @tally?.changes == was.changes + changes
   }
 
-  if cause == :viewer(Move { number: @moves }) { @count(news) }
+  if cause is :viewer(origin) and origin.move == @moves { @count(news) }
+  @add_entry(now, news, cause)
+  if cause is :viewer(origin) { :viewer(@tell(now, news, origin)) } else { :nature }
+}
 
+fn Journal.add_entry(edit self, now: Int, news: News, cause: Cause) {
   // One long press enriches a reef many times over, which is only news once.
   if news is :enriched(reef) and @entries.last() is some(last) {
     if last.news == news or last.news == :planted(reef) { return }
@@ -95,7 +110,24 @@ pub fn Journal.record(edit self, now: Int, news: News, cause: Cause) {
 
 fn Journal.count(edit self, news: News) {
   if edit @tally is some(tally) {
-    if news is :transferred(_, _, _) { tally.transfers += 1 }
+    if news is :transferred(_, _, _, _) { tally.transfers += 1 }
     if news is :began_changing(_, _) { tally.changes += 1 }
   }
+}
+
+fn Journal.tell(edit self, now: Int, news: News, origin: Origin) -> Origin {
+  if edit @stories.get(origin.move) is some(told) {
+    if news is :released(who, on) { told.let_go(who, on) }
+    if story.subject_of(news) is some(who) {
+      return Origin { ..origin, step: told.add(Step { at: now, who, news, after: origin.step }) }
+    }
+  }
+
+  origin
+}
+
+// A scout who stays put isn't news, but her move's story counts her.
+pub fn Journal.count_stay(edit self, cause: Cause) {
+  :viewer(origin) = cause else return
+  if edit @stories.get(origin.move) is some(told) { told.count_stay() }
 }

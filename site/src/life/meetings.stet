@@ -179,7 +179,6 @@ fn settle_dispute(edit world: World, a: FishId, b: FishId) {
   if first.sex != :male or second.sex != :male or second.place != first.place { return }
 
   (winner, loser) = if first.outranks(second) { (a, b) } else { (b, a) }
-  cause = credit.cause_of_sharing(world, a, b)
-  travel.send_wandering(edit world, loser, cause)
-  world.record(:driven_off(loser, winner, reef), cause)
+  eviction = world.record(:driven_off(loser, winner, reef), credit.cause_of_sharing(world, a, b))
+  travel.send_wandering(edit world, loser, eviction)
 }

@@ -4,10 +4,10 @@ import shading { Vec2, vec2 }
 import ../rules/choice { Prospect }
 import ../rules/fish { Fish, FishId, ReefId, ticks_per_second }
 import ./body { cruise, dash, dawdle }
-import ./cascade { Cause }
+import ./cascade { Cause, Urge }
 import ./credit
 import ./generations { keeps_farewells }
-import ./journal { Known }
+import ./journal { Known, Places }
 import ./lagoon { Reef }
 import ./meetings { meeting_distance }
 import ./net { has_only_moved, keeps_net }
@@ -144,15 +144,24 @@ fn end_scouting(edit world: World, id: FishId, home: Known, here: Known, moves: 
   claim has_chosen(world, id, if moves { here.reef } else { home.reef })
 
   urge = world.wrasses[id].urge.take()
+  var cause = urge?.cause else :nature
   if moves {
-    cause = urge?.cause else :nature
+    places = Places { from: place_at(world, id, home.reef), to: place_at(world, id, here.reef) }
+    cause = world.record(:transferred(id, home, here, places), cause)
     world.settle(id, here.reef, cause)
-    world.record(:transferred(id, home, here), cause)
   } else {
+    world.journal.count_stay(cause)
     world.wrasses[id].errand = :homing(home.reef)
   }
 
-  if urge is some(prompt) { cascade.pass_on(edit world, id, home.reef, prompt, moves) }
+  if urge is some(prompt) {
+    cascade.pass_on(edit world, id, home.reef, Urge { ..prompt, cause }, moves)
+  }
+}
+
+// Her place in this reef's queue, or the one that she'd have there, whoever she has met.
+fn place_at(world: World, id: FishId, reef: ReefId) -> Size {
+  world.society.members(reef).count(other => other.outranks(world.society.fish[id])) + 1
 }
 
 // A roving male moves in where there's no male, or a smaller one. He leaves a reef alone while one
@@ -179,11 +188,11 @@ fn go_home(edit world: World, id: FishId, reef: ReefId) {
   }
 
   cause = world.wrasses[id].cause
-  world.settle(id, reef, cause)
-  if one.group() is none {
-    world.record(:settled(id, reef), cause)
-    cascade.stir(edit world, reef, cause)
-  }
+  if one.group() is not none { return world.settle(id, reef, cause) }
+
+  settling = world.record(:settled(id, reef), cause)
+  world.settle(id, reef, settling)
+  cascade.stir(edit world, reef, settling)
 }
 
 fn is_heir(world: World, one: Fish) -> Bool {

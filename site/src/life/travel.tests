@@ -19,7 +19,10 @@ test "a scout stays where the coral is as rich and the queue is shorter" {
   expect line_at(world, 6).has(id) and not line_at(world, 0).has(id)
   expect has_news(
     world,
-    news => news is :transferred(who, from, to) and who == id and from.reef == 0 and to.reef == 6,
+    news => news is :transferred(who, from, to, _)
+      and who == id
+      and from.reef == 0
+      and to.reef == 6,
   )
 }
 

@@ -1,5 +1,6 @@
 // Helpers for the tests of the living world.
 import ../rules/fish { FishId, ReefId }
+import ./cascade { Cause }
 import ./journal { News }
 import ./world { World }
 
@@ -26,3 +27,6 @@ pub fn run_until(edit world: World, seconds: Int, is_done: fn(World) -> Bool) ->
 pub fn has_news(world: World, matches: fn(News) -> Bool) -> Bool {
   world.journal.entries.any(entry => matches(entry.news))
 }
+
+// Begins a move that does nothing, for a test to put its own doings down to.
+pub fn stage_move(edit world: World) -> Cause { world.journal.begin_move(world.now, :enriched(0)) }

@@ -107,7 +107,8 @@ fn World.record_changes(edit self, before: [Fish]) {
   }
 }
 
-pub fn World.record(edit self, news: News, cause: Cause = :nature) {
+// Returns the cause to give whatever comes of it.
+pub fn World.record(edit self, news: News, cause: Cause = :nature) -> ignorable Cause {
   @journal.record(@now, news, cause)
 }
 

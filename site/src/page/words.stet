@@ -23,7 +23,7 @@ pub fn reef_name(world: World, reef: ReefId) -> Text { world.lagoon.reefs[reef].
 
 pub fn headline(world: World, news: News) -> Text {
   match news {
-    :transferred(who, from, to) =>
+    :transferred(who, from, to, _) =>
       "{name_of(who)} moved to {reef_name(world, to.reef)}, for {reason(from, to)}."
     :settled(who, reef) => "{name_of(who)} settled at {reef_name(world, reef)}."
     :began_changing(who, reef) => "{name_of(who)} began to change at {reef_name(world, reef)}."

@@ -1,9 +1,10 @@
+import ../life/journal { Places }
 import ../rules/choice { Prospect }
 
 fn moving(richness: Int, rivals: Size) -> Text {
   home = Known { reef: 0, prospect: Prospect { richness: 5, rivals: 3 } }
   there = Known { reef: 1, prospect: Prospect { richness, rivals } }
-  headline(World.new(), :transferred(1, home, there))
+  headline(World.new(), :transferred(1, home, there, Places { from: 4, to: 3 }))
 }
 
 expect moving(8, 4) == "Pip moved to Staghorn Rise, for richer coral."

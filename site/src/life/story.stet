@@ -1,0 +1,43 @@
+// What one move set off, step by step. The journal keeps these, and nothing in the lagoon reads
+// them.
+import ../rules/fish { FishId, ReefId }
+import ./journal { News }
+
+// What the viewer did. A netting becomes a letting go, which is over the sand if it's on no reef.
+pub type Deed = netted(FishId) | let_go(FishId, on: ReefId?) | planted(ReefId) | enriched(ReefId)
+
+// `at` is a tick, and `after` is the number of the step that set it off, or 0 for the move itself.
+pub data Step { at: Int, who: FishId, news: News, after: Size }
+
+// `stays` counts the scouts who chose to stay put.
+pub type Story {
+  pub readonly deed: Deed,
+  pub readonly began_at: Int,
+  pub readonly steps: List<Step> = [],
+  pub readonly stays: Size = 0,
+}
+  // Steps are numbered from 1, so each follows the move or an earlier step.
+  claim every index, step in @steps { step.after <= index }
+
+pub fn Story.new(deed: Deed, began_at: Int) -> Story { Story { deed, began_at } }
+
+// The fish whose step this would be. It's none for news that's never a step.
+pub fn subject_of(news: News) -> FishId? {
+  match news {
+    :transferred(who, _, _, _) | :began_changing(who, _) => who
+    :driven_off(who, _, _) | :settled(who, _) => who
+    else => none
+  }
+}
+
+// Returns its number.
+pub fn Story.add(edit self, step: Step) -> Size {
+  require step.after <= @steps.size
+
+  @steps.push(step)
+  @steps.size
+}
+
+pub fn Story.count_stay(edit self) { @stays += 1 }
+
+pub fn Story.let_go(edit self, who: FishId, on: ReefId?) { @deed = :let_go(who, on) }

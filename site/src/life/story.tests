@@ -1,0 +1,50 @@
+import shading { vec2 }
+import ./growth
+import ./net
+import ./trials { line_at, run, run_until }
+import ./world { World }
+
+fn relocate(edit world: World, id: FishId, reef: ReefId) {
+  net.scoop(edit world, id)
+  world.net.hand = world.lagoon.reefs[reef].at
+  net.release(edit world)
+}
+
+test "a story says what the viewer did, and a netting's goes on to say where she was let go" {
+  var world = World.new()
+  net.scoop(edit world, 0)
+  expect world.journal.stories[1].deed == :netted(0)
+
+  for _ in 0..2 { _ = growth.tend(edit world, vec2(96, 100)) }
+  world.net.hand = world.lagoon.reefs[5].at
+  net.release(edit world)
+  expect world.journal.stories[1].deed == :let_go(0, 5)
+  expect world.journal.stories[2].deed == :planted(7)
+  expect world.journal.stories[3].deed == :enriched(7)
+}
+
+test "a male who is driven off settles after his eviction, and drives off the next after that" {
+  var world = World.new()
+  relocate(edit world, line_at(world, 0)[0], 2)
+  run(edit world, 300)
+
+  steps = world.journal.stories[1].steps
+  evictions = steps.filter(step => step.news is :driven_off(_, _, _))
+  [first, second, ..] = evictions else panic("only {evictions.size} were driven off")
+  settling = steps[second.after - 1]
+  expect first.after == 0 and steps[settling.after - 1] == first
+  expect settling.who == first.who and settling.news is :settled(_, _)
+}
+
+test "what comes of a move that's no longer listed is gold, but is in no story" {
+  var world = World.new()
+  [male, heir, ..] = line_at(world, 0) else panic("the group is too small")
+  relocate(edit world, male, 5)
+  for _ in 0..8 { _ = growth.tend(edit world, world.lagoon.reefs[6].at) }
+  expect run_until(edit world, 30, later => later.society.fish[heir].sex != :female)
+
+  change = News.began_changing(heir, 0)
+  expect world.journal.stories.keys().sorted() == [2, 3, 4, 5, 6, 7, 8, 9]
+  expect world.journal.entries.any(entry => entry.news == change and entry.cause.move() == 1)
+  expect world.journal.stories.all((_, told) => told.steps.all(step => step.news != change))
+}
