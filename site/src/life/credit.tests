@@ -1,5 +1,6 @@
 import random { Rng }
 import shading { Vec2, vec2 }
+import ./ending
 import ./growth
 import ./historian { Historian }
 import ./net
@@ -49,7 +50,7 @@ fn Outing.grow_reef(edit self) {
   (move, place) = (@historian.moves + 1, @somewhere())
   for step in 0..@luck.between(1, 4) {
     var trial = copy @world
-    if not growth.tend(edit trial, place) { return }
+    if not growth.tend(edit trial, place) { break }
     @historian.allow(
       edit @world,
       move,
@@ -58,6 +59,8 @@ fn Outing.grow_reef(edit self) {
     growth.show(edit @world, 1)
     @linger(25)
   }
+
+  @historian.allow_lift(edit @world)
 }
 
 fn Outing.go_on_until(edit self, minutes: Int) {
@@ -82,6 +85,8 @@ test "in an hour of moves, each event goes back to what the rules say" {
     // Few evictions follow a step, so story.tests stages one.
     expect kind == "eviction" or outing.historian.seen.has("{kind} after a step")
   }
+
+  for why in ending.Reason.all { expect outing.historian.seen.has("waiting: {why.name}") }
 }
 
 test "in any new lagoon, each event goes back to what the rules say" (seed: u32, is_tall: Bool) {

@@ -31,7 +31,7 @@ pub fn tend(edit world: World, at: Vec2, is_repeat: Bool = false) -> Bool {
 
   // A press begins a move with its first step, and one that grows nothing isn't a move.
   claim result == (world.society.corals != old world.society.corals)
-  claim if result and (not is_repeat or old world.journal.moves == 0) {
+  claim if result and (not is_repeat or not old world.journal.is_pressed) {
     has_begun_move(old world.journal, world.journal)
   } else {
     keeps_tally(old world.journal, world.journal)

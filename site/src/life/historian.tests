@@ -5,6 +5,7 @@
 import ../page/words
 import ../rules/fish { FishId, ReefId, Sex }
 import ./cascade { Cause, Urge }
+import ./ending
 import ./journal { Entry, Places, Tally }
 import ./story { Step }
 import ./world { World }
@@ -12,7 +13,7 @@ import ./world { World }
 // A move, and the nearest step of its story, which is 0 if there's none.
 data Source { move: Int, step: Int = 0 }
 
-data Account { began_at: Int, steps: List<Step> = [], stays: Int = 0 }
+data Account { began_at: Int, steps: List<Step> = [], stays: Int = 0, ended_at: Int? = none }
 
 // `source` is what her being in that group, or in none, goes back to.
 data Member { group: ReefId?, sex: Sex, size: Int, source: Source? = none }
@@ -33,6 +34,7 @@ pub data Historian {
   prompts: List<Prompt> = [],
   lines_read: Int = 0,
   moves: Int = 0,
+  pressing: Int? = none,
   accounts: Map<Int, Account> = Map(),
   tally: Tally = Tally {},
   seen: Set<Text> = Set(),
@@ -65,7 +67,9 @@ pub fn Historian.watch(edit self, edit world: World, seconds: F32 = 0.1) {
 
 // Follows something that the viewer does as part of the move with this number.
 pub fn Historian.allow(edit self, edit world: World, move: Int, deed: fn(edit World)) {
+  corals = copy world.society.corals
   deed(edit world)
+  if world.society.corals != corals { @pressing = move }
   if move > @moves {
     (@moves, @tally) = (move, Tally {})
     @accounts[move] = Account { began_at: world.now }
@@ -74,6 +78,13 @@ pub fn Historian.allow(edit self, edit world: World, move: Int, deed: fn(edit Wo
   source = Source { move }
   for reef in world.lagoon.reefs { @prompts.push(Prompt { reef: reef.id, link: 0, source }) }
   @catch_up(world, source)
+}
+
+// The viewer lifts the press that's held, if there is one.
+pub fn Historian.allow_lift(edit self, edit world: World) {
+  world.journal.lift_press()
+  @pressing = none
+  @catch_up(world, none)
 }
 
 fn agrees(cause: Cause, source: Source?) -> Bool {
@@ -167,18 +178,64 @@ fn Historian.note(edit self, kind: Str, entry: Entry, who: FishId, source: Sourc
   Source { move, step } = try source
   if move <= @moves - 8 { return source }
   if step > 0 { @seen.add("{kind} after a step") }
+  expect @accounts[move].ended_at is none
   edit steps = @accounts[move].steps
   steps.push(Step { at: entry.at, who, news: entry.news, after: step })
   Source { move, step: steps.size }
 }
 
-fn Historian.check_stories(self, world: World) {
+fn Historian.check_stories(edit self, world: World) {
   expect world.journal.stories.size == min(@moves, 8)
   for move in max(@moves - 7, 1)..=@moves {
-    (told, account) = (world.journal.stories[move], @accounts[move])
+    (told, awaited) = (world.journal.stories[move], @awaited(world, move))
+    edit account = @accounts[move]
     expect told.steps == account.steps
     expect told.began_at == account.began_at and told.stays == account.stays
+
+    waits = ending.waits(world, move)
+    expect waits.map(wait => wait.who).sorted() == awaited.keys().sorted()
+    for wait in waits {
+      expect awaited[wait.who].has(wait.why)
+      @seen.add("waiting: {wait.why.name}")
+    }
+
+    // Once it's over, it stays that way.
+    is_over = awaited.is_empty() and @pressing != move
+    expect is_over or account.ended_at is none
+    if is_over and account.ended_at is none { account.ended_at = world.now }
+    expect ending.end_of(world, move) == account.ended_at
   }
+}
+
+// Each fish that a story is waiting for, with all the reasons that it could give.
+fn Historian.awaited(self, world: World, move: Int) -> Map<FishId, List<ending.Reason>> {
+  var found = Map<FishId, List<ending.Reason>>()
+  for id, one in @roll {
+    if one.source?.move != move { continue }
+    if one.group is none {
+      found.get_or_insert(id, []).push(if world.net.held == id { :in_net } else { :adrift })
+    } else if one.sex != :female {
+      for other_id, other in @roll {
+        if other_id == id or other.group != one.group or other.sex == :female { continue }
+        if @comings.last_where(comer => comer == id or comer == other_id) != id { continue }
+        found.get_or_insert(id, [])
+          .push(if other.sex == :male { :with_male } else { :with_changing })
+      }
+    }
+  }
+
+  for _, head in @heads {
+    if head.source?.move == move and @roll[head.id].sex == :female {
+      found.get_or_insert(head.id, []).push(:yet_to_change)
+    }
+  }
+
+  for id, scout in @scouts {
+    can_go = @roll[id].sex == :female and world.wrasses[id].errand is not :homing(_) | :departing(_)
+    if scout.source?.move == move and can_go { found.get_or_insert(id, []).push(:sent_to_look) }
+  }
+
+  found
 }
 
 fn Historian.name_of(self, source: Source?) -> Str {

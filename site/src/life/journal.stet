@@ -39,13 +39,16 @@ const entries_kept = 24
 const stories_kept = 8
 
 // `moves` is how many the viewer has begun, and each story is kept under its move's number.
+// `is_pressed` means that the latest move is a press which hasn't been lifted.
 pub type Journal {
   pub readonly entries: List<Entry> = [],
   pub readonly moves: Size = 0,
+  pub readonly is_pressed: Bool = false,
   pub readonly tally: Tally? = none,
   pub readonly stories: Map<Size, Story> = Map(),
 }
   claim (@tally is none) == (@moves == 0)
+  claim @moves > 0 or not @is_pressed
 
 pub fn Journal.new() -> Journal { Journal {} }
 
@@ -66,6 +69,7 @@ pub fn Journal.begin_move(edit self, now: Int, deed: Deed) -> Cause {
   claim has_begun_move(old self, self) and @is_latest(result)
 
   @moves += 1
+  @is_pressed = deed is :planted(_) | :enriched(_)
   @tally = Tally {}
   @stories[@moves] = Story.new(deed, now)
   if @moves > stories_kept { @stories.swap_remove(@moves - stories_kept) }
@@ -75,10 +79,14 @@ pub fn Journal.begin_move(edit self, now: Int, deed: Deed) -> Cause {
 // A press that's held while New lagoon is chosen is the first move in that one.
 pub fn Journal.resume_move(edit self, now: Int, deed: Deed) -> Cause {
   claim @is_latest(result)
-  claim if old @moves == 0 { has_begun_move(old self, self) } else { identical(self, old self) }
+  claim if old @is_pressed { identical(self, old self) } else { has_begun_move(old self, self) }
 
-  if @moves == 0 { @begin_move(now, deed) } else { :viewer(Origin { move: @moves }) }
+  if @is_pressed { :viewer(Origin { move: @moves }) } else { @begin_move(now, deed) }
 }
+
+pub fn Journal.is_pressing(self, move: Size) -> Bool { @is_pressed and move == @moves }
+
+pub fn Journal.lift_press(edit self) { @is_pressed = false }
 
 // Returns the cause to give whatever comes of this news, which is its own step if it's one.
 pub fn Journal.record(edit self, now: Int, news: News, cause: Cause) -> ignorable Cause {
@@ -131,3 +139,5 @@ pub fn Journal.count_stay(edit self, cause: Cause) {
   :viewer(origin) = cause else return
   if edit @stories.get(origin.move) is some(told) { told.count_stay() }
 }
+
+pub fn Journal.end_story(edit self, move: Size, at: Int) { @stories[move].end(at) }

@@ -29,7 +29,11 @@ pub fn move_net(place: Vec2) {
   @world.net.hand = place
 }
 
-pub fn release() { net.release(edit @world) }
+// The pointer has been lifted, which ends either tool's move.
+pub fn release() {
+  net.release(edit @world)
+  @world.journal.lift_press()
+}
 
 pub fn tend(place: Vec2, is_repeat: Bool) -> Bool {
   growth.tend(edit @world, place, is_repeat: is_repeat)

@@ -15,6 +15,7 @@ pub type Story {
   pub readonly began_at: Int,
   pub readonly steps: List<Step> = [],
   pub readonly stays: Size = 0,
+  pub readonly ended_at: Int? = none,
 }
   // Steps are numbered from 1, so each follows the move or an earlier step.
   claim every index, step in @steps { step.after <= index }
@@ -41,3 +42,5 @@ pub fn Story.add(edit self, step: Step) -> Size {
 pub fn Story.count_stay(edit self) { @stays += 1 }
 
 pub fn Story.let_go(edit self, who: FishId, on: ReefId?) { @deed = :let_go(who, on) }
+
+pub fn Story.end(edit self, at: Int) { @ended_at = at }

@@ -8,6 +8,7 @@ import ../rules/fish { Fish, FishId, ReefId, ticks_per_second }
 import ../rules/society { Society }
 import ./cascade { Cause }
 import ./credit
+import ./ending
 import ./founding
 import ./generations { Egg, keeps_farewells, lifespan }
 import ./growth
@@ -57,6 +58,7 @@ fn World.tick(edit self) {
   claim keeps_net(old self, self)
   claim keeps_farewells(old self, self)
 
+  ending.note_ends(edit self)
   @now += 1
   @meet_and_age()
   growth.turn_seasons(edit self)
