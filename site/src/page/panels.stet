@@ -1,4 +1,6 @@
 // The words that float over the lagoon.
+import shading { Vec2 }
+import ./labels
 import ./report { Tag }
 import ./session
 
@@ -14,17 +16,17 @@ pub view Heading() {
 }
 
 pub view Tags() {
-  for tag in session.report.tags { <ReefTag tag={tag}/> }
+  live points = labels.points_of(session.report.tags, session.lens)
+
+  for index, tag in session.report.tags { <ReefTag tag={tag} point={@points[index]}/> }
 }
 
 // A reef's name and richness, and its queue from the head down.
-view ReefTag(tag: Tag) {
-  live point = session.lens.point_of(tag.at)
-
+view ReefTag(tag: Tag, point: Vec2) {
   <div
     class="tag"
-    style.left="{@point.x.to_int_clamped()}px"
-    style.top="{@point.y.to_int_clamped()}px"
+    style.left="{point.x.to_int_clamped()}px"
+    style.top="{point.y.to_int_clamped()}px"
   >
     <span class="name">{tag.name}" "<small>"coral {tag.richness}"</small></span>
     <span class="queue" role="img" aria-label="{tag.beads.size} fish">

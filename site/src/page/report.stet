@@ -10,7 +10,7 @@ import ./words
 pub data Bead { key id: FishId, sex: Literal, width: Int, is_away: Bool }
 
 // `at` is the place in the lagoon that it hangs from.
-pub data Tag { key reef: ReefId, name: Text, richness: Int, at: Vec2, beads: List<Bead> }
+pub data Tag { key reef: ReefId, name: Text, richness: Int, reef_at: Vec2, at: Vec2, beads: List<Bead> }
 
 pub data Line { key number: Int, text: Text, is_viewers: Bool }
 
@@ -53,6 +53,7 @@ fn tag_of(world: World, id: ReefId) -> Tag {
     reef: id,
     name: words.reef_name(world, id),
     richness: world.society.corals[id].richness,
+    reef_at: reef.at,
     at: reef.at + vec2(0, reef.radius() * 0.62 + 4),
     beads: world.society.queue(id).map(bead_of),
   }

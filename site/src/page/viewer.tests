@@ -11,6 +11,18 @@ pub fn open_window() -> BrowserTab {
   tab
 }
 
+// This one is 390 by 800, and has the tall lagoon.
+pub fn open_phone() -> BrowserTab {
+  tab = open_blank_tab()
+  tab.add_gpu()
+  tab.add_touch_screen()
+  tab.resize(390, 800)
+  tab.visit("/")
+  tab.set_gpu_drawing(false)
+  tab.set_frame_rate(5)
+  tab
+}
+
 pub fn move_to(tab: BrowserTab, x: Int, y: Int) { tab.point_at(css("canvas"), F64(x), F64(y)) }
 
 pub fn press_at(tab: BrowserTab, x: Int, y: Int) {

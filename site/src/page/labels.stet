@@ -1,0 +1,49 @@
+// Where each reef's label goes in the window. It hangs under its reef, unless it would be hidden
+// there. Sizes are in pixels, and are a little more than style.css ever makes them.
+import shading { Vec2, vec2 }
+import ./lens { Lens }
+import ./report { Tag }
+
+const label_height: F32 = 35
+const widest_name: F32 = 144
+const toolbar_size = vec2(480, 72)
+
+// In a narrow window the journal is above the toolbar.
+const journal_height: F32 = 48
+
+// Something that a label has to stay above. `top` is the middle of its top edge.
+data Obstacle { top: Vec2, width: F32 }
+
+// The middle of the top edge of each of these labels.
+pub fn points_of(tags: [Tag], lens: Lens) -> List<Vec2> {
+  var points = tags.map(tag => lens.point_of(tag.at))
+  var obstacles: List<Obstacle> = [toolbar_in(lens.window)]
+
+  // A label that's lifted may lift another in turn, so the lowest go first.
+  for index in List.filled_by(tags.size, k => k).sorted_by(k => -tags[k].at.y) {
+    if lens.point_of(tags[index].reef_at).y > lens.window.y { continue }
+
+    width = width_of(tags[index])
+    edit point = points[index]
+    floor = obstacles
+      .filter(one => (one.top.x - point.x).abs() < (one.width + width) / 2)
+      .map(one => one.top.y)
+      .min()
+    if floor is some(y) and point.y + label_height > y {
+      point.y = y - label_height
+      obstacles.push(Obstacle { top: point, width })
+    }
+  }
+
+  points
+}
+
+fn toolbar_in(window: Vec2) -> Obstacle {
+  top = vec2(window.x / 2, window.y - toolbar_size.y)
+  is_narrow = window.x <= 900 or window.y <= 500
+  Obstacle { top: top - vec2(0, if is_narrow { journal_height } else { 0 }), width: toolbar_size.x }
+}
+
+fn width_of(tag: Tag) -> F32 {
+  max(F32(tag.beads.sum(bead => bead.width + 2) + 12), widest_name)
+}

@@ -1,0 +1,48 @@
+import test_tabs { BrowserTab, css, wait }
+import ./viewer { open_phone, open_window, press_at }
+
+with test_tabs
+
+fn plant_at(tab: BrowserTab, x: Int, y: Int, held_for: Duration) {
+  press_at(tab, x, y)
+  wait(held_for)
+  tab.pointer_up()
+}
+
+fn are_labels_clear_of(tab: BrowserTab, selector: Str) -> Bool {
+  other = tab.bounding_box(css(selector))
+  not tab.bounding_boxes(css(".tag")).any(label => label.overlaps(other))
+}
+
+test "the toolbar hides no label of a reef that's planted beside it, however rich that grows" {
+  set_time_limit(480s)
+  tab = open_window()
+  tab.press("g")
+  plant_at(tab, 640, 667, each(0s, 5s))
+  wait(12s)
+  expect tab.count(css(".tag:nth-of-type(8) .bead")) > 0
+  expect are_labels_clear_of(tab, ".toolbar")
+}
+
+test "on a phone, a label is lifted clear of the toolbar, the journal and the label above" {
+  set_time_limit(480s)
+  tab = open_phone()
+  tab.press("g")
+  plant_at(tab, each(165, 330), 728, 2s)
+  wait(12s)
+  expect tab.count(css(".tag:nth-of-type(8) .bead")) > 0
+  expect are_labels_clear_of(tab, ".toolbar") and are_labels_clear_of(tab, ".journal")
+
+  labels = tab.bounding_boxes(css(".tag"))
+  expect not labels[..7].any(label => label.overlaps(labels[7]))
+}
+
+fn tag_at(x: F32, y: F32) -> Tag {
+  Tag { reef: 0, name: "", richness: 2, reef_at: vec2(x, y), at: vec2(x, y + 10), beads: [] }
+}
+
+test "a label stays under its reef if it's to one side of the toolbar, or the reef is out of sight" {
+  lens = Lens.new(vec2(192, 120), vec2(1920, 1200))
+  tags = [tag_at(96, 105), tag_at(160, 105), tag_at(96, 121)]
+  expect points_of(tags, lens) == [vec2(960, 1093), vec2(1600, 1150), vec2(960, 1310)]
+}
