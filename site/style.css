@@ -45,13 +45,14 @@ canvas { position: fixed; inset: 0; width: 100%; height: 100%; touch-action: non
 .queue { display: flex; align-items: center; gap: 2px; padding: 3px 6px; border-radius: 9px; background: rgb(3 26 48 / 0.5); }
 .queue:empty { display: none; }
 
-.journal { left: 12px; bottom: 12px; max-width: calc(50vw - 190px); padding: 8px 12px; border-radius: 14px; background: rgb(3 26 48 / 0.62); font-size: 0.82rem; line-height: 1.35; }
+.journal { left: 12px; bottom: 12px; max-width: calc(50vw - 240px); padding: 8px 12px; border-radius: 14px; background: rgb(3 26 48 / 0.62); font-size: 0.82rem; line-height: 1.35; }
 .journal ol { margin: 0; padding: 0; list-style: none; }
 .journal li { margin: 0; padding-left: 0.8em; text-indent: -0.8em; color: #d3eef4; animation: appear 0.6s; }
 .journal li.yours, .tally { color: var(--gold); }
 .journal li:nth-last-child(3) { opacity: 0.85; }
 .journal li:nth-last-child(4) { opacity: 0.6; }
 .tally { margin: 0; font-weight: 600; text-wrap: balance; }
+.tally button { display: block; min-height: 0; padding: 0; color: inherit; font: inherit; text-wrap: balance; pointer-events: auto; }
 .journal li:last-child { margin-bottom: 3px; }
 @keyframes appear { from { opacity: 0; } }
 
@@ -65,6 +66,23 @@ canvas.coral { cursor: cell; }
 .profile .standing { color: white; }
 .profile label { gap: 4px; margin-top: 6px; font-size: 0.75rem; font-weight: 400; color: white; }
 .profile progress { width: 100%; height: 5px; }
+
+.story { top: 84px; bottom: 12px; left: 12px; z-index: 1; width: 340px; display: flex; flex-direction: column; overflow: hidden; background: #062440; font-size: 0.82rem; line-height: 1.35; outline: none; }
+.story p, .story ol, .story ul, .story li { margin: 0; padding: 0; list-style: none; }
+.story small { font-size: max(0.75rem, 11px); color: var(--faint); }
+.story .how { padding: 14px; color: #d3eef4; }
+.story [role="tablist"] { flex: none; gap: 0; margin: 0; padding: 8px; border: none; box-shadow: none; }
+.story [role="tab"] { flex: none; justify-content: start; min-height: 26px; margin: 0; padding: 0 8px; border: none; border-radius: 8px; box-shadow: none; font-size: inherit; color: var(--faint); }
+.story [role="tab"][aria-selected="true"] { color: #04283f; background: var(--gold); }
+.story [role="tabpanel"] { flex: 1; display: flex; flex-direction: column; min-height: 0; margin: 0; padding: 0; }
+.story .counts, .ending { flex: none; padding: 7px 16px; border-top: 1px solid rgb(169 211 222 / 0.2); }
+.story .counts, .ending p { color: var(--gold); font-weight: 600; }
+.steps { flex: 1; min-height: 0; padding: 0 8px 6px; overflow-y: auto; }
+.steps p { padding: 2px 8px; color: var(--faint); }
+.step { display: grid; grid-template-columns: 26px 1fr; gap: 0 8px; padding: 5px 8px; border-radius: 8px; }
+.step > * { grid-column: 2; }
+.step .step-number { grid-area: 1 / 1 / span 2; align-self: start; border: 1px solid var(--gold); border-radius: 11px; color: var(--gold); line-height: 20px; text-align: center; }
+.ending { max-height: 35%; overflow-y: auto; }
 
 /* The journal stops short of The Terraces' label, which is 22% of the lagoon left of its middle. */
 @media (min-width: 1100px) {
@@ -80,7 +98,10 @@ canvas.coral { cursor: cell; }
   .queue { zoom: 0.7; }
 }
 
-/* Buttons are larger on a touch screen, so on a phone the tools go without their icons. */
+/* Buttons are larger on a touch screen, so on a phone the tools go without their icons, and
+   Story without its word. */
 @media (max-width: 430px) {
-  .toolbar .segmented svg { display: none; }
+  .toolbar { gap: 0; }
+  .toolbar .segmented svg, #story-button span { display: none; }
+  .toolbar > button { width: clamp(34px, (100vw - 176px) / 5, 44px); min-width: 0; padding-inline: 0; }
 }

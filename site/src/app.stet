@@ -19,7 +19,9 @@ import ./life/world { World }
 import ./page/controls { Toolbar }
 import ./page/hands
 import ./page/panels { Card, Heading, Journal, Tags }
+import ./page/reader
 import ./page/session
+import ./page/story_panel { StoryPanel }
 import ./rules/society { Society }
 
 // Whatever the page does, a fish's wait only goes up once the tick's meetings have been held.
@@ -123,9 +125,10 @@ view Page() {
       <p class="notice panel">"This page needs WebGPU."</p>
     } else {
       <Tags/>
-      <Journal/>
+      if not reader.is_open { <Journal/> }
       <Card/>
       <Toolbar/>
+      if reader.is_open { <StoryPanel/> }
     }
     <toasts.ToastList/>
     <tooltips.Tooltips/>

@@ -3,15 +3,18 @@ import icons { Icon }
 import widgets/dialog
 import widgets/shortcuts { Command }
 import ./hands
+import ./reader
 import ./session
 
-type Action = net | coral | pause | hurry | start_over | help
+type Action = net | coral | pause | hurry | story | close_story | start_over | help
 
 const commands: List<Command<Action>> = [
   Command { id: :net, label: "Net", keys: "n" },
   Command { id: :coral, label: "Grow reef", keys: "g" },
   Command { id: :pause, label: "Pause", keys: "p" },
   Command { id: :hurry, label: "Fast forward", keys: "f" },
+  Command { id: :story, label: "Story", keys: "s" },
+  Command { id: :close_story, label: "Close the story", keys: "escape" },
   Command { id: :help, label: "How it works", keys: "?" },
 ]
 
@@ -24,6 +27,8 @@ fn run(chosen: Action) {
     :coral => hands.choose(:coral)
     :pause => session.toggle_pace(:paused)
     :hurry => session.toggle_pace(:fast)
+    :story => if reader.is_open { reader.close() } else { reader.open() }
+    :close_story => reader.close()
     :start_over => start_over()
     :help => @shows_help = true
   }
@@ -61,6 +66,17 @@ pub view Toolbar() {
         <Icon name={icons.sprout}/>"Grow reef"
       </button>
     </div>
+    <button
+      id="story-button"
+      class="ghost"
+      aria-label="Story"
+      aria-pressed={reader.is_open}
+      data-tip="See what your moves set off"
+      data-tip-keys="S"
+      on.click={run(:story)}
+    >
+      <Icon name={icons.book_open}/><span>"Story"</span>
+    </button>
     <IconButton
       label="Pause"
       icon={icons.pause}

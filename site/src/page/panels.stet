@@ -1,6 +1,7 @@
 // The words that float over the lagoon.
 import shading { Vec2 }
 import ./labels
+import ./reader
 import ./report { Tag }
 import ./session
 
@@ -43,7 +44,9 @@ pub view Journal() {
       for line in session.report.lines { <li class.yours={line.is_viewers}>{line.text}</li> }
     </ol>
     <p class="tally" role="status">
-      {session.report.tally else "Drag a blue-headed male to another reef."}
+      <button class="plain" on.click={reader.open()}>
+        {session.report.tally else "Drag a blue-headed male to another reef."}
+      </button>
     </p>
   </section>
 }

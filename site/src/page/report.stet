@@ -10,7 +10,14 @@ import ./words
 pub data Bead { key id: FishId, sex: Literal, width: Int, is_away: Bool }
 
 // `at` is the place in the lagoon that it hangs from.
-pub data Tag { key reef: ReefId, name: Text, richness: Int, reef_at: Vec2, at: Vec2, beads: List<Bead> }
+pub data Tag {
+  key reef: ReefId,
+  name: Text,
+  richness: Int,
+  reef_at: Vec2,
+  at: Vec2,
+  beads: List<Bead>,
+}
 
 pub data Line { key number: Int, text: Text, is_viewers: Bool }
 

@@ -9,6 +9,7 @@ import ../life/net
 import ../rules/fish { FishId }
 import ./lens { Lens }
 import ./profile { Profile }
+import ./reader
 import ./report { Report }
 
 const step_seconds = 1.0 / 60.0
@@ -46,6 +47,7 @@ fn refresh() {
   @report = Report.of(keeper.world)
   @profile = if (@picked else @hovered) is some(id) { Profile.of(keeper.world, id) } else { none }
   if @profile is none { @picked = none }
+  reader.refresh()
 }
 
 task keep_reporting {

@@ -45,3 +45,30 @@ pub fn journal_of(tab: BrowserTab) -> List<Text> {
 }
 
 pub fn standing_on_card(tab: BrowserTab) -> List<Text> { tab.texts(css(".profile .standing")) }
+
+// Moves are made in a pause, at the start.
+pub fn open_paused() -> BrowserTab {
+  tab = open_window()
+  tab.press("p")
+  tab
+}
+
+// Runs the lagoon for this long, and pauses it again. The page's words then have time to catch up.
+pub fn run_for(tab: BrowserTab, time: Duration) {
+  tab.press("p")
+  wait(time)
+  tab.press("p")
+  wait(200ms)
+}
+
+pub fn grow_at(tab: BrowserTab, x: Int, y: Int) {
+  tab.press("g")
+  press_at(tab, x, y)
+  tab.pointer_up()
+}
+
+pub fn drag_juno_to(tab: BrowserTab, x: Int, y: Int) {
+  press_juno(tab)
+  move_to(tab, x, y)
+  tab.pointer_up()
+}

@@ -1,5 +1,6 @@
 // Puts the lagoon's doings into words.
 import ../life/journal { Known, News }
+import ../life/story { Deed }
 import ../life/world { World }
 import ../rules/fish { FishId, ReefId }
 
@@ -48,5 +49,25 @@ fn reason(from: Known, to: Known) -> Str {
     "richer coral and a shorter wait"
   } else {
     "richer coral"
+  }
+}
+
+pub fn title(world: World, deed: Deed) -> Text {
+  match deed {
+    :netted(who) => "{name_of(who)} in the net"
+    :let_go(who, some(reef)) => "{name_of(who)} to {reef_name(world, reef)}"
+    :let_go(who, none) => "{name_of(who)} to the sand"
+    :planted(reef) => "Planted {reef_name(world, reef)}"
+    :enriched(reef) => "Enriched {reef_name(world, reef)}"
+  }
+}
+
+pub fn ordinal(place: Size) -> Text {
+  if place % 100 is 11..=13 { return "{place}th" }
+  match place % 10 {
+    1 => "{place}st"
+    2 => "{place}nd"
+    3 => "{place}rd"
+    else => "{place}th"
   }
 }

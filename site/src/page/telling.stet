@@ -1,0 +1,65 @@
+// What the panel says about one move's story.
+import ../life/ending { Wait }
+import ../life/story { Step }
+import ../life/world { World }
+import ../rules/fish { ticks_per_second }
+import ./words { name_of, reef_name }
+
+pub data Row { key number: Size, time: Text, after: Text, sentence: Text, places: Text? }
+
+// `end` is none for as long as there's something in `waits`.
+pub data Telling { move: Size, rows: List<Row>, counts: Text, waits: List<Text>, end: Text? }
+
+pub fn Telling.of(world: World, move: Size) -> Telling {
+  told = world.journal.stories[move]
+  transfers = told.steps.count(step => step.news is :transferred(_, _, _, _))
+  changes = told.steps.count(step => step.news is :began_changing(_, _))
+  counts = [
+    transfers.with_noun("transfer", "transfers"),
+    changes.with_noun("change", "changes"),
+    told.stays.with_noun("scout stayed put", "scouts stayed put"),
+  ]
+
+  var waits =
+    ending.waits(world, move).sorted_by(wait => wait.who).map(wait => line_of(world, wait))
+  if world.journal.is_pressing(move) { waits.push("your press to be lifted") }
+  Telling {
+    move,
+    rows: List.filled_by(told.steps.size, k => row_of(world, k + 1, told.steps[k], told.began_at)),
+    counts: counts.join(", "),
+    waits,
+    end: ending.end_of(world, move).map(tick => "Over after {in_seconds(tick - told.began_at)}"),
+  }
+}
+
+fn in_seconds(ticks: Int) -> Text { "{(ticks + ticks_per_second / 2) / ticks_per_second} s" }
+
+fn row_of(world: World, number: Size, step: Step, began_at: Int) -> Row {
+  Row {
+    number,
+    time: in_seconds(step.at - began_at),
+    after: if step.after == 0 { "after your move" } else { "after step {step.after}" },
+    sentence: words.headline(world, step.news),
+    places: places_of(world, step),
+  }
+}
+
+fn places_of(world: World, step: Step) -> Text? {
+  :transferred(_, from, to, places) = step.news else return none
+  left = "{words.ordinal(places.from)} at {reef_name(world, from.reef)}"
+  "{left} to {words.ordinal(places.to)} at {reef_name(world, to.reef)}"
+}
+
+fn line_of(world: World, wait: Wait) -> Text {
+  why = match wait.why {
+    :in_net => "in the net"
+    :adrift => "without a group"
+    :sent_to_look => "sent to look"
+    :yet_to_change => "a head who has yet to change"
+    :with_male if world.society.fish[wait.who].sex == :male => "shares a reef with another male"
+    :with_male => "shares a reef with a male"
+    :with_changing => "shares a reef with a changing fish"
+  }
+
+  "{name_of(wait.who)} ({why})"
+}
