@@ -67,11 +67,11 @@ canvas.coral { cursor: cell; }
 .profile label { gap: 4px; margin-top: 6px; font-size: 0.75rem; font-weight: 400; color: white; }
 .profile progress { width: 100%; height: 5px; }
 
-.story { top: 84px; bottom: 12px; left: 12px; z-index: 1; width: 340px; display: flex; flex-direction: column; overflow: hidden; background: #062440; font-size: 0.82rem; line-height: 1.35; outline: none; }
+.story { top: 84px; bottom: 12px; left: 12px; z-index: 1; width: calc(var(--room-left) - 40px); display: flex; flex-direction: column; overflow: hidden; background: #062440; font-size: 0.82rem; line-height: 1.35; outline: none; }
 .story p, .story ol, .story ul, .story li { margin: 0; padding: 0; list-style: none; }
 .story small { font-size: max(0.75rem, 11px); color: var(--faint); }
 .story .how { padding: 14px; color: #d3eef4; }
-.story [role="tablist"] { flex: none; gap: 0; margin: 0; padding: 8px; border: none; box-shadow: none; }
+.story [role="tablist"] { flex: none; flex-wrap: nowrap; max-height: 35%; overflow: auto; gap: 0; margin: 0; padding: 8px; border: none; box-shadow: none; }
 .story [role="tab"] { flex: none; justify-content: start; min-height: 26px; margin: 0; padding: 0 8px; border: none; border-radius: 8px; box-shadow: none; font-size: inherit; color: var(--faint); }
 .story [role="tab"][aria-selected="true"] { color: #04283f; background: var(--gold); }
 .story [role="tabpanel"] { flex: 1; display: flex; flex-direction: column; min-height: 0; margin: 0; padding: 0; }
@@ -83,6 +83,18 @@ canvas.coral { cursor: cell; }
 .step > * { grid-column: 2; }
 .step .step-number { grid-area: 1 / 1 / span 2; align-self: start; border: 1px solid var(--gold); border-radius: 11px; color: var(--gold); line-height: 20px; text-align: center; }
 .ending { max-height: 35%; overflow-y: auto; }
+
+/* Below the lagoon, the moves are in a row that scrolls sideways. */
+.story.below { inset: var(--room-bottom) 8px 72px; width: auto; }
+.story.below [role="tablist"] { padding: 6px 8px; }
+.story.below [role="tab"] { min-height: 32px; white-space: nowrap; }
+.story.below .counts, .story.below .ending { padding-block: 4px; }
+.story.below .ending { display: flex; flex-wrap: wrap; gap: 0 0.4em; }
+.story.below .ending ul { display: contents; }
+
+/* The story stops short of a toolbar that reaches under it, and in a low window covers the title. */
+@media (max-width: 1200px) { .story { bottom: 72px; } }
+@media (max-height: 500px) { .story { top: 8px; } }
 
 /* The journal stops short of The Terraces' label, which is 22% of the lagoon left of its middle. */
 @media (min-width: 1100px) {

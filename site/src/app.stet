@@ -53,7 +53,7 @@ claim never uses journal.Journal.resume_move except [growth.tend]
 claim never uses keeper.step except [play]
 claim never uses keeper.animate except [play]
 claim never uses keeper.scoop except [hands.move]
-claim never uses keeper.move_net except [hands.move, session.move_lens]
+claim never uses keeper.move_net except [hands.move, session.look_through]
 claim never uses keeper.release except [hands.let_go]
 claim never uses keeper.tend except [hands.keep_tending, hands.lift]
 

@@ -21,10 +21,13 @@ pub fn points_of(tags: [Tag], lens: Lens) -> List<Vec2> {
 
   // A label that's lifted may lift another in turn, so the lowest go first.
   for index in List.filled_by(tags.size, k => k).sorted_by(k => -tags[k].at.y) {
-    if lens.point_of(tags[index].reef_at).y > lens.window.y { continue }
+    (reef, width) = (lens.point_of(tags[index].reef_at), width_of(tags[index]))
+    if reef.y > lens.window.y { continue }
 
-    width = width_of(tags[index])
+    // A long queue would reach under the story panel.
     edit point = points[index]
+    if 0 < lens.room_left() < reef.x { point.x = max(point.x, lens.room_left() + width / 2) }
+
     floor = obstacles
       .filter(one => (one.top.x - point.x).abs() < (one.width + width) / 2)
       .map(one => one.top.y)

@@ -46,3 +46,9 @@ test "a label stays under its reef if it's to one side of the toolbar, or the re
   tags = [tag_at(96, 105), tag_at(160, 105), tag_at(96, 121)]
   expect points_of(tags, lens) == [vec2(960, 1093), vec2(1600, 1150), vec2(960, 1310)]
 }
+
+test "a long queue is moved clear of the story panel" {
+  beads = List.filled_by(40, id => report.Bead { id, sex: "female", width: 8, is_away: false })
+  lens = Lens.new(vec2(192, 120), vec2(1280, 800), has_panel: true)
+  expect points_of([Tag { ..tag_at(16, 60), beads }], lens)[0].x == 380 + 412 / 2
+}

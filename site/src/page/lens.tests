@@ -18,3 +18,14 @@ test "a drag moves the view, but never past the lagoon's edge" {
   lens.follow(Motion { x: 10.0, y: 10.0, scale: 0.01 })
   expect lens == whole
 }
+
+test "beside the panel the whole lagoon still fits, and the view goes back when that closes" {
+  var lens = whole
+  lens.follow(Motion { x: 300.0, y: 200.0, scale: each(1.0, 2.0) })
+  before = lens
+  lens.fit(lens.window, has_panel: true)
+  expect (lens.point_of(before.camera().top_left).x - 380).abs() < 0.01
+  expect (lens.point_of(before.place_under(vec2(960, 0))).x - 960).abs() < 0.01
+  lens.fit(lens.window, has_panel: false)
+  expect lens == before
+}

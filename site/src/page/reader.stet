@@ -1,11 +1,12 @@
 // Whether the story panel is open, and what's being read in it.
 import ../life/keeper
+import ./session
 import ./telling { Telling }
 import ./words
 
 pub data Title { move: Size, text: Text }
 
-pub var is_open = false
+pub live is_open = session.lens.has_panel
 
 // These are worked out a few times a second, while the panel is open. The newest title is first.
 pub var titles: List<Title> = []
@@ -30,7 +31,7 @@ pub fn refresh() {
 }
 
 pub fn open() {
-  @is_open = true
+  session.make_room(has_panel: true)
   refresh()
   Window.focus("story")
 }
@@ -38,7 +39,7 @@ pub fn open() {
 pub fn close() {
   if not @is_open { return }
 
-  @is_open = false
+  session.make_room(has_panel: false)
   refresh()
   Window.focus("story-button")
 }

@@ -38,7 +38,7 @@ pub var lens = Lens.new(vec2(1, 1), vec2(1, 1))
 
 pub fn begin(window: Vec2, seed: Int = 1) {
   keeper.start_over(seed, is_tall: window.y > window.x)
-  @lens = Lens.new(keeper.world.lagoon.size, window)
+  @lens = Lens.new(keeper.world.lagoon.size, window, has_panel: @lens.has_panel)
   (@picked, @hovered) = (none, none)
   refresh()
 }
@@ -75,7 +75,7 @@ pub fn advance(seconds: F64) {
 }
 
 pub fn draw(canvas: HTMLCanvasElement, window: Vec2) {
-  if @lens.window != window { @lens.window = window }
+  if @lens.window != window { @lens.fit(window, @lens.has_panel) }
   planting_at = @planting_point.map(point => @lens.place_under(point))
   scene.draw(
     keeper.world,
@@ -85,13 +85,25 @@ pub fn draw(canvas: HTMLCanvasElement, window: Vec2) {
   )
 }
 
-// A net that's in use stays with the pointer, so the lagoon moves under it.
 pub fn move_lens(motion: Motion) {
   claim identical(keeper.world.society, old keeper.world.society)
   claim if old keeper.world.net.held is none { identical(keeper.world, old keeper.world) }
 
+  var moved = copy @lens
+  moved.follow(motion)
+  look_through(moved)
+}
+
+pub fn make_room(has_panel: Bool) {
+  var fitted = copy @lens
+  fitted.fit(@lens.window, has_panel)
+  look_through(fitted)
+}
+
+// A net that's in use stays with the pointer, so the lagoon moves under it.
+fn look_through(next: Lens) {
   hand = @lens.point_of(keeper.world.net.hand)
-  @lens.follow(motion)
+  @lens = next
   if keeper.world.net.held is not none { move_net(hand) }
 }
 

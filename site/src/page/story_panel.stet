@@ -1,12 +1,18 @@
 // The panel that lists the latest moves, and tells the story of one.
 import widgets/tabs
 import ./reader
+import ./session
 import ./telling { Row, Telling }
 
 pub view StoryPanel() {
+  live is_below = session.lens.is_tall()
+
   <section
     id="story"
     class="story panel"
+    class.below={@is_below}
+    style.--room-left="{session.lens.room_left().to_int_clamped()}px"
+    style.--room-bottom="{session.lens.room_bottom().to_int_clamped()}px"
     aria-label="Stories of your moves"
     tabindex="-1"
     on.keydown={if event.key.starts_with("Arrow") { event.stop_propagation() }}
@@ -17,7 +23,7 @@ pub view StoryPanel() {
         aria-label="Your moves"
         items={reader.titles.map(title => title.move)}
         selected={telling.move}
-        is_vertical={true}
+        is_vertical={not @is_below}
         on.select={reader.choose_move(value)}
       >
         view label(move) {
