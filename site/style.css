@@ -79,9 +79,15 @@ canvas.coral { cursor: cell; }
 .story .counts, .ending p { color: var(--gold); font-weight: 600; }
 .steps { flex: 1; min-height: 0; padding: 0 8px 6px; overflow-y: auto; }
 .steps p { padding: 2px 8px; color: var(--faint); }
-.step { display: grid; grid-template-columns: 26px 1fr; gap: 0 8px; padding: 5px 8px; border-radius: 8px; }
+.step { display: grid; grid-template-columns: 26px 1fr; gap: 0 8px; width: 100%; padding: 5px 8px; border-radius: 8px; font: inherit; text-align: start; white-space: normal; outline-offset: -2px; }
+.step:hover { background: rgb(169 211 222 / 0.1); }
+.step.marked { background: rgb(255 214 107 / 0.14); }
+.step[aria-pressed="true"] { box-shadow: inset 0 0 0 1px var(--gold); }
 .step > * { grid-column: 2; }
 .step .step-number { grid-area: 1 / 1 / span 2; align-self: start; border: 1px solid var(--gold); border-radius: 11px; color: var(--gold); line-height: 20px; text-align: center; }
+.step.marked .step-number, .signpost { color: #04283f; background: var(--gold); }
+.loss { color: #ffc2d4; }
+.signpost { position: fixed; translate: -50% -50%; min-width: 22px; padding: 0 6px; border-radius: 11px; box-shadow: 0 0 0 2px var(--plate); font-size: 0.82rem; line-height: 22px; text-align: center; white-space: nowrap; pointer-events: none; }
 .ending { max-height: 35%; overflow-y: auto; }
 
 /* Below the lagoon, the moves are in a row that scrolls sideways. */
@@ -91,6 +97,7 @@ canvas.coral { cursor: cell; }
 .story.below .counts, .story.below .ending { padding-block: 4px; }
 .story.below .ending { display: flex; flex-wrap: wrap; gap: 0 0.4em; }
 .story.below .ending ul { display: contents; }
+.story.below .ending li:not(:last-child)::after { content: ","; }
 
 /* The story stops short of a toolbar that reaches under it, and in a low window covers the title. */
 @media (max-width: 1200px) { .story { bottom: 72px; } }

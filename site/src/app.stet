@@ -21,7 +21,7 @@ import ./page/hands
 import ./page/panels { Card, Heading, Journal, Tags }
 import ./page/reader
 import ./page/session
-import ./page/story_panel { StoryPanel }
+import ./page/story_panel { Signposts, StoryPanel }
 import ./rules/society { Society }
 
 // Whatever the page does, a fish's wait only goes up once the tick's meetings have been held.
@@ -125,6 +125,7 @@ view Page() {
       <p class="notice panel">"This page needs WebGPU."</p>
     } else {
       <Tags/>
+      <Signposts/>
       if not reader.is_open { <Journal/> }
       <Card/>
       <Toolbar/>

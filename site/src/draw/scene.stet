@@ -3,6 +3,7 @@ import browser
 import gpu
 import graphics { Frame, RenderPass }
 import shading { Camera2d, black, transparent }
+import ../life/story { Route }
 import ../life/world { World }
 import ./cursor { Cursor }
 import ./figure { Figure }
@@ -13,7 +14,13 @@ import ./scenery
 import ./signs
 import ./water { Water }
 
-pub fn draw(world: World, cursor: Cursor, camera: Camera2d, canvas: HTMLCanvasElement) {
+pub fn draw(
+  world: World,
+  cursor: Cursor,
+  routes: List<Route>?,
+  camera: Camera2d,
+  canvas: HTMLCanvasElement,
+) {
   var frame = Frame.new(canvas)
   sea = Water.new(world.time, camera.size.y / F32(frame.height), world.lagoon.size)
 
@@ -36,7 +43,7 @@ pub fn draw(world: World, cursor: Cursor, camera: Camera2d, canvas: HTMLCanvasEl
       sea.seen_through(pixel.sample(seabed, pixel.uv + sea.sway(at) / camera.size).rgb(), at)
     })
 
-    draw_marks(edit pass, signs.under_fish(world) + cursor.marks(world), sea)
+    draw_marks(edit pass, signs.under_fish(world, routes: routes) + cursor.marks(world), sea)
     draw_fish(edit pass, figures, sea)
     draw_marks(edit pass, signs.over_fish(world), sea)
     pass.draw_quads(

@@ -1,13 +1,14 @@
 // Chooses the marks that show what's going on. They have no state of their own, since the world and
 // the time say where each one is.
 import math { pi, tau }
-import shading { Vec2, direction, fract, random, rgb, saturate, smoothstep, vec2, white }
+import shading { Rgb, Vec2, direction, fract, random, rgb, saturate, smoothstep, vec2, white }
 import ../life/generations { Egg }
 import ../life/journal { Entry }
 import ../life/lagoon { Reef }
+import ../life/story { Route }
 import ../life/world { World }
 import ../life/wrasse
-import ../rules/fish { Fish, ticks_per_second }
+import ../rules/fish { Fish, ReefId, ticks_per_second }
 import ./figure { rainbow }
 import ./mark { Mark, gold, pale }
 
@@ -15,14 +16,20 @@ fn seconds_since(world: World, tick: Int) -> F32 {
   max(world.clock() - F32(tick), 0) / F32(ticks_per_second)
 }
 
-pub fn under_fish(world: World) -> List<Mark> {
+// While a story shows, its routes take the place of all other arrows.
+pub fn under_fish(world: World, routes: List<Route>? = none) -> List<Mark> {
   var marks = List<Mark>()
   for reef in world.lagoon.reefs {
     add_plankton(edit marks, world, reef)
     add_ripples(edit marks, world, reef)
   }
 
-  for entry in world.journal.entries { add_trail(edit marks, world, entry) }
+  if routes is some(story_routes) {
+    for route in story_routes { add_route(edit marks, world, route) }
+  } else {
+    for entry in world.journal.entries { add_trail(edit marks, world, entry) }
+  }
+
   for egg in world.eggs { add_spawn(edit marks, world, egg) }
   marks
 }
@@ -65,12 +72,14 @@ fn add_ripples(edit marks: List<Mark>, world: World, reef: Reef) {
   }
 }
 
+const gold_arrow_size: F32 = 1.5
+
 // Arrows flow along the way that a fish has moved. Those that go back to the viewer are gold, and
 // last long enough for a whole chain to show at once.
 fn add_trail(edit marks: List<Mark>, world: World, entry: Entry) {
   :transferred(_, from, to, _) = entry.news else return
   (color, size, life) = if entry.cause is :viewer(_) {
-    (gold, F32(1.5), F32(36))
+    (gold, gold_arrow_size, F32(36))
   } else {
     (pale, F32(1), F32(7))
   }
@@ -78,14 +87,48 @@ fn add_trail(edit marks: List<Mark>, world: World, entry: Entry) {
   age = seconds_since(world, entry.at)
   if age > life { return }
 
-  (start, end) = (world.lagoon.reefs[from.reef].middle(), world.lagoon.reefs[to.reef].middle())
+  add_arrows(
+    edit marks,
+    ends_of(world, from.reef, to.reef),
+    color,
+    size,
+    age,
+    along => smoothstep(0, 0.2, age - along) * smoothstep(life, life * 0.5, age),
+  )
+}
+
+// A story's arrows never fade.
+fn add_route(edit marks: List<Mark>, world: World, route: Route) {
+  ends = ends_of(world, route.from, route.to)
+  add_arrows(edit marks, ends, gold, gold_arrow_size, F32(world.time), _ => 1)
+}
+
+pub fn middle_of(world: World, route: Route) -> Vec2 {
+  (start, end) = ends_of(world, route.from, route.to)
+  on_arc(start, end, 0.5)
+}
+
+fn ends_of(world: World, from: ReefId, to: ReefId) -> (Vec2, Vec2) {
+  (world.lagoon.reefs[from].middle(), world.lagoon.reefs[to].middle())
+}
+
+// `fade_at` is given how far along the way an arrow is, from 0.0 to 1.0.
+fn add_arrows(
+  edit marks: List<Mark>,
+  way: (Vec2, Vec2),
+  color: Rgb,
+  size: F32,
+  age: F32,
+  fade_at: fn(F32) -> F32,
+) {
+  (start, end) = way
   count = ((end - start).length() / 3).to_int_clamped(1, 99)
   for k in 0..count {
     along = (F32(k) + fract(age * 1.2)) / F32(count)
     at = on_arc(start, end, along)
     heading = (on_arc(start, end, along + 0.01) - at).normalize_or_zero()
     ends = smoothstep(0.1, 0.3, along) * smoothstep(0.92, 0.75, along)
-    fade = smoothstep(0, 0.2, age - along) * smoothstep(life, life * 0.5, age)
+    fade = fade_at(along)
     marks.push(mark.arrow(at, heading * size, color.with_alpha(ends * fade * size * 0.6)))
   }
 }

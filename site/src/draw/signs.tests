@@ -49,3 +49,20 @@ test "a ring closes round the largest female while her male is away" {
   [ring] = over_fish(world).filter(one => one.form == :ring) else panic("there should be one ring")
   expect ring.quad.center == world.wrasses[heir].body.at and 0.49 < ring.sweep < 0.53
 }
+
+test "a story's routes keep their arrows however old they are, and no others are drawn" {
+  var world = World.new()
+  net.scoop(edit world, line_at(world, 0)[0])
+  run(edit world, 30)
+  expect under_fish(world).any(is_gold_arrow)
+  expect not under_fish(world, routes: []).any(one => one.form == :arrow)
+
+  run(edit world, each(0, 300))
+  (start, end) = (world.lagoon.reefs[5].at, world.lagoon.reefs[4].at)
+  marks = under_fish(world, routes: [Route { from: 5, to: 4, steps: [1] }])
+  expect marks.count(one => is_gold_arrow(one) and one.color.a > 0.8) >= 5
+  for arrow in marks.filter(one => one.form == :arrow) {
+    expect is_gold_arrow(arrow) and arrow.quad.across.dot(end - start) > 0
+    expect (arrow.quad.center - start.mix(end, 0.5)).length() < (end - start).length() * 0.6
+  }
+}

@@ -9,6 +9,9 @@ pub type Deed = netted(FishId) | let_go(FishId, on: ReefId?) | planted(ReefId) |
 // `at` is a tick, and `after` is the number of the step that set it off, or 0 for the move itself.
 pub data Step { at: Int, who: FishId, news: News, after: Size }
 
+// A way that fish have transferred, and the numbers of the steps that took it.
+pub data Route { from: ReefId, to: ReefId, steps: List<Size> }
+
 // `stays` counts the scouts who chose to stay put.
 pub type Story {
   pub readonly deed: Deed,
@@ -44,3 +47,25 @@ pub fn Story.count_stay(edit self) { @stays += 1 }
 pub fn Story.let_go(edit self, who: FishId, on: ReefId?) { @deed = :let_go(who, on) }
 
 pub fn Story.end(edit self, at: Int) { @ended_at = at }
+
+// A step's number, and those of the steps that led to it, from the first.
+pub fn Story.chain_to(self, number: Size) -> List<Size> {
+  var chain = List<Size>(), link = number
+  while link > 0 {
+    chain.insert(0, link)
+    link = @steps[link - 1].after
+  }
+
+  chain
+}
+
+// The routes that the steps with these numbers took, each once.
+pub fn Story.routes(self, numbers: [Size]) -> List<Route> {
+  var takers = Map<(ReefId, ReefId), List<Size>>()
+  for number in numbers {
+    :transferred(_, from, to, _) = @steps[number - 1].news else continue
+    takers.get_or_insert((from.reef, to.reef), []).push(number)
+  }
+
+  takers.map((ends, steps) => Route { from: ends.0, to: ends.1, steps })
+}

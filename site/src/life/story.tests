@@ -1,5 +1,7 @@
 import shading { vec2 }
+import ../rules/choice { Prospect }
 import ./growth
+import ./journal { Known, Places }
 import ./net
 import ./trials { line_at, run, run_until }
 import ./world { World }
@@ -47,4 +49,21 @@ test "what comes of a move that's no longer listed is gold, but is in no story" 
   expect world.journal.stories.keys().sorted() == [2, 3, 4, 5, 6, 7, 8, 9]
   expect world.journal.entries.any(entry => entry.news == change and entry.cause.move() == 1)
   expect world.journal.stories.all((_, told) => told.steps.all(step => step.news != change))
+}
+
+fn transfer(from: ReefId, to: ReefId, after: Size) -> Step {
+  prospect = Prospect { richness: 5, rivals: 0 }
+  (left, joined) = (Known { reef: from, prospect }, Known { reef: to, prospect })
+  Step { at: 0, who: 0, news: :transferred(0, left, joined, Places { from: 2, to: 1 }), after }
+}
+
+test "a chain leaves out other branches, and a route that's taken twice has both numbers" {
+  var told = Story.new(:enriched(0), 0)
+  for step in [transfer(1, 0, 0), transfer(2, 1, 1), transfer(0, 1, 1), transfer(1, 0, 3)] {
+    _ = told.add(step)
+  }
+
+  expect told.chain_to(4) == [1, 3, 4] and told.chain_to(1) == [1]
+  expect told.routes([1, 3, 4])
+    == [Route { from: 1, to: 0, steps: [1, 4] }, Route { from: 0, to: 1, steps: [3] }]
 }

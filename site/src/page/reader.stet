@@ -15,10 +15,14 @@ pub var telling: Telling? = none
 // Each new move takes the place of the one that was being read.
 var newest_move: Size = 0
 var shown_move: Size = 0
+var chosen_step: Size? = none
 
 pub fn refresh() {
   moves = keeper.world.journal.moves
-  if moves != @newest_move { (@newest_move, @shown_move) = (moves, moves) }
+  if moves != @newest_move {
+    (@newest_move, @shown_move, @chosen_step) = (moves, moves, none)
+  }
+
   if not @is_open or moves == 0 {
     (@titles, @telling) = ([], none)
     return
@@ -27,7 +31,7 @@ pub fn refresh() {
   @titles = keeper.world.journal.stories
     .map((move, told) => Title { move, text: words.title(keeper.world, told.deed) })
     .sorted_by(title => -title.move)
-  @telling = Telling.of(keeper.world, @shown_move)
+  @telling = Telling.of(keeper.world, @shown_move, chosen_step: @chosen_step)
 }
 
 pub fn open() {
@@ -39,12 +43,28 @@ pub fn open() {
 pub fn close() {
   if not @is_open { return }
 
+  drop_step()
   session.make_room(has_panel: false)
   refresh()
   Window.focus("story-button")
 }
 
 pub fn choose_move(move: Size) {
+  drop_step()
   @shown_move = move
   refresh()
+}
+
+// Choosing the same step again brings back the whole story.
+pub fn choose_step(number: Size) {
+  is_new = @chosen_step != number
+  drop_step()
+  if is_new { @chosen_step = number }
+  refresh()
+  if @telling?.choice is some(choice) { session.pick(choice.who) }
+}
+
+fn drop_step() {
+  @chosen_step = none
+  if @telling?.choice is some(choice) { session.put_away_card(choice.who) }
 }

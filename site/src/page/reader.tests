@@ -1,5 +1,8 @@
-// How the story panel shares the window with the lagoon.
-import test_tabs { BrowserTab, css, wait }
+// How the story panel shares the window with the lagoon, and what choosing a step shows there.
+import shading { Vec2, vec2 }
+import test_tabs { BrowserTab, becomes_true, css, wait }
+import ../life/world { World }
+import ./lens { Lens }
 import ./viewer {
   drag_juno_to, grow_at, journal_of, move_to, open_paused, open_phone, press_at, press_juno,
   run_for,
@@ -116,4 +119,130 @@ test "on a phone the panel leaves over half the window, and any reef can be drag
 
   tab.tap("Story")
   expect tab.bounding_boxes(css(".tag")) == before
+}
+
+fn step(number: Int) -> Text { css(".steps li:nth-child({number}) .step") }
+
+fn marked(tab: BrowserTab) -> List<Text> { tab.texts(css(".marked .step-number")) }
+
+fn signposts(tab: BrowserTab) -> List<Text> { tab.texts(css(".signpost")) }
+
+fn has_card(tab: BrowserTab, name: Str) -> Bool {
+  tab.texts(css(".profile h2")).any(title => title.starts_with(name))
+}
+
+test "a step that's chosen by keyboard marks its chain, numbers its arrows and shows its card" {
+  set_time_limit(480s)
+  tab = open_paused()
+  grow_at(tab, 640, 667)
+  run_for(tab, 17s)
+  tab.click(css(".tally"))
+  tab.press("+")
+  before = tab.bounding_boxes(css(".tag"))
+  for key in ["tab", "tab", "down", "end", "up", "down", "enter"] { tab.press(key) }
+  expect marked(tab) == ["1", "3"] and signposts(tab) == ["1"] and has_card(tab, "Billie")
+  expect tab.bounding_boxes(css(".tag")) == before
+
+  tab.press("space")
+  expect marked(tab) == [] and signposts(tab) == [] and not has_card(tab, "Billie")
+  tab.click(step(2))
+  expect marked(tab) == ["1", "2"] and signposts(tab) == ["1", "2"] and has_card(tab, "Gale")
+}
+
+test "an eviction shows the card of the one driven off, and says so once he has slipped away" {
+  set_time_limit(480s)
+  tab = open_paused()
+  drag_juno_to(tab, 180, 335)
+  run_for(tab, 10s)
+  tab.press("s")
+  tab.click(step(1))
+  expect marked(tab) == ["1"] and has_card(tab, "Kai") and tab.count(css(".loss")) == 0
+
+  tab.press("f")
+  expect becomes_true(120s, () => tab.is_visible("Kai has slipped away."))
+  tab.click(step(2))
+  expect has_card(tab, "Wren") and tab.count(css(".loss")) == 0
+  tab.click(step(1))
+  expect tab.count(css(".profile")) == 0 and tab.is_visible("Kai has slipped away.")
+}
+
+test "a chosen step is dropped by another story, a new move, a new lagoon or closing the panel" {
+  set_time_limit(480s)
+  tab = open_paused()
+  grow_at(tab, 819, 176)
+  grow_at(tab, 180, 335)
+  run_for(tab, 10s)
+  tab.press("s")
+  tab.click(step(1))
+  expect marked(tab) == ["1"] and signposts(tab) == ["1"]
+
+  match each("story", "move", "lagoon", "close") {
+    "story" => tab.click("Enriched Bare Knuckle")
+    "move" => grow_at(tab, 900, 740)
+    "lagoon" => tab.click("New lagoon")
+    else => for _ in 0..2 { tab.press("s") }
+  }
+
+  wait(200ms)
+  expect marked(tab) == [] and signposts(tab) == []
+}
+
+fn draw_a_frame(tab: BrowserTab) {
+  tab.set_gpu_drawing(true)
+  wait(200ms)
+  tab.set_gpu_drawing(false)
+}
+
+const beside_panel = Lens.new(vec2(192, 120), vec2(1280, 800), has_panel: true)
+
+// An arrow bows to its right, so the way back is somewhere else.
+fn point_along(from: Vec2, to: Vec2, share: F32) -> Vec2 {
+  bow = (to - from).perpendicular() * (share * (1 - share) * 0.45)
+  beside_panel.point_of(from.mix(to, share) + bow - vec2(0, 2))
+}
+
+// Looks along the way for longer than the gap between two of an arrow's points.
+fn has_arrow(tab: BrowserTab, from: Vec2, to: Vec2) -> Bool {
+  List.filled_by(24, k => point_along(from, to, 0.34 + F32(k) * 0.004)).any(point => {
+    color = tab.color_at(css("canvas"), F64(point.x), F64(point.y))
+    color.r > 190 and color.r > color.g > color.b + 40
+  })
+}
+
+fn reef_at(id: Int) -> Vec2 { World.new().lagoon.reefs[id].at }
+
+test "a story's three arrows are still there after two minutes, but only while it shows" {
+  set_time_limit(480s)
+  tab = open_paused()
+  grow_at(tab, 180, 335)
+  run_for(tab, 120s)
+  tab.press("s")
+  draw_a_frame(tab)
+  (pipes, terraces, rock) = (reef_at(2), reef_at(4), reef_at(5))
+  expect has_arrow(tab, pipes, rock) and has_arrow(tab, terraces, pipes)
+  expect has_arrow(tab, rock, terraces) and not has_arrow(tab, rock, pipes)
+
+  grow_at(tab, 900, 640)
+  wait(200ms)
+  draw_a_frame(tab)
+  expect not has_arrow(tab, pipes, rock)
+}
+
+test "a chosen step leaves only the arrows that led to it, with its number on the way" {
+  set_time_limit(480s)
+  tab = open_paused()
+  grow_at(tab, 640, 667)
+  run_for(tab, 17s)
+  tab.press("s")
+  tab.click(step(3))
+  draw_a_frame(tab)
+  (terraces, rock, fans) = (reef_at(4), reef_at(5), vec2(96, 100))
+  expect has_arrow(tab, terraces, fans) and not has_arrow(tab, rock, terraces)
+  (label, middle) = (tab.bounding_box(css(".signpost")), point_along(terraces, fans, 0.5))
+  expect (label.x + label.width / 2.0 - F64(middle.x)).abs() < 2.0
+  expect (label.y + label.height / 2.0 - F64(middle.y)).abs() < 2.0
+
+  tab.click(step(3))
+  draw_a_frame(tab)
+  expect has_arrow(tab, terraces, fans) and has_arrow(tab, rock, terraces)
 }

@@ -4,6 +4,7 @@ import ../life/growth
 import ../life/net
 import ../life/trials { run }
 import ./profile { Profile }
+import ./telling { Telling }
 
 type Move = scoop(u8) | carry(x: u8, y: u8) | release | tend(x: u8, y: u8) | watch(u8)
 
@@ -40,6 +41,14 @@ test "whatever the viewer does, the page accounts for every fish once" (
   expect world.wrasses.all(
     (id, one) => one.body.at.is_finite() and Profile.of(world, id) is not none
   )
+  for move, told in world.journal.stories {
+    whole = Telling.of(world, move)
+    expect whole.waits.is_empty() == (whole.end is not none)
+    for number in 1..=told.steps.size {
+      expect Telling.of(world, move, chosen_step: number).routes.size <= whole.routes.size
+    }
+  }
+
   marks = signs.under_fish(world) + signs.over_fish(world) + Cursor { fish: 0 }.marks(world)
   expect marks.all(one => one.quad.center.is_finite() and one.color.a.is_finite())
 }

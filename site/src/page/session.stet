@@ -80,6 +80,7 @@ pub fn draw(canvas: HTMLCanvasElement, window: Vec2) {
   scene.draw(
     keeper.world,
     Cursor { fish: @picked else @hovered, planting_at },
+    reader.telling?.routes,
     @lens.camera(),
     canvas,
   )
@@ -126,6 +127,12 @@ pub fn pick(id: FishId?) {
 
   @picked = id
   refresh()
+}
+
+pub fn put_away_card(id: FishId) {
+  claim identical(keeper.world, old keeper.world)
+
+  if @picked == id { pick(none) }
 }
 
 // Returns whether the net has her.

@@ -1,8 +1,9 @@
 // The panel that lists the latest moves, and tells the story of one.
+import widgets/list_keys
 import widgets/tabs
 import ./reader
 import ./session
-import ./telling { Row, Telling }
+import ./telling { Choice, Row, Telling }
 
 pub view StoryPanel() {
   live is_below = session.lens.is_tall()
@@ -30,7 +31,7 @@ pub view StoryPanel() {
           {reader.titles.first_where(title => title.move == move)?.text else ""}
         }
       </tabs.Tabs>
-      <tabs.Panel id="moves"><Story telling={telling}/></tabs.Panel>
+      <tabs.Panel id="moves" on.keydown={walk_steps(event)}><Story telling={telling}/></tabs.Panel>
     } else {
       <p class="how">
         "Make a move, and its story is told here. With Net, drag a fish to another reef. With Grow "
@@ -49,7 +50,7 @@ view Story(telling: Telling) {
       </p>
     }
     <ol>
-      for row in telling.rows { <li><StepRow row={row}/></li> }
+      for row in telling.rows { <li><StepRow row={row} choice={telling.choice}/></li> }
     </ol>
   </div>
   <div class="ending">
@@ -60,13 +61,48 @@ view Story(telling: Telling) {
   </div>
 }
 
-view StepRow(row: Row) {
-  <div class="step">
+view StepRow(row: Row, choice: Choice?) {
+  live is_chosen = choice?.number == row.number
+
+  <button
+    class="step plain"
+    class.marked={choice is some(chosen) and chosen.chain.has(row.number)}
+    aria-pressed={@is_chosen}
+    on.click={reader.choose_step(row.number)}
+  >
     <b class="step-number">"{row.number}"</b>
     " "
     <small class="when">"{row.time}, {row.after}"</small>
     " "
     <span class="sentence">{row.sentence}</span>
     if row.places is some(places) { " "<small class="places">{places}</small> }
-  </div>
+    if @is_chosen and choice?.loss is some(loss) { " "<em class="loss">{loss}</em> }
+  </button>
+}
+
+// The arrows, Home and End take the focus from step to step.
+fn walk_steps(event: KeyEvent) {
+  move = list_keys.move_for(event.key, :column) else return
+  steps = Window.find(".step", "")
+  if list_keys.item_after(move, steps.find_where(step => step.1), steps.size, :stop, _ => true)
+      is some(next) {
+    event.prevent_default()
+    Window.focus_match(".step", next)
+  }
+}
+
+// The step numbers on the arrows that a chosen step leaves.
+pub view Signposts() {
+  choice = reader.telling?.choice else return
+
+  for index, signpost in choice.signposts key index {
+    point = session.lens.point_of(signpost.at)
+    <b
+      class="signpost"
+      style.left="{point.x.to_int_clamped()}px"
+      style.top="{point.y.to_int_clamped()}px"
+    >
+      {signpost.text}
+    </b>
+  }
 }

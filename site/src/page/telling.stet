@@ -1,16 +1,38 @@
 // What the panel says about one move's story.
+import shading { Vec2 }
+import ../draw/signs
 import ../life/ending { Wait }
-import ../life/story { Step }
+import ../life/story { Route, Step, Story }
 import ../life/world { World }
-import ../rules/fish { ticks_per_second }
+import ../rules/fish { FishId, ticks_per_second }
 import ./words { name_of, reef_name }
 
 pub data Row { key number: Size, time: Text, after: Text, sentence: Text, places: Text? }
 
-// `end` is none for as long as there's something in `waits`.
-pub data Telling { move: Size, rows: List<Row>, counts: Text, waits: List<Text>, end: Text? }
+// The numbers on one arrow, and the place in the lagoon where they go.
+pub data Signpost { text: Text, at: Vec2 }
 
-pub fn Telling.of(world: World, move: Size) -> Telling {
+// `chain` has the chosen step's number and those that led to it. `loss` says if its fish is gone.
+pub data Choice {
+  number: Size,
+  who: FishId,
+  chain: List<Size>,
+  signposts: List<Signpost>,
+  loss: Text?,
+}
+
+// `end` is none for as long as there's something in `waits`.
+pub data Telling {
+  move: Size,
+  rows: List<Row>,
+  counts: Text,
+  waits: List<Text>,
+  end: Text?,
+  routes: List<Route>,
+  choice: Choice?,
+}
+
+pub fn Telling.of(world: World, move: Size, chosen_step: Size? = none) -> Telling {
   told = world.journal.stories[move]
   transfers = told.steps.count(step => step.news is :transferred(_, _, _, _))
   changes = told.steps.count(step => step.news is :began_changing(_, _))
@@ -23,13 +45,27 @@ pub fn Telling.of(world: World, move: Size) -> Telling {
   var waits =
     ending.waits(world, move).sorted_by(wait => wait.who).map(wait => line_of(world, wait))
   if world.journal.is_pressing(move) { waits.push("your press to be lifted") }
+  choice = chosen_step.map(number => choice_of(world, told, number))
   Telling {
     move,
     rows: List.filled_by(told.steps.size, k => row_of(world, k + 1, told.steps[k], told.began_at)),
     counts: counts.join(", "),
     waits,
     end: ending.end_of(world, move).map(tick => "Over after {in_seconds(tick - told.began_at)}"),
+    routes: told.routes(choice?.chain else List<Size>.filled_by(told.steps.size, k => k + 1)),
+    choice,
   }
+}
+
+fn choice_of(world: World, told: Story, number: Size) -> Choice {
+  (who, chain) = (told.steps[number - 1].who, told.chain_to(number))
+  signposts = told.routes(chain).map(route => Signpost {
+    text: route.steps.map(step => "{step}").join(", "),
+    at: signs.middle_of(world, route),
+  })
+
+  loss = if world.society.fish.has(who) { none } else { some("{name_of(who)} has slipped away.") }
+  Choice { number, who, chain, signposts, loss }
 }
 
 fn in_seconds(ticks: Int) -> Text { "{(ticks + ticks_per_second / 2) / ticks_per_second} s" }
