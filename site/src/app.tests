@@ -256,6 +256,7 @@ test "the help opens and closes" {
   tab.set_gpu_drawing(false)
   tab.click("How it works")
   expect tab.has_text(css("dialog"), "eight seconds")
+  expect tab.has_text(css("dialog"), "Press Story")
   tab.click("Back to the reef")
   expect tab.count(css("dialog")) == 0
 }

@@ -115,6 +115,11 @@ view Help() {
       "your latest."
     </p>
     <p>
+      "Press Story, or tap the tally, to read what each of your latest eight moves set off. A story "
+      "numbers its steps, says what each came after, and names the fish that it's waiting for until "
+      "it's over. Choose a step to see its fish, and just the arrows that led to it."
+    </p>
+    <p>
       "Tap or hold a fish to see what's on its mind. Drag one to net it, unless it's old and "
       "already slipping away. With Grow reef, tap or hold still on sand or coral. Scroll, pinch or "
       "press + to look closer, and drag the sand or use the arrows to move about."

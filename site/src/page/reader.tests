@@ -246,3 +246,42 @@ test "a chosen step leaves only the arrows that led to it, with its number on th
   draw_a_frame(tab)
   expect has_arrow(tab, terraces, fans) and has_arrow(tab, rock, terraces)
 }
+
+// What the page and both stories say, a minute of the lagoon's time after two moves.
+fn words_after_minute(is_reading: Bool) -> List<Text> {
+  tab = open_paused()
+  drag_juno_to(tab, 180, 335)
+  grow_at(tab, 819, 176)
+  tab.press("f")
+  wait(3s)
+  for round in 0..6 {
+    if is_reading {
+      tab.press("s")
+      tab.click(if round % 2 == 0 { "Juno to Brain Rock" } else { "Enriched Bare Knuckle" })
+      tab.click(step(1))
+    }
+
+    wait(1s)
+    if is_reading { tab.press("escape") }
+    wait(1s)
+  }
+
+  // A tap on sand puts the card away.
+  tab.press("n")
+  press_at(tab, 640, 2)
+  tab.pointer_up()
+  var said: List<Text> = [tab.screen()]
+  tab.press("s")
+  for title in ["Juno to Brain Rock", "Enriched Bare Knuckle"] {
+    tab.click(title)
+    said.append(tab.texts(css(".story [role=tabpanel]")))
+  }
+
+  tab.close()
+  said
+}
+
+test "a minute of reading stories leaves the lagoon, and the stories, as if nobody had looked" {
+  set_time_limit(480s)
+  expect words_after_minute(true) == words_after_minute(false)
+}
