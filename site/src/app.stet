@@ -7,6 +7,7 @@ import extra/gestures { Pointers }
 import widgets/toasts
 import widgets/tooltips
 import ./life/credit
+import ./life/ending
 import ./life/founding
 import ./life/generations
 import ./life/growth
@@ -48,6 +49,9 @@ claim never uses Society.feed except [credit.feed]
 // else goes back to a move has been handed it.
 claim never uses journal.Journal.begin_move except [net.scoop, growth.tend]
 claim never uses journal.Journal.resume_move except [growth.tend]
+
+// Only the passing of time notes that a story is over.
+claim never uses journal.Journal.end_story except [ending.note_ends]
 
 // The lagoon only changes as frames pass, or by a press with one of the two tools.
 claim never uses keeper.step except [play]

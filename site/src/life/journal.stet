@@ -49,6 +49,16 @@ pub type Journal {
 }
   claim (@tally is none) == (@moves == 0)
   claim @moves > 0 or not @is_pressed
+  // The latest eight moves have stories, and no others do.
+  claim every move in 1..=@moves { @moves - move >= 8 or @stories.has(move) }
+  claim every move, _ in @stories { 0 < move <= @moves and @moves - move < 8 }
+  // Only `record` adds a step to a story, and the time when one was over never changes.
+  claim every method except [record, tell] { keeps_steps(old self, self) }
+  claim every method {
+    every move, was in old @stories {
+      was.ended_at is none or not @stories.has(move) or @stories[move].ended_at == was.ended_at
+    }
+  }
 
 pub fn Journal.new() -> Journal { Journal {} }
 
@@ -63,6 +73,12 @@ pub spec fn has_begun_move(before: Journal, after: Journal) -> Bool {
 
 pub spec fn keeps_tally(before: Journal, after: Journal) -> Bool {
   after.moves == before.moves and after.tally == before.tally
+}
+
+pub spec fn keeps_steps(before: Journal, after: Journal) -> Bool {
+  every move, told in after.stories {
+    if before.stories.get(move) is some(was) { told.steps == was.steps } else { told.steps == [] }
+  }
 }
 
 pub fn Journal.begin_move(edit self, now: Int, deed: Deed) -> Cause {
@@ -98,6 +114,19 @@ pub fn Journal.record(edit self, now: Int, news: News, cause: Cause) -> ignorabl
     transfers = if @is_latest(cause) and news is :transferred(_, _, _, _) { 1 } else { 0 }
     changes = if @is_latest(cause) and news is :began_changing(_, _) { 1 } else { 0 }
     @tally?.transfers == was.transfers + transfers and @tally?.changes == was.changes + changes
+  }
+
+  // A transfer, change, eviction or settling is one more step of the story that it goes back to,
+  // after the step that set it off. Other stories are left alone, and other news is never a step.
+  claim result.move() == cause.move() and @is_pressed == old @is_pressed
+  claim every move, told in @stories {
+    was = (old @stories)[move]
+    if cause is :viewer(origin) and origin.move == move and story.subject_of(news) is some(who) {
+      told.steps == was.steps + [Step { at: now, who, news, after: origin.step }]
+        and result == :viewer(Origin { move, step: told.steps.size })
+    } else {
+      told.steps == was.steps
+    }
   }
 
   if cause is :viewer(origin) and origin.move == @moves { @count(news) }

@@ -27,6 +27,12 @@ pub fn Story.new(deed: Deed, began_at: Int) -> Story { Story { deed, began_at } 
 
 // The fish whose step this would be. It's none for news that's never a step.
 pub fn subject_of(news: News) -> FishId? {
+  claim (result is not none)
+    == (news is :transferred(_, _, _, _)
+      | :began_changing(_, _)
+      | :driven_off(_, _, _)
+      | :settled(_, _))
+
   match news {
     :transferred(who, _, _, _) | :began_changing(who, _) => who
     :driven_off(who, _, _) | :settled(who, _) => who
@@ -46,12 +52,25 @@ pub fn Story.count_stay(edit self) { @stays += 1 }
 
 pub fn Story.let_go(edit self, who: FishId, on: ReefId?) { @deed = :let_go(who, on) }
 
-pub fn Story.end(edit self, at: Int) { @ended_at = at }
+pub fn Story.end(edit self, at: Int) {
+  if @ended_at is none { @ended_at = at }
+}
 
 // A step's number, and those of the steps that led to it, from the first.
 pub fn Story.chain_to(self, number: Size) -> List<Size> {
+  claim number == 0 or (result.last() == number and @steps[result[0] - 1].after == 0)
+  claim every index in 1..result.size { @steps[result[index] - 1].after == result[index - 1] }
+
   var chain = List<Size>(), link = number
   while link > 0 {
+    invariant if chain.is_empty() {
+      link == number
+    } else {
+      chain.last() == number and @steps[chain[0] - 1].after == link
+    }
+
+    invariant every index in 1..chain.size { @steps[chain[index] - 1].after == chain[index - 1] }
+
     chain.insert(0, link)
     link = @steps[link - 1].after
   }

@@ -27,11 +27,16 @@ fn run(chosen: Action) {
     :coral => hands.choose(:coral)
     :pause => session.toggle_pace(:paused)
     :hurry => session.toggle_pace(:fast)
-    :story => if reader.is_open { reader.close() } else { reader.open() }
-    :close_story => reader.close()
+    :story => if reader.is_open { close_story() } else { reader.open() }
+    :close_story => if reader.is_open { close_story() }
     :start_over => start_over()
     :help => @shows_help = true
   }
+}
+
+fn close_story() {
+  reader.close()
+  Window.focus("story-button")
 }
 
 fn start_over() {

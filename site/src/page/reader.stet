@@ -18,6 +18,8 @@ var shown_move: Size = 0
 var chosen_step: Size? = none
 
 pub fn refresh() {
+  claim identical(keeper.world, old keeper.world)
+
   moves = keeper.world.journal.moves
   if moves != @newest_move {
     (@newest_move, @shown_move, @chosen_step) = (moves, moves, none)
@@ -35,21 +37,23 @@ pub fn refresh() {
 }
 
 pub fn open() {
+  claim session.has_only_looked(old keeper.world, keeper.world)
+
   session.make_room(has_panel: true)
   refresh()
-  Window.focus("story")
 }
 
 pub fn close() {
-  if not @is_open { return }
+  claim session.has_only_looked(old keeper.world, keeper.world)
 
   drop_step()
   session.make_room(has_panel: false)
   refresh()
-  Window.focus("story-button")
 }
 
 pub fn choose_move(move: Size) {
+  claim identical(keeper.world, old keeper.world)
+
   drop_step()
   @shown_move = move
   refresh()
@@ -57,6 +61,8 @@ pub fn choose_move(move: Size) {
 
 // Choosing the same step again brings back the whole story.
 pub fn choose_step(number: Size) {
+  claim identical(keeper.world, old keeper.world)
+
   is_new = @chosen_step != number
   drop_step()
   if is_new { @chosen_step = number }
@@ -65,6 +71,8 @@ pub fn choose_step(number: Size) {
 }
 
 fn drop_step() {
+  claim identical(keeper.world, old keeper.world)
+
   @chosen_step = none
   if @telling?.choice is some(choice) { session.put_away_card(choice.who) }
 }

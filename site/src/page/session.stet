@@ -5,7 +5,8 @@ import extra/gestures { Motion }
 import ../draw/cursor { Cursor }
 import ../draw/scene
 import ../life/keeper
-import ../life/net
+import ../life/net { Net }
+import ../life/world { World }
 import ../rules/fish { FishId }
 import ./lens { Lens }
 import ./profile { Profile }
@@ -96,9 +97,17 @@ pub fn move_lens(motion: Motion) {
 }
 
 pub fn make_room(has_panel: Bool) {
+  claim has_only_looked(old keeper.world, keeper.world)
+
   var fitted = copy @lens
   fitted.fit(@lens.window, has_panel)
   look_through(fitted)
+}
+
+// Nothing is different, unless there's a fish in the net and the hand that holds it has moved.
+pub spec fn has_only_looked(before: World, after: World) -> Bool {
+  identical(after, World { ..before, net: Net { ..before.net, hand: after.net.hand } })
+    and (before.net.held is not none or identical(after, before))
 }
 
 // A net that's in use stays with the pointer, so the lagoon moves under it.

@@ -16,6 +16,7 @@ pub view StoryPanel() {
     style.--room-bottom="{session.lens.room_bottom().to_int_clamped()}px"
     aria-label="Stories of your moves"
     tabindex="-1"
+    autofocus
     on.keydown={if event.key.starts_with("Arrow") { event.stop_propagation() }}
   >
     if reader.telling is some(telling) {
