@@ -3,6 +3,7 @@
 // depends on whom they meet, and each one who does move stirs another reef.
 import ../rules/choice { Prospect }
 import ../rules/fish { Fish, FishId, ReefId, ticks_per_second }
+import ./ending { keeps_other_endings }
 import ./credit { keeps_credits }
 import ./generations { keeps_farewells }
 import ./journal { Origin }
@@ -43,6 +44,7 @@ spec fn is_free_to_go(world: World, id: FishId) -> Bool {
 // The largest who would gain goes to look, since she'd only push out any smaller one who had got
 // there first.
 pub fn stir(edit world: World, reef: ReefId, cause: Cause, link: Int = 0) {
+  claim keeps_other_endings(old world, world, cause)
   claim identical(world.society, old world.society) and keeps_net(old world, world)
   claim keeps_farewells(old world, world)
   claim every id, wrasse in world.wrasses {

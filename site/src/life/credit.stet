@@ -1,6 +1,7 @@
 // What a fish's place in life goes back to. It's noted as it comes about, because the change or the
 // eviction that follows may be minutes off. Fish only change groups or grow through here.
 import ../rules/fish { Fish, FishId, Place, ReefId }
+import ./ending { keeps_endings, keeps_other_endings }
 import ./cascade { Cause }
 import ./net { has_only_moved }
 import ./world { World }
@@ -42,6 +43,7 @@ spec fn only_credits(before: World, after: World) -> Bool {
 }
 
 pub fn relocate(edit world: World, id: FishId, place: Place, cause: Cause) {
+  claim keeps_other_endings(old world, world, cause)
   claim only_credits(old world, world)
     and has_only_moved(old world.society, world.society, id, place)
   claim credits_heads(old world, world, cause)
@@ -94,6 +96,7 @@ pub fn cause_of_sharing(world: World, a: FishId, b: FishId) -> Cause {
 
 // Outgrowing another fish is her own doing.
 pub fn feed(edit world: World, id: FishId) {
+  claim keeps_endings(old world, world)
   claim credits_heads(old world, world, :nature)
 
   hungry = world.society.fish[id]

@@ -2,6 +2,7 @@
 import shading { Vec2, vec2 }
 import ../rules/choice { Temper }
 import ../rules/fish { FishId, ticks_per_second }
+import ./ending { keeps_endings }
 import ./body { dash, dawdle }
 import ./cascade
 import ./credit { credits_heads }
@@ -34,6 +35,7 @@ pub spec fn keeps_farewells(before: World, after: World) -> Bool {
 }
 
 pub fn pass(edit world: World) {
+  claim keeps_endings(old world, world)
   claim keeps_net(old world, world)
   claim keeps_farewells(old world, world)
 
@@ -42,6 +44,7 @@ pub fn pass(edit world: World) {
   for id in world.wrasses.keys() {
     invariant keeps_net(old world, world)
     invariant keeps_farewells(old world, world)
+    invariant keeps_endings(old world, world)
 
     wrasse = world.wrasses[id]
     if world.now >= wrasse.departs_at and wrasse.errand is :grazing | :wandering(_) {
@@ -58,6 +61,7 @@ fn has_food_to_spare(world: World) -> Bool {
 
 // A male and his largest female rush upward together, if he can spare the time from his rounds.
 fn court(edit world: World) {
+  claim keeps_endings(old world, world)
   claim keeps_net(old world, world)
   claim keeps_farewells(old world, world)
 
@@ -87,6 +91,7 @@ pub fn rush(edit world: World, id: FishId, peak: Vec2) {
 }
 
 fn hatch(edit world: World) {
+  claim keeps_endings(old world, world)
   claim keeps_net(old world, world)
   claim keeps_farewells(old world, world)
 
@@ -98,6 +103,8 @@ fn hatch(edit world: World) {
 }
 
 fn retire(edit world: World, id: FishId) {
+  claim keeps_endings(old world, world)
+
   // Nobody begins to slip away twice.
   proved require world.wrasses.get(id)?.errand is not some(:departing(_))
   claim world.net.held == id or has_left(world, id)
@@ -114,6 +121,9 @@ fn retire(edit world: World, id: FishId) {
 
 // An old fish swims off toward the open sea, and fades from sight.
 pub fn slip_away(edit world: World, id: FishId, gone_at: Int) {
+  require world.society.fish[id].group() is none
+  claim keeps_endings(old world, world)
+
   if world.now >= gone_at { return world.remove_fish(id) }
   edit body = world.wrasses[id].body
   body.aim(body.at + vec2(F32(8).copysign(body.facing), -6), dawdle)

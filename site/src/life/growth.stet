@@ -2,6 +2,7 @@
 import shading { Vec2, vec2 }
 import ../rules/coral { Richness }
 import ../rules/fish { ReefId, ticks_per_second }
+import ./ending { keeps_endings }
 import ./cascade { Cause }
 import ./generations { keeps_farewells }
 import ./journal { has_begun_move, keeps_tally }
@@ -26,6 +27,7 @@ pub fn free_plot(world: World, at: Vec2) -> Vec2? {
 // Plants a new reef if there's room, and otherwise enriches the nearest. Returns false if that one
 // is as rich as coral can be. `is_repeat` means that this press has already grown something.
 pub fn tend(edit world: World, at: Vec2, is_repeat: Bool = false) -> Bool {
+  claim keeps_endings(old world, world)
   claim identical(world.society.fish, old world.society.fish) and keeps_net(old world, world)
   claim keeps_farewells(old world, world)
 
@@ -82,6 +84,7 @@ const season = 45 * ticks_per_second
 // Each season, one reef moves a level toward what its spot can support, give or take a little. So
 // the queues never settle for good, and a reef that the viewer has enriched slowly thins again.
 pub fn turn_seasons(edit world: World) {
+  claim keeps_endings(old world, world)
   claim keeps_net(old world, world)
   claim keeps_farewells(old world, world)
 
@@ -96,6 +99,7 @@ pub fn turn_seasons(edit world: World) {
 
 // Coral sprouts and shrinks in the viewer's own time, even while the world is paused.
 pub fn show(edit world: World, seconds: F32) {
+  claim keeps_endings(old world, world)
   claim identical(world.society, old world.society) and keeps_net(old world, world)
   claim keeps_farewells(old world, world)
 

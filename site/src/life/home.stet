@@ -1,5 +1,6 @@
 // Life on a reef. Everyone grazes, and the head of the group makes the rounds of the others.
 import ../rules/fish { Fish, FishId, ReefId }
+import ./ending { keeps_endings }
 import ./body { dash, dawdle }
 import ./credit
 import ./generations { keeps_farewells }
@@ -15,6 +16,7 @@ const overdue = fish.long_enough * 2 / 5
 const long_overdue = fish.long_enough * 3 / 5
 
 pub fn live_on(edit world: World, reef: Reef) {
+  claim keeps_endings(old world, world)
   claim keeps_net(old world, world)
   claim keeps_farewells(old world, world)
 
@@ -42,6 +44,7 @@ fn is_ready_to_scout(world: World, one: Fish, reef: ReefId) -> Bool {
 
 // Before she goes, she sizes up any of her seniors whom she hasn't met lately.
 fn set_out(edit world: World, id: FishId, home: ReefId, seniors: [Fish]) {
+  claim old world.wrasses[id].errand != :grazing or keeps_endings(old world, world)
   claim old world.wrasses[id].errand == :held or keeps_net(old world, world)
   claim old world.wrasses[id].errand is :departing(_) or keeps_farewells(old world, world)
 
@@ -66,6 +69,7 @@ fn swim_up_to(edit world: World, id: FishId, other: FishId) {
 }
 
 fn graze(edit world: World, id: FishId, reef: Reef) {
+  claim keeps_endings(old world, world)
   claim keeps_net(old world, world)
   claim keeps_farewells(old world, world)
 

@@ -2,6 +2,7 @@
 // all of this one but can't replace any of it. app.stet says who may call each function here.
 import shading { Vec2 }
 import ../rules/fish { FishId }
+import ./ending { keeps_endings }
 import ./growth
 import ./net { Net }
 import ./world { World }
@@ -31,6 +32,11 @@ pub fn move_net(place: Vec2) {
 
 // The pointer has been lifted, which ends either tool's move.
 pub fn release() {
+  claim if old @world.net.held is none
+      or (old @world.net.held is some(id) and net.is_in_net(old @world, id)) {
+    keeps_endings(old @world, @world)
+  }
+
   net.release(edit @world)
   @world.journal.lift_press()
 }

@@ -3,6 +3,7 @@
 import shading { Vec2 }
 import ../rules/fish { Fish, FishId, holds_back }
 import ../rules/society { Society }
+import ./ending { is_awaited, keeps_endings }
 import ./credit
 import ./generations { keeps_farewells }
 import ./net { keeps_net }
@@ -41,6 +42,8 @@ spec fn keeps_heads(before: Society, after: Society) -> Bool {
 }
 
 pub fn hold(edit world: World) {
+  claim keeps_endings(old world, world)
+
   // A female's wait starts over if she's meeting anyone who holds her back, and only then.
   claim every id, was in old world.society.fish {
     if was.sex == :female {
@@ -68,6 +71,7 @@ pub fn hold(edit world: World) {
   for pair in pairs {
     invariant keeps_net(old world, world) and keeps_heads(old world.society, world.society)
     invariant keeps_farewells(old world, world)
+    invariant keeps_endings(old world, world)
     invariant every id, was in met { was.sex != :female or world.society.fish.get(id) == was }
 
     keep_apart(edit world, pair.a, pair.b, pair.gap)
@@ -81,6 +85,7 @@ spec fn is_held_back_in(society: Society, pair: Pair, female: Fish) -> Bool {
 }
 
 fn introduce_all(edit world: World, pairs: [Pair]) {
+  claim keeps_endings(old world, world)
   claim keeps_net(old world, world) and keeps_heads(old world.society, world.society)
   claim keeps_farewells(old world, world)
   claim every id, was in old world.society.fish {
@@ -91,6 +96,7 @@ fn introduce_all(edit world: World, pairs: [Pair]) {
   for at, pair in pairs {
     invariant keeps_net(old world, world)
     invariant keeps_farewells(old world, world)
+    invariant keeps_endings(old world, world)
     invariant every id: FishId {
       world.society.fish.has(id) == (old world.society.fish).has(id)
     }
@@ -146,6 +152,8 @@ fn close_pairs(world: World) -> List<Pair> {
 }
 
 pub fn introduce(edit world: World, a: FishId, b: FishId) {
+  claim keeps_endings(old world, world)
+
   // Each learns whether the other is a rival.
   claim world.wrasses[a].rivals.has(b) == old world.society.fish[b].outranks(world.society.fish[a])
   claim world.wrasses[b].rivals.has(a) == old world.society.fish[a].outranks(world.society.fish[b])
@@ -157,6 +165,7 @@ pub fn introduce(edit world: World, a: FishId, b: FishId) {
 }
 
 fn keep_apart(edit world: World, a: FishId, b: FishId, gap: Vec2) {
+  claim keeps_endings(old world, world)
   claim identical(world.society, old world.society) and keeps_net(old world, world)
   claim keeps_farewells(old world, world)
 
@@ -168,6 +177,7 @@ fn keep_apart(edit world: World, a: FishId, b: FishId, gap: Vec2) {
 // A reef has room for one male, so when two of them meet there, the smaller has to go.
 fn settle_dispute(edit world: World, a: FishId, b: FishId) {
   require a != b
+  claim keeps_endings(old world, world)
   claim keeps_net(old world, world) and keeps_heads(old world.society, world.society)
   claim keeps_farewells(old world, world)
   claim every id, was in old world.society.fish {
@@ -179,6 +189,8 @@ fn settle_dispute(edit world: World, a: FishId, b: FishId) {
   if first.sex != :male or second.sex != :male or second.place != first.place { return }
 
   (winner, loser) = if first.outranks(second) { (a, b) } else { (b, a) }
-  eviction = world.record(:driven_off(loser, winner, reef), credit.cause_of_sharing(world, a, b))
+  cause = credit.cause_of_sharing(world, a, b)
+  prove if cause.move() is some(move) { is_awaited(world, a, move) or is_awaited(world, b, move) }
+  eviction = world.record(:driven_off(loser, winner, reef), cause)
   travel.send_wandering(edit world, loser, eviction)
 }

@@ -2,6 +2,7 @@
 import shading { Vec2, mix, vec2 }
 import ../rules/fish { FishId, Place, ReefId }
 import ../rules/society { Society }
+import ./ending { keeps_endings }
 import ./cascade
 import ./credit { credits_heads }
 import ./generations { keeps_farewells }
@@ -17,7 +18,7 @@ pub data Net {
   presence: F32 = 0,
 }
 
-spec fn is_in_net(world: World, id: FishId) -> Bool {
+pub spec fn is_in_net(world: World, id: FishId) -> Bool {
   world.net.held == id
     and world.society.fish.get(id)?.place == :netted
     and world.wrasses.get(id)?.errand == :held
@@ -48,6 +49,7 @@ pub spec fn has_only_moved(before: Society, after: Society, id: FishId, place: P
 
 // It takes any fish but one who has begun to slip away.
 pub fn scoop(edit world: World, id: FishId) {
+  claim keeps_endings(old world, world)
   claim world.society.population() == old world.society.population()
   claim keeps_farewells(old world, world)
   spec is_leaving = (old world.wrasses).get(id)?.errand is some(:departing(_))
@@ -80,6 +82,10 @@ pub fn scoop(edit world: World, id: FishId) {
 
 // A fish who is let go on a reef joins its group. Anywhere else, she has to find one for herself.
 pub fn release(edit world: World) {
+  claim if old world.net.held is some(id) and is_in_net(old world, id) {
+    keeps_endings(old world, world)
+  }
+
   claim world.society.population() == old world.society.population()
   claim keeps_farewells(old world, world)
   claim world.net.held is none
@@ -138,6 +144,7 @@ pub fn reef_under(world: World, at: Vec2) -> ReefId? {
 
 // The net moves in the viewer's own time, even while the world is paused.
 pub fn carry(edit world: World, seconds: F32) {
+  claim keeps_endings(old world, world)
   claim identical(world.society, old world.society) and keeps_net(old world, world)
   claim keeps_farewells(old world, world)
 

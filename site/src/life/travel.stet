@@ -3,6 +3,7 @@
 import shading { Vec2, vec2 }
 import ../rules/choice { Prospect }
 import ../rules/fish { Fish, FishId, ReefId, ticks_per_second }
+import ./ending { keeps_endings, keeps_other_endings }
 import ./body { cruise, dash, dawdle }
 import ./cascade { Cause, Urge }
 import ./credit
@@ -19,6 +20,7 @@ const longest_visit = 15 * ticks_per_second
 const shortest_visit = 2 * ticks_per_second
 
 pub fn carry_on(edit world: World, id: FishId) {
+  claim keeps_endings(old world, world)
   claim keeps_net(old world, world)
   claim keeps_farewells(old world, world)
 
@@ -40,6 +42,8 @@ pub fn would_scout(world: World, one: Fish) -> Bool {
 }
 
 pub fn go_scouting(edit world: World, id: FishId, home: ReefId, reef: ReefId) {
+  require world.society.fish[id].group() == home
+
   world.society.relocate(id, :scouting(home))
   world.wrasses[id].errand = :visiting(Visit { reef, fallback: known_to(world, id, home) })
 }
@@ -56,6 +60,7 @@ pub fn known_to(world: World, id: FishId, reef: ReefId) -> Known {
 
 // A visitor swims up to each of the residents in turn.
 fn look_round(edit world: World, id: FishId, take visit: Visit) {
+  claim old world.wrasses[id].errand is not :visiting(_) or keeps_endings(old world, world)
   claim old world.wrasses[id].errand == :held or keeps_net(old world, world)
   claim old world.wrasses[id].errand is :departing(_) or keeps_farewells(old world, world)
 
@@ -108,6 +113,7 @@ spec fn has_chosen(world: World, id: FishId, reef: ReefId) -> Bool {
 }
 
 fn decide(edit world: World, id: FishId, visit: Visit) {
+  claim old world.wrasses[id].errand is not :visiting(_) or keeps_endings(old world, world)
   claim old world.wrasses[id].errand == :held or keeps_net(old world, world)
   claim old world.wrasses[id].errand is :departing(_) or keeps_farewells(old world, world)
 
@@ -139,6 +145,11 @@ fn decide(edit world: World, id: FishId, visit: Visit) {
 }
 
 fn end_scouting(edit world: World, id: FishId, home: Known, here: Known, moves: Bool) {
+  claim if old world.wrasses[id].errand is :visiting(_)
+      and (old world.society.fish).get(id)?.sex == :female {
+    keeps_endings(old world, world)
+  }
+
   claim old world.wrasses[id].errand == :held or keeps_net(old world, world)
   claim old world.wrasses[id].errand is :departing(_) or keeps_farewells(old world, world)
   claim has_chosen(world, id, if moves { here.reef } else { home.reef })
@@ -168,14 +179,11 @@ fn place_at(world: World, id: FishId, reef: ReefId) -> Size {
 // of its females is changing.
 fn claim_territory(edit world: World, rover: Fish, reef: ReefId) {
   is_held = world.present_at(reef).any(one => one.sex is :changing(_) or one.outranks(rover))
-  if is_held {
-    send_wandering(edit world, rover.id, world.wrasses[rover.id].cause)
-  } else {
-    world.wrasses[rover.id].errand = :homing(reef)
-  }
+  if is_held { rove(edit world, rover.id) } else { world.wrasses[rover.id].errand = :homing(reef) }
 }
 
 fn go_home(edit world: World, id: FishId, reef: ReefId) {
+  claim keeps_endings(old world, world)
   claim old world.wrasses[id].errand == :held or keeps_net(old world, world)
   claim old world.wrasses[id].errand is :departing(_) or keeps_farewells(old world, world)
 
@@ -187,10 +195,10 @@ fn go_home(edit world: World, id: FishId, reef: ReefId) {
     )
   }
 
-  cause = world.wrasses[id].cause
-  if one.group() is not none { return world.settle(id, reef, cause) }
+  // A scout never left her group, so nothing comes of her return.
+  if one.group() is not none { return world.settle(id, reef, :nature) }
 
-  settling = world.record(:settled(id, reef), cause)
+  settling = world.record(:settled(id, reef), world.wrasses[id].cause)
   world.settle(id, reef, settling)
   cascade.stir(edit world, reef, settling)
 }
@@ -201,6 +209,7 @@ fn is_heir(world: World, one: Fish) -> Bool {
 
 // A scout who has become the head of her group drops everything, and hurries back to it.
 pub fn recall_heir(edit world: World, reef: ReefId) {
+  claim keeps_endings(old world, world)
   claim keeps_net(old world, world)
   claim keeps_farewells(old world, world)
 
@@ -210,6 +219,7 @@ pub fn recall_heir(edit world: World, reef: ReefId) {
 }
 
 pub fn send_wandering(edit world: World, id: FishId, cause: Cause) {
+  claim old world.society.fish[id].sex == :female or keeps_other_endings(old world, world, cause)
   claim has_only_moved(old world.society, world.society, id, :adrift)
   claim old world.wrasses[id].errand == :held or keeps_net(old world, world)
   claim old world.wrasses[id].errand is :departing(_) or keeps_farewells(old world, world)
@@ -218,6 +228,10 @@ pub fn send_wandering(edit world: World, id: FishId, cause: Cause) {
   }
 
   credit.relocate(edit world, id, :adrift, cause)
+  rove(edit world, id)
+}
+
+fn rove(edit world: World, id: FishId) {
   world.wrasses[id].errand = :wandering(world.lagoon.random_place(edit world.luck))
 }
 

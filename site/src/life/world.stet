@@ -6,9 +6,9 @@ import ../rules/choice { Temper }
 import ../rules/coral { Richness }
 import ../rules/fish { Fish, FishId, ReefId, ticks_per_second }
 import ../rules/society { Society }
+import ./ending { keeps_endings, keeps_other_endings }
 import ./cascade { Cause }
 import ./credit
-import ./ending
 import ./founding
 import ./generations { Egg, keeps_farewells, lifespan }
 import ./growth
@@ -44,6 +44,8 @@ pub fn World.new(seed: Int = 1, is_tall: Bool = false) -> World {
 }
 
 pub fn World.step(edit self, seconds: F32) {
+  claim keeps_endings(old self, self)
+
   // However long she's held, nothing that goes on in the lagoon takes a fish from the net.
   claim keeps_net(old self, self)
   claim keeps_farewells(old self, self)
@@ -54,6 +56,7 @@ pub fn World.step(edit self, seconds: F32) {
 }
 
 fn World.tick(edit self) {
+  claim keeps_endings(old self, self)
   claim World.meet_and_age.calls.size == 1
   claim keeps_net(old self, self)
   claim keeps_farewells(old self, self)
@@ -69,6 +72,8 @@ fn World.tick(edit self) {
 
 // Once the lagoon is founded, this is the only way that time passes for a fish, as app.stet claims.
 fn World.meet_and_age(edit self) {
+  claim keeps_endings(old self, self)
+
   // A female's count is of the ticks at home since she last swam by someone who holds her back.
   claim every id, was in old @society.fish {
     if was.sex == :female {
@@ -92,12 +97,24 @@ fn World.meet_and_age(edit self) {
 
   meetings.hold(edit self)
   before = @society.fish.values()
+  spec met = self
   @society.tick()
+  proof ending.only_awaited_heads_change(met, self)
   @record_changes(before)
 }
 
 fn World.record_changes(edit self, before: [Fish]) {
   claim identical(self, World { ..old self, journal: @journal })
+  claim @journal.moves == old @journal.moves and @journal.is_pressed == old @journal.is_pressed
+  claim every move: Size {
+    @journal.stories.get(move)?.steps == (old @journal.stories).get(move)?.steps
+      or any was in before {
+        was.sex == :female
+          and @society.fish.get(was.id) is some(one)
+          and one.sex != :female
+          and @wrasses.get(was.id)?.rose_by.move() == move
+      }
+  }
 
   for was in before {
     sex = @society.fish[was.id].sex
@@ -111,6 +128,8 @@ fn World.record_changes(edit self, before: [Fish]) {
 
 // Returns the cause to give whatever comes of it.
 pub fn World.record(edit self, news: News, cause: Cause = :nature) -> ignorable Cause {
+  claim keeps_other_endings(old self, self, cause)
+
   @journal.record(@now, news, cause)
 }
 
@@ -134,6 +153,7 @@ pub fn World.remove_fish(edit self, id: FishId) {
 
 // She takes up life at this reef, as a member of its group.
 pub fn World.settle(edit self, id: FishId, reef: ReefId, cause: Cause) {
+  claim keeps_other_endings(old self, self, cause)
   claim credit.credits_heads(old self, self, cause) and identical(@journal, old @journal)
   claim @wrasses[id].cause
     == (if old @society.fish[id].group() == reef { old @wrasses[id].cause } else { cause })
