@@ -3,8 +3,8 @@
 // depends on whom they meet, and each one who does move stirs another reef.
 import ../rules/choice { Prospect }
 import ../rules/fish { Fish, FishId, ReefId, ticks_per_second }
-import ./ending { keeps_other_endings }
 import ./credit { keeps_credits }
+import ./ending { keeps_other_endings }
 import ./generations { keeps_farewells }
 import ./journal { Origin }
 import ./net { keeps_net }

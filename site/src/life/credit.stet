@@ -1,8 +1,8 @@
 // What a fish's place in life goes back to. It's noted as it comes about, because the change or the
 // eviction that follows may be minutes off. Fish only change groups or grow through here.
 import ../rules/fish { Fish, FishId, Place, ReefId }
-import ./ending { keeps_endings, keeps_other_endings }
 import ./cascade { Cause }
+import ./ending { keeps_endings, keeps_other_endings }
 import ./net { has_only_moved }
 import ./world { World }
 import ./wrasse { Wrasse }

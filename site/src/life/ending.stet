@@ -146,11 +146,9 @@ pub fn end_of(world: World, move: Size) -> Int? {
   }
 
   if world.journal.stories[move].ended_at is some(tick) { return tick }
-  if world.journal.is_pressing(move) or not waits(world, move).is_empty() {
-    none
-  } else {
-    world.now
-  }
+  if world.journal.is_pressing(move) { return none }
+  if world.society.fish.any((_, one) => reason_for(world, one, move) is not none) { return none }
+  world.now
 }
 
 // This comes just before the time moves on, so a story that the viewer ends during a pause has the

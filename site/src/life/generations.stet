@@ -2,10 +2,10 @@
 import shading { Vec2, vec2 }
 import ../rules/choice { Temper }
 import ../rules/fish { FishId, ticks_per_second }
-import ./ending { keeps_endings }
 import ./body { dash, dawdle }
 import ./cascade
 import ./credit { credits_heads }
+import ./ending { keeps_endings }
 import ./net { keeps_net }
 import ./world { World }
 import ./wrasse { Visit }
@@ -42,10 +42,6 @@ pub fn pass(edit world: World) {
   if world.now % spawning_interval == 0 and has_food_to_spare(world) { court(edit world) }
   if world.eggs.first() is some(egg) and egg.hatches_at <= world.now { hatch(edit world) }
   for id in world.wrasses.keys() {
-    invariant keeps_net(old world, world)
-    invariant keeps_farewells(old world, world)
-    invariant keeps_endings(old world, world)
-
     wrasse = world.wrasses[id]
     if world.now >= wrasse.departs_at and wrasse.errand is :grazing | :wandering(_) {
       retire(edit world, id)

@@ -2,8 +2,8 @@
 import shading { Vec2, vec2 }
 import ../rules/coral { Richness }
 import ../rules/fish { ReefId, ticks_per_second }
-import ./ending { keeps_endings }
 import ./cascade { Cause }
+import ./ending { keeps_endings }
 import ./generations { keeps_farewells }
 import ./journal { has_begun_move, keeps_tally }
 import ./net { keeps_net }

@@ -1,8 +1,8 @@
 // Life on a reef. Everyone grazes, and the head of the group makes the rounds of the others.
 import ../rules/fish { Fish, FishId, ReefId }
-import ./ending { keeps_endings }
 import ./body { dash, dawdle }
 import ./credit
+import ./ending { keeps_endings }
 import ./generations { keeps_farewells }
 import ./lagoon { Reef }
 import ./net { keeps_net }

@@ -3,8 +3,8 @@
 import shading { Vec2 }
 import ../rules/fish { Fish, FishId, holds_back }
 import ../rules/society { Society }
-import ./ending { is_awaited, keeps_endings }
 import ./credit
+import ./ending { is_awaited, keeps_endings }
 import ./generations { keeps_farewells }
 import ./net { keeps_net }
 import ./travel

@@ -2,9 +2,9 @@
 import shading { Vec2, mix, vec2 }
 import ../rules/fish { FishId, Place, ReefId }
 import ../rules/society { Society }
-import ./ending { keeps_endings }
 import ./cascade
 import ./credit { credits_heads }
+import ./ending { keeps_endings }
 import ./generations { keeps_farewells }
 import ./journal { has_begun_move, keeps_tally }
 import ./world { World }
@@ -114,6 +114,7 @@ pub fn release(edit world: World) {
   landing = reef_under(world, world.net.hand)
   world.record(:released(id, landing), cause)
   prove keeps_tally(old world.journal, world.journal)
+  prove identical(world.society, old world.society)
   if landing is some(reef) {
     // After a quick flick the bag is far behind the hand. If she were left there, her wait would
     // run where none of her new group could meet her.

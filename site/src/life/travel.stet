@@ -3,10 +3,10 @@
 import shading { Vec2, vec2 }
 import ../rules/choice { Prospect }
 import ../rules/fish { Fish, FishId, ReefId, ticks_per_second }
-import ./ending { keeps_endings, keeps_other_endings }
 import ./body { cruise, dash, dawdle }
 import ./cascade { Cause, Urge }
 import ./credit
+import ./ending { keeps_endings, keeps_other_endings }
 import ./generations { keeps_farewells }
 import ./journal { Known, Places }
 import ./lagoon { Reef }
@@ -153,6 +153,13 @@ fn end_scouting(edit world: World, id: FishId, home: Known, here: Known, moves: 
   claim old world.wrasses[id].errand == :held or keeps_net(old world, world)
   claim old world.wrasses[id].errand is :departing(_) or keeps_farewells(old world, world)
   claim has_chosen(world, id, if moves { here.reef } else { home.reef })
+
+  // The story that sent her has been waiting for her.
+  prove if world.wrasses.get(id)?.errand is some(:visiting(_))
+      and world.society.fish.get(id)?.sex == :female
+      and world.wrasses.get(id)?.urge?.cause.move() is some(move) {
+    not ending.is_over(world, move)
+  }
 
   urge = world.wrasses[id].urge.take()
   var cause = urge?.cause else :nature

@@ -6,9 +6,9 @@ import ../rules/choice { Temper }
 import ../rules/coral { Richness }
 import ../rules/fish { Fish, FishId, ReefId, ticks_per_second }
 import ../rules/society { Society }
-import ./ending { keeps_endings, keeps_other_endings }
 import ./cascade { Cause }
 import ./credit
+import ./ending { keeps_endings, keeps_other_endings }
 import ./founding
 import ./generations { Egg, keeps_farewells, lifespan }
 import ./growth
