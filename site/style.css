@@ -25,6 +25,7 @@ canvas { position: fixed; inset: 0; width: 100%; height: 100%; touch-action: non
 .toolbar button[aria-pressed="true"] { color: #04283f; background: #bff3f7; }
 
 .help { max-width: min(34rem, 100vw - 24px); background: #062440; }
+.help h2 { outline: none; }
 .help p { color: #d3eef4; }
 
 .heading, .tag, .journal { position: fixed; pointer-events: none; }

@@ -106,7 +106,8 @@ view IconButton(label: Str, icon: icons.Drawing, ...button) {
 
 view Help() {
   <dialog.Dialog class="help" aria-label="How it works" on.close={@shows_help = false}>
-    <h2>"How it works"</h2>
+    // With the focus on its button, a help that scrolls would open at its end.
+    <h2 tabindex="-1" autofocus>"How it works"</h2>
     <p>
       "Every wrasse begins as a yellow female. Each reef's females queue by size behind one "
       "blue-headed male, as the beads under it show. Once he's gone, and the largest has spent "

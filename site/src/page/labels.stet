@@ -8,7 +8,7 @@ const label_height: F32 = 35
 const widest_name: F32 = 144
 const toolbar_size = vec2(480, 72)
 
-// In a narrow window the journal is above the toolbar.
+// In a tall, narrow window the journal is above the toolbar.
 const journal_height: F32 = 48
 
 // Something that a label has to stay above. `top` is the middle of its top edge.
@@ -17,7 +17,7 @@ data Obstacle { top: Vec2, width: F32 }
 // The middle of the top edge of each of these labels.
 pub fn points_of(tags: [Tag], lens: Lens) -> List<Vec2> {
   var points = tags.map(tag => lens.point_of(tag.at))
-  var obstacles: List<Obstacle> = [toolbar_in(lens.window)]
+  var obstacles: List<Obstacle> = [toolbar_in(lens)]
 
   // A label that's lifted may lift another in turn, so the lowest go first.
   for index in List.filled_by(tags.size, k => k).sorted_by(k => -tags[k].at.y) {
@@ -41,10 +41,10 @@ pub fn points_of(tags: [Tag], lens: Lens) -> List<Vec2> {
   points
 }
 
-fn toolbar_in(window: Vec2) -> Obstacle {
-  top = vec2(window.x / 2, window.y - toolbar_size.y)
-  is_narrow = window.x <= 900 or window.y <= 500
-  Obstacle { top: top - vec2(0, if is_narrow { journal_height } else { 0 }), width: toolbar_size.x }
+fn toolbar_in(lens: Lens) -> Obstacle {
+  height =
+    toolbar_size.y + (if lens.is_tall() and lens.window.x <= 900 { journal_height } else { 0 })
+  Obstacle { top: vec2(lens.window.x / 2, lens.window.y - height), width: toolbar_size.x }
 }
 
 fn width_of(tag: Tag) -> F32 {

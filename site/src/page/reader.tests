@@ -285,3 +285,21 @@ test "a minute of reading stories leaves the lagoon, and the stories, as if nobo
   set_time_limit(480s)
   expect words_after_minute(true) == words_after_minute(false)
 }
+
+fn is_title_in_sight(tab: BrowserTab) -> Bool {
+  title = tab.bounding_box(css(".story [aria-selected=true] span"))
+  0.0 <= title.x and title.x + title.width <= 390.0
+}
+
+test "on a phone, the title of the story that shows is scrolled into sight" {
+  set_time_limit(480s)
+  tab = open_phone()
+  tab.press("p")
+  for _ in 0..6 { grow_at(tab, 165, 120) }
+  for key in ["s", "tab", "end", "s", "s"] { tab.press(key) }
+  expect tab.count(css(".story [aria-selected=true]:last-child")) == 1 and is_title_in_sight(tab)
+
+  grow_at(tab, 85, 260)
+  wait(200ms)
+  expect tab.count(css(".story [aria-selected=true]:first-child")) == 1 and is_title_in_sight(tab)
+}

@@ -8,6 +8,13 @@ import ./telling { Choice, Row, Telling }
 pub view StoryPanel() {
   live is_below = session.lens.is_tall()
 
+  // On a phone, only two or three of the moves fit at once.
+  task show_title {
+    restart on reader.telling?.move
+
+    if reader.telling?.move is some(move) { Window.scroll_into_view("move-{move}") }
+  }
+
   <section
     id="story"
     class="story panel"
@@ -29,7 +36,9 @@ pub view StoryPanel() {
         on.select={reader.choose_move(value)}
       >
         view label(move) {
-          {reader.titles.first_where(title => title.move == move)?.text else ""}
+          <span id="move-{move}">
+            {reader.titles.first_where(title => title.move == move)?.text else ""}
+          </span>
         }
       </tabs.Tabs>
       <tabs.Panel id="moves" on.keydown={walk_steps(event)}><Story telling={telling}/></tabs.Panel>
