@@ -73,6 +73,9 @@ pub fn stir(edit world: World, reef: ReefId, cause: Cause, link: Int = 0) {
 // A scout has made up her mind. If she moved, the stir passes to the reef at the other end of her
 // journey. If she didn't, it passes to the next fish.
 pub fn pass_on(edit world: World, id: FishId, home: ReefId, urge: Urge, has_moved: Bool) {
+  claim keeps_other_endings(old world, world, urge.cause)
+  claim keeps_net(old world, world) and keeps_farewells(old world, world)
+
   world.wrasses[id].rests_until = world.now + rest
   other_end = if urge.stirred == home { urge.reef } else { home }
   stir(

@@ -114,7 +114,6 @@ pub fn release(edit world: World) {
   landing = reef_under(world, world.net.hand)
   world.record(:released(id, landing), cause)
   prove keeps_tally(old world.journal, world.journal)
-  prove identical(world.society, old world.society)
   if landing is some(reef) {
     // After a quick flick the bag is far behind the hand. If she were left there, her wait would
     // run where none of her new group could meet her.
@@ -123,6 +122,7 @@ pub fn release(edit world: World) {
     }
 
     world.settle(id, reef, cause)
+    prove has_only_moved(old world.society, world.society, id, :home(reef))
     cascade.stir(edit world, reef, cause)
   } else {
     credit.relocate(edit world, id, :adrift, cause)

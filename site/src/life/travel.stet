@@ -172,6 +172,7 @@ fn end_scouting(edit world: World, id: FishId, home: Known, here: Known, moves: 
     world.wrasses[id].errand = :homing(home.reef)
   }
 
+  prove old world.wrasses[id].errand is :departing(_) or keeps_farewells(old world, world)
   if urge is some(prompt) {
     cascade.pass_on(edit world, id, home.reef, Urge { ..prompt, cause }, moves)
   }

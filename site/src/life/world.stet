@@ -129,6 +129,7 @@ fn World.record_changes(edit self, before: [Fish]) {
 // Returns the cause to give whatever comes of it.
 pub fn World.record(edit self, news: News, cause: Cause = :nature) -> ignorable Cause {
   claim keeps_other_endings(old self, self, cause)
+  claim identical(self, World { ..old self, journal: @journal })
 
   @journal.record(@now, news, cause)
 }
