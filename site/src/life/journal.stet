@@ -154,7 +154,7 @@ fn Journal.count(edit self, news: News) {
 
 fn Journal.tell(edit self, now: Int, news: News, origin: Origin) -> Origin {
   if edit @stories.get(origin.move) is some(told) {
-    if news is :released(who, on) { told.let_go(who, on) }
+    if news is :released(_, on) { told.let_go(on) }
     if story.subject_of(news) is some(who) {
       return Origin { ..origin, step: told.add(Step { at: now, who, news, after: origin.step }) }
     }

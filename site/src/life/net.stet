@@ -70,7 +70,7 @@ pub fn scoop(edit world: World, id: FishId) {
   one = world.society.fish.get(id) else return
   if world.net.held is not none or world.wrasses[id].errand is :departing(_) { return }
 
-  cause = world.journal.begin_move(world.now, :netted(id))
+  cause = world.journal.begin_move(world.now, :netted(id, one.group()))
   at = world.wrasses[id].body.at
   world.net = Net { hand: at, at, held: id }
   credit.relocate(edit world, id, :netted, cause)

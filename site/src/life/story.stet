@@ -4,7 +4,12 @@ import ../rules/fish { FishId, ReefId }
 import ./journal { News }
 
 // What the viewer did. A netting becomes a letting go, which is over the sand if it's on no reef.
-pub type Deed = netted(FishId) | let_go(FishId, on: ReefId?) | planted(ReefId) | enriched(ReefId)
+// `from` is the group that she was netted from.
+pub type Deed =
+  | netted(FishId, from: ReefId?)
+  | let_go(FishId, from: ReefId?, on: ReefId?)
+  | planted(ReefId)
+  | enriched(ReefId)
 
 // `at` is a tick, and `after` is the number of the step that set it off, or 0 for the move itself.
 pub data Step { at: Int, who: FishId, news: News, after: Size }
@@ -50,7 +55,9 @@ pub fn Story.add(edit self, step: Step) -> Size {
 
 pub fn Story.count_stay(edit self) { @stays += 1 }
 
-pub fn Story.let_go(edit self, who: FishId, on: ReefId?) { @deed = :let_go(who, on) }
+pub fn Story.let_go(edit self, on: ReefId?) {
+  if @deed is :netted(who, from) { @deed = :let_go(who, from, on) }
+}
 
 pub fn Story.end(edit self, at: Int) {
   if @ended_at is none { @ended_at = at }

@@ -3,6 +3,7 @@ import ../rules/choice { Prospect }
 import ./growth
 import ./journal { Known, Places }
 import ./net
+import ./travel
 import ./trials { line_at, run, run_until }
 import ./world { World }
 
@@ -15,14 +16,26 @@ fn relocate(edit world: World, id: FishId, reef: ReefId) {
 test "a story says what the viewer did, and a netting's goes on to say where she was let go" {
   var world = World.new()
   net.scoop(edit world, 0)
-  expect world.journal.stories[1].deed == :netted(0)
+  expect world.journal.stories[1].deed == :netted(0, 0)
 
   for _ in 0..2 { _ = growth.tend(edit world, vec2(96, 100)) }
   world.net.hand = world.lagoon.reefs[5].at
   net.release(edit world)
-  expect world.journal.stories[1].deed == :let_go(0, 5)
+  expect world.journal.stories[1].deed == :let_go(0, 0, 5)
   expect world.journal.stories[2].deed == :planted(7)
   expect world.journal.stories[3].deed == :enriched(7)
+}
+
+test "a netting's story keeps the group that she came from, even if she was out scouting" {
+  var world = World.new()
+  id = line_at(world, 2)[3]
+  travel.go_scouting(edit world, id, 2, 5)
+  net.scoop(edit world, id)
+  world.net.hand = vec2(96, 110)
+  net.release(edit world)
+  relocate(edit world, id, 4)
+  expect world.journal.stories[1].deed == :let_go(id, 2, none)
+  expect world.journal.stories[2].deed == :let_go(id, none, 4)
 }
 
 test "a male who is driven off settles after his eviction, and drives off the next after that" {

@@ -54,9 +54,9 @@ fn reason(from: Known, to: Known) -> Str {
 
 pub fn title(world: World, deed: Deed) -> Text {
   match deed {
-    :netted(who) => "{name_of(who)} in the net"
-    :let_go(who, some(reef)) => "{name_of(who)} to {reef_name(world, reef)}"
-    :let_go(who, none) => "{name_of(who)} to the sand"
+    :netted(who, _) => "{name_of(who)} in the net"
+    :let_go(who, _, some(reef)) => "{name_of(who)} to {reef_name(world, reef)}"
+    :let_go(who, _, none) => "{name_of(who)} to the sand"
     :planted(reef) => "Planted {reef_name(world, reef)}"
     :enriched(reef) => "Enriched {reef_name(world, reef)}"
   }
