@@ -160,6 +160,18 @@ fn Historian.follow(edit self, world: World, entry: Entry, deed: Source?) -> Sou
     }
     :netted(who, _) => @regroup(who, none, deed)
     :released(who, reef) => @regroup(who, reef, deed)
+    :put_back(who, reef) => {
+      step = @note("putting back", entry, who, deed)
+
+      // Whoever is sent to look is sent by this step, and not by the move itself.
+      @prompts.clear()
+      for stirred in [@roll[who].group else reef, reef] {
+        @prompts.push(Prompt { reef: stirred, link: 0, source: step })
+      }
+
+      _ = @regroup(who, reef, step)
+      deed
+    }
     :hatched(who) => {
       @roll[who] = Member { group: none, sex: :female, size: world.society.fish[who].size }
       none

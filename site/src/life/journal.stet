@@ -19,6 +19,7 @@ pub type News =
   | driven_off(who: FishId, by: FishId, reef: ReefId)
   | netted(who: FishId, from: ReefId?)
   | released(who: FishId, on: ReefId?)
+  | put_back(who: FishId, reef: ReefId)
   | hatched(who: FishId)
   | departed(who: FishId, from: ReefId?)
   | planted(ReefId)
@@ -27,9 +28,10 @@ pub type News =
 // `at` is a tick.
 pub data Entry { number: Int, at: Int, news: News, cause: Cause }
 
-// A move is one netting together with its letting go, or one press that grows coral. They're
-// numbered from 1. `step` is the nearest step of its story, or 0 for the move itself. Only the
-// journal can make an Origin, so nothing can go back to a move that was never made.
+// A move is one netting together with its letting go and any putting back, or one press that grows
+// coral. They're numbered from 1. `step` is the nearest step of its story, or 0 for the move
+// itself. Only the journal can make an Origin, so nothing can go back to a move that was never
+// made.
 pub type Origin { pub readonly move: Size, pub readonly step: Size = 0 }
 
 // The transfers and changes of sex that go back to the viewer's latest move.
@@ -100,6 +102,12 @@ pub fn Journal.resume_move(edit self, now: Int, deed: Deed) -> Cause {
   if @is_pressed { :viewer(Origin { move: @moves }) } else { @begin_move(now, deed) }
 }
 
+pub fn Journal.recall_move(self, move: Size) -> Cause {
+  proved require @stories.has(move)
+
+  :viewer(Origin { move })
+}
+
 pub fn Journal.is_pressing(self, move: Size) -> Bool { @is_pressed and move == @moves }
 
 pub fn Journal.lift_press(edit self) { @is_pressed = false }
@@ -116,8 +124,9 @@ pub fn Journal.record(edit self, now: Int, news: News, cause: Cause) -> ignorabl
     @tally?.transfers == was.transfers + transfers and @tally?.changes == was.changes + changes
   }
 
-  // A transfer, change, eviction or settling is one more step of the story that it goes back to,
-  // after the step that set it off. Other stories are left alone, and other news is never a step.
+  // A transfer, change, eviction, settling or putting back is one more step of the story that it
+  // goes back to, after the step that set it off. Other stories are left alone, and other news is
+  // never a step.
   claim result.move() == cause.move() and @is_pressed == old @is_pressed
   claim every move, told in @stories {
     was = (old @stories)[move]

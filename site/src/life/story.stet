@@ -36,11 +36,12 @@ pub fn subject_of(news: News) -> FishId? {
     == (news is :transferred(_, _, _, _)
       | :began_changing(_, _)
       | :driven_off(_, _, _)
-      | :settled(_, _))
+      | :settled(_, _)
+      | :put_back(_, _))
 
   match news {
     :transferred(who, _, _, _) | :began_changing(who, _) => who
-    :driven_off(who, _, _) | :settled(who, _) => who
+    :driven_off(who, _, _) | :settled(who, _) | :put_back(who, _) => who
     else => none
   }
 }
@@ -58,6 +59,8 @@ pub fn Story.count_stay(edit self) { @stays += 1 }
 pub fn Story.let_go(edit self, on: ReefId?) {
   if @deed is :netted(who, from) { @deed = :let_go(who, from, on) }
 }
+
+pub fn Story.has_put_back(self) -> Bool { @steps.any(step => step.news is :put_back(_, _)) }
 
 pub fn Story.end(edit self, at: Int) {
   if @ended_at is none { @ended_at = at }

@@ -35,6 +35,7 @@ pub fn headline(world: World, news: News) -> Text {
     :netted(who, none) => "You netted {name_of(who)}."
     :released(who, some(reef)) => "You let {name_of(who)} go at {reef_name(world, reef)}."
     :released(who, none) => "You let {name_of(who)} go over the sand."
+    :put_back(who, reef) => "You put {name_of(who)} back at {reef_name(world, reef)}."
     :hatched(who) => "{name_of(who)} hatched."
     :departed(who, some(reef)) => "Old {name_of(who)} slipped away from {reef_name(world, reef)}."
     :departed(who, none) => "Old {name_of(who)} slipped away."
