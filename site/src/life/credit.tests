@@ -3,17 +3,18 @@ import shading { Vec2, vec2 }
 import ./ending
 import ./growth
 import ./historian { Historian }
+import ./homecoming { Verdict }
 import ./net
 import ./trials { stage_move, line_at, run_until }
 import ./world { World }
 
 // A lagoon, with someone making moves in it and a historian looking on.
-data Outing { world: World, historian: Historian, luck: Rng }
+data Outing { world: World, historian: Historian, luck: Rng, puts_back: Bool }
 
-fn Outing.new(seed: Int, is_tall: Bool) -> Outing {
+fn Outing.new(seed: Int, is_tall: Bool, puts_back: Bool = false) -> Outing {
   var world = World.new(seed, is_tall: is_tall)
   historian = Historian.new(edit world)
-  Outing { world, historian, luck: random.new(seed + 1) }
+  Outing { world, historian, luck: random.new(seed + 1), puts_back }
 }
 
 fn Outing.watch(edit self, ticks: Int) {
@@ -41,6 +42,7 @@ fn Outing.relocate_fish(edit self) {
   @historian.allow(edit @world, move, (edit world) => net.scoop(edit world, id))
   @linger(120)
   if @luck.below(8) == 0 { @grow_reef() }
+  @think_again()
   @world.net.hand = place
   net.carry(edit @world, 1)
   @historian.allow(edit @world, move, (edit world) => net.release(edit world))
@@ -63,10 +65,19 @@ fn Outing.grow_reef(edit self) {
   @historian.allow_lift(edit @world)
 }
 
+// Tries a few of the latest moves, and now and then one that's no longer listed.
+fn Outing.think_again(edit self) {
+  if not @puts_back { return }
+  for _ in 0..@luck.below(4) {
+    @historian.allow_put_back(edit @world, max(@historian.moves - @luck.below(10), 1))
+  }
+}
+
 fn Outing.go_on_until(edit self, minutes: Int) {
   while @world.now < minutes * 600 {
     if @luck.below(4) == 0 { @grow_reef() } else { @relocate_fish() }
     @linger(500)
+    @think_again()
   }
 }
 
@@ -89,9 +100,25 @@ test "in an hour of moves, each event goes back to what the rules say" {
   for why in ending.Reason.all { expect outing.historian.seen.has("waiting: {why.name}") }
 }
 
+test "in an hour of second thoughts, a fish is put back just when and where the rules say" {
+  set_time_limit(240s)
+  var outing = Outing.new(3, each(false, true), puts_back: true)
+  outing.go_on_until(60)
+
+  // A fish takes only seven seconds to slip away, so homecoming.tests stages that.
+  verdicts: List<Verdict> = [
+    :ready(0), :had_no_group, :done_once, :gone, :in_net, :there_already(0), :story_over,
+  ]
+  for verdict in verdicts { expect outing.historian.verdicts.has(verdict) }
+
+  for whose in ["the latest", "an earlier one"] {
+    expect outing.historian.seen.has("putting back: {whose}")
+  }
+}
+
 test "in any new lagoon, each event goes back to what the rules say" (seed: u32, is_tall: Bool) {
   set_time_limit(240s)
-  var outing = Outing.new(seed, is_tall)
+  var outing = Outing.new(seed, is_tall, puts_back: each(false, true))
   outing.go_on_until(1)
 }
 

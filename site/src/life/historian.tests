@@ -6,6 +6,7 @@ import ../page/words
 import ../rules/fish { FishId, ReefId, Sex }
 import ./cascade { Cause, Urge }
 import ./ending
+import ./homecoming { Verdict }
 import ./journal { Entry, Places, Tally }
 import ./story { Step }
 import ./world { World }
@@ -14,6 +15,8 @@ import ./world { World }
 data Source { move: Int, step: Int = 0 }
 
 data Account { began_at: Int, steps: List<Step> = [], stays: Int = 0, ended_at: Int? = none }
+
+data Netting { who: FishId, from: ReefId?, is_let_go: Bool = false, is_put_back: Bool = false }
 
 // `source` is what her being in that group, or in none, goes back to.
 data Member { group: ReefId?, sex: Sex, size: Int, source: Source? = none }
@@ -25,7 +28,7 @@ data Prompt { reef: ReefId, link: Int, source: Source? }
 data Scout { urge: Urge, home: ReefId, source: Source? }
 
 // `comings` has a fish each time that she joins a group. `moves` is how many the viewer has begun.
-// `seen` has each kind of event that she has checked.
+// `seen` has each kind of event that she has checked, and `verdicts` each answer about putting back.
 pub data Historian {
   roll: Map<FishId, Member> = Map(),
   comings: List<FishId> = [],
@@ -36,8 +39,10 @@ pub data Historian {
   moves: Int = 0,
   pressing: Int? = none,
   accounts: Map<Int, Account> = Map(),
+  nettings: Map<Int, Netting> = Map(),
   tally: Tally = Tally {},
   seen: Set<Text> = Set(),
+  verdicts: Set<Verdict> = Set(),
 }
 
 // Half a tick is let pass, so that each later step has just one in it.
@@ -85,6 +90,32 @@ pub fn Historian.allow_lift(edit self, edit world: World) {
   world.journal.lift_press()
   @pressing = none
   @catch_up(world, none)
+}
+
+// The viewer tries to put back the fish of this move, whether or not that's allowed.
+pub fn Historian.allow_put_back(edit self, edit world: World, move: Int) {
+  (verdict, lines_read) = (@verdict_on(world, move), @lines_read)
+  expect homecoming.offer_of(world, move)?.verdict == verdict
+  if verdict is some(given) { @verdicts.add(given) }
+
+  homecoming.put_back(edit world, move)
+  @catch_up(world, Source { move })
+  expect @lines_read == lines_read + (if verdict is some(:ready(_)) { 1 } else { 0 })
+}
+
+fn Historian.verdict_on(self, world: World, move: Int) -> Verdict? {
+  netting = try @nettings.get(move)
+  if move <= @moves - 8 or not netting.is_let_go { return none }
+  reef = netting.from else return :had_no_group
+  if netting.is_put_back { return :done_once }
+  match world.wrasses.get(netting.who)?.errand {
+    none => :gone
+    some(:departing(_)) => :slipping_away
+    some(:held) => :in_net
+    _ if @roll[netting.who].group == reef => :there_already(reef)
+    _ if @accounts[move].ended_at is not none => :story_over
+    else => :ready(reef)
+  }
 }
 
 fn agrees(cause: Cause, source: Source?) -> Bool {
@@ -158,13 +189,19 @@ fn Historian.follow(edit self, world: World, entry: Entry, deed: Source?) -> Sou
       _ = @regroup(who, none, @note("eviction", entry, who, source))
       source
     }
-    :netted(who, _) => @regroup(who, none, deed)
-    :released(who, reef) => @regroup(who, reef, deed)
+    :netted(who, _) => {
+      @nettings[@moves] = Netting { who, from: @roll[who].group }
+      @regroup(who, none, deed)
+    }
+    :released(who, reef) => {
+      @nettings[deed?.move else panic("no move let her go")].is_let_go = true
+      @regroup(who, reef, deed)
+    }
     :put_back(who, reef) => {
+      edit netting = @nettings[deed?.move else panic("no move put her back")]
+      expect netting == Netting { who, from: reef, is_let_go: true, is_put_back: false }
+      netting.is_put_back = true
       step = @note("putting back", entry, who, deed)
-
-      // Whoever is sent to look is sent by this step, and not by the move itself.
-      @prompts.clear()
       for stirred in [@roll[who].group else reef, reef] {
         @prompts.push(Prompt { reef: stirred, link: 0, source: step })
       }

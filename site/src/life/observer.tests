@@ -44,12 +44,14 @@ pub fn Observer.watch(edit self, edit world: World) {
 // Checks one move of the viewer's, which takes no time.
 pub fn Observer.allow(edit self, edit world: World, move: fn(edit World)) {
   (before, held) = (copy world.society.fish, world.net.held)
+  lines = world.journal.entries.last()?.number else 0
   move(edit world)
   expect world.society.fish.size == before.size
   for id, was in before {
     one = world.society.fish[id]
     expect one.size == was.size and one.sex == was.sex
-    if (held == id) != (world.net.held == id) { @waits[id] = 0 } else { expect one == was }
+    is_put_back = world.journal.entries.last() is some(line) and line.number > lines and line.news is :put_back(who, _) and who == id
+    if is_put_back or (held == id) != (world.net.held == id) { @waits[id] = 0 } else { expect one == was }
   }
 
   check_errands(world)

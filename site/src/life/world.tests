@@ -1,3 +1,4 @@
+import ./homecoming
 import ./observer { Observer }
 import ./trials { line_at, run }
 
@@ -66,11 +67,16 @@ fn meddle(edit world: World, edit luck: Rng) {
 }
 
 // Returns how many females began to change.
-fn watch_with_viewer(seed: Int, is_tall: Bool, minutes: Int) -> Int {
+fn watch_with_viewer(seed: Int, is_tall: Bool, minutes: Int, puts_back: Bool = false) -> Int {
   var world = World.new(seed, is_tall: is_tall), luck = random.new(seed + 1)
   var observer = Observer.new(edit world)
   for _ in 0..minutes * 600 {
     observer.allow(edit world, (edit touched) => meddle(edit touched, edit luck))
+    if puts_back and luck.below(30) == 0 {
+      move = max(world.journal.moves - luck.below(8), 0)
+      observer.allow(edit world, (edit touched) => homecoming.put_back(edit touched, move))
+    }
+
     observer.watch(edit world)
     expect 34 <= world.society.population() <= 84
   }
@@ -81,6 +87,11 @@ fn watch_with_viewer(seed: Int, is_tall: Bool, minutes: Int) -> Int {
 test "the rules hold at every tick of an hour with a restless viewer" {
   set_time_limit(240s)
   expect watch_with_viewer(each(1, 2), each(false, true), 60) > 90
+}
+
+test "the rules hold at every tick of an hour with a viewer who keeps putting fish back" {
+  set_time_limit(240s)
+  expect watch_with_viewer(3, each(false, true), 60, puts_back: true) > 45
 }
 
 test "the rules hold in any new lagoon" (seed: u32, is_tall: Bool) {
