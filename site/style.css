@@ -78,6 +78,11 @@ canvas.coral { cursor: cell; }
 .story [role="tabpanel"] { flex: 1; display: flex; flex-direction: column; min-height: 0; margin: 0; padding: 0; }
 .story .counts, .ending { flex: none; padding: 7px 16px; border-top: 1px solid rgb(169 211 222 / 0.2); }
 .story .counts, .ending p { color: var(--gold); font-weight: 600; }
+.put-back { flex: none; display: flex; align-items: center; gap: 10px; padding: 8px 16px 0; border-top: 1px solid rgb(169 211 222 / 0.2); }
+.story .put-back + .counts { border-top: none; }
+.put-back button { flex: none; min-height: 32px; padding: 0 12px; font: inherit; font-weight: 600; }
+.put-back button:enabled { box-shadow: inset 0 0 0 1px var(--gold); color: var(--gold); }
+.put-back small { line-height: 1.25; }
 .steps { flex: 1; min-height: 0; padding: 0 8px 6px; overflow-y: auto; }
 .steps p { padding: 2px 8px; color: var(--faint); }
 .step { display: grid; grid-template-columns: 26px 1fr; gap: 0 8px; width: 100%; padding: 5px 8px; border-radius: 8px; font: inherit; text-align: start; white-space: normal; outline-offset: -2px; }
@@ -95,6 +100,7 @@ canvas.coral { cursor: cell; }
 .story.below { inset: var(--room-bottom) 8px 72px; width: auto; }
 .story.below [role="tablist"] { padding: 6px 8px; }
 .story.below [role="tab"] { min-height: 32px; white-space: nowrap; }
+.story.below .put-back { padding-top: 6px; }
 .story.below .counts, .story.below .ending { padding-block: 4px; }
 .story.below .ending { display: flex; flex-wrap: wrap; gap: 0 0.4em; }
 .story.below .ending ul { display: contents; }

@@ -12,6 +12,7 @@ import ./life/founding
 import ./life/generations
 import ./life/growth
 import ./life/home
+import ./life/homecoming
 import ./life/journal
 import ./life/keeper
 import ./life/net
@@ -45,21 +46,24 @@ claim never uses World.tick except [session.advance]
 claim never uses Society.relocate except [credit.relocate, travel.go_scouting]
 claim never uses Society.feed except [credit.feed]
 
-// Only the two tools make a move, and only a held press can ask which is the latest. So whatever
-// else goes back to a move has been handed it.
+// Only the two tools make a move. Only a held press can ask which is the latest, and only putting a
+// fish back can ask for one by its number. So whatever else goes back to a move has been handed it.
 claim never uses journal.Journal.begin_move except [net.scoop, growth.tend]
 claim never uses journal.Journal.resume_move except [growth.tend]
+claim never uses journal.Journal.recall_move except [homecoming.put_back]
 
 // Only the passing of time notes that a story is over.
 claim never uses journal.Journal.end_story except [ending.note_ends]
 
-// The lagoon only changes as frames pass, or by a press with one of the two tools.
+// The lagoon only changes as frames pass, by a press with one of the two tools, or by a story's
+// button.
 claim never uses keeper.step except [play]
 claim never uses keeper.animate except [play]
 claim never uses keeper.scoop except [hands.move]
 claim never uses keeper.move_net except [hands.move, session.look_through]
 claim never uses keeper.release except [hands.let_go]
 claim never uses keeper.tend except [hands.keep_tending, hands.lift]
+claim never uses homecoming.put_back except [story_panel.PutBackButton]
 
 // It's only replaced as the page opens, and by New lagoon.
 claim never uses keeper.start_over except [begin, controls.start_over]

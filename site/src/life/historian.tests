@@ -28,7 +28,8 @@ data Prompt { reef: ReefId, link: Int, source: Source? }
 data Scout { urge: Urge, home: ReefId, source: Source? }
 
 // `comings` has a fish each time that she joins a group. `moves` is how many the viewer has begun.
-// `seen` has each kind of event that she has checked, and `verdicts` each answer about putting back.
+// `seen` has each kind of event that she has checked, and `verdicts` each answer about putting
+// back.
 pub data Historian {
   roll: Map<FishId, Member> = Map(),
   comings: List<FishId> = [],

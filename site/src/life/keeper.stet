@@ -4,6 +4,7 @@ import shading { Vec2 }
 import ../rules/fish { FishId }
 import ./ending { keeps_endings }
 import ./growth
+import ./homecoming
 import ./net { Net }
 import ./world { World }
 
@@ -40,6 +41,8 @@ pub fn release() {
   net.release(edit @world)
   @world.journal.lift_press()
 }
+
+pub fn put_back(move: Size) { homecoming.put_back(edit @world, move) }
 
 pub fn tend(place: Vec2, is_repeat: Bool) -> Bool {
   growth.tend(edit @world, place, is_repeat: is_repeat)

@@ -50,8 +50,15 @@ pub fn Observer.allow(edit self, edit world: World, move: fn(edit World)) {
   for id, was in before {
     one = world.society.fish[id]
     expect one.size == was.size and one.sex == was.sex
-    is_put_back = world.journal.entries.last() is some(line) and line.number > lines and line.news is :put_back(who, _) and who == id
-    if is_put_back or (held == id) != (world.net.held == id) { @waits[id] = 0 } else { expect one == was }
+    is_put_back = world.journal.entries.last() is some(line)
+      and line.number > lines
+      and line.news is :put_back(who, _)
+      and who == id
+    if is_put_back or (held == id) != (world.net.held == id) {
+      @waits[id] = 0
+    } else {
+      expect one == was
+    }
   }
 
   check_errands(world)

@@ -31,7 +31,7 @@ pub fn refresh() {
   }
 
   @titles = keeper.world.journal.stories
-    .map((move, told) => Title { move, text: words.title(keeper.world, told.deed) })
+    .map((move, told) => Title { move, text: words.title(keeper.world, told) })
     .sorted_by(title => -title.move)
   @telling = Telling.of(keeper.world, @shown_move, chosen_step: @chosen_step)
 }

@@ -154,4 +154,9 @@ pub fn move_net(point: Vec2) { keeper.move_net(@lens.place_under(point)) }
 
 pub fn release() { keeper.release() }
 
+pub fn put_back(move: Size) {
+  keeper.put_back(move)
+  refresh()
+}
+
 pub fn tend(place: Vec2, is_repeat: Bool) -> Bool { keeper.tend(place, is_repeat) }

@@ -3,16 +3,17 @@ import widgets/list_keys
 import widgets/tabs
 import ./reader
 import ./session
-import ./telling { Choice, Row, Telling }
+import ./telling { Choice, PutBack, Row, Telling }
 
 pub view StoryPanel() {
   live is_below = session.lens.is_tall()
+  live shown = reader.titles.first_where(title => title.move == reader.telling?.move)
 
-  // On a phone, only two or three of the moves fit at once.
+  // On a phone, only two or three of the moves fit at once, and a title may grow.
   task show_title {
-    restart on reader.telling?.move
+    restart on @shown
 
-    if reader.telling?.move is some(move) { Window.scroll_into_view("move-{move}") }
+    if @shown is some(title) { Window.scroll_into_view("move-{title.move}") }
   }
 
   <section
@@ -52,6 +53,7 @@ pub view StoryPanel() {
 }
 
 view Story(telling: Telling) {
+  if telling.put_back is some(offer) { <PutBackButton move={telling.move} offer={offer}/> }
   <p class="counts">{telling.counts}</p>
   <div class="steps" follow={telling.move}>
     if telling.rows.is_empty() {
@@ -68,6 +70,19 @@ view Story(telling: Telling) {
     <ul>
       for wait in telling.waits { <li>{wait}</li> }
     </ul>
+  </div>
+}
+
+// The disabled button is another element, so that the focus goes to the panel when this one is
+// removed. It would be lost if this one were disabled.
+view PutBackButton(move: Size, offer: PutBack) {
+  <div class="put-back">
+    if offer.refusal is some(why) {
+      <button disabled aria-describedby="refusal">{offer.label}</button>
+      <small id="refusal">{why}</small>
+    } else {
+      <button on.click={session.put_back(move)}>{offer.label}</button>
+    }
   </div>
 }
 

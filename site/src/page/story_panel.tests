@@ -2,26 +2,12 @@
 import test_tabs { BrowserTab, css, wait }
 import ./viewer {
   drag_juno_to, grow_at, open_paused, run_for, journal_of, lift_at_brain_rock, move_to, open_window,
-  press_at, press_juno,
+  press_at, press_juno, titles, shown, sentences, causes, cause_of, counts, ending,
 }
 
 with test_tabs
 
-fn titles(tab: BrowserTab) -> List<Text> { tab.texts(css(".story [role=tab]")) }
-
-fn shown(tab: BrowserTab) -> Text { tab.texts(css(".story [aria-selected=true]")).join("") }
-
-fn sentences(tab: BrowserTab) -> List<Text> { tab.texts(css(".step .sentence")) }
-
-fn causes(tab: BrowserTab) -> List<Text> {
-  tab.texts(css(".step .when")).map(when => "{when.cut_text(", ").1 else ""}")
-}
-
 fn places(tab: BrowserTab) -> List<Text> { tab.texts(css(".step .places")) }
-
-fn counts(tab: BrowserTab) -> Text { tab.texts(css(".story .counts")).join("") }
-
-fn ending(tab: BrowserTab) -> List<Text> { tab.texts(css(".ending p, .ending li")) }
 
 fn is_open(tab: BrowserTab) -> Bool { tab.count(css(".story")) == 1 }
 
@@ -97,10 +83,6 @@ fn begins_with_junos_steps(tab: BrowserTab) -> Bool {
     and change == "Wren began to change at Fan Garden."
     and transfer.starts_with("Bo moved")
     and causes(tab)[..3].all(cause => cause == "after your move")
-}
-
-fn cause_of(tab: BrowserTab, start: Str) -> Text? {
-  causes(tab)[try sentences(tab).find_where(line => line.starts_with(start))]
 }
 
 test "a scout who stays put isn't a step, so the next one comes after whatever sent her" {

@@ -2,6 +2,7 @@
 import shading { Vec2 }
 import ../draw/signs
 import ../life/ending { Wait }
+import ../life/homecoming { Offer }
 import ../life/story { Route, Step, Story }
 import ../life/world { World }
 import ../rules/fish { FishId, ticks_per_second }
@@ -21,6 +22,9 @@ pub data Choice {
   loss: Text?,
 }
 
+// The button that puts a fish back. It's disabled if there's a `refusal`, which says why.
+pub data PutBack { label: Text, refusal: Text? }
+
 // `end` is none for as long as there's something in `waits`.
 pub data Telling {
   move: Size,
@@ -30,6 +34,7 @@ pub data Telling {
   end: Text?,
   routes: List<Route>,
   choice: Choice?,
+  put_back: PutBack?,
 }
 
 pub fn Telling.of(world: World, move: Size, chosen_step: Size? = none) -> Telling {
@@ -54,6 +59,24 @@ pub fn Telling.of(world: World, move: Size, chosen_step: Size? = none) -> Tellin
     end: ending.end_of(world, move).map(tick => "Over after {in_seconds(tick - told.began_at)}"),
     routes: told.routes(choice?.chain else List<Size>.filled_by(told.steps.size, k => k + 1)),
     choice,
+    put_back: homecoming.offer_of(world, move).map(offer => PutBack {
+      label: "Put {name_of(offer.who)} back",
+      refusal: refusal_of(world, offer),
+    }),
+  }
+}
+
+fn refusal_of(world: World, offer: Offer) -> Text? {
+  name = name_of(offer.who)
+  match offer.verdict {
+    :ready(_) => none
+    :had_no_group => "{name} had no group when netted."
+    :done_once => "This story has put {name} back once."
+    :slipping_away => "{name} is slipping away."
+    :gone => "{name} has slipped away."
+    :in_net => "{name} is in the net."
+    :there_already(reef) => "{name} is already in the group at {reef_name(world, reef)}."
+    :story_over => "This story is over. Drag {name} back instead."
   }
 }
 

@@ -72,3 +72,23 @@ pub fn drag_juno_to(tab: BrowserTab, x: Int, y: Int) {
   move_to(tab, x, y)
   tab.pointer_up()
 }
+
+// ## What the story panel says
+
+pub fn titles(tab: BrowserTab) -> List<Text> { tab.texts(css(".story [role=tab]")) }
+
+pub fn shown(tab: BrowserTab) -> Text { tab.texts(css(".story [aria-selected=true]")).join("") }
+
+pub fn sentences(tab: BrowserTab) -> List<Text> { tab.texts(css(".step .sentence")) }
+
+pub fn causes(tab: BrowserTab) -> List<Text> {
+  tab.texts(css(".step .when")).map(when => "{when.cut_text(", ").1 else ""}")
+}
+
+pub fn counts(tab: BrowserTab) -> Text { tab.texts(css(".story .counts")).join("") }
+
+pub fn ending(tab: BrowserTab) -> List<Text> { tab.texts(css(".ending p, .ending li")) }
+
+pub fn cause_of(tab: BrowserTab, start: Str) -> Text? {
+  causes(tab)[try sentences(tab).find_where(line => line.starts_with(start))]
+}

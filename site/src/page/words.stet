@@ -1,6 +1,6 @@
 // Puts the lagoon's doings into words.
 import ../life/journal { Known, News }
-import ../life/story { Deed }
+import ../life/story { Story }
 import ../life/world { World }
 import ../rules/fish { FishId, ReefId }
 
@@ -53,11 +53,12 @@ fn reason(from: Known, to: Known) -> Str {
   }
 }
 
-pub fn title(world: World, deed: Deed) -> Text {
-  match deed {
+pub fn title(world: World, told: Story) -> Text {
+  back = if told.has_put_back() { " and back" } else { "" }
+  match told.deed {
     :netted(who, _) => "{name_of(who)} in the net"
-    :let_go(who, _, some(reef)) => "{name_of(who)} to {reef_name(world, reef)}"
-    :let_go(who, _, none) => "{name_of(who)} to the sand"
+    :let_go(who, _, some(reef)) => "{name_of(who)} to {reef_name(world, reef)}{back}"
+    :let_go(who, _, none) => "{name_of(who)} to the sand{back}"
     :planted(reef) => "Planted {reef_name(world, reef)}"
     :enriched(reef) => "Enriched {reef_name(world, reef)}"
   }
