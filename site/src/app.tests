@@ -257,6 +257,7 @@ test "the help opens and closes" {
   tab.click("How it works")
   expect tab.has_text(css("dialog"), "eight seconds")
   expect tab.has_text(css("dialog"), "Press Story")
+  expect tab.has_text(css("dialog"), "a button that puts it back")
   expect tab.bounding_box(css("dialog h2")).y > 0.0
   tab.click("Back to the reef")
   expect tab.count(css("dialog")) == 0

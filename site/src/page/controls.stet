@@ -126,6 +126,10 @@ view Help() {
       "it's over. Choose a step to see its fish, and just the arrows that led to it."
     </p>
     <p>
+      "Once you've let a fish go, its story has a button that puts it back in the group that you "
+      "netted it from. That works once, until the story is over, and the story goes on from there."
+    </p>
+    <p>
       "Tap or hold a fish to see what's on its mind. Drag one to net it, unless it's old and "
       "already slipping away. With Grow reef, tap or hold still on sand or coral. Scroll, pinch or "
       "press + to look closer, and drag the sand or use the arrows to move about."
