@@ -51,7 +51,7 @@ pub fn stir(edit world: World, reef: ReefId, cause: Cause, link: Int = 0) {
     wrasse.urge == (old world.wrasses)[id].urge or is_free_to_go(old world, id)
   }
 
-  claim keeps_credits(old world, world)
+  claim keeps_credits(old world, world) and identical(world.journal, old world.journal)
 
   if link == most_links(cause) { return }
   if cause is :viewer(_) { world.lagoon.reefs[reef].disturbed_at = world.now }

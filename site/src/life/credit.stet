@@ -24,6 +24,28 @@ pub spec fn credits_heads(before: World, after: World, cause: Cause) -> Bool {
   }
 }
 
+// A fish's leaving unseats no other head, so her leaving and her joining another group can be
+// credited as one.
+pub proof fn credits_journey(
+  before: World,
+  between: World,
+  after: World,
+  id: FishId,
+  reef: ReefId,
+  cause: Cause,
+) {
+  require has_only_moved(before.society, between.society, id, :adrift)
+  require has_only_moved(between.society, after.society, id, :home(reef))
+  require before.society.fish[id].group() != reef
+  require every other, _ in after.wrasses {
+    before.wrasses.has(other) and between.wrasses.has(other)
+  }
+
+  require every other, _ in between.wrasses { before.wrasses.has(other) }
+  require credits_heads(before, between, cause) and credits_heads(between, after, cause)
+  claim credits_heads(before, after, cause)
+}
+
 // Each fish's place goes back to what it did before.
 pub spec fn keeps_credits(before: World, after: World) -> Bool {
   every id, wrasse in after.wrasses {

@@ -61,6 +61,14 @@ pub type Journal {
       was.ended_at is none or not @stories.has(move) or @stories[move].ended_at == was.ended_at
     }
   }
+  // Nor does whom a netting took, or from where.
+  claim every method {
+    every move, was in old @stories {
+      every who: FishId, from: ReefId? {
+        not @stories.has(move) or @stories[move].deed.took(who, from) == was.deed.took(who, from)
+      }
+    }
+  }
 
 pub fn Journal.new() -> Journal { Journal {} }
 
@@ -81,6 +89,12 @@ pub spec fn keeps_steps(before: Journal, after: Journal) -> Bool {
   every move, told in after.stories {
     if before.stories.get(move) is some(was) { told.steps == was.steps } else { told.steps == [] }
   }
+}
+
+// A putting back has to go back to a listed move, whose story allows it.
+pub spec fn Journal.allows(self, news: News, cause: Cause) -> Bool {
+  news is not :put_back(_, _)
+    or (cause.move() is some(move) and @stories.get(move) is some(told) and told.allows(news))
 }
 
 pub fn Journal.begin_move(edit self, now: Int, deed: Deed) -> Cause {
@@ -114,6 +128,8 @@ pub fn Journal.lift_press(edit self) { @is_pressed = false }
 
 // Returns the cause to give whatever comes of this news, which is its own step if it's one.
 pub fn Journal.record(edit self, now: Int, news: News, cause: Cause) -> ignorable Cause {
+  proved require @allows(news, cause)
+
   // The tally goes up by one for a transfer or a change that goes back to the latest move, and
   // nothing else alters it.
   claim @moves == old @moves
@@ -162,6 +178,8 @@ fn Journal.count(edit self, news: News) {
 }
 
 fn Journal.tell(edit self, now: Int, news: News, origin: Origin) -> Origin {
+  proved require @allows(news, :viewer(origin))
+
   if edit @stories.get(origin.move) is some(told) {
     if news is :released(_, on) { told.let_go(on) }
     if story.subject_of(news) is some(who) {

@@ -67,6 +67,11 @@ pub fn scoop(edit world: World, id: FishId) {
       and credits_heads(old world, world, move)
   }
 
+  // Its story knows which group she was in.
+  claim if world.net.held != old world.net.held {
+    world.journal.stories[world.journal.moves].deed.took(id, (old world.society.fish)[id].group())
+  }
+
   one = world.society.fish.get(id) else return
   if world.net.held is not none or world.wrasses[id].errand is :departing(_) { return }
 
@@ -77,6 +82,8 @@ pub fn scoop(edit world: World, id: FishId) {
   world.wrasses[id].errand = :held
   world.wrasses[id].urge = none
   world.record(:netted(id, one.group()), cause)
+  prove has_begun_move(old world.journal, world.journal) and world.journal.is_latest(cause)
+  prove world.journal.stories[world.journal.moves].deed.took(id, one.group())
   if one.group() is some(reef) { cascade.stir(edit world, reef, cause) }
 }
 

@@ -11,6 +11,11 @@ pub type Deed =
   | planted(ReefId)
   | enriched(ReefId)
 
+pub spec fn Deed.took(self, fish: FishId, group: ReefId?) -> Bool {
+  (self is :netted(who, from) and who == fish and from == group)
+    or (self is :let_go(who, from, _) and who == fish and from == group)
+}
+
 // `at` is a tick, and `after` is the number of the step that set it off, or 0 for the move itself.
 pub data Step { at: Int, who: FishId, news: News, after: Size }
 
@@ -27,6 +32,14 @@ pub type Story {
 }
   // Steps are numbered from 1, so each follows the move or an earlier step.
   claim every index, step in @steps { step.after <= index }
+  // It only ever puts back the fish that it netted, in the group that she was netted from, and
+  // once.
+  claim every index, step in @steps {
+    if step.news is :put_back(who, reef) {
+      @deed.took(who, reef)
+        and every earlier in 0..index { @steps[earlier].news is not :put_back(_, _) }
+    }
+  }
 
 pub fn Story.new(deed: Deed, began_at: Int) -> Story { Story { deed, began_at } }
 
@@ -46,9 +59,14 @@ pub fn subject_of(news: News) -> FishId? {
   }
 }
 
+pub spec fn Story.allows(self, news: News) -> Bool {
+  if news is :put_back(who, reef) { @deed.took(who, reef) and not @has_put_back() } else { true }
+}
+
 // Returns its number.
 pub fn Story.add(edit self, step: Step) -> Size {
   require step.after <= @steps.size
+  proved require @allows(step.news)
 
   @steps.push(step)
   @steps.size

@@ -128,6 +128,7 @@ fn World.record_changes(edit self, before: [Fish]) {
 
 // Returns the cause to give whatever comes of it.
 pub fn World.record(edit self, news: News, cause: Cause = :nature) -> ignorable Cause {
+  proved require @journal.allows(news, cause)
   claim keeps_other_endings(old self, self, cause)
   claim identical(self, World { ..old self, journal: @journal })
 
