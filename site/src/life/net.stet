@@ -131,6 +131,7 @@ pub fn release(edit world: World) {
     world.settle(id, reef, cause)
     prove has_only_moved(old world.society, world.society, id, :home(reef))
     cascade.stir(edit world, reef, cause)
+    prove world.wrasses[id].errand != :held
   } else {
     credit.relocate(edit world, id, :adrift, cause)
     world.wrasses[id].errand =
