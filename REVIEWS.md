@@ -47,3 +47,40 @@ In a copy, these four slips were made together, and all 285 claims were still pr
 - The head of a group sets out to scout.
 
 README also called it proved that letting a fish go changes "where she is". The claim is about her group, and not her place in the water, which is where bug 1 is.
+
+## 2027-01-09, a second look, at 2b44ec7
+Four more bugs, all in the page. The first nets the wrong fish, and the rest are small. None breaks the brief's rules. The code is as the review above found it, so its four still stand, and weren't tried again.
+
+**Tried in Chromium:** pressing on parts of a fish other than its middle; presses on the card; the toolbar on touch screens 280 to 540 pixels wide; two tablets and two short phones; held keys; keys in the help; opening the help in the middle of a drag; letting go over the toolbar; and enriching a scout's home while she's out. Juno's story read the same after 40 seconds when left alone, when read, zoomed and tapped every second, and when fast-forwarded at ten times the frame rate.
+
+**Tried without the page:** four hours each, at the page's own step, of no viewer, of piling every fish on one reef, of letting fish go in and far outside the lagoon, and of long presses with Grow reef. No fish got stuck: a grown heir began to change within 13 seconds, two males shared a reef for under 6, and a female found a group within 70. Random planting reached twelve reefs all 600 times, in both shapes of lagoon. Twelve reefs that were kept rich for three hours held 61 to 83 fish, once they had filled.
+
+### Bugs, worst first
+Each starts from the lagoon that the page opens with, paused at the start. Points are in pixels.
+
+**1. A drag from a male's blue head often nets another fish.**
+- Input: at 1280 by 800, run for 5 seconds and pause. Press at 683, 405, which is in the middle of Juno's blue head, and drag to Brain Rock at 180, 335.
+- Right: Juno is netted. He's the fish that's drawn there, README says "A drag nets the fish that was pressed", and the page's own prompt is "Drag a blue-headed male to another reef."
+- Seen: "You netted Nori at Fan Garden." and "You let Nori go at Brain Rock." Nori is a female, and Juno stays. A tap there shows her card too, though the pixel is his blue.
+- It isn't rare. Without the page, the middle of each male's head was tried once a second for the first five minutes, while he was at home. It picked another fish 341 times in 1,875, or nearly one in five.
+
+**2. The toolbar runs off both sides of a large phone.**
+- Input: open the page on a touch screen of 440 by 780.
+- Right: every button is whole, as at 430 by 780.
+- Seen: the toolbar is 483 pixels wide. The edge of the screen cuts through Net's icon, and through How it works, which loses 15 of its 44 pixels. It overflows at each width tried from 431 to 480, and at 280 and 320. The buttons can still be tapped.
+
+**3. Holding a key down flips its setting over and over.**
+- Input: resume, and hold F until the key repeats.
+- Right: the lagoon runs fast, and doesn't drop back while the key is still down.
+- Seen: Fast forward goes on, off, on, off with each repeat, so where it ends is chance. P does the same to Pause.
+
+**4. A chosen step's card stays after a move has dropped the choice.**
+- Input: at 1280 by 800, drag Juno from 528, 424 to Brain Rock, press S, run for 12 seconds and pause. Choose "Wren began to change at Fan Garden." With Grow reef, tap Bare Knuckle at 956, 243. Then press Escape.
+- Right: Wren's card goes. README says that choosing a step shows its fish's card, and that "making a move or closing the panel drops that choice". Without the tap, Escape does put it away.
+- Seen: her card stays beside the story "Enriched Bare Knuckle", which she isn't in, and is still there once the panel has closed.
+
+### For the owner to decide
+- **A press on the card works on whatever it hides.** On a phone the card is opaque, and has no button to close it. At 390 by 800, tap Juno at 152, 354, choose Grow reef, and tap the card's corner at 350, 30. The card stays, and Ember Fans is planted behind it, for good. At 390 by 664, Saffron's card (228, 423) hides all of Brain Rock's coral, and swiping it from 130, 95 to 380, 60 nets Nova unseen and lets her go over the sand.
+- **A fish can leave the richest reef "for richer coral".** Drag Juno to Brain Rock, pause at 8 seconds, and tap Anemone Bank at 1075, 336 five times with Grow reef. At 14 seconds "Bo moved to Fan Garden, for richer coral.", from 2nd on coral 10 to 4th on coral 9. She goes by her home as it was when she set out. It came to 13 of 6,254 transfers with a long press each minute, and none without.
+- **New lagoon takes one tap, and can't be undone.** On a phone it's an unlabeled icon that touches Fast forward, and a slip loses every planted reef and story.
+- **Most of the sand enriches a reef, and doesn't plant one.** Only 22% of the opening lagoon's sand plants, or 27% of the tall one's. A tap at 1075, 30, in open water nearly 300 pixels from any reef's middle, gives "You enriched Bare Knuckle." A mouse's ring warns of that, but a finger has none.
