@@ -4,7 +4,7 @@ import test_tabs { BrowserTab, becomes_true, css, wait }
 import ../life/world { World }
 import ./lens { Lens }
 import ./viewer {
-  drag_juno_to, grow_at, journal_of, move_to, open_paused, open_phone, press_at, press_juno,
+  drag_juno_to, grow_at, has_card, journal_of, move_to, open_paused, open_phone, press_at, press_juno,
   run_for,
 }
 
@@ -126,10 +126,6 @@ fn step(number: Int) -> Text { css(".steps li:nth-child({number}) .step") }
 fn marked(tab: BrowserTab) -> List<Text> { tab.texts(css(".marked .step-number")) }
 
 fn signposts(tab: BrowserTab) -> List<Text> { tab.texts(css(".signpost")) }
-
-fn has_card(tab: BrowserTab, name: Str) -> Bool {
-  tab.texts(css(".profile h2")).any(title => title.starts_with(name))
-}
 
 test "a step that's chosen by keyboard marks its chain, numbers its arrows and shows its card" {
   set_time_limit(480s)

@@ -30,6 +30,11 @@ pub fn press_at(tab: BrowserTab, x: Int, y: Int) {
   tab.pointer_down()
 }
 
+pub fn click_at(tab: BrowserTab, x: Int, y: Int) {
+  press_at(tab, x, y)
+  tab.pointer_up()
+}
+
 // He's only here at the start.
 pub fn press_juno(tab: BrowserTab) { press_at(tab, 528, 424) }
 
@@ -42,6 +47,10 @@ pub fn lift_at_brain_rock(tab: BrowserTab) {
 pub fn journal_of(tab: BrowserTab) -> List<Text> {
   wait(200ms)
   tab.texts(css(".journal li"))
+}
+
+pub fn has_card(tab: BrowserTab, name: Str) -> Bool {
+  tab.texts(css(".profile h2")).any(title => title.starts_with(name))
 }
 
 pub fn standing_on_card(tab: BrowserTab) -> List<Text> { tab.texts(css(".profile .standing")) }
@@ -63,8 +72,7 @@ pub fn run_for(tab: BrowserTab, time: Duration) {
 
 pub fn grow_at(tab: BrowserTab, x: Int, y: Int) {
   tab.press("g")
-  press_at(tab, x, y)
-  tab.pointer_up()
+  click_at(tab, x, y)
 }
 
 pub fn drag_juno_to(tab: BrowserTab, x: Int, y: Int) {
