@@ -1,6 +1,7 @@
 import shading { Vec2, vec2 }
 import test_tabs { BrowserTab, TestColor, css, open_blank_tab, open_tab, wait }
 import ./draw/scenery
+import ./draw/shoal
 import ./draw/signs
 import ./life/lagoon { Reef }
 import ./life/net
@@ -383,4 +384,29 @@ test "spawning leaves a cloud of pale eggs" {
   skip_both(tab, edit world, frames + 120)
   eggs = signs.under_fish(world).filter(one => (one.quad.center - world.eggs[0].at).length() < 5)
   expect eggs.count(one => is_white(color_in_lagoon(tab, one.quad.center))) > 15
+}
+
+fn is_blue(color: TestColor) -> Bool { color.b > 200 and color.r < 90 and color.g < 120 }
+
+test "wherever the picture shows a male's blue head, a tap shows a male's card" {
+  set_time_limit(480s)
+  tab = open_lagoon()
+  var world = opened_world(), tapped = 0
+  for _ in 0..3 {
+    skip_both(tab, edit world, 120)
+    males = shoal.back_to_front(world).filter(((_, one)) => one.change == 1)
+    heads = males
+      .map(((_, male)) => male.at + male.quad().across * 0.47)
+      .filter(head => is_blue(color_in_lagoon(tab, head)))
+    tab.set_gpu_drawing(false)
+    for head in heads {
+      point_at(tab, head)
+      tab.pointer_down()
+      tab.pointer_up()
+      expect tab.count(css(".profile .bead.male")) == 1
+      tapped += 1
+    }
+  }
+
+  expect tapped >= 12
 }

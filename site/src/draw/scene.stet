@@ -11,6 +11,7 @@ import ./garden
 import ./hoop { Hoop }
 import ./mark { Mark }
 import ./scenery
+import ./shoal
 import ./signs
 import ./water { Water }
 
@@ -24,7 +25,7 @@ pub fn draw(
   var frame = Frame.new(canvas)
   sea = Water.new(world.time, camera.size.y / F32(frame.height), world.lagoon.size)
 
-  figures = gpu.Buffer.of(figures_in(world))
+  figures = gpu.Buffer.of(shoal.back_to_front(world).map(((_, one)) => one))
   seabed = frame.render_to_texture(frame.width, frame.height, transparent, (edit pass) => {
     pass.camera = camera
     draw_seabed(edit pass, world, sea)
@@ -81,13 +82,6 @@ fn draw_seabed(edit pass: RenderPass, world: World, sea: Water) {
     quad => quad,
     (pixel, _) => scenery.manta_shadow(pixel.uv, sea.time),
   )
-}
-
-// Small females go in front of large ones, males in front of them, and those who are changing in
-// front of all.
-fn figures_in(world: World) -> List<Figure> {
-  figures = world.society.fish.map((id, one) => Figure.of(one, world.wrasses[id], world.clock()))
-  figures.sorted_by(one => (one.is_changing(), one.change, -one.length))
 }
 
 fn draw_fish(edit pass: RenderPass, figures: gpu.Buffer<Figure>, sea: Water) {

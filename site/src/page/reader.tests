@@ -4,8 +4,8 @@ import test_tabs { BrowserTab, becomes_true, css, wait }
 import ../life/world { World }
 import ./lens { Lens }
 import ./viewer {
-  drag_juno_to, grow_at, has_card, journal_of, move_to, open_paused, open_phone, press_at, press_juno,
-  run_for,
+  drag_juno_to, grow_at, has_card, journal_of, move_to, open_paused, open_phone, press_at,
+  press_juno, run_for,
 }
 
 with test_tabs

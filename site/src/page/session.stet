@@ -4,6 +4,7 @@ import shading { Vec2, vec2 }
 import extra/gestures { Motion }
 import ../draw/cursor { Cursor }
 import ../draw/scene
+import ../draw/shoal
 import ../life/keeper
 import ../life/net { Net }
 import ../life/world { World }
@@ -121,7 +122,7 @@ fn look_through(next: Lens) {
 
 // A fish is easy to catch, even when it's only a few pixels long.
 pub fn fish_at(point: Vec2) -> FishId? {
-  net.fish_near(keeper.world, @lens.place_under(point), max(5, 26 / @lens.scale()))
+  shoal.fish_at(keeper.world, @lens.place_under(point), max(5, 26 / @lens.scale()))
 }
 
 pub fn hover(fish: FishId?, planting: Vec2?) {
