@@ -119,7 +119,7 @@ view Page() {
       role="img"
       aria-label="A lagoon, where groups of wrasses live on patches of coral."
       class={hands.tool.name}
-      class.over-fish={session.is_over_fish}
+      class.over-fish={session.is_over_fish or hands.is_netting}
       on.mount={@screen = element}
       on.pointerdown={hands.press(event)}
       on.pointermove={hands.move(event)}

@@ -56,6 +56,17 @@ pub fn Figure.quad(self) -> Quad {
   }
 }
 
+// Whether her body or a fin is drawn at this place in the lagoon.
+pub fn Figure.covers(self, place: Vec2) -> Bool {
+  // This undoes `quad`, which is skewed as she turns.
+  Quad { center, across, down } = @quad()
+  offset = place - center
+  point = @flex(vec2(cross(offset, down), cross(across, offset)) / cross(across, down) * quad_reach)
+  @opacity > 0 and min(@body_edge(point), @fin_edge(point)) <= 0
+}
+
+fn cross(a: Vec2, b: Vec2) -> F32 { a.x * b.y - a.y * b.x }
+
 pub fn rainbow(hue: F32) -> Rgb {
   waves = rgb(cos(hue * tau), cos((hue - 0.33) * tau), cos((hue - 0.67) * tau))
   waves.map(wave => saturate(0.55 + wave * 0.6).powi(2))

@@ -13,6 +13,10 @@ pub fn back_to_front(world: World) -> List<(FishId, Figure)> {
     .sorted_by(((_, one)) => (one.is_changing(), one.change, -one.length))
 }
 
+// The fish that's drawn in front at this place, or else the nearest within reach. One who has more
+// than half faded doesn't hide another.
 pub fn fish_at(world: World, place: Vec2, reach: F32) -> FishId? {
-  net.fish_near(world, place, reach)
+  drawn = back_to_front(world).filter(((_, one)) => one.covers(place))
+  front = drawn.last_where(((_, one)) => one.opacity >= 0.5) else drawn.last()
+  front?.0 else net.fish_near(world, place, reach)
 }

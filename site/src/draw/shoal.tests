@@ -46,3 +46,17 @@ test "a press takes the fish that's drawn in front there, or else the nearest" (
 
   expect overlaps > 0
 }
+
+test "a fish who has mostly faded doesn't hide another, but can be pressed where she's alone" {
+  var world = World.new()
+  (male, female, place) = (0, 8, vec2(96, 105))
+  world.wrasses[male].body.at = place
+  world.wrasses[female].body.at = place + vec2(2.5, 0)
+
+  // He fades out over his last 50 ticks.
+  (ticks_left, on_both, on_him) =
+    each<(Int, FishId, FishId?)>((30, male, male), (20, female, male), (0, female, none))
+  world.wrasses[male].errand = :departing(ticks_left)
+  expect fish_at(world, place + vec2(2, 0), 0) == on_both
+  expect fish_at(world, place - vec2(2.8, 0), 0) == on_him
+}

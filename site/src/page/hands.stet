@@ -24,6 +24,8 @@ type Grip = free | touching(FishId) | netting | aiming(Vec2) | tending(Vec2)
 var pointers = gestures.Pointers.new()
 var grip = Grip.free
 
+pub live is_netting = @grip == :netting
+
 fn point_of(event: PointerEvent) -> Vec2 { vec2(F32(event.x), F32(event.y)) }
 
 pub fn press(event: PointerEvent) {
@@ -71,6 +73,7 @@ pub fn move(event: PointerEvent) {
     :free | :netting | :tending(_) => {}
   }
 
+  if @tool == :net { leave() }
   if @grip == :netting { session.move_net(point_of(event)) }
   if @grip == :free {
     session.move_lens(motion)
@@ -79,11 +82,7 @@ pub fn move(event: PointerEvent) {
 }
 
 fn hover(point: Vec2) {
-  if @tool == :net {
-    session.hover(session.fish_at(point), none)
-  } else {
-    session.hover(none, point)
-  }
+  if @tool == :net { session.hover(point, none) } else { session.hover(none, point) }
 }
 
 pub fn leave() { session.hover(none, none) }

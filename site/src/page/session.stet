@@ -32,7 +32,9 @@ pub var profile: Profile? = none
 var picked: FishId? = none
 var hovered: FishId? = none
 
-// It's in the window's pixels, so that it stays with the pointer as the view moves.
+// Where the mouse is hovering, with Net or with Grow reef. They're in the window's pixels, so that
+// they stay with the pointer as the view moves.
+var fishing_point: Vec2? = none
 var planting_point: Vec2? = none
 
 pub live is_over_fish = @hovered is not none
@@ -41,15 +43,20 @@ pub var lens = Lens.new(vec2(1, 1), vec2(1, 1))
 pub fn begin(window: Vec2, seed: Int = 1) {
   keeper.start_over(seed, is_tall: window.y > window.x)
   @lens = Lens.new(keeper.world.lagoon.size, window, has_panel: @lens.has_panel)
-  (@picked, @hovered) = (none, none)
+  @picked = none
   refresh()
 }
 
 fn refresh() {
   @report = Report.of(keeper.world)
+  refresh_card()
+  reader.refresh()
+}
+
+fn refresh_card() {
+  @hovered = if @fishing_point is some(point) { fish_at(point) } else { none }
   @profile = if (@picked else @hovered) is some(id) { Profile.of(keeper.world, id) } else { none }
   if @profile is none { @picked = none }
-  reader.refresh()
 }
 
 task keep_reporting {
@@ -125,11 +132,11 @@ pub fn fish_at(point: Vec2) -> FishId? {
   shoal.fish_at(keeper.world, @lens.place_under(point), max(5, 26 / @lens.scale()))
 }
 
-pub fn hover(fish: FishId?, planting: Vec2?) {
+pub fn hover(fishing: Vec2?, planting: Vec2?) {
   claim identical(keeper.world, old keeper.world)
 
-  @hovered = fish
-  @planting_point = planting
+  (@fishing_point, @planting_point) = (fishing, planting)
+  refresh_card()
 }
 
 pub fn pick(id: FishId?) {
