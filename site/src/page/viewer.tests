@@ -11,12 +11,12 @@ pub fn open_window() -> BrowserTab {
   tab
 }
 
-// This one is 390 by 800, and has the tall lagoon.
-pub fn open_phone() -> BrowserTab {
+// This one has a touch screen, and if it's upright, the tall lagoon.
+pub fn open_phone(width: Int = 390, height: Int = 800) -> BrowserTab {
   tab = open_blank_tab()
   tab.add_gpu()
   tab.add_touch_screen()
-  tab.resize(390, 800)
+  tab.resize(width, height)
   tab.visit("/")
   tab.set_gpu_drawing(false)
   tab.set_frame_rate(5)
@@ -43,6 +43,24 @@ pub fn lift_at_brain_rock(tab: BrowserTab) {
   tab.pointer_up()
 }
 
+// A finger lands on whatever is at this point of the window.
+pub fn touch_at(tab: BrowserTab, x: Int, y: Int, finger: Int = 1) {
+  tab.finger_down(css("body"), F64(x), F64(y), finger: finger)
+}
+
+pub fn slide_to(tab: BrowserTab, x: Int, y: Int) { tab.finger_move(css("body"), F64(x), F64(y)) }
+
+pub fn tap_at(tab: BrowserTab, x: Int, y: Int) {
+  touch_at(tab, x, y)
+  tab.finger_up()
+}
+
+pub fn swipe(tab: BrowserTab, from: (Int, Int), to: (Int, Int)) {
+  touch_at(tab, from.0, from.1)
+  slide_to(tab, to.0, to.1)
+  tab.finger_up()
+}
+
 // What the journal says, once it has had time to catch up.
 pub fn journal_of(tab: BrowserTab) -> List<Text> {
   wait(200ms)
@@ -58,6 +76,12 @@ pub fn standing_on_card(tab: BrowserTab) -> List<Text> { tab.texts(css(".profile
 // Moves are made in a pause, at the start.
 pub fn open_paused() -> BrowserTab {
   tab = open_window()
+  tab.press("p")
+  tab
+}
+
+pub fn open_paused_phone(width: Int, height: Int) -> BrowserTab {
+  tab = open_phone(width: width, height: height)
   tab.press("p")
   tab
 }
