@@ -1,4 +1,5 @@
 // Presses on a fish's card, and on the lagoon where a card comes or goes.
+import random
 import test_tabs { BrowserTab, css, wait }
 import ./viewer {
   drag_juno_to, has_card, journal_of, move_to, open_paused, open_paused_phone, run_for, slide_to,
@@ -72,4 +73,74 @@ test "a click on a chosen step's card puts it away, and leaves the step chosen" 
   wait(400ms)
   expect not shows_card(tab) and tab.attribute(css(".step"), "aria-pressed") == "true"
   expect tab.count(css(".story [role=tab]")) == 1
+}
+
+type Gesture = tap | hold | swipe | cancel
+
+// It's kept clear of the card's round corners.
+fn point_on_card(tab: BrowserTab, edit luck: random.Rng) -> (Int, Int) {
+  card = tab.bounding_box(css(".profile"))
+  (
+    (card.x + 6.0 + luck.float() * (card.width - 12.0)).to_int_clamped(),
+    (card.y + 6.0 + luck.float() * (card.height - 12.0)).to_int_clamped(),
+  )
+}
+
+fn use_finger(tab: BrowserTab, gesture: Gesture, x: Int, y: Int) {
+  touch_at(tab, x, y)
+  if gesture == :hold { wait(1s) }
+  if gesture == :swipe { slide_to(tab, 100, 250) }
+  if gesture == :cancel { tab.cancel_touch() } else { tab.finger_up() }
+}
+
+fn use_mouse(tab: BrowserTab, gesture: Gesture, x: Int, y: Int) {
+  tab.point_at(css("body"), F64(x), F64(y))
+  tab.pointer_down()
+  if gesture == :hold { wait(1s) }
+  if gesture == :swipe { move_to(tab, 100, 250) }
+  tab.pointer_up()
+}
+
+test "any press that begins on the card leaves the lagoon alone, and one that's still closes it" {
+  set_time_limit(480s)
+  (width, height, juno) = each((390, 664, (157, 294)), (667, 331, (287, 175)))
+  tab = open_paused_phone(width, height)
+  var luck = random.new(width)
+  for tool in ["n", "g"] {
+    for gesture in Gesture.all {
+      for is_mouse in [false, gesture != :cancel] {
+        tab.press("n")
+        if not shows_card(tab) { tap_at(tab, juno.0, juno.1) }
+        tab.press(tool)
+        (x, y) = point_on_card(tab, edit luck)
+        if is_mouse { use_mouse(tab, gesture, x, y) } else { use_finger(tab, gesture, x, y) }
+        expect journal_of(tab) == []
+        expect if gesture is :tap | :hold { not shows_card(tab) } else { has_card(tab, "Juno") }
+      }
+    }
+  }
+}
+
+test "a second finger on the card doesn't let go of the fish in the net" {
+  set_time_limit(480s)
+  tab = open_paused_phone(390, 800)
+  touch_at(tab, 152, 354)
+  slide_to(tab, 300, 300)
+  touch_at(tab, 200, 40, finger: 2)
+  tab.finger_up(finger: 2)
+  expect journal_of(tab) == ["You netted Juno at Fan Garden."] and not shows_card(tab)
+
+  slide_to(tab, 165, 125)
+  tab.finger_up()
+  expect journal_of(tab) == ["You let Juno go at Brain Rock."]
+}
+
+// A card that lingered would have a press go through it.
+test "the card of a hovering mouse goes as soon as a press there wouldn't take its fish" {
+  set_time_limit(480s)
+  tab = open_paused_phone(390, 664)
+  move_to(tab, 130, 95)
+  expect has_card(tab, "Nova")
+  if each(false, true) { tab.press("g") } else { move_to(tab, 350, 30) }
+  expect not shows_card(tab)
 }
