@@ -61,6 +61,7 @@ canvas.over-fish { cursor: grab; }
 canvas.coral { cursor: cell; }
 
 .profile { top: 14px; right: 14px; z-index: 2; width: 260px; padding: 10px 14px 12px; font-size: 0.82rem; line-height: 1.35; pointer-events: none; }
+.profile.picked { pointer-events: auto; touch-action: none; cursor: pointer; }
 .profile h2 { display: flex; align-items: baseline; gap: 7px; margin: 0; font-size: 1.15rem; }
 .profile small { font: 0.75rem var(--font-sans); color: var(--faint); }
 .profile p { margin: 2px 0 0; color: var(--faint); }

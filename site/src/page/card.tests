@@ -2,8 +2,8 @@
 import random
 import test_tabs { BrowserTab, css, wait }
 import ./viewer {
-  drag_juno_to, has_card, journal_of, move_to, open_paused, open_paused_phone, run_for, slide_to,
-  swipe, tap_at, touch_at,
+  click_at, drag_juno_to, has_card, journal_of, move_to, open_paused, open_paused_phone, run_for,
+  slide_to, swipe, tap_at, touch_at,
 }
 
 with test_tabs
@@ -143,4 +143,18 @@ test "the card of a hovering mouse goes as soon as a press there wouldn't take i
   expect has_card(tab, "Nova")
   if each(false, true) { tab.press("g") } else { move_to(tab, 350, 30) }
   expect not shows_card(tab)
+}
+
+test "the wheel zooms in on the place under the pointer, even over the card" {
+  set_time_limit(480s)
+  tab = open_paused()
+  click_at(tab, 528, 424)
+  (card, label) = (tab.bounding_box(css(".profile")), css(".tag", showing: "Bare Knuckle"))
+  before = tab.bounding_box(label)
+  tab.point_at(css("body"), card.x + card.width / 2.0, card.y + card.height / 2.0)
+  tab.scroll_by(css(".profile"), 0.0, -300.0)
+
+  // That reef is below the card and to its left.
+  after = tab.bounding_box(label)
+  expect after.x < before.x - 20.0 and after.y > before.y + 20.0
 }

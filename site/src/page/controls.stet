@@ -130,9 +130,10 @@ view Help() {
       "netted it from. That works once, until the story is over, and the story goes on from there."
     </p>
     <p>
-      "Tap or hold a fish to see what's on its mind. Drag one to net it, unless it's old and "
-      "already slipping away. With Grow reef, tap or hold still on sand or coral. Scroll, pinch or "
-      "press + to look closer, and drag the sand or use the arrows to move about."
+      "Tap or hold a fish to see what's on its mind, and tap its card to put that away. Drag a fish "
+      "to net it, unless it's old and already slipping away. With Grow reef, tap or hold still on "
+      "sand or coral. Scroll, pinch or press + to look closer, and drag the sand or use the arrows "
+      "to move about."
     </p>
     <shortcuts.Sheet commands={commands}/>
     <footer>

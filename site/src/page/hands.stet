@@ -110,8 +110,10 @@ fn let_go() {
   @grip = :free
 }
 
+// The card passes its wheel on too, so the point is taken from the window's corner.
 pub fn turn_wheel(event: PointerEvent) {
-  session.move_lens(gestures.wheel(event, always_zooms: true))
+  in_window = PointerEvent { ..event, x: event.client_x, y: event.client_y }
+  session.move_lens(gestures.wheel(in_window, always_zooms: true))
 }
 
 // The arrows, +, - and 0 move the view. `gestures.key` would leave them to a button that has the

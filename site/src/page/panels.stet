@@ -1,6 +1,9 @@
 // The words that float over the lagoon.
 import shading { Vec2 }
+import extra/gestures
+import ./hands
 import ./labels
+import ./profile { Profile }
 import ./reader
 import ./report { Tag }
 import ./session
@@ -52,14 +55,30 @@ pub view Journal() {
 }
 
 pub view Card() {
-  if session.profile is some(profile) {
-    <aside class="profile panel" aria-label="About this fish">
-      <h2><i class="bead {profile.sex}"></i>{profile.name}<small>{profile.about}</small></h2>
-      <p class="standing">{profile.standing}</p>
-      <p>{profile.doing}</p>
-      if profile.gauge is some(gauge) {
-        <label>{gauge.label}<progress value={gauge.share}></progress></label>
-      }
-    </aside>
-  }
+  if session.profile is some(profile) { <FishCard profile={profile}/> }
+}
+
+// The card of a fish who has been picked out takes the presses that begin on it. One that only
+// shows because the mouse is over her lets them through to her.
+view FishCard(profile: Profile) {
+  var pointers = gestures.Pointers.new()
+
+  // A click won't do, since a finger's also goes to a card that has appeared under it.
+  <aside
+    class="profile panel"
+    class.picked={session.has_picked}
+    aria-label="About this fish"
+    on.pointerdown={if event.button == 0 { @pointers.press(event) }}
+    on.pointermove={_ = @pointers.move(event)}
+    on.pointerup={if @pointers.lift(event) { session.pick(none) }}
+    on.pointercancel={@pointers.cancel(event)}
+    on.wheel.prevent={hands.turn_wheel(event)}
+  >
+    <h2><i class="bead {profile.sex}"></i>{profile.name}<small>{profile.about}</small></h2>
+    <p class="standing">{profile.standing}</p>
+    <p>{profile.doing}</p>
+    if profile.gauge is some(gauge) {
+      <label>{gauge.label}<progress value={gauge.share}></progress></label>
+    }
+  </aside>
 }

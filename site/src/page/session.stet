@@ -37,6 +37,7 @@ var hovered: FishId? = none
 var fishing_point: Vec2? = none
 var planting_point: Vec2? = none
 
+pub live has_picked = @picked is not none
 pub live is_over_fish = @hovered is not none
 pub var lens = Lens.new(vec2(1, 1), vec2(1, 1))
 
