@@ -109,6 +109,11 @@ pub fn release(edit world: World) {
     identical(world, old world)
   }
 
+  // She's where the hand is, however far behind it the bag was.
+  claim if old world.net.held is some(id) {
+    identical(world.wrasses[id].body.at, old world.net.hand)
+  }
+
   // This is the rest of the move that netted her, even if another has begun since.
   claim keeps_tally(old world.journal, world.journal)
   claim if old world.net.held is some(id) {

@@ -1,8 +1,8 @@
 // Where a fish is once she has been let go.
-import test_tabs { BrowserTab, css, wait }
+import test_tabs { css, wait }
 import ./viewer {
-  click_at, drag_juno_to, has_card, lift_at_brain_rock, move_to, open_paused, press_at, press_juno,
-  titles,
+  drag_juno_to, has_card, lift_at_brain_rock, move_to, open_paused, open_paused_phone, press_at,
+  press_juno, slide_to, tap_at, titles, touch_at,
 }
 
 with test_tabs
@@ -37,4 +37,27 @@ test "a fish who is flicked across the lagoon is drawn where he was let go" {
   wait(200ms)
   color = tab.color_at(css("canvas"), 1215.0, 520.0)
   expect color.g > 180 and color.g > color.r + 60 and color.g > color.b + 40
+}
+
+test "a fish is under the finger that let him go, on sand or coral, however the touch ended" {
+  set_time_limit(480s)
+  tab = open_paused_phone(390, 800)
+  var at = (152, 354)
+  for way in ["lift", "cancel", "pinch"] {
+    // These are on the sand, and then at one side of Fan Garden and the other.
+    for to in [(60, 560), (290, 400), (150, 400)] {
+      touch_at(tab, at.0, at.1)
+      slide_to(tab, to.0, to.1)
+      if way == "pinch" {
+        touch_at(tab, 20, 200, finger: 2)
+        tab.finger_up(finger: 2)
+      }
+
+      if way == "cancel" { tab.cancel_touch() } else { tab.finger_up() }
+      tab.tap(css(".profile"))
+      tap_at(tab, to.0, to.1)
+      expect has_card(tab, "Juno")
+      at = to
+    }
+  }
 }
