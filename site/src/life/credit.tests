@@ -1,5 +1,6 @@
 import random { Rng }
 import shading { Vec2, vec2 }
+import ../rules/fish { FishId }
 import ./ending
 import ./growth
 import ./historian { Historian }
@@ -43,6 +44,7 @@ fn Outing.relocate_fish(edit self) {
   @linger(120)
   if @luck.below(8) == 0 { @grow_reef() }
   @think_again()
+  @try_earlier_nettings(id)
   @world.net.hand = place
   net.carry(edit @world, 1)
   @historian.allow(edit @world, move, (edit world) => net.release(edit world))
@@ -70,6 +72,13 @@ fn Outing.think_again(edit self) {
   if not @puts_back { return }
   for _ in 0..@luck.below(4) {
     @historian.allow_put_back(edit @world, max(@historian.moves - @luck.below(10), 1))
+  }
+}
+
+// She's in the net again, so no story can put her back. `think_again` seldom hits on one of hers.
+fn Outing.try_earlier_nettings(edit self, id: FishId) {
+  for move in @world.journal.stories.keys() {
+    if homecoming.offer_of(@world, move)?.who == id { @historian.allow_put_back(edit @world, move) }
   }
 }
 

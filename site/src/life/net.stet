@@ -122,26 +122,21 @@ pub fn release(edit world: World) {
   }
 
   id = world.net.held.take() else return
-  cause = world.wrasses[id].cause
-  landing = reef_under(world, world.net.hand)
+  (cause, hand) = (world.wrasses[id].cause, world.net.hand)
+  landing = reef_under(world, hand)
   world.record(:released(id, landing), cause)
   prove keeps_tally(old world.journal, world.journal)
   if landing is some(reef) {
-    // After a quick flick the bag is far behind the hand. If she were left there, her wait would
-    // run where none of her new group could meet her.
-    if not world.lagoon.reefs[reef].is_in_range(world.wrasses[id].body.at) {
-      (world.net.at, world.wrasses[id].body.at) = (world.net.hand, world.net.hand)
-    }
-
     world.settle(id, reef, cause)
     prove has_only_moved(old world.society, world.society, id, :home(reef))
     cascade.stir(edit world, reef, cause)
     prove world.wrasses[id].errand != :held
   } else {
     credit.relocate(edit world, id, :adrift, cause)
-    world.wrasses[id].errand =
-      :visiting(Visit { reef: world.lagoon.nearest_reef(world.net.hand).id })
+    world.wrasses[id].errand = :visiting(Visit { reef: world.lagoon.nearest_reef(hand).id })
   }
+
+  (world.net.at, world.wrasses[id].body.at) = (hand, hand)
 }
 
 pub fn reef_under(world: World, at: Vec2) -> ReefId? {

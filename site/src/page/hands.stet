@@ -90,6 +90,8 @@ pub fn leave() { session.hover(none, none) }
 pub fn lift(event: PointerEvent) {
   claim net.release called
 
+  // After a quick flick, the pointer may be lifted beyond where its last move was heard.
+  if @grip is :touching(_) | :netting { move(event) }
   is_tap = @pointers.lift(event)
   if is_tap and @grip == :free { session.pick(none) }
   if @grip is :aiming(place) { _ = tend(place, is_repeat: false) }

@@ -1,8 +1,8 @@
 // Where a fish is once she has been let go.
 import test_tabs { css, wait }
 import ./viewer {
-  drag_juno_to, has_card, lift_at_brain_rock, move_to, open_paused, open_paused_phone, press_at,
-  press_juno, slide_to, tap_at, titles, touch_at,
+  drag_juno_to, has_card, journal_of, lift_at_brain_rock, move_to, open_paused, open_paused_phone,
+  press_at, press_juno, slide_to, tap_at, titles, touch_at,
 }
 
 with test_tabs
@@ -60,4 +60,16 @@ test "a fish is under the finger that let him go, on sand or coral, however the 
       at = to
     }
   }
+}
+
+test "a fish is let go where the pointer is lifted, even if no move was heard there" {
+  set_time_limit(480s)
+  tab = open_paused()
+  press_at(tab, 840, 553)
+  if each(false, true) { move_to(tab, 800, 620) }
+
+  // This comes from the middle of the canvas.
+  tab.fire_event(css("canvas"), "pointerup")
+  expect journal_of(tab)
+    == ["You netted Saffron at Staghorn Rise.", "You let Saffron go at Fan Garden."]
 }

@@ -116,7 +116,7 @@ test "of two nettings of one fish, only the one that took him from a group puts 
   set_time_limit(480s)
   tab = open_paused()
   drag_juno_to(tab, 640, 667)
-  press_juno(tab)
+  press_at(tab, 640, 667)
   lift_at_brain_rock(tab)
   tab.press("s")
   expect shown(tab) == "Juno to Brain Rock" and refusal(tab) == "Juno had no group when netted."
