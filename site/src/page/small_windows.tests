@@ -1,6 +1,7 @@
 // Reading stories in the smallest windows.
+import random
 import test_tabs { BoundingBox, BrowserTab, css, wait }
-import ./viewer { open_paused_phone, run_for, shown, swipe, tap_at }
+import ./viewer { grow_at, open_paused_phone, run_for, shown, swipe, tap_at }
 
 with test_tabs
 
@@ -31,8 +32,10 @@ fn overhang(start: F64, size: F64, room: F64) -> F64 {
   if start < 0.0 { start.floor() } else { max(start + size - room, 0.0).ceil() }
 }
 
+const round_story: List<Literal> = [".story [role=tabpanel]", ".story"]
+
 fn can_choose(tab: BrowserTab, step: Str) -> Bool {
-  if not can_reach(tab, step, [".steps", ".story [role=tabpanel]", ".story"]) { return false }
+  if not can_reach(tab, step, [".steps"] + round_story) { return false }
   tab.tap(step)
   tab.attribute(step, "aria-pressed") == "true"
 }
@@ -73,8 +76,56 @@ test "after three moves on a phone that's held sideways, each step can be seen w
   }
 
   expect tab.count(css(".story [role=tab]")) == 3 and can_reach_moves(tab)
-  expect can_reach(tab, css(".ending li", showing: "Kai"), [".ending", ".story [role=tabpanel]"])
+  expect can_reach(tab, css(".ending li", showing: "Kai"), [".ending"] + round_story)
   tab.tap("Put Juno back")
   expect can_choose(tab, css(".steps li:nth-child(3) .step")) and is_button_in_sight(tab)
   expect shown(tab) == "Juno to Brain Rock and back"
+}
+
+// These are the smallest, and those to either side of each size where the layout changes.
+const sideways: List<(Int, Int)> = [
+  (568, 320), (760, 320), (761, 320), (1280, 320), (568, 500), (568, 501), (568, 568), (754, 596),
+  (756, 595), (756, 596), (1201, 501), (1280, 720),
+]
+
+const upright: List<(Int, Int)> = [
+  (320, 568), (568, 569), (320, 776), (356, 908), (360, 774), (360, 776), (390, 800),
+]
+
+// It has eight moves, many steps and waits, and a line beside its button.
+fn open_long_story() -> BrowserTab {
+  tab = open_paused_phone(390, 800)
+  swipe(tab, (152, 354), (165, 125))
+  for _ in 0..7 { grow_at(tab, 85, 260) }
+  for key in ["s", "tab", "end"] { tab.press(key) }
+  run_for(tab, 30s)
+  tab.tap("Put Juno back")
+  tab
+}
+
+test "in any window, all of a long story can be reached, with its button in sight and no card over it" {
+  set_time_limit(480s)
+  tab = open_long_story()
+  var luck = random.new(1), windows = each(sideways, upright)
+  for _ in 0..4 {
+    (long, short) = (luck.between(568, 1000), luck.between(320, 568))
+    windows.push(if windows[0].0 > windows[0].1 { (long, short) } else { (short, long) })
+  }
+
+  for (width, height) in windows {
+    tab.resize(width, height)
+    wait(200ms)
+    heights = tab.bounding_boxes(css(".step")).map(box => box.height)
+    tallest = (heights.find(heights.max() else 0.0) else 0) + 1
+    expect 1 < tallest < heights.size
+    for number in [1, tallest, heights.size] {
+      expect can_choose(tab, css(".steps li:nth-child({number}) .step"))
+      expect is_button_in_sight(tab) and is_clear_of_card(tab)
+    }
+
+    expect can_reach(tab, css(".counts"), round_story) and can_reach_moves(tab)
+    for line in [".ending p", ".ending li:last-child"] {
+      expect can_reach(tab, css(line), [".ending"] + round_story) and is_button_in_sight(tab)
+    }
+  }
 }
