@@ -60,7 +60,7 @@ canvas { position: fixed; inset: 0; width: 100%; height: 100%; touch-action: non
 canvas.over-fish { cursor: grab; }
 canvas.coral { cursor: cell; }
 
-.profile { top: 14px; right: 14px; z-index: 2; width: 260px; padding: 10px 14px 12px; font-size: 0.82rem; line-height: 1.35; pointer-events: none; }
+.profile { top: 14px; right: 14px; z-index: 2; width: 260px; max-width: calc(100vw - var(--room-left) - 8px); padding: 10px 14px 12px; font-size: 0.82rem; line-height: 1.35; pointer-events: none; }
 .profile.picked { pointer-events: auto; touch-action: none; cursor: pointer; }
 .profile h2 { display: flex; align-items: baseline; gap: 7px; margin: 0; font-size: 1.15rem; }
 .profile small { font: 0.75rem var(--font-sans); color: var(--faint); }
@@ -69,7 +69,7 @@ canvas.coral { cursor: cell; }
 .profile label { gap: 4px; margin-top: 6px; font-size: 0.75rem; font-weight: 400; color: white; }
 .profile progress { width: 100%; height: 5px; }
 
-.story { top: 84px; bottom: 12px; left: 12px; z-index: 1; width: calc(var(--room-left) - 40px); display: flex; flex-direction: column; overflow: hidden; background: #062440; font-size: 0.82rem; line-height: 1.35; outline: none; }
+.story { container-type: size; top: 84px; bottom: 12px; left: 12px; z-index: 1; width: calc(var(--room-left) - 40px); display: flex; flex-direction: column; overflow: hidden; background: #062440; font-size: 0.82rem; line-height: 1.35; outline: none; }
 .story p, .story ol, .story ul, .story li { margin: 0; padding: 0; list-style: none; }
 .story small { font-size: max(0.75rem, 11px); color: var(--faint); }
 .story .how { padding: 14px; color: #d3eef4; }
@@ -77,14 +77,15 @@ canvas.coral { cursor: cell; }
 .story [role="tab"] { flex: none; justify-content: start; min-height: 26px; margin: 0; padding: 0 8px; border: none; border-radius: 8px; box-shadow: none; font-size: inherit; color: var(--faint); }
 .story [role="tab"][aria-selected="true"] { color: #04283f; background: var(--gold); }
 .story [role="tabpanel"] { flex: 1; display: flex; flex-direction: column; min-height: 0; margin: 0; padding: 0; }
-.story .counts, .ending { flex: none; padding: 7px 16px; border-top: 1px solid rgb(169 211 222 / 0.2); }
+.told { flex: 1; display: flex; flex-direction: column; min-height: 0; overflow-y: auto; }
+.story .counts, .ending { padding: 7px 16px; border-top: 1px solid rgb(169 211 222 / 0.2); }
 .story .counts, .ending p { color: var(--gold); font-weight: 600; }
-.put-back { flex: none; display: flex; align-items: center; gap: 10px; padding: 8px 16px 0; border-top: 1px solid rgb(169 211 222 / 0.2); }
-.story .put-back + .counts { border-top: none; }
+.put-back { flex: none; display: flex; flex-wrap: wrap; align-items: center; gap: 2px 10px; padding: 8px 16px 0; border-top: 1px solid rgb(169 211 222 / 0.2); }
+.story .put-back + .told .counts { border-top: none; }
 .put-back button { flex: none; min-height: 32px; padding: 0 12px; font: inherit; font-weight: 600; }
 .put-back button:enabled { box-shadow: inset 0 0 0 1px var(--gold); color: var(--gold); }
-.put-back small { line-height: 1.25; }
-.steps { flex: 1; min-height: 0; padding: 0 8px 6px; overflow-y: auto; }
+.put-back small { flex: 1 1 110px; line-height: 1.25; }
+.steps { flex: 1; min-height: 8.5rem; padding: 0 8px 6px; overflow-y: auto; }  /* The tallest step fits. */
 .steps p { padding: 2px 8px; color: var(--faint); }
 .step { display: grid; grid-template-columns: 26px 1fr; gap: 0 8px; width: 100%; padding: 5px 8px; border-radius: 8px; font: inherit; text-align: start; white-space: normal; outline-offset: -2px; }
 .step:hover { background: rgb(169 211 222 / 0.1); }
@@ -97,19 +98,37 @@ canvas.coral { cursor: cell; }
 .signpost { position: fixed; translate: -50% -50%; min-width: 22px; padding: 0 6px; border-radius: 11px; box-shadow: 0 0 0 2px var(--plate); font-size: 0.82rem; line-height: 22px; text-align: center; white-space: nowrap; pointer-events: none; }
 .ending { max-height: 35%; overflow-y: auto; }
 
-/* Below the lagoon, the moves are in a row that scrolls sideways. */
 .story.below { inset: var(--room-bottom) 8px 72px; width: auto; }
-.story.below [role="tablist"] { padding: 6px 8px; }
-.story.below [role="tab"] { min-height: 32px; white-space: nowrap; }
-.story.below .put-back { padding-top: 6px; }
-.story.below .counts, .story.below .ending { padding-block: 4px; }
-.story.below .ending { display: flex; flex-wrap: wrap; gap: 0 0.4em; }
-.story.below .ending ul { display: contents; }
-.story.below .ending li:not(:last-child)::after { content: ","; }
 
-/* The story stops short of a toolbar that reaches under it, and in a low window covers the title. */
+/* Below the lagoon or in a low window, the moves are in a row that scrolls sideways. */
+.story.short [role="tablist"] { padding: 6px 8px; }
+.story.short [role="tab"] { min-height: 32px; white-space: nowrap; }
+.story.short .put-back { padding-top: 6px; }
+.story.short .counts, .story.short .ending { padding-block: 4px; }
+.story.short .ending { display: flex; flex-wrap: wrap; gap: 0 0.4em; }
+.story.short .ending ul { display: contents; }
+.story.short .ending li:not(:last-child)::after { content: ","; }
+
+/* A small panel has no room to keep the counts and the ending in sight, so they scroll with the
+   steps, above them. One that's at the side is never over 340 wide, and its moves take more room. */
+@container (max-height: 299px) or (max-width: 299px) or ((max-width: 340px) and (max-height: 439px)) {
+  .story.short [role="tablist"] { padding-block: 4px; scrollbar-width: thin; }
+  .story.short [role="tab"], .put-back button { min-height: 28px; }
+  .story .put-back, .story.short .put-back { gap: 0 8px; padding: 4px 12px; border-bottom: 1px solid rgb(169 211 222 / 0.2); }
+  .story .put-back small { font-size: 11px; line-height: 1.2; }
+  .story .counts, .ending { flex: none; max-height: none; padding-inline: 12px; }
+  .told { line-height: 1.25; scrollbar-width: thin; }
+  .steps { order: 1; flex: none; min-height: 0; padding: 0 4px 4px; overflow: visible; }
+  .step { gap: 0 6px; padding: 4px 6px; }
+}
+
+/* The story stops short of a toolbar that reaches under it, and in a low window replaces the title. */
 @media (max-width: 1200px) { .story { bottom: 72px; } }
-@media (max-height: 500px) { .story { top: 8px; } }
+@media (max-height: 500px) {
+  .story { top: 8px; }
+  main:has(.story:not(.below)) .heading { visibility: hidden; }
+}
+@media (max-width: 760px) { .story { width: calc(var(--room-left) - 16px); } }
 
 /* The journal stops short of The Terraces' label, which is 22% of the lagoon left of its middle. */
 @media (min-width: 1100px) {

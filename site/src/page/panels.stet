@@ -67,6 +67,7 @@ view FishCard(profile: Profile) {
   <aside
     class="profile panel"
     class.picked={session.has_picked}
+    style.--room-left="{session.lens.room_left().to_int_clamped()}px"
     aria-label="About this fish"
     on.pointerdown={if event.button == 0 { @pointers.press(event) }}
     on.pointermove={_ = @pointers.move(event)}

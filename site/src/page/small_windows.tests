@@ -32,7 +32,7 @@ fn overhang(start: F64, size: F64, room: F64) -> F64 {
   if start < 0.0 { start.floor() } else { max(start + size - room, 0.0).ceil() }
 }
 
-const round_story: List<Literal> = [".story [role=tabpanel]", ".story"]
+const round_story: List<Literal> = [".told", ".story [role=tabpanel]", ".story"]
 
 fn can_choose(tab: BrowserTab, step: Str) -> Bool {
   if not can_reach(tab, step, [".steps"] + round_story) { return false }
@@ -84,12 +84,12 @@ test "after three moves on a phone that's held sideways, each step can be seen w
 
 // These are the smallest, and those to either side of each size where the layout changes.
 const sideways: List<(Int, Int)> = [
-  (568, 320), (760, 320), (761, 320), (1280, 320), (568, 500), (568, 501), (568, 568), (754, 596),
-  (756, 595), (756, 596), (1201, 501), (1280, 720),
+  (568, 320), (760, 320), (761, 320), (1280, 320), (568, 500), (568, 501), (568, 568), (701, 596),
+  (703, 595), (703, 596), (1201, 501), (1280, 720),
 ]
 
 const upright: List<(Int, Int)> = [
-  (320, 568), (568, 569), (320, 776), (356, 908), (360, 774), (360, 776), (390, 800),
+  (320, 568), (568, 569), (320, 776), (356, 1080), (360, 774), (360, 776), (390, 800),
 ]
 
 // It has eight moves, many steps and waits, and a line beside its button.

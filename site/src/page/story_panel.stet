@@ -7,6 +7,7 @@ import ./telling { Choice, PutBack, Row, Telling }
 
 pub view StoryPanel() {
   live is_below = session.lens.is_tall()
+  live is_short = @is_below or session.lens.window.y <= 500
   live shown = reader.titles.first_where(title => title.move == reader.telling?.move)
 
   // On a phone, only two or three of the moves fit at once, and a title may grow.
@@ -20,6 +21,7 @@ pub view StoryPanel() {
     id="story"
     class="story panel"
     class.below={@is_below}
+    class.short={@is_short}
     style.--room-left="{session.lens.room_left().to_int_clamped()}px"
     style.--room-bottom="{session.lens.room_bottom().to_int_clamped()}px"
     aria-label="Stories of your moves"
@@ -33,7 +35,7 @@ pub view StoryPanel() {
         aria-label="Your moves"
         items={reader.titles.map(title => title.move)}
         selected={telling.move}
-        is_vertical={not @is_below}
+        is_vertical={not @is_short}
         on.select={reader.choose_move(value)}
       >
         view label(move) {
@@ -54,22 +56,26 @@ pub view StoryPanel() {
 
 view Story(telling: Telling) {
   if telling.put_back is some(offer) { <PutBackButton move={telling.move} offer={offer}/> }
-  <p class="counts">{telling.counts}</p>
-  <div class="steps" follow={telling.move}>
-    if telling.rows.is_empty() {
-      <p>
-        if telling.end is none { "No steps yet." } else { "No steps came of it." }
-      </p>
-    }
-    <ol>
-      for row in telling.rows { <li><StepRow row={row} choice={telling.choice}/></li> }
-    </ol>
-  </div>
-  <div class="ending">
-    <p role="status">{telling.end else "Waiting for"}</p>
-    <ul>
-      for wait in telling.waits { <li>{wait}</li> }
-    </ul>
+
+  // The steps scroll by themselves, or in a small panel together with the counts and the ending.
+  <div class="told" follow={telling.move}>
+    <p class="counts">{telling.counts}</p>
+    <div class="steps" follow={telling.move}>
+      if telling.rows.is_empty() {
+        <p>
+          if telling.end is none { "No steps yet." } else { "No steps came of it." }
+        </p>
+      }
+      <ol>
+        for row in telling.rows { <li><StepRow row={row} choice={telling.choice}/></li> }
+      </ol>
+    </div>
+    <div class="ending">
+      <p role="status">{telling.end else "Waiting for"}</p>
+      <ul>
+        for wait in telling.waits { <li>{wait}</li> }
+      </ul>
+    </div>
   </div>
 }
 
