@@ -1,6 +1,9 @@
 // The panel goes on showing the old story for up to a fifth of a second after a move.
 import test_tabs { css }
-import ./viewer { has_card, open_paused_phone, run_for, shown, swipe, tap_at }
+import ./viewer {
+  drag_juno_to, grow_at, has_card, open_paused, open_paused_phone, run_for, shown, swipe, tap_at,
+  titles,
+}
 
 with test_tabs
 
@@ -20,4 +23,32 @@ test "a tap on a step of the old story, just after a move, shows the new story w
   run_for(tab, 10s)
   tab.tap(css(".steps li:first-child .step"))
   expect shown(tab) == "Enriched Bare Knuckle" and tab.count(css(".step[aria-pressed=true]")) == 1
+}
+
+// The ninth move also pushes out the story of the first.
+test "whatever is pressed in the old panel, a listed story shows, with no step chosen" {
+  set_time_limit(480s)
+  tab = open_paused()
+  grow_at(tab, 180, 335)
+  tab.press("n")
+  drag_juno_to(tab, 180, 335)
+  grow_at(tab, 1075, 336)
+  for _ in 0..5 { grow_at(tab, 819, 176) }
+  run_for(tab, 10s)
+  tab.press("s")
+  tab.click("Juno to Brain Rock")
+  if each(true, false) { tab.click(css(".step", showing: "drove Kai")) }
+
+  newest = "Enriched The Terraces"
+  (target, story) = each<(Text, Text)>(
+    ("Enriched Brain Rock", newest),
+    ("Enriched Anemone Bank", "Enriched Anemone Bank"),
+    (css(".step", showing: "drove Kai"), newest),
+    (css(".step", showing: "Wren began"), newest),
+    ("Put Juno back", newest),
+  )
+  grow_at(tab, 630, 535)
+  tab.click(target)
+  expect shown(tab) == story and tab.count(css(".step[aria-pressed=true]")) == 0
+  expect titles(tab)[0] == newest and not titles(tab).has("Enriched Brain Rock")
 }

@@ -63,6 +63,9 @@ pub fn choose_move(move: Size) {
 pub fn choose_step(number: Size) {
   claim identical(keeper.world, old keeper.world)
 
+  // A step is only ever chosen in the story that was showing.
+  claim @chosen_step is none or @shown_move == old @shown_move
+
   is_new = @chosen_step != number
   drop_step()
   if is_new { @chosen_step = number }
