@@ -20,9 +20,9 @@ test "a tap on a step of the old story, just after a move, shows the new story w
   expect shown(tab) == "Enriched Bare Knuckle" and not has_card(tab, "Wren")
   expect tab.count(css(".step[aria-pressed=true]")) == 0
 
-  run_for(tab, 10s)
-  tab.tap(css(".steps li:first-child .step"))
-  expect shown(tab) == "Enriched Bare Knuckle" and tab.count(css(".step[aria-pressed=true]")) == 1
+  tab.tap("Juno to Brain Rock")
+  tab.tap(css(".step", showing: "Wren began to change at Fan Garden."))
+  expect has_card(tab, "Wren") and tab.count(css(".step[aria-pressed=true]")) == 1
 }
 
 // The ninth move also pushes out the story of the first.

@@ -20,6 +20,10 @@ var chosen_step: Size? = none
 pub fn refresh() {
   claim identical(keeper.world, old keeper.world)
 
+  // This never chooses a step, or carries a chosen one over to another story.
+  claim @telling?.choice is none or (@chosen_step is not none and @telling?.move == @shown_move)
+  claim @chosen_step is none or (old @chosen_step is not none and @shown_move == old @shown_move)
+
   moves = keeper.world.journal.moves
   if moves != @newest_move {
     (@newest_move, @shown_move, @chosen_step) = (moves, moves, none)
@@ -51,30 +55,33 @@ pub fn close() {
   refresh()
 }
 
+// The panel may be a moment behind the lagoon. So it catches up first, in case a new move has just
+// pushed this one out.
 pub fn choose_move(move: Size) {
   claim identical(keeper.world, old keeper.world)
 
   drop_step()
-  @shown_move = move
+  refresh()
+  if keeper.world.journal.stories.has(move) { @shown_move = move }
   refresh()
 }
 
 // Choosing the same step again brings back the whole story.
-pub fn choose_step(number: Size) {
+pub fn choose_step(move: Size, number: Size) {
   claim identical(keeper.world, old keeper.world)
 
-  // A step is only ever chosen in the story that was showing.
-  claim @chosen_step is none or @shown_move == old @shown_move
+  // A step is only ever chosen in its own story, which a new move may just have replaced.
+  claim @telling?.choice is none or @telling?.move == move
 
   is_new = @chosen_step != number
   drop_step()
-  if is_new { @chosen_step = number }
+  if is_new and @shown_move == move { @chosen_step = number }
   refresh()
   if @telling?.choice is some(choice) { session.pick(choice.who) }
 }
 
 fn drop_step() {
-  claim identical(keeper.world, old keeper.world)
+  claim identical(keeper.world, old keeper.world) and @chosen_step is none
 
   @chosen_step = none
   if @telling?.choice is some(choice) { session.put_away_card(choice.who) }

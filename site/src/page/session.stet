@@ -142,9 +142,10 @@ pub fn hover(fishing: Vec2?, planting: Vec2?) {
 
 pub fn pick(id: FishId?) {
   claim identical(keeper.world, old keeper.world)
+  claim identical(reader.telling, old reader.telling)
 
   @picked = id
-  refresh()
+  refresh_card()
 }
 
 pub fn put_away_card(id: FishId) {

@@ -67,7 +67,9 @@ view Story(telling: Telling) {
         </p>
       }
       <ol>
-        for row in telling.rows { <li><StepRow row={row} choice={telling.choice}/></li> }
+        for row in telling.rows {
+          <li><StepRow move={telling.move} row={row} choice={telling.choice}/></li>
+        }
       </ol>
     </div>
     <div class="ending">
@@ -92,14 +94,14 @@ view PutBackButton(move: Size, offer: PutBack) {
   </div>
 }
 
-view StepRow(row: Row, choice: Choice?) {
+view StepRow(move: Size, row: Row, choice: Choice?) {
   live is_chosen = choice?.number == row.number
 
   <button
     class="step plain"
     class.marked={choice is some(chosen) and chosen.chain.has(row.number)}
     aria-pressed={@is_chosen}
-    on.click={reader.choose_step(row.number)}
+    on.click={reader.choose_step(move, row.number)}
   >
     <b class="step-number">"{row.number}"</b>
     " "
