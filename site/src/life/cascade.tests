@@ -1,7 +1,7 @@
 import ./generations
 import ./growth
 import ./net
-import ./trials { stage_move, line_at, run }
+import ./trials { let_go_at, line_at, run, stage_move }
 
 fn transfers_due_to_viewer(world: World) -> List<(ReefId, ReefId)> {
   world.journal.entries.filter_map(entry => match entry.news {
@@ -40,8 +40,7 @@ test "moving a fish stirs the reef that she leaves, and then the one that she jo
   var world = World.new()
   net.scoop(edit world, line_at(world, 0)[0])
   expect is_stirred(world, 0, by_viewer: true) and not is_stirred(world, 5, by_viewer: true)
-  world.net.hand = world.lagoon.reefs[5].at
-  net.release(edit world)
+  let_go_at(edit world, world.lagoon.reefs[5].at)
   expect is_stirred(world, 5, by_viewer: true)
 }
 

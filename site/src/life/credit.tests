@@ -6,7 +6,7 @@ import ./growth
 import ./historian { Historian }
 import ./homecoming { Verdict }
 import ./net
-import ./trials { stage_move, line_at, run_until }
+import ./trials { drag_to_reef, keep_everyone_home, line_at, run_until, stage_move }
 import ./world { World }
 
 // A lagoon, with someone making moves in it and a historian looking on.
@@ -33,7 +33,7 @@ fn Outing.somewhere(edit self) -> Vec2 {
 }
 
 // Now and then the viewer grows some reef while the fish is still in the net.
-fn Outing.relocate_fish(edit self) {
+fn Outing.move_a_fish(edit self) {
   line = line_at(@world, @luck.below(@world.lagoon.reefs.size))
   anyone = @world.wrasses.key_at(@luck.below(@world.wrasses.size))
   id = line.get([0, 0, 1, 99][@luck.below(4)]) else anyone
@@ -84,7 +84,7 @@ fn Outing.try_earlier_nettings(edit self, id: FishId) {
 
 fn Outing.go_on_until(edit self, minutes: Int) {
   while @world.now < minutes * 600 {
-    if @luck.below(4) == 0 { @grow_reef() } else { @relocate_fish() }
+    if @luck.below(4) == 0 { @grow_reef() } else { @move_a_fish() }
     @linger(500)
     @think_again()
   }
@@ -131,10 +131,9 @@ test "in any new lagoon, each event goes back to what the rules say" (seed: u32,
   outing.go_on_until(1)
 }
 
-fn keep_everyone_home(edit world: World) {
-  for _, edit wrasse in world.wrasses {
-    (wrasse.next_trip_at, wrasse.rests_until, wrasse.departs_at) = (99_999, 99_999, 99_999)
-  }
+// Old age would make heads of its own.
+fn keep_everyone_young(edit world: World) {
+  for _, edit wrasse in world.wrasses { wrasse.departs_at = 99_999 }
 }
 
 // Waits for her to begin changing.
@@ -150,15 +149,16 @@ test "a change goes back to the move that made her the head, even if she has to 
   // No hatchling who joins her has time to outgrow her.
   fry = world.add_fish(1500, world.lagoon.reefs[0].at, :steady)
   keep_everyone_home(edit world)
-  net.scoop(edit world, fry)
-  world.net.hand = world.lagoon.reefs[world.add_reef(vec2(96, 100), 10)].at
-  net.release(edit world)
+  keep_everyone_young(edit world)
+  reef = world.add_reef(vec2(96, 100), 10)
+  drag_to_reef(edit world, fry, reef)
   expect cause_of_change(edit world, fry) is :viewer(_) and world.now > 300
 }
 
 test "a female who outgrows the heir of a netted male changes by no move" {
   var world = World.new()
   keep_everyone_home(edit world)
+  keep_everyone_young(edit world)
   [male, heir, second, ..] = line_at(world, 0) else panic("the group is too small")
   net.scoop(edit world, male)
   while world.society.fish[second].size < world.society.fish[heir].size + 500 {

@@ -1,26 +1,12 @@
-import shading { Vec2, vec2 }
+import shading { vec2 }
 import ./cascade { Urge }
 import ./growth
 import ./net
-import ./trials { line_at, run, run_until, stage_move }
-
-fn let_go_at(edit world: World, place: Vec2) {
-  world.net.hand = place
-  net.release(edit world)
-}
-
-// Nobody is free to be sent to look.
-fn calm_lagoon() -> World {
-  var world = World.new()
-  for _, edit wrasse in world.wrasses {
-    (wrasse.next_trip_at, wrasse.rests_until) = (99_999, 99_999)
-  }
-
-  world
-}
+import ./trials { drag_to_reef, keep_everyone_home, let_go_at, line_at, run, run_until, stage_move }
 
 test "a story waits for its own press to be lifted, and keeps the time when that was" {
-  var world = calm_lagoon()
+  var world = World.new()
+  keep_everyone_home(edit world)
   _ = growth.tend(edit world, world.lagoon.reefs[5].at)
   run(edit world, 3)
   expect waits(world, 1) == [] and end_of(world, 1) is none
@@ -34,7 +20,8 @@ test "a story waits for its own press to be lifted, and keeps the time when that
 }
 
 test "a story is over once a later move takes the last fish that it was waiting for" {
-  var world = calm_lagoon()
+  var world = World.new()
+  keep_everyone_home(edit world)
   junior = line_at(world, 0)[4]
   net.scoop(edit world, junior)
   expect waits(world, 1) == [Wait { who: junior, why: :in_net }]
@@ -45,10 +32,10 @@ test "a story is over once a later move takes the last fish that it was waiting 
 }
 
 test "a head who is displaced is no longer waited for, even if she comes to the head again" {
-  var world = calm_lagoon()
+  var world = World.new()
+  keep_everyone_home(edit world)
   [male, heir, ..] = line_at(world, 5) else panic("the group is too small")
-  net.scoop(edit world, male)
-  let_go_at(edit world, world.lagoon.reefs[5].at)
+  drag_to_reef(edit world, male, 5)
   expect end_of(world, 1) == 0
 
   net.scoop(edit world, male)
@@ -57,7 +44,8 @@ test "a head who is displaced is no longer waited for, even if she comes to the 
 }
 
 test "a story waits for a head whom it had sent to look, since she goes if she's displaced" {
-  var world = calm_lagoon()
+  var world = World.new()
+  keep_everyone_home(edit world)
   [male, heir, ..] = line_at(world, 5) else panic("the group is too small")
   cause = stage_move(edit world)
   world.wrasses[heir].urge = Urge { reef: 4, stirred: 4, cause, link: 0 }
@@ -75,7 +63,8 @@ test "a story waits for a head whom it had sent to look, since she goes if she's
 }
 
 test "a story doesn't wait for a scout who has been called home, or count her as staying put" {
-  var world = calm_lagoon()
+  var world = World.new()
+  keep_everyone_home(edit world)
   [male, heir, ..] = line_at(world, 5) else panic("the group is too small")
   cause = stage_move(edit world)
   world.wrasses[heir].urge = Urge { reef: 4, stirred: 4, cause, link: 0 }
@@ -91,10 +80,10 @@ test "a story doesn't wait for a scout who has been called home, or count her as
 }
 
 test "a story waits for a changing fish who is let go beside a male, until one is driven off" {
-  var world = calm_lagoon()
+  var world = World.new()
+  keep_everyone_home(edit world)
   changing = line_at(world, 1)[0]
-  net.scoop(edit world, changing)
-  let_go_at(edit world, world.lagoon.reefs[5].at)
+  drag_to_reef(edit world, changing, 5)
   expect waits(world, 1).has(Wait { who: changing, why: :with_male })
   expect run_until(edit world, 40, later => waits(later, 1).any(wait => wait.why == :adrift))
   expect world.journal.stories[1].steps.last()?.news is some(:driven_off(_, _, 5))

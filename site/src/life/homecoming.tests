@@ -1,20 +1,10 @@
-import shading { Vec2, vec2 }
+import shading { vec2 }
 import ./growth
 import ./net
-import ./trials { line_at, run, run_until }
+import ./trials { drag, drag_to_reef, keep_everyone_home, let_go_at, line_at, run, run_until }
 
 const juno = 0
 const sand = vec2(96, 100)
-
-fn drag(edit world: World, id: FishId, place: Vec2) {
-  net.scoop(edit world, id)
-  world.net.hand = place
-  net.release(edit world)
-}
-
-fn drag_to_reef(edit world: World, id: FishId, reef: ReefId) {
-  drag(edit world, id, world.lagoon.reefs[reef].middle())
-}
 
 // Also checks that trying anyway does nothing.
 fn refusal(world: World, move: Size) -> Verdict? {
@@ -53,7 +43,7 @@ test "the lagoon goes on just as if she had been dragged back" {
 
   var dragged = copy world
   put_back(edit world, 1)
-  drag_to_reef(edit dragged, id, 0)
+  drag(edit dragged, id, world.lagoon.reefs[0].middle())
   dragged.wrasses[id].body = world.wrasses[id].body
   for _ in 0..60 {
     expect world.society == dragged.society
@@ -70,8 +60,7 @@ test "only a listed netting whose fish has been let go has an offer" {
   _ = growth.tend(edit world, world.lagoon.reefs[6].at)
   expect refusal(world, 1) is none and refusal(world, 2) is none
 
-  world.net.hand = sand
-  net.release(edit world)
+  let_go_at(edit world, sand)
   for _ in 0..6 { _ = growth.tend(edit world, world.lagoon.reefs[6].at) }
   expect offer_of(world, 1)?.verdict == :ready(0)
   _ = growth.tend(edit world, world.lagoon.reefs[6].at)
@@ -112,8 +101,7 @@ test "a fish isn't taken out of the net, but can be put back while another is in
   net.scoop(edit world, juno)
   expect refusal(world, 1) == :in_net
 
-  world.net.hand = sand
-  net.release(edit world)
+  let_go_at(edit world, sand)
   net.scoop(edit world, 20)
   held = copy world.net
   put_back(edit world, 1)
@@ -133,7 +121,7 @@ test "a fish who has begun to slip away isn't put back, though her story goes on
 
 test "a story that's over doesn't put its fish back, even before its end has been noted" {
   var world = World.new()
-  for _, edit wrasse in world.wrasses { wrasse.rests_until = 99_999 }
+  keep_everyone_home(edit world)
   drag_to_reef(edit world, line_at(world, 0)[5], 2)
   expect refusal(world, 1) == :story_over and world.journal.stories[1].ended_at is none
   run(edit world, 1)

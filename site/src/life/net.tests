@@ -1,5 +1,6 @@
-import ./trials { has_news, line_at, run, run_until }
+import ./trials { drag_to_reef, has_news, line_at, run, run_until }
 
+// Unlike a `drag`, this gives the net's bag a second to catch up with the hand.
 fn carry_to(edit world: World, place: Vec2) {
   world.net.hand = place
   for _ in 0..20 { carry(edit world, 0.05) }
@@ -22,9 +23,7 @@ test "a fish who is flicked across the lagoon lands on the reef, and doesn't cha
   var world = World.new(is_tall: true)
   (from, to) = (each(0..7), each(0..7))
   id = line_at(world, from)[1]
-  scoop(edit world, id)
-  world.net.hand = world.lagoon.reefs[to].at
-  release(edit world)
+  drag_to_reef(edit world, id, to)
   landed_at = world.wrasses[id].body.at
   run(edit world, 12)
   expect world.society.fish[id].sex == :female

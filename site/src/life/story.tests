@@ -4,14 +4,8 @@ import ./growth
 import ./journal { Known, Places }
 import ./net
 import ./travel
-import ./trials { line_at, run, run_until }
+import ./trials { drag, drag_to_reef, let_go_at, line_at, run, run_until }
 import ./world { World }
-
-fn relocate(edit world: World, id: FishId, reef: ReefId) {
-  net.scoop(edit world, id)
-  world.net.hand = world.lagoon.reefs[reef].at
-  net.release(edit world)
-}
 
 test "a story says what the viewer did, and a netting's goes on to say where she was let go" {
   var world = World.new()
@@ -19,8 +13,7 @@ test "a story says what the viewer did, and a netting's goes on to say where she
   expect world.journal.stories[1].deed == :netted(0, 0)
 
   for _ in 0..2 { _ = growth.tend(edit world, vec2(96, 100)) }
-  world.net.hand = world.lagoon.reefs[5].at
-  net.release(edit world)
+  let_go_at(edit world, world.lagoon.reefs[5].at)
   expect world.journal.stories[1].deed == :let_go(0, 0, 5)
   expect world.journal.stories[2].deed == :planted(7)
   expect world.journal.stories[3].deed == :enriched(7)
@@ -30,17 +23,15 @@ test "a netting's story keeps the group that she came from, even if she was out 
   var world = World.new()
   id = line_at(world, 2)[3]
   travel.go_scouting(edit world, id, 2, 5)
-  net.scoop(edit world, id)
-  world.net.hand = vec2(96, 110)
-  net.release(edit world)
-  relocate(edit world, id, 4)
+  drag(edit world, id, vec2(96, 110))
+  drag_to_reef(edit world, id, 4)
   expect world.journal.stories[1].deed == :let_go(id, 2, none)
   expect world.journal.stories[2].deed == :let_go(id, none, 4)
 }
 
 test "a male who is driven off settles after his eviction, and drives off the next after that" {
   var world = World.new()
-  relocate(edit world, line_at(world, 0)[0], 2)
+  drag_to_reef(edit world, line_at(world, 0)[0], 2)
   run(edit world, 300)
 
   steps = world.journal.stories[1].steps
@@ -54,7 +45,7 @@ test "a male who is driven off settles after his eviction, and drives off the ne
 test "what comes of a move that's no longer listed is gold, but is in no story" {
   var world = World.new()
   [male, heir, ..] = line_at(world, 0) else panic("the group is too small")
-  relocate(edit world, male, 5)
+  drag_to_reef(edit world, male, 5)
   for _ in 0..8 { _ = growth.tend(edit world, world.lagoon.reefs[6].at) }
   expect run_until(edit world, 30, later => later.society.fish[heir].sex != :female)
 

@@ -1,10 +1,10 @@
 import ../rules/choice { Rivals }
-import ./trials { has_news, line_at, run, run_until }
+import ./trials { has_news, keep_everyone_home, line_at, run, run_until }
 
 // The last in line at the richest reef, who has had time to meet the others there.
 fn junior_of(edit world: World) -> FishId {
   run(edit world, 15)
-  for _, edit wrasse in world.wrasses { wrasse.next_trip_at = 99_999 }
+  keep_everyone_home(edit world)
   world.present_at(0).last()?.id else panic("the reef is empty")
 }
 
@@ -41,7 +41,7 @@ test "a scout counts the rivals that she meets, and goes home if the reef is wor
 
 test "before she sets out, a scout meets all her seniors, so she knows how long her own queue is" {
   var world = World.new()
-  for _, edit wrasse in world.wrasses { wrasse.next_trip_at = 99_999 }
+  keep_everyone_home(edit world)
   id = line_at(world, 0)[6]
   world.wrasses[id].rivals = Rivals()
   world.wrasses[id].next_trip_at = 0

@@ -1,6 +1,6 @@
 import ./homecoming
 import ./observer { Observer }
-import ./trials { line_at, run }
+import ./trials { drag_to_reef, line_at, run }
 
 test "a new lagoon has 45 fish, with longer queues on richer coral and one change under way" {
   world = World.new()
@@ -103,11 +103,7 @@ test "the rules hold when every fish is piled on one reef, and the crowd spreads
   set_time_limit(120s)
   var world = World.new()
   pile = each(0, 6)
-  for id in world.wrasses.keys() {
-    net.scoop(edit world, id)
-    world.net.hand = world.lagoon.reefs[pile].at
-    net.release(edit world)
-  }
+  for id in world.wrasses.keys() { drag_to_reef(edit world, id, pile) }
 
   expect line_at(world, pile).size == 45
   var observer = Observer.new(edit world)

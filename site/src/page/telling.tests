@@ -1,16 +1,15 @@
 import shading { vec2 }
 import ../life/net
-import ../life/trials { run, run_until }
+import ../life/trials { drag_to_reef, keep_everyone_home, run, run_until }
 
 fn line_for(world: World) -> Text? { Telling.of(world, 1).put_back?.refusal }
 
-// Juno has been let go on an empty reef, and nobody is free to be sent to look.
+// Juno has been let go on an empty reef, and nobody goes scouting.
 fn after_drag() -> World {
   var world = World.new()
-  for _, edit wrasse in world.wrasses { wrasse.rests_until = 99_999 }
-  net.scoop(edit world, 0)
-  world.net.hand = world.lagoon.reefs[world.add_reef(vec2(96, 100), 2)].at
-  net.release(edit world)
+  keep_everyone_home(edit world)
+  reef = world.add_reef(vec2(96, 100), 2)
+  drag_to_reef(edit world, 0, reef)
   world
 }
 
