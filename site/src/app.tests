@@ -1,5 +1,5 @@
 import shading { Vec2, vec2 }
-import test_tabs { BrowserTab, TestColor, css, open_blank_tab, open_tab, wait }
+import test_tabs { BrowserTab, TestColor, css, open_tab, wait }
 import ./draw/scenery
 import ./draw/shoal
 import ./draw/signs
@@ -7,19 +7,12 @@ import ./life/lagoon { Reef }
 import ./life/net
 import ./life/world { World }
 import ./life/wrasse
+import ./page/viewer { open_page, phone, small_computer, stop_drawing, tap_at, touch_at }
 import ./rules/fish { Fish }
 
 with test_tabs
 
-// The window is 960 by 600, so each of the lagoon's units is 5 pixels.
-fn open_lagoon() -> BrowserTab {
-  tab = open_blank_tab()
-  tab.add_gpu()
-  tab.resize(960, 600)
-  tab.visit("/")
-  wait(50ms)
-  tab
-}
+fn open_lagoon() -> BrowserTab { open_page(on: small_computer, is_drawn: true) }
 
 fn color_at(tab: BrowserTab, x: F64, y: F64) -> TestColor { tab.color_at(css("canvas"), x, y) }
 
@@ -126,8 +119,7 @@ fn point_at(tab: BrowserTab, at: Vec2) {
 
 // Lets time pass without drawing, which is slow in a test, and then draws again.
 fn skip(tab: BrowserTab, time: Duration) {
-  tab.set_gpu_drawing(false)
-  tab.set_frame_rate(5)
+  stop_drawing(tab)
   wait(time)
   tab.set_gpu_drawing(true)
   wait(200ms)
@@ -236,8 +228,7 @@ test "a tap on a fish shows its card without netting it, and a tap on sand puts 
 test "pausing holds the world still, and fast forward hurries it" {
   set_time_limit(480s)
   tab = open_lagoon()
-  tab.set_gpu_drawing(false)
-  tab.set_frame_rate(5)
+  stop_drawing(tab)
   tab.press("p")
   wait(20s)
   expect tab.attribute("Pause", "aria-pressed") == "true" and tab.is_visible("1 changing")
@@ -309,30 +300,22 @@ test "at night the sand is dark, but the coral glows" {
 
 test "on a phone, a pinch plants nothing, a tap does, and the controls fit" {
   set_time_limit(480s)
-  (tab, canvas) = (open_blank_tab(), css("canvas"))
-  tab.add_gpu()
-  tab.add_touch_screen()
-  tab.resize(390, 800)
-  tab.visit("/")
-  tab.set_gpu_drawing(false)
-  wait(50ms)
+  tab = open_page(on: phone(390, 800))
   bar = tab.bounding_box(css(".toolbar"))
   expect bar.x >= 0.0 and bar.x + bar.width <= 390.0
 
   tab.tap("Grow reef")
-  tab.finger_down(canvas, 60.0, 80.0)
-  tab.finger_down(canvas, 120.0, 200.0, finger: 2)
+  touch_at(tab, 60, 80)
+  touch_at(tab, 120, 200, finger: 2)
   wait(400ms)
   tab.finger_up(finger: 2)
   tab.finger_up()
   expect tab.count(css(".journal li.yours")) == 0
 
-  tab.finger_down(canvas, 195.0, 370.0)
-  tab.finger_up()
+  tap_at(tab, 195, 370)
   wait(400ms)
   expect tab.texts(css(".journal li.yours")) == ["You enriched Fan Garden."]
-  tab.finger_down(canvas, 195.0, 370.0)
-  tab.finger_up()
+  tap_at(tab, 195, 370)
   expect tab.is_visible("That reef is as rich as coral can be.")
 }
 

@@ -2,7 +2,7 @@
 import random
 import test_tabs { BrowserTab, css, wait }
 import ./viewer {
-  click_at, drag_juno_to, has_card, journal_of, move_to, open_paused, open_paused_phone, run_for,
+  click_at, drag_juno_to, has_card, journal_of, lift_at, move_to, open_paused, phone, run_for,
   slide_to, swipe, tap_at, touch_at,
 }
 
@@ -12,7 +12,7 @@ fn shows_card(tab: BrowserTab) -> Bool { tab.count(css(".profile")) == 1 }
 
 test "a tap on the card puts it away, and only the next tap there plants a reef" {
   set_time_limit(480s)
-  tab = open_paused_phone(390, 800)
+  tab = open_paused(on: phone(390, 800))
   tap_at(tab, 152, 354)
   tab.tap("Grow reef")
   expect has_card(tab, "Juno")
@@ -26,7 +26,7 @@ test "a tap on the card puts it away, and only the next tap there plants a reef"
 
 test "a swipe across the card doesn't net the fish that it hides" {
   set_time_limit(480s)
-  tab = open_paused_phone(390, 664)
+  tab = open_paused(on: phone(390, 664))
   tap_at(tab, 228, 423)
   swipe(tab, (130, 95), (380, 60))
   expect journal_of(tab) == [] and has_card(tab, "Saffron")
@@ -34,7 +34,7 @@ test "a swipe across the card doesn't net the fish that it hides" {
 
 test "a card that appears under a tap stays" {
   set_time_limit(480s)
-  tab = open_paused_phone(390, 664)
+  tab = open_paused(on: phone(390, 664))
   tap_at(tab, 130, 95)
   wait(1s)
   expect has_card(tab, "Nova")
@@ -42,20 +42,19 @@ test "a card that appears under a tap stays" {
 
 test "a fish can be dragged under her own card, and let go there" {
   set_time_limit(480s)
-  tab = open_paused_phone(390, 664)
+  tab = open_paused(on: phone(390, 664))
   swipe(tab, (228, 423), (170, 100))
   expect journal_of(tab) == ["You let Saffron go at Brain Rock."] and has_card(tab, "Saffron")
 }
 
 test "a card that only shows because the mouse is over a fish doesn't keep it from her" {
   set_time_limit(480s)
-  tab = open_paused_phone(390, 664)
+  tab = open_paused(on: phone(390, 664))
   move_to(tab, 130, 95)
   wait(400ms)
   expect has_card(tab, "Nova")
   tab.pointer_down()
-  move_to(tab, 195, 310)
-  tab.pointer_up()
+  lift_at(tab, 195, 310)
   expect journal_of(tab) == ["You let Nova go at Fan Garden."]
 }
 
@@ -104,7 +103,7 @@ fn use_mouse(tab: BrowserTab, gesture: Gesture, x: Int, y: Int) {
 test "any press that begins on the card leaves the lagoon alone, and one that's still closes it" {
   set_time_limit(480s)
   (width, height, juno) = each((390, 664, (157, 294)), (667, 331, (287, 175)))
-  tab = open_paused_phone(width, height)
+  tab = open_paused(on: phone(width, height))
   var luck = random.new(width)
   for tool in ["n", "g"] {
     for gesture in Gesture.all {
@@ -123,7 +122,7 @@ test "any press that begins on the card leaves the lagoon alone, and one that's 
 
 test "a second finger on the card doesn't let go of the fish in the net" {
   set_time_limit(480s)
-  tab = open_paused_phone(390, 800)
+  tab = open_paused(on: phone(390, 800))
   touch_at(tab, 152, 354)
   slide_to(tab, 300, 300)
   touch_at(tab, 200, 40, finger: 2)
@@ -138,7 +137,7 @@ test "a second finger on the card doesn't let go of the fish in the net" {
 // A card that lingered would have a press go through it.
 test "the card of a hovering mouse goes as soon as a press there wouldn't take its fish" {
   set_time_limit(480s)
-  tab = open_paused_phone(390, 664)
+  tab = open_paused(on: phone(390, 664))
   move_to(tab, 130, 95)
   expect has_card(tab, "Nova")
   if each(false, true) { tab.press("g") } else { move_to(tab, 350, 30) }

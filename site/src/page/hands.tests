@@ -1,27 +1,13 @@
-import test_tabs { BrowserTab, css, open_blank_tab, wait }
-import ../life/world { World }
+import test_tabs { BrowserTab, css, wait }
 import ./viewer {
-  journal_of, lift_at_brain_rock, move_to, open_window, press_at, press_juno, standing_on_card,
+  click_at, draw_a_frame, journal_of, lift_at, lift_at_brain_rock, move_to, open_page, open_paused,
+  phone, press_at, press_juno, slide_to, small_computer, standing_on_card, touch_at,
 }
 
 with test_tabs
 
-// The lagoon is paused, so that the fish stay where they start. Each of its units is 5 pixels.
-fn open_touch_screen() -> BrowserTab {
-  tab = open_blank_tab()
-  tab.add_gpu()
-  tab.add_touch_screen()
-  tab.resize(960, 600)
-  tab.visit("/")
-  tab.set_gpu_drawing(false)
-  tab.click("Pause")
-  wait(50ms)
-  tab
-}
-
-fn juno() -> Vec2 { World.new().wrasses[0].body.at * 5 }
-
-fn touch_juno(tab: BrowserTab) { tab.finger_down(css("canvas"), F64(juno().x), F64(juno().y)) }
+// It has a mouse too. Juno starts at 396, 318, and Brain Rock is at 134, 250.
+const tablet = phone(960, 600)
 
 // What the journal says that the viewer has done, once it has had time to catch up.
 fn doings(tab: BrowserTab) -> List<Text> {
@@ -33,25 +19,19 @@ const netted = "You netted Juno at Fan Garden."
 
 test "a fish is let go where the net is when the touch ends, is canceled, or becomes a pinch" {
   set_time_limit(480s)
-  tab = open_touch_screen()
-  touch_juno(tab)
-  tab.finger_move(css("canvas"), 134.0, 250.0)
+  tab = open_paused(on: tablet)
+  touch_at(tab, 396, 318)
+  slide_to(tab, 134, 250)
   expect doings(tab) == [netted] and tab.count(css(".tag .bead")) == 44
 
   match each("lift", "cancel", "pinch") {
     "lift" => tab.finger_up()
     "cancel" => tab.cancel_touch()
-    else => tab.finger_down(css("canvas"), 480.0, 520.0, finger: 2)
+    else => touch_at(tab, 480, 520, finger: 2)
   }
 
   expect doings(tab) == [netted, "You let Juno go at Brain Rock."]
   expect tab.count(css(".tag .bead")) == 45
-}
-
-fn drag_juno_to(tab: BrowserTab, x: F64, y: F64) {
-  tab.point_at(css("canvas"), F64(juno().x), F64(juno().y))
-  tab.pointer_down()
-  tab.point_at(css("canvas"), x, y)
 }
 
 fn press_often(tab: BrowserTab, key: Str) {
@@ -60,8 +40,9 @@ fn press_often(tab: BrowserTab, key: Str) {
 
 test "a fish can be carried to another reef by panning with the arrow keys" {
   set_time_limit(480s)
-  tab = open_touch_screen()
-  drag_juno_to(tab, 600.0, 100.0)
+  tab = open_paused(on: tablet)
+  press_at(tab, 396, 318)
+  move_to(tab, 600, 100)
   press_often(tab, "+")
   press_often(tab, "left")
   tab.pointer_up()
@@ -70,12 +51,13 @@ test "a fish can be carried to another reef by panning with the arrow keys" {
 
 test "a fish is let go under the pointer, however the view has changed since it last moved" {
   set_time_limit(480s)
-  tab = open_touch_screen()
-  drag_juno_to(tab, 600.0, 100.0)
+  tab = open_paused(on: tablet)
+  press_at(tab, 396, 318)
+  move_to(tab, 600, 100)
   for key in ["+", "right", "down"] { press_often(tab, key) }
 
   // Brain Rock is here once the whole lagoon shows again.
-  tab.point_at(css("canvas"), 134.0, 250.0)
+  move_to(tab, 134, 250)
   match each("0", "-", "wheel") {
     "wheel" => for _ in 0..10 { tab.scroll_by(css("canvas"), 0.0, 400.0) }
     key => press_often(tab, key)
@@ -87,21 +69,15 @@ test "a fish is let go under the pointer, however the view has changed since it 
 
 test "the coral tool's ring stays round the pointer as the view moves" {
   set_time_limit(480s)
-  tab = open_blank_tab()
-  tab.add_gpu()
-  tab.resize(960, 600)
-  tab.visit("/")
-  tab.set_gpu_drawing(false)
-  for key in ["p", "g"] { tab.press(key) }
-  wait(50ms)
+  tab = open_paused(on: small_computer)
+  tab.press("g")
   for key in ["+", "left", "down"] { press_often(tab, key) }
   is_dragged = each(false, true)
   if is_dragged { press_at(tab, 300, 300) }
-  tab.point_at(css("canvas"), 480.0, 495.0)
+  move_to(tab, 480, 495)
   if is_dragged { tab.pointer_up() }
   tab.press("0")
-  tab.set_gpu_drawing(true)
-  wait(50ms)
+  draw_a_frame(tab)
 
   // It's white, and 50 pixels to either side. Sand has far less red.
   for x in [430.0, 530.0] {
@@ -112,25 +88,25 @@ test "the coral tool's ring stays round the pointer as the view moves" {
 
 test "a touch that's canceled at once nets nobody, and the next one still can" {
   set_time_limit(480s)
-  tab = open_touch_screen()
-  touch_juno(tab)
+  tab = open_paused(on: tablet)
+  touch_at(tab, 396, 318)
   tab.cancel_touch()
   expect doings(tab) == []
 
-  touch_juno(tab)
-  tab.finger_move(css("canvas"), 134.0, 250.0)
+  touch_at(tab, 396, 318)
+  slide_to(tab, 134, 250)
   expect doings(tab) == [netted]
 }
 
 test "a canceled touch plants nothing, or stops the reef growing if it had begun" {
   set_time_limit(480s)
-  tab = open_touch_screen()
+  tab = open_paused(on: tablet)
   tab.tap("Grow reef")
-  tab.finger_down(css("canvas"), 100.0, 490.0)
+  touch_at(tab, 100, 490)
   tab.cancel_touch()
   expect doings(tab) == []
 
-  tab.finger_down(css("canvas"), 100.0, 490.0)
+  touch_at(tab, 100, 490)
   wait(300ms)
   tab.cancel_touch()
   wait(2s)
@@ -139,7 +115,7 @@ test "a canceled touch plants nothing, or stops the reef growing if it had begun
 
 test "the keys move the view, whichever button has the focus" {
   set_time_limit(480s)
-  tab = open_touch_screen()
+  tab = open_paused(on: tablet)
   tag = css(".tag", showing: "Brain Rock")
   for button in ["Net", "Grow reef", "Pause", "Fast forward", "New lagoon", "How it works"] {
     tab.focus(button)
@@ -159,12 +135,10 @@ fn beads_at(tab: BrowserTab, reef: Int) -> Int {
 
 test "a long press on a scout shows her card, and leaves her in her group" {
   set_time_limit(480s)
-  tab = open_window()
+  tab = open_page()
   wait(15s)
   tab.click("Pause")
-  press_at(tab, 887, 133)
-  wait(2s)
-  tab.pointer_up()
+  click_at(tab, 887, 133, held_for: 2s)
   expect not journal_of(tab).any(line => line.contains("River"))
   expect tab.has_text(css(".profile h2"), "River")
   expect standing_on_card(tab) == ["Behind 8 others at Fan Garden"]
@@ -173,7 +147,7 @@ test "a long press on a scout shows her card, and leaves her in her group" {
 
 test "after a long press on a male, the lagoon goes on as if it had been left alone" {
   set_time_limit(480s)
-  tab = open_window()
+  tab = open_page()
   press_juno(tab)
   wait(3s)
   tab.pointer_up()
@@ -185,7 +159,7 @@ test "after a long press on a male, the lagoon goes on as if it had been left al
 
 test "a drag nets the fish that was pressed, even if he has swum on" {
   set_time_limit(480s)
-  tab = open_window()
+  tab = open_page()
   press_juno(tab)
   wait(2s)
   lift_at_brain_rock(tab)
@@ -194,17 +168,17 @@ test "a drag nets the fish that was pressed, even if he has swum on" {
 
 test "a long press that wanders by a few pixels only shows the card" {
   set_time_limit(480s)
-  tab = open_touch_screen()
-  touch_juno(tab)
+  tab = open_paused(on: tablet)
+  touch_at(tab, 396, 318)
   wait(1s)
-  tab.finger_move(css("canvas"), F64(juno().x) + 2.0, F64(juno().y) - 2.0)
+  slide_to(tab, 398, 316)
   tab.finger_up()
   expect doings(tab) == [] and standing_on_card(tab) == ["Head of Fan Garden"]
 }
 
 test "a drag from a fish who is slipping away nets nobody, and he leaves once" {
   set_time_limit(480s)
-  tab = open_window()
+  tab = open_page()
   wait(97s)
   tab.click("Pause")
   press_at(tab, 699, 399)
@@ -228,19 +202,18 @@ fn brain_rock_x(tab: BrowserTab) -> F64 { tab.bounding_box(css(".tag", showing: 
 
 test "a drag moves the view if the fish that was pressed has since begun to slip away, or gone" {
   set_time_limit(480s)
-  tab = open_window()
+  tab = open_page()
   press_juno(tab)
   for key in ["+", "f"] { tab.press(key) }
   wait(each(97s, 107s) / 4)
   before = brain_rock_x(tab)
-  move_to(tab, 578, 424)
-  tab.pointer_up()
+  lift_at(tab, 578, 424)
   expect doings(tab) == [] and brain_rock_x(tab) == before + 50.0
 }
 
 fn open_to_grow() -> BrowserTab {
-  tab = open_window()
-  for key in ["p", "g"] { tab.press(key) }
+  tab = open_paused()
+  tab.press("g")
   tab
 }
 
@@ -294,17 +267,17 @@ fn is_ember_fans_centered(tab: BrowserTab) -> Bool {
 
 test "with Grow reef on, any press that's dragged within 0.3 seconds only moves the view" {
   set_time_limit(480s)
-  (tab, canvas) = (open_to_grow(), css("canvas"))
+  tab = open_to_grow()
   untouched = corals(tab)
 
   // These are on sand, on coral and on a fish.
-  for (x, y) in [(1000.0, 80.0), (640.0, 450.0), (500.0, 430.0)] {
+  for (x, y) in [(1000, 80), (640, 450), (500, 430)] {
     for delay in [0ms, 160ms, 290ms] {
       for key in ["0", "+"] { tab.press(key) }
       before = brain_rock_x(tab)
-      tab.finger_down(canvas, x, y)
+      touch_at(tab, x, y)
       wait(delay)
-      tab.finger_move(canvas, x + 40.0, y)
+      slide_to(tab, x + 40, y)
       wait(1s)
       tab.finger_up()
       expect corals(tab) == untouched and brain_rock_x(tab) == before + 40.0

@@ -1,15 +1,14 @@
 // The panel goes on showing the old story for up to a fifth of a second after a move.
 import test_tabs { css }
 import ./viewer {
-  drag_juno_to, grow_at, has_card, open_paused, open_paused_phone, run_for, shown, swipe, tap_at,
-  titles,
+  drag_juno_to, grow_at, has_card, open_paused, phone, run_for, shown, swipe, tap_at, titles,
 }
 
 with test_tabs
 
 test "a tap on a step of the old story, just after a move, shows the new story with none chosen" {
   set_time_limit(480s)
-  tab = open_paused_phone(390, 800)
+  tab = open_paused(on: phone(390, 800))
   swipe(tab, (152, 354), (165, 125))
   tab.tap("Story")
   run_for(tab, 12s)

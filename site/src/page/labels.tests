@@ -1,13 +1,7 @@
 import test_tabs { BrowserTab, css, wait }
-import ./viewer { open_phone, open_window, press_at }
+import ./viewer { grow_at, open_page, phone }
 
 with test_tabs
-
-fn plant_at(tab: BrowserTab, x: Int, y: Int, held_for: Duration) {
-  press_at(tab, x, y)
-  wait(held_for)
-  tab.pointer_up()
-}
 
 fn are_labels_clear_of(tab: BrowserTab, selector: Str) -> Bool {
   other = tab.bounding_box(css(selector))
@@ -16,9 +10,8 @@ fn are_labels_clear_of(tab: BrowserTab, selector: Str) -> Bool {
 
 test "the toolbar hides no label of a reef that's planted beside it, however rich that grows" {
   set_time_limit(480s)
-  tab = open_window()
-  tab.press("g")
-  plant_at(tab, 640, 667, each(0s, 5s))
+  tab = open_page()
+  grow_at(tab, 640, 667, held_for: each(0s, 5s))
   wait(12s)
   expect tab.count(css(".tag:nth-of-type(8) .bead")) > 0
   expect are_labels_clear_of(tab, ".toolbar")
@@ -26,9 +19,8 @@ test "the toolbar hides no label of a reef that's planted beside it, however ric
 
 test "on a phone, a label is lifted clear of the toolbar, the journal and the label above" {
   set_time_limit(480s)
-  tab = open_phone()
-  tab.press("g")
-  plant_at(tab, each(165, 330), 728, 2s)
+  tab = open_page(on: phone(390, 800))
+  grow_at(tab, each(165, 330), 728, held_for: 2s)
   wait(12s)
   expect tab.count(css(".tag:nth-of-type(8) .bead")) > 0
   expect are_labels_clear_of(tab, ".toolbar") and are_labels_clear_of(tab, ".journal")

@@ -1,7 +1,7 @@
 // Where a fish is once she has been let go.
 import test_tabs { css, wait }
 import ./viewer {
-  drag_juno_to, has_card, journal_of, lift_at_brain_rock, move_to, open_paused, open_paused_phone,
+  drag_juno_to, draw_a_frame, has_card, journal_of, lift_at_brain_rock, move_to, open_paused, phone,
   press_at, press_juno, slide_to, tap_at, titles, touch_at,
 }
 
@@ -33,15 +33,14 @@ test "a fish who is flicked across the lagoon is drawn where he was let go" {
   expect has_card(tab, "Juno") and tab.is_visible("Trying his luck at Anemone Bank.")
 
   // This is his green flank.
-  tab.set_gpu_drawing(true)
-  wait(200ms)
+  draw_a_frame(tab)
   color = tab.color_at(css("canvas"), 1215.0, 520.0)
   expect color.g > 180 and color.g > color.r + 60 and color.g > color.b + 40
 }
 
 test "a fish is under the finger that let him go, on sand or coral, however the touch ended" {
   set_time_limit(480s)
-  tab = open_paused_phone(390, 800)
+  tab = open_paused(on: phone(390, 800))
   var at = (152, 354)
   for way in ["lift", "cancel", "pinch"] {
     // These are on the sand, and then at one side of Fan Garden and the other.

@@ -1,5 +1,5 @@
 import test_tabs { BrowserTab, css, wait }
-import ./viewer { journal_of, lift_at_brain_rock, open_window, press_at, press_juno }
+import ./viewer { drag_juno_to, grow_at, journal_of, open_page }
 
 with test_tabs
 
@@ -10,9 +10,8 @@ fn is_journal_clear(tab: BrowserTab) -> Bool {
 
 test "four lines and a tally keep clear of every reef's name and queue" {
   set_time_limit(480s)
-  tab = open_window()
-  press_juno(tab)
-  lift_at_brain_rock(tab)
+  tab = open_page()
+  drag_juno_to(tab, 180, 335)
   wait(25s)
   expect journal_of(tab).size == 4 and tab.has_text(css(".tally"), "In the wake of your move")
   expect is_journal_clear(tab)
@@ -20,16 +19,12 @@ test "four lines and a tally keep clear of every reef's name and queue" {
 
 test "the journal keeps clear all through a cascade, in any common window of a computer" {
   set_time_limit(480s)
-  tab = open_window()
-  press_juno(tab)
-  lift_at_brain_rock(tab)
+  tab = open_page()
+  drag_juno_to(tab, 180, 335)
 
   // The Terraces is the nearest reef. When it's rich, its label is lower and its queue longer.
   if each(false, true) {
-    tab.press("g")
-    press_at(tab, 358, 584)
-    wait(4s)
-    tab.pointer_up()
+    grow_at(tab, 358, 584, held_for: 4s)
     expect tab.is_visible("The Terraces coral 10")
   }
 
@@ -45,7 +40,7 @@ test "the journal keeps clear all through a cascade, in any common window of a c
 
 test "a reef's name and its coral are at least 11 pixels, in a large window or on a phone" {
   set_time_limit(480s)
-  tab = open_window()
+  tab = open_page()
   for (width, height) in [(1280, 800), (390, 800), (800, 390)] {
     tab.resize(width, height)
     wait(200ms)

@@ -1,8 +1,8 @@
 // The button that puts a fish back, in the lagoon that the page opens with.
 import test_tabs { BrowserTab, css, wait }
 import ./viewer {
-  cause_of, causes, counts, drag_juno_to, ending, grow_at, journal_of, lift_at_brain_rock, move_to,
-  open_paused, open_phone, press_at, press_juno, run_for, sentences, shown, standing_on_card,
+  cause_of, counts, drag_juno_to, ending, grow_at, journal_of, lift_at_brain_rock, move_to,
+  open_paused, phone, press_at, press_juno, run_for, sentences, shown, standing_on_card, swipe,
   titles,
 }
 
@@ -149,11 +149,8 @@ fn is_in_panel(tab: BrowserTab, target: Str) -> Bool {
 }
 
 fn open_phone_after_drag() -> BrowserTab {
-  tab = open_phone()
-  tab.press("p")
-  tab.finger_down(css("canvas"), 152.0, 354.0)
-  tab.finger_move(css("canvas"), 165.0, 125.0)
-  tab.finger_up()
+  tab = open_paused(on: phone(390, 800))
+  swipe(tab, (152, 354), (165, 125))
   tab
 }
 

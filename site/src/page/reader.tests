@@ -4,8 +4,8 @@ import test_tabs { BrowserTab, becomes_true, css, wait }
 import ../life/world { World }
 import ./lens { Lens }
 import ./viewer {
-  drag_juno_to, grow_at, has_card, journal_of, move_to, open_paused, open_phone, press_at,
-  press_juno, run_for,
+  click_at, drag_juno_to, draw_a_frame, grow_at, has_card, journal_of, lift_at, move_to,
+  open_paused, phone, press_juno, run_for, swipe,
 }
 
 with test_tabs
@@ -54,8 +54,7 @@ test "both tools work where the reefs now are, while the panel is open" {
   move_to(tab, 600, 300)
   tab.press("s")
   (x, y) = point_on(tab, "Brain Rock")
-  move_to(tab, x, y)
-  tab.pointer_up()
+  lift_at(tab, x, y)
   (left, top) = point_on(tab, "Bare Knuckle")
   grow_at(tab, left, top)
   wait(200ms)
@@ -90,16 +89,9 @@ test "arrow keys in the panel go from move to move, and only move the view from 
   expect tab.bounding_boxes(css(".tag")) != before
 }
 
-fn drag_by(tab: BrowserTab, down: F64) {
-  tab.finger_down(css("canvas"), 4.0, 200.0)
-  tab.finger_move(css("canvas"), 4.0, 200.0 + down)
-  tab.finger_up()
-}
-
 test "on a phone the panel leaves over half the window, and any reef can be dragged into it" {
   set_time_limit(480s)
-  tab = open_phone()
-  tab.press("p")
+  tab = open_paused(on: phone(390, 800))
   for y in [70, 665] { grow_at(tab, 340, y) }
   run_for(tab, 1s)
   before = tab.bounding_boxes(css(".tag"))
@@ -111,7 +103,9 @@ test "on a phone the panel leaves over half the window, and any reef can be drag
   for reef in 0..9 {
     for _ in 0..4 {
       gap = 280.0 - tab.bounding_boxes(css(".tag"))[reef].y
-      if gap.abs() > 20.0 { drag_by(tab, gap.clamp(-190.0, 190.0)) }
+      if gap.abs() > 20.0 {
+        swipe(tab, (4, 200), (4, 200 + gap.to_int_clamped(-190, 190)))
+      }
     }
 
     expect (tab.bounding_boxes(css(".tag"))[reef].y - 280.0).abs() <= 20.0
@@ -181,12 +175,6 @@ test "a chosen step is dropped by another story, a new move, a new lagoon or clo
 
   wait(200ms)
   expect marked(tab) == [] and signposts(tab) == []
-}
-
-fn draw_a_frame(tab: BrowserTab) {
-  tab.set_gpu_drawing(true)
-  wait(200ms)
-  tab.set_gpu_drawing(false)
 }
 
 const beside_panel = Lens.new(vec2(192, 120), vec2(1280, 800), has_panel: true)
@@ -264,8 +252,7 @@ fn words_after_minute(is_reading: Bool) -> List<Text> {
 
   // A tap on sand puts the card away.
   tab.press("n")
-  press_at(tab, 640, 2)
-  tab.pointer_up()
+  click_at(tab, 640, 2)
   var said: List<Text> = [tab.screen()]
   tab.press("s")
   for title in ["Juno to Brain Rock", "Enriched Bare Knuckle"] {
@@ -289,8 +276,7 @@ fn is_title_in_sight(tab: BrowserTab) -> Bool {
 
 test "on a phone, the title of the story that shows is scrolled into sight" {
   set_time_limit(480s)
-  tab = open_phone()
-  tab.press("p")
+  tab = open_paused(on: phone(390, 800))
   for _ in 0..6 { grow_at(tab, 165, 120) }
   for key in ["s", "tab", "end", "s", "s"] { tab.press(key) }
   expect tab.count(css(".story [aria-selected=true]:last-child")) == 1 and is_title_in_sight(tab)

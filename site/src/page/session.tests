@@ -1,14 +1,15 @@
 import test_tabs { BrowserTab, css, wait }
-import ./viewer { lift_at_brain_rock, move_to, open_window, press_at, press_juno, standing_on_card }
+import ./viewer {
+  click_at, drag_juno_to, lift_at, open_page, press_at, slide_to, standing_on_card, touch_at,
+}
 
 with test_tabs
 
 test "a move that's made during a pause still stands afterward" {
   set_time_limit(480s)
-  tab = open_window()
+  tab = open_page()
   tab.click("Pause")
-  press_juno(tab)
-  lift_at_brain_rock(tab)
+  drag_juno_to(tab, 180, 335)
   tab.click("Pause")
   wait(400ms)
   expect standing_on_card(tab) == ["Head of Brain Rock"]
@@ -16,25 +17,23 @@ test "a move that's made during a pause still stands afterward" {
 
 // This takes 4 seconds, and leaves the view as it was. No fish swims at the top of the window.
 fn look_about(tab: BrowserTab, x: Int, y: Int) {
-  canvas = css("canvas")
   press_at(tab, x, y)
   wait(1s)
-  tab.scroll_by(canvas, 0.0, -300.0)
+  tab.scroll_by(css("canvas"), 0.0, -300.0)
   wait(1s)
   tab.pointer_up()
 
   for tool in ["g", "n"] {
     for key in [tool, "left", "0"] { tab.press(key) }
     press_at(tab, 640, 2)
-    move_to(tab, x, y)
-    tab.pointer_up()
+    lift_at(tab, x, y)
 
-    tab.finger_down(canvas, F64(x), F64(y))
-    tab.finger_down(canvas, 640.0, 600.0, finger: 2)
-    tab.finger_move(canvas, F64(x), 20.0)
+    touch_at(tab, x, y)
+    touch_at(tab, 640, 600, finger: 2)
+    slide_to(tab, x, 20)
     wait(1s)
     tab.finger_up(finger: 2)
-    tab.finger_move(canvas, 180.0, 335.0)
+    slide_to(tab, 180, 335)
     tab.finger_up()
   }
 
@@ -42,14 +41,13 @@ fn look_about(tab: BrowserTab, x: Int, y: Int) {
 }
 
 fn screen_after_minute(is_looking: Bool) -> Text {
-  tab = open_window()
+  tab = open_page()
   for round in 0..15 {
     if is_looking { look_about(tab, 528 + round * 15, 424 - round * 3) } else { wait(4s) }
   }
 
   // A tap on sand puts the card away.
-  press_at(tab, 640, 2)
-  tab.pointer_up()
+  click_at(tab, 640, 2)
   wait(200ms)
   shown = tab.screen()
   tab.close()

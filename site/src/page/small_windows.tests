@@ -1,7 +1,7 @@
 // Reading stories in the smallest windows.
 import random
 import test_tabs { BoundingBox, BrowserTab, css, wait }
-import ./viewer { grow_at, open_paused_phone, run_for, shown, swipe, tap_at }
+import ./viewer { grow_at, open_paused, phone, run_for, shown, swipe, tap_at }
 
 with test_tabs
 
@@ -59,7 +59,7 @@ fn is_clear_of_card(tab: BrowserTab) -> Bool {
 
 test "after three moves on a phone that's held sideways, each step can be seen whole and chosen" {
   set_time_limit(480s)
-  tab = open_paused_phone(667, 331)
+  tab = open_paused(on: phone(667, 331))
   tab.tap("Grow reef")
   for _ in 0..2 { tap_at(tab, 410, 70) }
   tab.tap("Net")
@@ -94,7 +94,7 @@ const upright: List<(Int, Int)> = [
 
 // It has eight moves, many steps and waits, and a line beside its button.
 fn open_long_story() -> BrowserTab {
-  tab = open_paused_phone(390, 800)
+  tab = open_paused(on: phone(390, 800))
   swipe(tab, (152, 354), (165, 125))
   for _ in 0..7 { grow_at(tab, 85, 260) }
   for key in ["s", "tab", "end"] { tab.press(key) }

@@ -1,8 +1,8 @@
 // The stories that the panel tells, in the lagoon that the page opens with.
 import test_tabs { BrowserTab, css, wait }
 import ./viewer {
-  drag_juno_to, grow_at, open_paused, run_for, journal_of, lift_at_brain_rock, move_to, open_window,
-  press_at, press_juno, titles, shown, sentences, causes, cause_of, counts, ending,
+  cause_of, causes, counts, drag_juno_to, ending, grow_at, journal_of, lift_at_brain_rock, move_to,
+  open_page, open_paused, press_at, press_juno, run_for, sentences, shown, titles,
 }
 
 with test_tabs
@@ -42,7 +42,7 @@ test "enriching Brain Rock sets off three transfers, one after another, and is t
   expect titles(tab) == ["Enriched Brain Rock"] and sentences(tab).size == 1
   expect ending(tab) == ["Waiting for", "Pax (sent to look)"]
 
-  // The ticket gives 6, 14 and 22 seconds, and lets each be two out.
+  // It reads the same soon after its end and long after.
   for time in [20s, 90s] {
     run_for(tab, time)
     expect ending(tab) == ["Over after 23 s"]
@@ -196,7 +196,7 @@ test "the panel lists the latest eight moves, newest first, and none after New l
 
 test "before any move the panel says how to make one, and the lagoon runs on behind it" {
   set_time_limit(480s)
-  tab = open_window()
+  tab = open_page()
   tab.press("s")
   expect tab.has_text(css(".story"), "drag a fish to another reef")
   wait(60s)

@@ -1,47 +1,99 @@
-// Helpers for the tests that use a mouse on the opening lagoon, in a window of 1280 by 800.
+// Helpers that open the page, and do there what a viewer would with a mouse, a finger or the keys.
+// Points are in the window's pixels.
 import test_tabs { BrowserTab, css, open_blank_tab, wait }
 
-// Nothing is drawn, which is much quicker.
-pub fn open_window() -> BrowserTab {
+// ## Opening the page
+
+pub data Device { width: Int, height: Int, has_touch_screen: Bool = false }
+
+const computer = Device { width: 1280, height: 800 }
+
+// Each of the lagoon's units is 5 pixels in this window.
+pub const small_computer = Device { width: 960, height: 600 }
+
+// One that's upright gets the tall lagoon.
+pub fn phone(width: Int, height: Int) -> Device { Device { width, height, has_touch_screen: true } }
+
+// Drawing is slow in a test. So unless the page `is_drawn`, it has no picture and few frames.
+pub fn open_page(on: Device = computer, is_drawn: Bool = false) -> BrowserTab {
   tab = open_blank_tab()
   tab.add_gpu()
+  if on.has_touch_screen { tab.add_touch_screen() }
+  tab.resize(on.width, on.height)
   tab.visit("/")
-  tab.set_gpu_drawing(false)
-  tab.set_frame_rate(5)
+  if is_drawn { wait(50ms) } else { stop_drawing(tab) }
   tab
 }
 
-// This one has a touch screen, and if it's upright, the tall lagoon.
-pub fn open_phone(width: Int = 390, height: Int = 800) -> BrowserTab {
-  tab = open_blank_tab()
-  tab.add_gpu()
-  tab.add_touch_screen()
-  tab.resize(width, height)
-  tab.visit("/")
-  tab.set_gpu_drawing(false)
-  tab.set_frame_rate(5)
+// No time has passed, so every fish is where she starts.
+pub fn open_paused(on: Device = computer) -> BrowserTab {
+  tab = open_page(on: on)
+  tab.press("p")
   tab
 }
+
+// ## Time
+
+pub fn stop_drawing(tab: BrowserTab) {
+  tab.set_gpu_drawing(false)
+  tab.set_frame_rate(5)
+}
+
+// This gives a page that isn't being drawn a picture to look at.
+pub fn draw_a_frame(tab: BrowserTab) {
+  tab.set_gpu_drawing(true)
+  wait(200ms)
+  tab.set_gpu_drawing(false)
+}
+
+// Runs a paused lagoon for this long, and pauses it again. The page's words then have time to catch
+// up.
+pub fn run_for(tab: BrowserTab, time: Duration) {
+  tab.press("p")
+  wait(time)
+  tab.press("p")
+  wait(200ms)
+}
+
+// ## The mouse
 
 pub fn move_to(tab: BrowserTab, x: Int, y: Int) { tab.point_at(css("canvas"), F64(x), F64(y)) }
 
+// The button stays down until it's lifted.
 pub fn press_at(tab: BrowserTab, x: Int, y: Int) {
   move_to(tab, x, y)
   tab.pointer_down()
 }
 
-pub fn click_at(tab: BrowserTab, x: Int, y: Int) {
-  press_at(tab, x, y)
+pub fn lift_at(tab: BrowserTab, x: Int, y: Int) {
+  move_to(tab, x, y)
   tab.pointer_up()
 }
 
-// He's only here at the start.
+pub fn click_at(tab: BrowserTab, x: Int, y: Int, held_for: Duration = 0s) {
+  press_at(tab, x, y)
+  if held_for > 0s { wait(held_for) }
+  tab.pointer_up()
+}
+
+// Grow reef is still the tool afterward.
+pub fn grow_at(tab: BrowserTab, x: Int, y: Int, held_for: Duration = 0s) {
+  tab.press("g")
+  click_at(tab, x, y, held_for: held_for)
+}
+
+// These three are for the lagoon that a `computer` opens with, and Juno is only here at the start.
 pub fn press_juno(tab: BrowserTab) { press_at(tab, 528, 424) }
 
-pub fn lift_at_brain_rock(tab: BrowserTab) {
-  move_to(tab, 180, 335)
-  tab.pointer_up()
+pub fn lift_at_brain_rock(tab: BrowserTab) { lift_at(tab, 180, 335) }
+
+// He's let go there.
+pub fn drag_juno_to(tab: BrowserTab, x: Int, y: Int) {
+  press_juno(tab)
+  lift_at(tab, x, y)
 }
+
+// ## Fingers
 
 // A finger lands on whatever is at this point of the window.
 pub fn touch_at(tab: BrowserTab, x: Int, y: Int, finger: Int = 1) {
@@ -61,6 +113,8 @@ pub fn swipe(tab: BrowserTab, from: (Int, Int), to: (Int, Int)) {
   tab.finger_up()
 }
 
+// ## What the page says
+
 // What the journal says, once it has had time to catch up.
 pub fn journal_of(tab: BrowserTab) -> List<Text> {
   wait(200ms)
@@ -72,38 +126,6 @@ pub fn has_card(tab: BrowserTab, name: Str) -> Bool {
 }
 
 pub fn standing_on_card(tab: BrowserTab) -> List<Text> { tab.texts(css(".profile .standing")) }
-
-// Moves are made in a pause, at the start.
-pub fn open_paused() -> BrowserTab {
-  tab = open_window()
-  tab.press("p")
-  tab
-}
-
-pub fn open_paused_phone(width: Int, height: Int) -> BrowserTab {
-  tab = open_phone(width: width, height: height)
-  tab.press("p")
-  tab
-}
-
-// Runs the lagoon for this long, and pauses it again. The page's words then have time to catch up.
-pub fn run_for(tab: BrowserTab, time: Duration) {
-  tab.press("p")
-  wait(time)
-  tab.press("p")
-  wait(200ms)
-}
-
-pub fn grow_at(tab: BrowserTab, x: Int, y: Int) {
-  tab.press("g")
-  click_at(tab, x, y)
-}
-
-pub fn drag_juno_to(tab: BrowserTab, x: Int, y: Int) {
-  press_juno(tab)
-  move_to(tab, x, y)
-  tab.pointer_up()
-}
 
 // ## What the story panel says
 

@@ -1,6 +1,8 @@
 // What the gold lines and the tally say after a move, in the lagoon that the page opens with.
 import test_tabs { BrowserTab, css, wait }
-import ./viewer { lift_at_brain_rock, move_to, open_window, press_at, press_juno }
+import ./viewer {
+  drag_juno_to, grow_at, lift_at_brain_rock, move_to, open_page, open_paused, press_at, press_juno,
+}
 
 with test_tabs
 
@@ -20,16 +22,9 @@ fn tally_of(tab: BrowserTab) -> Text {
   tab.texts(css(".tally")).join("").replace("In the wake of your move: ", "")
 }
 
-fn grow_at(tab: BrowserTab, x: Int, y: Int, held_for: Duration = 0s) {
-  tab.click("Grow reef")
-  press_at(tab, x, y)
-  wait(held_for)
-  tab.pointer_up()
-}
-
 test "a change on a reef that the viewer planted is theirs" {
   set_time_limit(480s)
-  tab = open_window()
+  tab = open_page()
   tab.click("Pause")
   grow_at(tab, 640, 667)
   tab.click("Pause")
@@ -40,7 +35,7 @@ test "a change on a reef that the viewer planted is theirs" {
 
 test "a change on a reef that a long press grew is the viewer's" {
   set_time_limit(480s)
-  tab = open_window()
+  tab = open_page()
   tab.click("Pause")
   grow_at(tab, 640, 667, held_for: 2.2s)
   tab.click("Pause")
@@ -52,7 +47,7 @@ test "a change on a reef that a long press grew is the viewer's" {
 
 test "a change that old age caused isn't the viewer's, even on a reef that they've just enriched" {
   set_time_limit(480s)
-  tab = open_window()
+  tab = open_page()
   wait(97s)
   tab.click("Pause")
   grow_at(tab, 640, 448)
@@ -64,10 +59,9 @@ test "a change that old age caused isn't the viewer's, even on a reef that they'
 
 test "the tally leaves out what comes of an earlier move, though its lines are still gold" {
   set_time_limit(480s)
-  tab = open_window()
+  tab = open_page()
   tab.click("Pause")
-  press_juno(tab)
-  lift_at_brain_rock(tab)
+  drag_juno_to(tab, 180, 335)
   grow_at(tab, 819, 176)
   tab.click("Pause")
   wait_and_read(10s)
@@ -81,7 +75,7 @@ test "the tally leaves out what comes of an earlier move, though its lines are s
 
 test "a long press keeps its tally as it goes on growing, and the next press starts over" {
   set_time_limit(480s)
-  tab = open_window()
+  tab = open_page()
   for key in ["g", "f"] { tab.press(key) }
   press_at(tab, 640, 667)
   var arrivals = Set<Text>()
@@ -109,8 +103,8 @@ test "a long press keeps its tally as it goes on growing, and the next press sta
 
 test "a press that's held while a new lagoon opens is the first move there" {
   set_time_limit(480s)
-  tab = open_window()
-  for key in ["p", "g"] { tab.press(key) }
+  tab = open_paused()
+  tab.press("g")
   press_at(tab, 640, 667)
   wait(1s)
   tab.focus("New lagoon")
@@ -123,11 +117,9 @@ test "a press that's held while a new lagoon opens is the first move there" {
 
 test "an eviction goes back to the move that brought the second male, however long it takes" {
   set_time_limit(480s)
-  tab = open_window()
+  tab = open_page()
   tab.click("Pause")
-  press_juno(tab)
-  move_to(tab, 960, 600)
-  tab.pointer_up()
+  drag_juno_to(tab, 960, 600)
   tab.click("Pause")
   wait_and_read(20s)
   expect color_of(tab, "Juno drove Saffron from Staghorn Rise.") == "gold"
@@ -137,7 +129,7 @@ test "an eviction goes back to the move that brought the second male, however lo
 
 test "a male who is kept in the net is why his heir changes, and letting him go is the same move" {
   set_time_limit(480s)
-  tab = open_window()
+  tab = open_page()
   press_juno(tab)
   move_to(tab, 640, 667)
   wait_and_read(10s)
@@ -152,7 +144,7 @@ test "a male who is kept in the net is why his heir changes, and letting him go 
 
 test "a lagoon that's left alone has no gold and no tally" {
   set_time_limit(480s)
-  tab = open_window()
+  tab = open_page()
   wait_and_read(60s)
   expect tab.texts(css(".journal li"))
     == ["Zest hatched.", "Saffron is now a male.", "Zest settled at Organ Pipes."]
