@@ -3,10 +3,13 @@ import test_tabs { BrowserTab, TestColor, css, open_tab, wait }
 import ./draw/scenery
 import ./draw/shoal
 import ./draw/signs
-import ./life/lagoon { Reef }
 import ./life/net
 import ./life/world { World }
 import ./life/wrasse
+import ./page/lens { Lens }
+import ./page/sights {
+  gold_lines, has_arrow, is_inside, is_male_green, label_of, middle_of_label, standing_on_card,
+}
 import ./page/viewer { open_page, phone, small_computer, stop_drawing, tap_at, touch_at }
 import ./rules/fish { Fish }
 
@@ -85,7 +88,7 @@ test "a female is yellow, and a male has a blue head and a green body" {
     (head, flank) =
       (color_on(tab, world, one, vec2(0.56, 0)), color_on(tab, world, one, vec2(-0.15, 0)))
     expect head.b > 180 and head.b > head.g + 60
-    expect flank.g > 180 and flank.g > flank.r + 60 and flank.g > flank.b + 40
+    expect is_male_green(flank)
   }
 }
 
@@ -171,19 +174,8 @@ test "the page counts the fish, and labels each reef with its coral and its queu
     expect tab.count(css(".tag:nth-of-type({reef + 1}) .bead")) == world.society.members(reef).size
   }
 
-  box = tab.bounding_box(css(".tag", showing: "Brain Rock"))
-  expect (box.x + box.width / 2.0 - 134.0).abs() < 2.0 and 280.0 < box.y < 330.0
-}
-
-fn is_gold(color: TestColor) -> Bool { color.r > 190 and color.r > color.g > color.b + 40 }
-
-// Looks along the middle of the arc between two reefs, for longer than the gap between arrows.
-fn has_trail(tab: BrowserTab, from: Reef, to: Reef) -> Bool {
-  span = to.middle() - from.middle()
-  middle = from.middle() + span * 0.5 + span.perpendicular() * 0.1125
-  List
-    .filled_by(16, k => middle + span.normalize_or_zero() * (F32(k) * 0.25 - 2))
-    .any(at => is_gold(color_in_lagoon(tab, at)))
+  expect (middle_of_label(tab, "Brain Rock") - 134.0).abs() < 2.0
+  expect 280.0 < label_of(tab, "Brain Rock").y < 330.0
 }
 
 test "moving one male sets off a change and transfers, which the page tells of and draws" {
@@ -196,7 +188,7 @@ test "moving one male sets off a change and transfers, which the page tells of a
   tab.pointer_up()
   tab.set_frame_rate(5)
   wait(400ms)
-  expect tab.texts(css(".journal li.yours"))[..2]
+  expect gold_lines(tab)[..2]
     == ["You netted Juno at Fan Garden.", "You let Juno go at Brain Rock."]
   expect tab.texts(css(".tally")) == ["In the wake of your move: 0 transfers, 0 changes"]
 
@@ -204,7 +196,8 @@ test "moving one male sets off a change and transfers, which the page tells of a
   expect tab.texts(css(".tally")) == ["In the wake of your move: 3 transfers, 1 change"]
   expect tab.is_visible("Sage moved to Anemone Bank, for a shorter wait.")
   (garden, bank, rise) = (world.lagoon.reefs[0], world.lagoon.reefs[3], world.lagoon.reefs[1])
-  expect has_trail(tab, garden, bank) and not has_trail(tab, garden, rise)
+  lens = Lens.new(world.lagoon.size, vec2(960, 600))
+  expect has_arrow(tab, lens, garden.at, bank.at) and not has_arrow(tab, lens, garden.at, rise.at)
 }
 
 test "a tap on a fish shows its card without netting it, and a tap on sand puts the card away" {
@@ -217,8 +210,8 @@ test "a tap on a fish shows its card without netting it, and a tap on sand puts 
   point_at(tab, vec2(20, 98))
   wait(400ms)
   expect tab.has_text(css(".profile h2"), "Juno") and tab.has_text(css(".profile h2"), "male, 15.")
-  expect tab.texts(css(".profile .standing")) == ["Head of Fan Garden"]
-  expect tab.count(css(".journal li.yours")) == 0
+  expect standing_on_card(tab) == ["Head of Fan Garden"]
+  expect gold_lines(tab) == []
 
   tab.pointer_down()
   tab.pointer_up()
@@ -301,8 +294,7 @@ test "at night the sand is dark, but the coral glows" {
 test "on a phone, a pinch plants nothing, a tap does, and the controls fit" {
   set_time_limit(480s)
   tab = open_page(on: phone(390, 800))
-  bar = tab.bounding_box(css(".toolbar"))
-  expect bar.x >= 0.0 and bar.x + bar.width <= 390.0
+  expect is_inside(tab, css(".toolbar"), "canvas")
 
   tab.tap("Grow reef")
   touch_at(tab, 60, 80)
@@ -310,11 +302,11 @@ test "on a phone, a pinch plants nothing, a tap does, and the controls fit" {
   wait(400ms)
   tab.finger_up(finger: 2)
   tab.finger_up()
-  expect tab.count(css(".journal li.yours")) == 0
+  expect gold_lines(tab) == []
 
   tap_at(tab, 195, 370)
   wait(400ms)
-  expect tab.texts(css(".journal li.yours")) == ["You enriched Fan Garden."]
+  expect gold_lines(tab) == ["You enriched Fan Garden."]
   tap_at(tab, 195, 370)
   expect tab.is_visible("That reef is as rich as coral can be.")
 }

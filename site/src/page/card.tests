@@ -1,9 +1,10 @@
 // Presses on a fish's card, and on the lagoon where a card comes or goes.
 import random
 import test_tabs { BrowserTab, css, wait }
+import ./sights { has_card, journal_of, label_of }
 import ./viewer {
-  click_at, drag_juno_to, has_card, journal_of, lift_at, move_to, open_paused, phone, run_for,
-  slide_to, swipe, tap_at, touch_at,
+  click_at, drag_juno_to, lift_at, move_to, open_paused, phone, run_for, slide_to, swipe, tap_at,
+  touch_at,
 }
 
 with test_tabs
@@ -148,12 +149,11 @@ test "the wheel zooms in on the place under the pointer, even over the card" {
   set_time_limit(480s)
   tab = open_paused()
   click_at(tab, 528, 424)
-  (card, label) = (tab.bounding_box(css(".profile")), css(".tag", showing: "Bare Knuckle"))
-  before = tab.bounding_box(label)
+  (card, before) = (tab.bounding_box(css(".profile")), label_of(tab, "Bare Knuckle"))
   tab.point_at(css("body"), card.x + card.width / 2.0, card.y + card.height / 2.0)
   tab.scroll_by(css(".profile"), 0.0, -300.0)
 
   // That reef is below the card and to its left.
-  after = tab.bounding_box(label)
+  after = label_of(tab, "Bare Knuckle")
   expect after.x < before.x - 20.0 and after.y > before.y + 20.0
 }

@@ -1,5 +1,6 @@
 // What the gold lines and the tally say after a move, in the lagoon that the page opens with.
 import test_tabs { BrowserTab, css, wait }
+import ./sights { gold_lines }
 import ./viewer {
   drag_juno_to, grow_at, lift_at_brain_rock, move_to, open_page, open_paused, press_at, press_juno,
 }
@@ -10,12 +11,12 @@ with test_tabs
 fn wait_and_read(time: Duration) { wait(time + 200ms) }
 
 fn color_of(tab: BrowserTab, line: Str) -> Str {
-  if tab.texts(css(".journal li.yours")).has(line) { return "gold" }
+  if gold_lines(tab).has(line) { return "gold" }
   if tab.texts(css(".journal li")).has(line) { "white" } else { "not shown" }
 }
 
 fn has_gold_line(tab: BrowserTab, start: Str) -> Bool {
-  tab.texts(css(".journal li.yours")).any(line => line.starts_with(start))
+  gold_lines(tab).any(line => line.starts_with(start))
 }
 
 fn tally_of(tab: BrowserTab) -> Text {
@@ -81,7 +82,7 @@ test "a long press keeps its tally as it goes on growing, and the next press sta
   var arrivals = Set<Text>()
   while not tab.is_visible("Ember Fans coral 10") {
     wait(200ms)
-    for line in tab.texts(css(".journal li.yours")) {
+    for line in gold_lines(tab) {
       if line.contains(" moved to ") { arrivals.add(line) }
     }
   }
@@ -148,6 +149,6 @@ test "a lagoon that's left alone has no gold and no tally" {
   wait_and_read(60s)
   expect tab.texts(css(".journal li"))
     == ["Zest hatched.", "Saffron is now a male.", "Zest settled at Organ Pipes."]
-  expect tab.count(css(".journal li.yours")) == 0
+  expect gold_lines(tab) == []
   expect tally_of(tab) == "Drag a blue-headed male to another reef."
 }

@@ -1,7 +1,8 @@
 import test_tabs { BrowserTab, css, wait }
+import ./sights { gold_lines, journal_of, label_of, middle_of_label, standing_on_card }
 import ./viewer {
-  click_at, draw_a_frame, journal_of, lift_at, lift_at_brain_rock, move_to, open_page, open_paused,
-  phone, press_at, press_juno, slide_to, small_computer, standing_on_card, touch_at,
+  click_at, draw_a_frame, lift_at, lift_at_brain_rock, move_to, open_page, open_paused, phone,
+  press_at, press_juno, slide_to, small_computer, touch_at,
 }
 
 with test_tabs
@@ -12,7 +13,7 @@ const tablet = phone(960, 600)
 // What the journal says that the viewer has done, once it has had time to catch up.
 fn doings(tab: BrowserTab) -> List<Text> {
   wait(400ms)
-  tab.texts(css(".journal li.yours"))
+  gold_lines(tab)
 }
 
 const netted = "You netted Juno at Fan Garden."
@@ -116,16 +117,15 @@ test "a canceled touch plants nothing, or stops the reef growing if it had begun
 test "the keys move the view, whichever button has the focus" {
   set_time_limit(480s)
   tab = open_paused(on: tablet)
-  tag = css(".tag", showing: "Brain Rock")
   for button in ["Net", "Grow reef", "Pause", "Fast forward", "New lagoon", "How it works"] {
     tab.focus(button)
-    whole = tab.bounding_box(tag).x
+    whole = label_of(tab, "Brain Rock").x
     tab.press("+")
-    zoomed = tab.bounding_box(tag).x
+    zoomed = label_of(tab, "Brain Rock").x
     tab.press("left")
-    expect zoomed < whole and zoomed < tab.bounding_box(tag).x
+    expect zoomed < whole and zoomed < label_of(tab, "Brain Rock").x
     tab.press("0")
-    expect tab.bounding_box(tag).x == whole
+    expect label_of(tab, "Brain Rock").x == whole
   }
 }
 
@@ -198,17 +198,15 @@ test "a drag from a fish who is slipping away nets nobody, and he leaves once" {
   expect tab.count(css(".tag:nth-of-type(6) .bead.male:first-child")) == 1
 }
 
-fn brain_rock_x(tab: BrowserTab) -> F64 { tab.bounding_box(css(".tag", showing: "Brain Rock")).x }
-
 test "a drag moves the view if the fish that was pressed has since begun to slip away, or gone" {
   set_time_limit(480s)
   tab = open_page()
   press_juno(tab)
   for key in ["+", "f"] { tab.press(key) }
   wait(each(97s, 107s) / 4)
-  before = brain_rock_x(tab)
+  before = label_of(tab, "Brain Rock").x
   lift_at(tab, 578, 424)
-  expect doings(tab) == [] and brain_rock_x(tab) == before + 50.0
+  expect doings(tab) == [] and label_of(tab, "Brain Rock").x == before + 50.0
 }
 
 fn open_to_grow() -> BrowserTab {
@@ -227,12 +225,12 @@ test "with Grow reef on, a drag moves the view and grows nothing" {
   set_time_limit(480s)
   tab = open_to_grow()
   tab.press("+")
-  before = brain_rock_x(tab)
+  before = label_of(tab, "Brain Rock").x
   press_at(tab, 640, 700)
   move_to(tab, 840, 600)
   wait(1.5s)
   tab.pointer_up()
-  expect journal_of(tab) == [] and brain_rock_x(tab) > before
+  expect journal_of(tab) == [] and label_of(tab, "Brain Rock").x > before
   expect corals(tab).size == 7 and corals(tab)[0] == "Fan Garden coral 9"
 }
 
@@ -261,8 +259,7 @@ test "with Grow reef on, a held press goes on at its spot when the pointer stray
 }
 
 fn is_ember_fans_centered(tab: BrowserTab) -> Bool {
-  tag = tab.bounding_box(css(".tag", showing: "Ember Fans"))
-  (tag.x + tag.width / 2.0 - 640.0).abs() < 2.0
+  (middle_of_label(tab, "Ember Fans") - 640.0).abs() < 2.0
 }
 
 test "with Grow reef on, any press that's dragged within 0.3 seconds only moves the view" {
@@ -274,13 +271,13 @@ test "with Grow reef on, any press that's dragged within 0.3 seconds only moves 
   for (x, y) in [(1000, 80), (640, 450), (500, 430)] {
     for delay in [0ms, 160ms, 290ms] {
       for key in ["0", "+"] { tab.press(key) }
-      before = brain_rock_x(tab)
+      before = label_of(tab, "Brain Rock").x
       touch_at(tab, x, y)
       wait(delay)
       slide_to(tab, x + 40, y)
       wait(1s)
       tab.finger_up()
-      expect corals(tab) == untouched and brain_rock_x(tab) == before + 40.0
+      expect corals(tab) == untouched and label_of(tab, "Brain Rock").x == before + 40.0
     }
   }
 }

@@ -1,8 +1,7 @@
 // The panel goes on showing the old story for up to a fifth of a second after a move.
 import test_tabs { css }
-import ./viewer {
-  drag_juno_to, grow_at, has_card, open_paused, phone, run_for, shown, swipe, tap_at, titles,
-}
+import ./sights { has_card, shown, titles }
+import ./viewer { drag_juno_to, grow_at, open_paused, phone, run_for, swipe, tap_at }
 
 with test_tabs
 

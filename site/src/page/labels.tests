@@ -1,12 +1,8 @@
-import test_tabs { BrowserTab, css, wait }
+import test_tabs { css, wait }
+import ./sights { is_clear_of }
 import ./viewer { grow_at, open_page, phone }
 
 with test_tabs
-
-fn are_labels_clear_of(tab: BrowserTab, selector: Str) -> Bool {
-  other = tab.bounding_box(css(selector))
-  not tab.bounding_boxes(css(".tag")).any(label => label.overlaps(other))
-}
 
 test "the toolbar hides no label of a reef that's planted beside it, however rich that grows" {
   set_time_limit(480s)
@@ -14,7 +10,7 @@ test "the toolbar hides no label of a reef that's planted beside it, however ric
   grow_at(tab, 640, 667, held_for: each(0s, 5s))
   wait(12s)
   expect tab.count(css(".tag:nth-of-type(8) .bead")) > 0
-  expect are_labels_clear_of(tab, ".toolbar")
+  expect is_clear_of(tab, ".toolbar", ".tag")
 }
 
 test "on a phone, a label is lifted clear of the toolbar, the journal and the label above" {
@@ -23,7 +19,7 @@ test "on a phone, a label is lifted clear of the toolbar, the journal and the la
   grow_at(tab, each(165, 330), 728, held_for: 2s)
   wait(12s)
   expect tab.count(css(".tag:nth-of-type(8) .bead")) > 0
-  expect are_labels_clear_of(tab, ".toolbar") and are_labels_clear_of(tab, ".journal")
+  expect is_clear_of(tab, ".toolbar", ".tag") and is_clear_of(tab, ".journal", ".tag")
 
   labels = tab.bounding_boxes(css(".tag"))
   expect not labels[..7].any(label => label.overlaps(labels[7]))

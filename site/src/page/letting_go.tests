@@ -1,8 +1,9 @@
 // Where a fish is once she has been let go.
 import test_tabs { css, wait }
+import ./sights { has_card, is_male_green, journal_of, titles }
 import ./viewer {
-  drag_juno_to, draw_a_frame, has_card, journal_of, lift_at_brain_rock, move_to, open_paused, phone,
-  press_at, press_juno, slide_to, tap_at, titles, touch_at,
+  drag_juno_to, draw_a_frame, lift_at_brain_rock, move_to, open_paused, phone, press_at, press_juno,
+  slide_to, tap_at, touch_at,
 }
 
 with test_tabs
@@ -34,8 +35,7 @@ test "a fish who is flicked across the lagoon is drawn where he was let go" {
 
   // This is his green flank.
   draw_a_frame(tab)
-  color = tab.color_at(css("canvas"), 1215.0, 520.0)
-  expect color.g > 180 and color.g > color.r + 60 and color.g > color.b + 40
+  expect is_male_green(tab.color_at(css("canvas"), 1215.0, 520.0))
 }
 
 test "a fish is under the finger that let him go, on sand or coral, however the touch ended" {

@@ -1,12 +1,10 @@
-import test_tabs { BrowserTab, css, wait }
-import ./viewer { drag_juno_to, grow_at, journal_of, open_page }
+import test_tabs { css, wait }
+import ./sights { is_clear_of, journal_of }
+import ./viewer { drag_juno_to, grow_at, open_page }
 
 with test_tabs
 
-fn is_journal_clear(tab: BrowserTab) -> Bool {
-  journal = tab.bounding_box(css(".journal"))
-  not tab.bounding_boxes(css(".tag .name, .tag .queue")).any(label => label.overlaps(journal))
-}
+const names_and_queues: Literal = ".tag .name, .tag .queue"
 
 test "four lines and a tally keep clear of every reef's name and queue" {
   set_time_limit(480s)
@@ -14,7 +12,7 @@ test "four lines and a tally keep clear of every reef's name and queue" {
   drag_juno_to(tab, 180, 335)
   wait(25s)
   expect journal_of(tab).size == 4 and tab.has_text(css(".tally"), "In the wake of your move")
-  expect is_journal_clear(tab)
+  expect is_clear_of(tab, ".journal", names_and_queues)
 }
 
 test "the journal keeps clear all through a cascade, in any common window of a computer" {
@@ -33,7 +31,7 @@ test "the journal keeps clear all through a cascade, in any common window of a c
     for (width, height) in [(1280, 800), (1280, 720), (1366, 768), (1440, 900), (1920, 1080)] {
       tab.resize(width, height)
       wait(200ms)
-      expect is_journal_clear(tab)
+      expect is_clear_of(tab, ".journal", names_and_queues)
     }
   }
 }

@@ -1,8 +1,7 @@
 // Which fish a tap, a drag or a hovering mouse takes.
 import test_tabs { css, wait }
-import ./viewer {
-  click_at, has_card, journal_of, lift_at_brain_rock, move_to, open_paused, press_at, run_for,
-}
+import ./sights { has_card, journal_of }
+import ./viewer { click_at, lift_at_brain_rock, move_to, open_paused, press_at, run_for }
 
 with test_tabs
 

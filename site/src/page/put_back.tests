@@ -1,9 +1,12 @@
 // The button that puts a fish back, in the lagoon that the page opens with.
 import test_tabs { BrowserTab, css, wait }
-import ./viewer {
-  cause_of, counts, drag_juno_to, ending, grow_at, journal_of, lift_at_brain_rock, move_to,
-  open_paused, phone, press_at, press_juno, run_for, sentences, shown, standing_on_card, swipe,
+import ./sights {
+  cause_of, counts, ending, gold_lines, is_inside, journal_of, sentences, shown, standing_on_card,
   titles,
+}
+import ./viewer {
+  drag_juno_to, grow_at, lift_at_brain_rock, move_to, open_paused, phone, press_at, press_juno,
+  run_for, swipe,
 }
 
 with test_tabs
@@ -82,7 +85,7 @@ test "the keyboard puts a fish back from the sand, and the journal has one gold 
     "You let Juno go over the sand.",
     homecoming,
   ]
-  expect journal_of(tab) == lines and tab.texts(css(".journal li.yours")) == lines
+  expect journal_of(tab) == lines and gold_lines(tab) == lines
 }
 
 test "the button is disabled once he has gone home by himself, and the panel keeps the focus" {
@@ -140,14 +143,6 @@ test "there's no button until the fish has been let go" {
   expect tab.is_enabled(button)
 }
 
-fn is_in_panel(tab: BrowserTab, target: Str) -> Bool {
-  (panel, box) = (tab.bounding_box(css(".story")), tab.bounding_box(target))
-  panel.x <= box.x
-    and box.x + box.width <= panel.x + panel.width
-    and panel.y <= box.y
-    and box.y + box.height <= panel.y + panel.height
-}
-
 fn open_phone_after_drag() -> BrowserTab {
   tab = open_paused(on: phone(390, 800))
   swipe(tab, (152, 354), (165, 125))
@@ -158,7 +153,7 @@ test "on a phone the button is in sight, and the panel still leaves over half th
   set_time_limit(480s)
   tab = open_phone_after_drag()
   tab.tap("Story")
-  expect is_in_panel(tab, button) and tab.bounding_box(css(".story")).y > 400.0
+  expect is_inside(tab, button, ".story") and tab.bounding_box(css(".story")).y > 400.0
   tab.tap(button)
   expect shown(tab) == "Juno to Brain Rock and back" and sentences(tab) == [homecoming]
 }
@@ -170,11 +165,11 @@ test "the button, its line and the longer title stay in sight with eight moves a
   for key in ["s", "tab", "end"] { tab.press(key) }
   run_for(tab, 30s)
   tab.tap(button)
-  expect is_in_panel(tab, css(".story [aria-selected=true] span"))
+  expect is_inside(tab, css(".story [aria-selected=true] span"), ".story")
 
   for (width, height) in [(390, 800), (320, 568), (800, 390), (1280, 800)] {
     tab.resize(width, height)
     wait(200ms)
-    expect is_in_panel(tab, button) and is_in_panel(tab, css(".put-back small"))
+    expect is_inside(tab, button, ".story") and is_inside(tab, css(".put-back small"), ".story")
   }
 }

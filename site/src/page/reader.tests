@@ -3,23 +3,24 @@ import shading { Vec2, vec2 }
 import test_tabs { BrowserTab, becomes_true, css, wait }
 import ../life/world { World }
 import ./lens { Lens }
+import ./sights {
+  has_arrow, has_card, is_clear_of, is_inside, journal_of, label_of, middle_of_label, point_along,
+  shown,
+}
 import ./viewer {
-  click_at, drag_juno_to, draw_a_frame, grow_at, has_card, journal_of, lift_at, move_to,
-  open_paused, phone, press_juno, run_for, swipe,
+  click_at, drag_juno_to, draw_a_frame, grow_at, lift_at, move_to, open_paused, phone, press_juno,
+  run_for, swipe,
 }
 
 with test_tabs
 
 fn hides_nothing(tab: BrowserTab) -> Bool {
-  panel = tab.bounding_box(css(".story"))
-  others = tab.bounding_boxes(css(".tag, .profile, .toolbar, .heading"))
-  not others.any(other => other.overlaps(panel))
+  is_clear_of(tab, ".story", ".tag, .profile, .toolbar, .heading")
 }
 
 // A point on the reef that has this label.
 fn point_on(tab: BrowserTab, name: Str) -> (Int, Int) {
-  label = tab.bounding_box(css(".tag", showing: name))
-  ((label.x + label.width / 2.0).to_int_clamped(), (label.y - 45.0).to_int_clamped())
+  (middle_of_label(tab, name).to_int_clamped(), (label_of(tab, name).y - 45.0).to_int_clamped())
 }
 
 test "the panel hides no label, card or button, and the view goes back when it closes" {
@@ -58,7 +59,7 @@ test "both tools work where the reefs now are, while the panel is open" {
   (left, top) = point_on(tab, "Bare Knuckle")
   grow_at(tab, left, top)
   wait(200ms)
-  expect tab.texts(css(".story [role=tab]")) == ["Enriched Bare Knuckle", "Juno to Brain Rock"]
+  expect sights.titles(tab) == ["Enriched Bare Knuckle", "Juno to Brain Rock"]
 }
 
 test "the net stays with the pointer as the panel closes" {
@@ -82,7 +83,7 @@ test "arrow keys in the panel go from move to move, and only move the view from 
   for key in ["+", "s"] { tab.press(key) }
   before = tab.bounding_boxes(css(".tag"))
   for key in ["left", "tab", "down", "right"] { tab.press(key) }
-  expect tab.texts(css(".story [aria-selected=true]")) == ["Enriched Brain Rock"]
+  expect shown(tab) == "Enriched Brain Rock"
   expect tab.bounding_boxes(css(".tag")) == before
 
   tab.press_in("Pause", "left")
@@ -98,7 +99,7 @@ test "on a phone the panel leaves over half the window, and any reef can be drag
   tab.tap("Story")
   panel = tab.bounding_box(css(".story"))
   expect before.size == 9 and panel.y > 400.0 and panel.x + panel.width <= 390.0
-  expect not panel.overlaps(tab.bounding_box(css(".toolbar")))
+  expect is_clear_of(tab, ".story", ".toolbar")
 
   for reef in 0..9 {
     for _ in 0..4 {
@@ -179,20 +180,6 @@ test "a chosen step is dropped by another story, a new move, a new lagoon or clo
 
 const beside_panel = Lens.new(vec2(192, 120), vec2(1280, 800), has_panel: true)
 
-// An arrow bows to its right, so the way back is somewhere else.
-fn point_along(from: Vec2, to: Vec2, share: F32) -> Vec2 {
-  bow = (to - from).perpendicular() * (share * (1 - share) * 0.45)
-  beside_panel.point_of(from.mix(to, share) + bow - vec2(0, 2))
-}
-
-// Looks along the way for longer than the gap between two of an arrow's points.
-fn has_arrow(tab: BrowserTab, from: Vec2, to: Vec2) -> Bool {
-  List.filled_by(24, k => point_along(from, to, 0.34 + F32(k) * 0.004)).any(point => {
-    color = tab.color_at(css("canvas"), F64(point.x), F64(point.y))
-    color.r > 190 and color.r > color.g > color.b + 40
-  })
-}
-
 fn reef_at(id: Int) -> Vec2 { World.new().lagoon.reefs[id].at }
 
 test "a story's three arrows are still there after two minutes, but only while it shows" {
@@ -203,13 +190,15 @@ test "a story's three arrows are still there after two minutes, but only while i
   tab.press("s")
   draw_a_frame(tab)
   (pipes, terraces, rock) = (reef_at(2), reef_at(4), reef_at(5))
-  expect has_arrow(tab, pipes, rock) and has_arrow(tab, terraces, pipes)
-  expect has_arrow(tab, rock, terraces) and not has_arrow(tab, rock, pipes)
+  expect has_arrow(tab, beside_panel, pipes, rock)
+  expect has_arrow(tab, beside_panel, terraces, pipes)
+  expect has_arrow(tab, beside_panel, rock, terraces)
+  expect not has_arrow(tab, beside_panel, rock, pipes)
 
   grow_at(tab, 900, 640)
   wait(200ms)
   draw_a_frame(tab)
-  expect not has_arrow(tab, pipes, rock)
+  expect not has_arrow(tab, beside_panel, pipes, rock)
 }
 
 test "a chosen step leaves only the arrows that led to it, with its number on the way" {
@@ -221,14 +210,17 @@ test "a chosen step leaves only the arrows that led to it, with its number on th
   tab.click(step(3))
   draw_a_frame(tab)
   (terraces, rock, fans) = (reef_at(4), reef_at(5), vec2(96, 100))
-  expect has_arrow(tab, terraces, fans) and not has_arrow(tab, rock, terraces)
-  (label, middle) = (tab.bounding_box(css(".signpost")), point_along(terraces, fans, 0.5))
+  expect has_arrow(tab, beside_panel, terraces, fans)
+  expect not has_arrow(tab, beside_panel, rock, terraces)
+  (label, middle) =
+    (tab.bounding_box(css(".signpost")), point_along(beside_panel, terraces, fans, 0.5))
   expect (label.x + label.width / 2.0 - F64(middle.x)).abs() < 2.0
   expect (label.y + label.height / 2.0 - F64(middle.y)).abs() < 2.0
 
   tab.click(step(3))
   draw_a_frame(tab)
-  expect has_arrow(tab, terraces, fans) and has_arrow(tab, rock, terraces)
+  expect has_arrow(tab, beside_panel, terraces, fans)
+  expect has_arrow(tab, beside_panel, rock, terraces)
 }
 
 // What the page and both stories say, a minute of the lagoon's time after two moves.
@@ -269,19 +261,17 @@ test "a minute of reading stories leaves the lagoon, and the stories, as if nobo
   expect words_after_minute(true) == words_after_minute(false)
 }
 
-fn is_title_in_sight(tab: BrowserTab) -> Bool {
-  title = tab.bounding_box(css(".story [aria-selected=true] span"))
-  0.0 <= title.x and title.x + title.width <= 390.0
-}
-
 test "on a phone, the title of the story that shows is scrolled into sight" {
   set_time_limit(480s)
   tab = open_paused(on: phone(390, 800))
+  title = css(".story [aria-selected=true] span")
   for _ in 0..6 { grow_at(tab, 165, 120) }
   for key in ["s", "tab", "end", "s", "s"] { tab.press(key) }
-  expect tab.count(css(".story [aria-selected=true]:last-child")) == 1 and is_title_in_sight(tab)
+  expect tab.count(css(".story [aria-selected=true]:last-child")) == 1
+  expect is_inside(tab, title, ".story")
 
   grow_at(tab, 85, 260)
   wait(200ms)
-  expect tab.count(css(".story [aria-selected=true]:first-child")) == 1 and is_title_in_sight(tab)
+  expect tab.count(css(".story [aria-selected=true]:first-child")) == 1
+  expect is_inside(tab, title, ".story")
 }

@@ -1,7 +1,6 @@
 import test_tabs { BrowserTab, css, wait }
-import ./viewer {
-  click_at, drag_juno_to, lift_at, open_page, press_at, slide_to, standing_on_card, touch_at,
-}
+import ./sights { standing_on_card }
+import ./viewer { click_at, drag_juno_to, lift_at, open_page, press_at, slide_to, touch_at }
 
 with test_tabs
 

@@ -1,23 +1,16 @@
 // Reading stories in the smallest windows.
 import random
-import test_tabs { BoundingBox, BrowserTab, css, wait }
-import ./viewer { grow_at, open_paused, phone, run_for, shown, swipe, tap_at }
+import test_tabs { BrowserTab, css, wait }
+import ./sights { is_clear_of, is_inside, shown }
+import ./viewer { grow_at, open_paused, phone, run_for, swipe, tap_at }
 
 with test_tabs
-
-fn holds(outer: BoundingBox, inner: BoundingBox) -> Bool {
-  outer.x - 1.0 <= inner.x
-    and inner.x + inner.width <= outer.x + outer.width + 1.0
-    and outer.y - 1.0 <= inner.y
-    and inner.y + inner.height <= outer.y + outer.height + 1.0
-}
 
 // Turns the wheel over the innermost of these boxes that cuts the target off, until none does.
 fn can_reach(tab: BrowserTab, target: Str, boxes: [Literal]) -> Bool {
   for _ in 0..4 {
-    wanted = tab.bounding_box(target)
-    name = boxes.first_where(box => not holds(tab.bounding_box(css(box)), wanted)) else return true
-    box = tab.bounding_box(css(name))
+    name = boxes.first_where(box => not is_inside(tab, target, box, slack: 1.0)) else return true
+    (wanted, box) = (tab.bounding_box(target), tab.bounding_box(css(name)))
     tab.scroll_by(
       css(name),
       overhang(wanted.x - box.x, wanted.width, box.width),
@@ -49,13 +42,7 @@ fn can_reach_moves(tab: BrowserTab) -> Bool {
     ]))
 }
 
-fn is_button_in_sight(tab: BrowserTab) -> Bool {
-  holds(tab.bounding_box(css(".story")), tab.bounding_box(css(".put-back button")))
-}
-
-fn is_clear_of_card(tab: BrowserTab) -> Bool {
-  not tab.bounding_box(css(".profile")).overlaps(tab.bounding_box(css(".story")))
-}
+fn is_button_in_sight(tab: BrowserTab) -> Bool { is_inside(tab, css(".put-back button"), ".story") }
 
 test "after three moves on a phone that's held sideways, each step can be seen whole and chosen" {
   set_time_limit(480s)
@@ -72,7 +59,7 @@ test "after three moves on a phone that's held sideways, each step can be seen w
 
   for sentence in ["Juno drove Kai from Brain Rock.", "Wren began to change at Fan Garden."] {
     expect can_choose(tab, css(".step", showing: sentence))
-    expect is_button_in_sight(tab) and is_clear_of_card(tab)
+    expect is_button_in_sight(tab) and is_clear_of(tab, ".story", ".profile")
   }
 
   expect tab.count(css(".story [role=tab]")) == 3 and can_reach_moves(tab)
@@ -120,7 +107,7 @@ test "in any window, all of a long story can be reached, with its button in sigh
     expect 1 < tallest < heights.size
     for number in [1, tallest, heights.size] {
       expect can_choose(tab, css(".steps li:nth-child({number}) .step"))
-      expect is_button_in_sight(tab) and is_clear_of_card(tab)
+      expect is_button_in_sight(tab) and is_clear_of(tab, ".story", ".profile")
     }
 
     expect can_reach(tab, css(".counts"), round_story) and can_reach_moves(tab)

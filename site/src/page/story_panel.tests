@@ -1,8 +1,11 @@
 // The stories that the panel tells, in the lagoon that the page opens with.
 import test_tabs { BrowserTab, css, wait }
+import ./sights {
+  cause_of, causes, counts, ending, is_inside, journal_of, sentences, shown, titles,
+}
 import ./viewer {
-  cause_of, causes, counts, drag_juno_to, ending, grow_at, journal_of, lift_at_brain_rock, move_to,
-  open_page, open_paused, press_at, press_juno, run_for, sentences, shown, titles,
+  drag_juno_to, grow_at, lift_at_brain_rock, move_to, open_page, open_paused, press_at, press_juno,
+  run_for,
 }
 
 with test_tabs
@@ -205,21 +208,18 @@ test "before any move the panel says how to make one, and the lagoon runs on beh
     == ["Zest hatched.", "Saffron is now a male.", "Zest settled at Organ Pipes."]
 }
 
-fn is_in_sight(tab: BrowserTab, step: Str) -> Bool {
-  (list, row) = (tab.bounding_box(css(".steps")), tab.bounding_box(css(".steps li:{step}")))
-  list.y <= row.y + 1.0 and row.y + row.height <= list.y + list.height + 1.0
-}
-
 test "a long story follows its new steps, unless it has been scrolled back" {
   set_time_limit(480s)
   tab = open_paused()
   drag_juno_to(tab, 180, 335)
   for key in ["s", "f"] { tab.press(key) }
   wait(25s)
-  expect is_in_sight(tab, "last-child") and not is_in_sight(tab, "first-child")
+  (first, last) = (css(".steps li:first-child"), css(".steps li:last-child"))
+  expect is_inside(tab, last, ".steps", slack: 1.0)
+  expect not is_inside(tab, first, ".steps", slack: 1.0)
 
   tab.scroll_by(css(".steps"), 0.0, -5000.0)
   before = sentences(tab).size
   wait(10s)
-  expect sentences(tab).size > before and is_in_sight(tab, "first-child")
+  expect sentences(tab).size > before and is_inside(tab, first, ".steps", slack: 1.0)
 }

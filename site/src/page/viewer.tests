@@ -1,5 +1,5 @@
 // Helpers that open the page, and do there what a viewer would with a mouse, a finger or the keys.
-// Points are in the window's pixels.
+// Points are in the window's pixels. sights.tests has the helpers that read what comes of it.
 import test_tabs { BrowserTab, css, open_blank_tab, wait }
 
 // ## Opening the page
@@ -111,38 +111,4 @@ pub fn swipe(tab: BrowserTab, from: (Int, Int), to: (Int, Int)) {
   touch_at(tab, from.0, from.1)
   slide_to(tab, to.0, to.1)
   tab.finger_up()
-}
-
-// ## What the page says
-
-// What the journal says, once it has had time to catch up.
-pub fn journal_of(tab: BrowserTab) -> List<Text> {
-  wait(200ms)
-  tab.texts(css(".journal li"))
-}
-
-pub fn has_card(tab: BrowserTab, name: Str) -> Bool {
-  tab.texts(css(".profile h2")).any(title => title.starts_with(name))
-}
-
-pub fn standing_on_card(tab: BrowserTab) -> List<Text> { tab.texts(css(".profile .standing")) }
-
-// ## What the story panel says
-
-pub fn titles(tab: BrowserTab) -> List<Text> { tab.texts(css(".story [role=tab]")) }
-
-pub fn shown(tab: BrowserTab) -> Text { tab.texts(css(".story [aria-selected=true]")).join("") }
-
-pub fn sentences(tab: BrowserTab) -> List<Text> { tab.texts(css(".step .sentence")) }
-
-pub fn causes(tab: BrowserTab) -> List<Text> {
-  tab.texts(css(".step .when")).map(when => "{when.cut_text(", ").1 else ""}")
-}
-
-pub fn counts(tab: BrowserTab) -> Text { tab.texts(css(".story .counts")).join("") }
-
-pub fn ending(tab: BrowserTab) -> List<Text> { tab.texts(css(".ending p, .ending li")) }
-
-pub fn cause_of(tab: BrowserTab, start: Str) -> Text? {
-  causes(tab)[try sentences(tab).find_where(line => line.starts_with(start))]
 }
