@@ -1,15 +1,66 @@
-// Presses on a fish's card, and on the lagoon where a card comes or goes.
+// What a fish's card says, and presses on it, or on the lagoon where it comes or goes.
 import random
 import test_tabs { BrowserTab, css, wait }
 import ./sights { has_card, journal_of, label_of }
 import ./viewer {
-  click_at, drag_juno_to, lift_at, move_to, open_paused, phone, run_for, slide_to, swipe, tap_at,
-  touch_at,
+  click_at, drag_juno_to, lift_at, move_to, open_paused, phone, press_at, press_juno, run_for,
+  slide_to, swipe, tap_at, touch_at,
 }
 
 with test_tabs
 
 fn shows_card(tab: BrowserTab) -> Bool { tab.count(css(".profile")) == 1 }
+
+// Where the fish stands, what it's doing, and the label of its gauge if it has one.
+fn card_lines(tab: BrowserTab) -> List<Text> { tab.texts(css(".profile p, .profile label")) }
+
+test "a male's card has no gauge, and a young female's shows her growing up" {
+  set_time_limit(480s)
+  tab = open_paused()
+  click_at(tab, 528, 424)
+  expect has_card(tab, "Juno") and tab.count(css(".profile progress")) == 0
+  expect card_lines(tab) == ["Head of Fan Garden", "Making the rounds of the group."]
+
+  click_at(tab, 282, 553)
+  expect has_card(tab, "Wynn") and tab.count(css(".profile progress")) == 1
+  expect tab.texts(css(".profile small")) == ["female, 1.2 g, impatient"]
+  expect card_lines(tab)
+    == ["Behind 5 others at The Terraces", "Grazing, and watching her rivals.", "Growing up"]
+}
+
+test "a fish in the net is in no group, and no reef is named when he's netted from the sand" {
+  set_time_limit(480s)
+  tab = open_paused()
+  press_juno(tab)
+  move_to(tab, 640, 667)
+  wait(200ms)
+  expect has_card(tab, "Juno") and card_lines(tab) == ["In no group", "Resting in your net."]
+
+  tab.pointer_up()
+  press_at(tab, 640, 667)
+  move_to(tab, 900, 700)
+  expect journal_of(tab).last() == "You netted Juno."
+}
+
+test "the card of a male who has been driven off says that he's roving" {
+  set_time_limit(480s)
+  tab = open_paused()
+  drag_juno_to(tab, 180, 335)
+  tab.press("s")
+  run_for(tab, 4s)
+  tab.click(css(".step"))
+  expect has_card(tab, "Kai") and card_lines(tab) == ["In no group", "Roving, with no territory."]
+}
+
+test "a scout's bead is faint in her own queue, and her card says where she's heading" {
+  set_time_limit(480s)
+  tab = open_paused()
+  run_for(tab, 15s)
+  expect tab.count(css(".bead.away")) == 1
+  expect tab.count(css(".tag:has(.bead.away)"), showing: "Fan Garden") == 1
+  click_at(tab, 887, 133)
+  expect has_card(tab, "River") and card_lines(tab)[1] == "Heading for Fan Garden."
+}
 
 test "a tap on the card puts it away, and only the next tap there plants a reef" {
   set_time_limit(480s)

@@ -129,6 +129,16 @@ test "the keys move the view, whichever button has the focus" {
   }
 }
 
+test "the view zooms in five times, and no farther" {
+  set_time_limit(480s)
+  tab = open_paused()
+  expect middle_of_label(tab, "Staghorn Rise").round() == 960.0
+  for presses in [25, 5] {
+    for _ in 0..presses { tab.press("+") }
+    expect middle_of_label(tab, "Staghorn Rise").round() == 2240.0
+  }
+}
+
 fn beads_at(tab: BrowserTab, reef: Int) -> Int {
   tab.count(css(".tag:nth-of-type({reef + 1}) .bead"))
 }
@@ -243,6 +253,14 @@ test "with Grow reef on, a tap grows one step as it's lifted" {
   tab.pointer_up()
   wait(2s)
   expect corals(tab) == before + ["Ember Fans coral 2"]
+}
+
+test "with Grow reef on, a tap in the corner plants a reef clear of the edge" {
+  set_time_limit(480s)
+  tab = open_to_grow()
+  click_at(tab, 4, 4)
+  expect corals(tab)[7..] == ["Ember Fans coral 2"]
+  expect middle_of_label(tab, "Ember Fans").round() == 106.0
 }
 
 test "with Grow reef on, a held press goes on at its spot when the pointer strays" {

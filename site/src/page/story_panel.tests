@@ -4,8 +4,8 @@ import ./sights {
   cause_of, causes, counts, ending, is_inside, journal_of, sentences, shown, titles,
 }
 import ./viewer {
-  drag_juno_to, grow_at, lift_at_brain_rock, move_to, open_page, open_paused, press_at, press_juno,
-  run_for,
+  drag_juno_to, grow_at, lift_at, lift_at_brain_rock, move_to, open_page, open_paused, press_at,
+  press_juno, run_for,
 }
 
 with test_tabs
@@ -155,6 +155,32 @@ test "a story waits for a fish in the net, a male beside another, and its own pr
   tab.pointer_up()
   wait(200ms)
   expect not ending(tab).has("your press to be lifted")
+}
+
+test "a story that has no steps yet says so, and names whom it waits for from the eldest down" {
+  set_time_limit(480s)
+  tab = open_paused()
+  press_at(tab, 840, 553)
+  lift_at_brain_rock(tab)
+  tab.press("s")
+  expect tab.texts(css(".steps p")) == ["No steps yet."]
+  expect ending(tab) == [
+    "Waiting for",
+    "Nori (sent to look)",
+    "Saffron (shares a reef with a male)",
+    "Ziggy (a head who has yet to change)",
+    "Umi (sent to look)",
+  ]
+}
+
+test "a story that sets nothing off is over at once" {
+  set_time_limit(480s)
+  tab = open_paused()
+  press_at(tab, 282, 553)
+  lift_at(tab, 819, 176)
+  tab.press("s")
+  expect shown(tab) == "Wynn to Bare Knuckle" and ending(tab) == ["Over after 0 s"]
+  expect tab.texts(css(".steps p")) == ["No steps came of it."]
 }
 
 test "two moves each have their own story, and one that's chosen shows until the next move" {
