@@ -4,10 +4,8 @@
 import ../rules/choice { Prospect }
 import ../rules/fish { Fish, FishId, ReefId, ticks_per_second }
 import ./credit { keeps_credits }
-import ./ending { keeps_other_endings }
-import ./generations { keeps_farewells }
 import ./journal { Origin }
-import ./net { keeps_net }
+import ./promises { keeps_promises_but_for }
 import ./travel
 import ./world { World }
 
@@ -44,14 +42,13 @@ spec fn is_free_to_go(world: World, id: FishId) -> Bool {
 // The largest who would gain goes to look, since she'd only push out any smaller one who had got
 // there first.
 pub fn stir(edit world: World, reef: ReefId, cause: Cause, link: Int = 0) {
-  claim keeps_other_endings(old world, world, cause)
-  claim identical(world.society, old world.society) and keeps_net(old world, world)
-  claim keeps_farewells(old world, world)
+  claim identical(world.society, old world.society)
   claim every id, wrasse in world.wrasses {
     wrasse.urge == (old world.wrasses)[id].urge or is_free_to_go(old world, id)
   }
 
   claim keeps_credits(old world, world) and identical(world.journal, old world.journal)
+  claim keeps_promises_but_for(old world, world, cause)
 
   if link == most_links(cause) { return }
   if cause is :viewer(_) { world.lagoon.reefs[reef].disturbed_at = world.now }
@@ -73,8 +70,7 @@ pub fn stir(edit world: World, reef: ReefId, cause: Cause, link: Int = 0) {
 // A scout has made up her mind. If she moved, the stir passes to the reef at the other end of her
 // journey. If she didn't, it passes to the next fish.
 pub fn pass_on(edit world: World, id: FishId, home: ReefId, urge: Urge, has_moved: Bool) {
-  claim keeps_other_endings(old world, world, urge.cause)
-  claim keeps_net(old world, world) and keeps_farewells(old world, world)
+  claim keeps_promises_but_for(old world, world, urge.cause)
 
   world.wrasses[id].rests_until = world.now + rest
   other_end = if urge.stirred == home { urge.reef } else { home }

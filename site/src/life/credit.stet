@@ -2,8 +2,8 @@
 // eviction that follows may be minutes off. Fish only change groups or grow through here.
 import ../rules/fish { Fish, FishId, Place, ReefId }
 import ./cascade { Cause }
-import ./ending { keeps_endings, keeps_other_endings }
 import ./net { has_only_moved }
+import ./promises { keeps_endings_but_for, keeps_promises }
 import ./world { World }
 import ./wrasse { Wrasse }
 
@@ -65,7 +65,6 @@ spec fn only_credits(before: World, after: World) -> Bool {
 }
 
 pub fn relocate(edit world: World, id: FishId, place: Place, cause: Cause) {
-  claim keeps_other_endings(old world, world, cause)
   claim only_credits(old world, world)
     and has_only_moved(old world.society, world.society, id, place)
   claim credits_heads(old world, world, cause)
@@ -81,6 +80,9 @@ pub fn relocate(edit world: World, id: FishId, place: Place, cause: Cause) {
       wrasse.cause == before.cause and wrasse.turn == before.turn
     }
   }
+
+  // It moves any fish, even one who is in the net, so the other two promises are up to its caller.
+  claim keeps_endings_but_for(old world, world, cause)
 
   was = world.society.fish[id]
   world.society.relocate(id, place)
@@ -118,8 +120,8 @@ pub fn cause_of_sharing(world: World, a: FishId, b: FishId) -> Cause {
 
 // Outgrowing another fish is her own doing.
 pub fn feed(edit world: World, id: FishId) {
-  claim keeps_endings(old world, world)
   claim credits_heads(old world, world, :nature)
+  claim keeps_promises(old world, world)
 
   hungry = world.society.fish[id]
   _ = world.society.feed(id)

@@ -1,6 +1,7 @@
 // What a story is still waiting for, and when it's over.
 import ../rules/fish { Fish, FishId }
 import ./cascade { Cause }
+import ./promises { keeps_endings, keeps_promises }
 import ./world { World }
 
 // Why something that goes back to the move may yet come of a fish.
@@ -32,22 +33,6 @@ pub spec fn is_over(world: World, move: Size) -> Bool {
   move <= world.journal.moves
     and not world.journal.is_pressing(move)
     and every id: FishId { not is_awaited(world, id, move) }
-}
-
-// A story that was over still is, and has gained no step.
-pub spec fn keeps_endings(before: World, after: World) -> Bool {
-  keeps_other_endings(before, after, :nature)
-}
-
-// A helper that's handed a cause can't say that of its story, so its caller has to show that the
-// story wasn't over.
-pub spec fn keeps_other_endings(before: World, after: World, cause: Cause) -> Bool {
-  every move: Size {
-    if is_over(before, move) and cause.move() != move {
-      steps = after.journal.stories.get(move)?.steps
-      is_over(after, move) and (steps is none or steps == before.journal.stories.get(move)?.steps)
-    }
-  }
 }
 
 // As the fish age by a tick, only a head begins to change, and her story was waiting for that. She
@@ -154,11 +139,12 @@ pub fn end_of(world: World, move: Size) -> Int? {
 // This comes just before the time moves on, so a story that the viewer ends during a pause has the
 // right time too.
 pub fn note_ends(edit world: World) {
-  claim keeps_endings(old world, world)
   claim every move, told in world.journal.stories {
     noted = (old world.journal.stories)[move].ended_at
     told.ended_at == noted or (told.ended_at == world.now and is_over(old world, move))
   }
+
+  claim keeps_promises(old world, world)
 
   for move in world.journal.stories.keys() {
     if end_of(world, move) is some(tick) { world.journal.end_story(move, tick) }

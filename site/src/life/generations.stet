@@ -5,8 +5,7 @@ import ../rules/fish { FishId, ticks_per_second }
 import ./body { dash, dawdle }
 import ./cascade
 import ./credit { credits_heads }
-import ./ending { keeps_endings }
-import ./net { keeps_net }
+import ./promises { keeps_promises }
 import ./world { World }
 import ./wrasse { Visit }
 
@@ -21,7 +20,7 @@ const spawning_interval = 3 * ticks_per_second
 pub data Egg { at: Vec2, hatches_at: Int }
 
 // She has gone, or is slipping away and is in no group and no net.
-spec fn has_left(world: World, id: FishId) -> Bool {
+pub spec fn has_left(world: World, id: FishId) -> Bool {
   is_going = world.wrasses.get(id)?.errand is some(:departing(_))
     and world.society.fish.get(id)?.place == :adrift
   id < world.society.arrivals
@@ -29,15 +28,8 @@ spec fn has_left(world: World, id: FishId) -> Bool {
     and (is_going or not world.society.fish.has(id))
 }
 
-// Whoever has begun to slip away never comes back.
-pub spec fn keeps_farewells(before: World, after: World) -> Bool {
-  every id: FishId { not has_left(before, id) or has_left(after, id) }
-}
-
 pub fn pass(edit world: World) {
-  claim keeps_endings(old world, world)
-  claim keeps_net(old world, world)
-  claim keeps_farewells(old world, world)
+  claim keeps_promises(old world, world)
 
   if world.now % spawning_interval == 0 and has_food_to_spare(world) { court(edit world) }
   if world.eggs.first() is some(egg) and egg.hatches_at <= world.now { hatch(edit world) }
@@ -57,9 +49,7 @@ fn has_food_to_spare(world: World) -> Bool {
 
 // A male and his largest female rush upward together, if he can spare the time from his rounds.
 fn court(edit world: World) {
-  claim keeps_endings(old world, world)
-  claim keeps_net(old world, world)
-  claim keeps_farewells(old world, world)
+  claim keeps_promises(old world, world)
 
   reef = world.lagoon.reefs[world.luck.below(world.lagoon.reefs.size)]
   present = world.present_at(reef.id)
@@ -87,9 +77,7 @@ pub fn rush(edit world: World, id: FishId, peak: Vec2) {
 }
 
 fn hatch(edit world: World) {
-  claim keeps_endings(old world, world)
-  claim keeps_net(old world, world)
-  claim keeps_farewells(old world, world)
+  claim keeps_promises(old world, world)
 
   egg = world.eggs.remove(0)
   temper = Temper.all[world.luck.below(Temper.all.size)]
@@ -99,14 +87,13 @@ fn hatch(edit world: World) {
 }
 
 fn retire(edit world: World, id: FishId) {
-  claim keeps_endings(old world, world)
+  // Nobody begins to slip away twice, or from the net.
+  proved require world.wrasses[id].errand is :grazing | :wandering(_)
 
-  // Nobody begins to slip away twice.
-  proved require world.wrasses.get(id)?.errand is not some(:departing(_))
+  // It's only tested that a fish with such an errand isn't the one that the net holds.
   claim world.net.held == id or has_left(world, id)
-  claim old world.wrasses[id].errand == :held or keeps_net(old world, world)
-  claim keeps_farewells(old world, world)
   claim credits_heads(old world, world, :nature)
+  claim keeps_promises(old world, world)
 
   home = world.society.fish[id].group()
   credit.relocate(edit world, id, :adrift, :nature)
@@ -117,8 +104,9 @@ fn retire(edit world: World, id: FishId) {
 
 // An old fish swims off toward the open sea, and fades from sight.
 pub fn slip_away(edit world: World, id: FishId, gone_at: Int) {
+  proved require world.wrasses[id].errand is :departing(_)
   require world.society.fish[id].group() is none
-  claim keeps_endings(old world, world)
+  claim keeps_promises(old world, world)
 
   if world.now >= gone_at { return world.remove_fish(id) }
   edit body = world.wrasses[id].body

@@ -3,10 +3,8 @@ import shading { Vec2, vec2 }
 import ../rules/coral { Richness }
 import ../rules/fish { ReefId, ticks_per_second }
 import ./cascade { Cause }
-import ./ending { keeps_endings }
-import ./generations { keeps_farewells }
 import ./journal { has_begun_move, keeps_tally }
-import ./net { keeps_net }
+import ./promises { keeps_promises }
 import ./story { Deed }
 import ./world { World }
 import ./lagoon
@@ -27,9 +25,7 @@ pub fn free_plot(world: World, at: Vec2) -> Vec2? {
 // Plants a new reef if there's room, and otherwise enriches the nearest. Returns false if that one
 // is as rich as coral can be. `is_repeat` means that this press has already grown something.
 pub fn tend(edit world: World, at: Vec2, is_repeat: Bool = false) -> Bool {
-  claim keeps_endings(old world, world)
-  claim identical(world.society.fish, old world.society.fish) and keeps_net(old world, world)
-  claim keeps_farewells(old world, world)
+  claim identical(world.society.fish, old world.society.fish)
 
   // A press begins a move with its first step, and one that grows nothing isn't a move.
   claim result == (world.society.corals != old world.society.corals)
@@ -41,6 +37,7 @@ pub fn tend(edit world: World, at: Vec2, is_repeat: Bool = false) -> Bool {
 
   // Coral makes nobody the head of a group, so it never takes the credit for one who is.
   claim every id, wrasse in world.wrasses { wrasse.rose_by == (old world.wrasses)[id].rose_by }
+  claim keeps_promises(old world, world)
 
   if free_plot(world, at) is some(plot) {
     cause = move_of_press(edit world, :planted(world.lagoon.reefs.size), is_repeat)
@@ -84,9 +81,7 @@ const season = 45 * ticks_per_second
 // Each season, one reef moves a level toward what its spot can support, give or take a little. So
 // the queues never settle for good, and a reef that the viewer has enriched slowly thins again.
 pub fn turn_seasons(edit world: World) {
-  claim keeps_endings(old world, world)
-  claim keeps_net(old world, world)
-  claim keeps_farewells(old world, world)
+  claim keeps_promises(old world, world)
 
   if world.now % season != 0 { return }
   reef = world.luck.below(world.lagoon.reefs.size)
@@ -99,9 +94,8 @@ pub fn turn_seasons(edit world: World) {
 
 // Coral sprouts and shrinks in the viewer's own time, even while the world is paused.
 pub fn show(edit world: World, seconds: F32) {
-  claim keeps_endings(old world, world)
-  claim identical(world.society, old world.society) and keeps_net(old world, world)
-  claim keeps_farewells(old world, world)
+  claim identical(world.society, old world.society)
+  claim keeps_promises(old world, world)
 
   for edit reef in world.lagoon.reefs {
     gap = F32(world.society.corals[reef.id].richness) - reef.lushness

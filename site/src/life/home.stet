@@ -2,10 +2,8 @@
 import ../rules/fish { Fish, FishId, ReefId }
 import ./body { dash, dawdle }
 import ./credit
-import ./ending { keeps_endings }
-import ./generations { keeps_farewells }
 import ./lagoon { Reef }
-import ./net { keeps_net }
+import ./promises { keeps_promises }
 import ./travel
 import ./world { World }
 
@@ -16,13 +14,13 @@ const overdue = fish.long_enough * 2 / 5
 const long_overdue = fish.long_enough * 3 / 5
 
 pub fn live_on(edit world: World, reef: Reef) {
-  claim keeps_endings(old world, world)
-  claim keeps_net(old world, world)
-  claim keeps_farewells(old world, world)
+  claim keeps_promises(old world, world)
 
   travel.recall_heir(edit world, reef.id)
   present = world.present_at(reef.id)
   for place, one in present {
+    invariant keeps_promises(old world, world)
+
     if world.wrasses[one.id].errand != :grazing { continue }
     if place == 0 and most_overdue(present[1..]) is some(junior) {
       swim_up_to(edit world, one.id, junior)
@@ -44,9 +42,8 @@ fn is_ready_to_scout(world: World, one: Fish, reef: ReefId) -> Bool {
 
 // Before she goes, she sizes up any of her seniors whom she hasn't met lately.
 fn set_out(edit world: World, id: FishId, home: ReefId, seniors: [Fish]) {
-  claim old world.wrasses[id].errand != :grazing or keeps_endings(old world, world)
-  claim old world.wrasses[id].errand == :held or keeps_net(old world, world)
-  claim old world.wrasses[id].errand is :departing(_) or keeps_farewells(old world, world)
+  proved require world.wrasses[id].errand == :grazing
+  claim keeps_promises(old world, world)
 
   if seniors.first_where(senior => not world.wrasses[id].rivals.has(senior.id)) is some(senior) {
     return swim_up_to(edit world, id, senior.id)
@@ -69,9 +66,7 @@ fn swim_up_to(edit world: World, id: FishId, other: FishId) {
 }
 
 fn graze(edit world: World, id: FishId, reef: Reef) {
-  claim keeps_endings(old world, world)
-  claim keeps_net(old world, world)
-  claim keeps_farewells(old world, world)
+  claim keeps_promises(old world, world)
 
   var morsel = world.wrasses[id].morsel
   if world.wrasses[id].body.is_near(morsel, 2.5) {

@@ -3,10 +3,10 @@
 import ../rules/fish { FishId, ReefId }
 import ./cascade { Cause }
 import ./credit { credits_heads }
-import ./ending { keeps_endings, keeps_other_endings }
-import ./generations { keeps_farewells }
+import ./ending
 import ./journal { keeps_tally }
-import ./net { has_only_moved, keeps_net }
+import ./net { has_only_moved }
+import ./promises { keeps_promises, keeps_promises_but_for }
 import ./story { Step }
 import ./world { World }
 
@@ -62,9 +62,7 @@ fn verdict_on(world: World, move: Size, who: FishId, from: ReefId?) -> Verdict {
 
 // It does nothing if she can't be put back. It leaves the net alone, which may have another fish.
 pub fn put_back(edit world: World, move: Size) {
-  claim keeps_endings(old world, world)
   claim world.society.population() == old world.society.population()
-  claim keeps_net(old world, world) and keeps_farewells(old world, world)
   claim keeps_tally(old world.journal, world.journal)
 
   // She's at home in her old group, and nobody else has moved.
@@ -90,6 +88,8 @@ pub fn put_back(edit world: World, move: Size) {
       and credits_heads(old world, world, cause)
   }
 
+  claim keeps_promises(old world, world)
+
   Offer { who, verdict } = offer_of(world, move) else return
   :ready(reef) = verdict else return
   step = world.record(:put_back(who, reef), world.journal.recall_move(move))
@@ -110,10 +110,10 @@ spec fn is_free(world: World, id: FishId) -> Bool {
 // As in a drag, the reef that she leaves is stirred before she has joined the other.
 fn take_away(edit world: World, id: FishId, cause: Cause) {
   proved require is_free(world, id)
-  claim keeps_other_endings(old world, world, cause) and identical(world.journal, old world.journal)
-  claim keeps_net(old world, world) and keeps_farewells(old world, world)
   claim has_only_moved(old world.society, world.society, id, :adrift) and is_free(world, id)
   claim credits_heads(old world, world, cause)
+  claim identical(world.journal, old world.journal)
+  claim keeps_promises_but_for(old world, world, cause)
 
   left = world.society.fish[id].group()
   credit.relocate(edit world, id, :adrift, cause)
@@ -122,10 +122,10 @@ fn take_away(edit world: World, id: FishId, cause: Cause) {
 
 fn let_go(edit world: World, id: FishId, reef: ReefId, cause: Cause) {
   proved require is_free(world, id) and world.society.fish[id].group() is none
-  claim keeps_other_endings(old world, world, cause) and identical(world.journal, old world.journal)
-  claim keeps_net(old world, world) and keeps_farewells(old world, world)
   claim has_only_moved(old world.society, world.society, id, :home(reef))
   claim credits_heads(old world, world, cause) and world.wrasses[id].cause == cause
+  claim identical(world.journal, old world.journal)
+  claim keeps_promises_but_for(old world, world, cause)
 
   middle = world.lagoon.reefs[reef].middle()
   edit body = world.wrasses[id].body

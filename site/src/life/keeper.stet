@@ -2,10 +2,10 @@
 // all of this one but can't replace any of it. app.stet says who may call each function here.
 import shading { Vec2 }
 import ../rules/fish { FishId }
-import ./ending { keeps_endings }
 import ./growth
 import ./homecoming
 import ./net { Net }
+import ./promises { keeps_endings }
 import ./world { World }
 
 // The world is all on the CPU, so it outlives the loss of the GPU.

@@ -4,9 +4,8 @@ import shading { Vec2 }
 import ../rules/fish { Fish, FishId, holds_back }
 import ../rules/society { Society }
 import ./credit
-import ./ending { is_awaited, keeps_endings }
-import ./generations { keeps_farewells }
-import ./net { keeps_net }
+import ./ending { is_awaited }
+import ./promises { keeps_promises }
 import ./travel
 import ./world { World }
 
@@ -42,8 +41,6 @@ spec fn keeps_heads(before: Society, after: Society) -> Bool {
 }
 
 pub fn hold(edit world: World) {
-  claim keeps_endings(old world, world)
-
   // A female's wait starts over if she's meeting anyone who holds her back, and only then.
   claim every id, was in old world.society.fish {
     if was.sex == :female {
@@ -51,8 +48,8 @@ pub fn hold(edit world: World) {
     }
   }
 
-  claim keeps_net(old world, world) and keeps_heads(old world.society, world.society)
-  claim keeps_farewells(old world, world)
+  claim keeps_heads(old world.society, world.society)
+  claim keeps_promises(old world, world)
 
   pairs = close_pairs(world)
   prove every _, was in world.society.fish {
@@ -69,9 +66,8 @@ pub fn hold(edit world: World) {
   // Disputes come last, so that a male who loses one has still held back the females beside him.
   spec met = world.society.fish
   for pair in pairs {
-    invariant keeps_net(old world, world) and keeps_heads(old world.society, world.society)
-    invariant keeps_farewells(old world, world)
-    invariant keeps_endings(old world, world)
+    invariant keeps_promises(old world, world)
+    invariant keeps_heads(old world.society, world.society)
     invariant every id, was in met { was.sex != :female or world.society.fish.get(id) == was }
 
     keep_apart(edit world, pair.a, pair.b, pair.gap)
@@ -85,18 +81,16 @@ spec fn is_held_back_in(society: Society, pair: Pair, female: Fish) -> Bool {
 }
 
 fn introduce_all(edit world: World, pairs: [Pair]) {
-  claim keeps_endings(old world, world)
-  claim keeps_net(old world, world) and keeps_heads(old world.society, world.society)
-  claim keeps_farewells(old world, world)
   claim every id, was in old world.society.fish {
     is_held = any pair in pairs { is_held_back_in(old world.society, pair, was) }
     was.sex != :female or world.society.fish.get(id) == was.restarted_if(is_held)
   }
 
+  claim keeps_heads(old world.society, world.society)
+  claim keeps_promises(old world, world)
+
   for at, pair in pairs {
-    invariant keeps_net(old world, world)
-    invariant keeps_farewells(old world, world)
-    invariant keeps_endings(old world, world)
+    invariant keeps_promises(old world, world)
     invariant every id: FishId {
       world.society.fish.has(id) == (old world.society.fish).has(id)
     }
@@ -152,11 +146,10 @@ fn close_pairs(world: World) -> List<Pair> {
 }
 
 pub fn introduce(edit world: World, a: FishId, b: FishId) {
-  claim keeps_endings(old world, world)
-
   // Each learns whether the other is a rival.
   claim world.wrasses[a].rivals.has(b) == old world.society.fish[b].outranks(world.society.fish[a])
   claim world.wrasses[b].rivals.has(a) == old world.society.fish[a].outranks(world.society.fish[b])
+  claim keeps_promises(old world, world)
 
   world.society.meet(a, b)
   (first, second) = (world.society.fish[a], world.society.fish[b])
@@ -165,9 +158,8 @@ pub fn introduce(edit world: World, a: FishId, b: FishId) {
 }
 
 fn keep_apart(edit world: World, a: FishId, b: FishId, gap: Vec2) {
-  claim keeps_endings(old world, world)
-  claim identical(world.society, old world.society) and keeps_net(old world, world)
-  claim keeps_farewells(old world, world)
+  claim identical(world.society, old world.society)
+  claim keeps_promises(old world, world)
 
   push = gap.normalize_or_zero() * (max(elbow_room - gap.length(), 0) * 1.3)
   world.wrasses[a].body.nudge -= push
@@ -177,12 +169,12 @@ fn keep_apart(edit world: World, a: FishId, b: FishId, gap: Vec2) {
 // A reef has room for one male, so when two of them meet there, the smaller has to go.
 fn settle_dispute(edit world: World, a: FishId, b: FishId) {
   require a != b
-  claim keeps_endings(old world, world)
-  claim keeps_net(old world, world) and keeps_heads(old world.society, world.society)
-  claim keeps_farewells(old world, world)
   claim every id, was in old world.society.fish {
     was.sex == :male or world.society.fish.get(id) == was
   }
+
+  claim keeps_heads(old world.society, world.society)
+  claim keeps_promises(old world, world)
 
   (first, second) = (world.society.fish[a], world.society.fish[b])
   :home(reef) = first.place else return

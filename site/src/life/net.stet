@@ -4,9 +4,8 @@ import ../rules/fish { FishId, Place, ReefId }
 import ../rules/society { Society }
 import ./cascade
 import ./credit { credits_heads }
-import ./ending { keeps_endings }
-import ./generations { keeps_farewells }
 import ./journal { has_begun_move, keeps_tally }
+import ./promises { keeps_endings, keeps_farewells, keeps_promises }
 import ./world { World }
 import ./wrasse { Visit }
 
@@ -22,11 +21,6 @@ pub spec fn is_in_net(world: World, id: FishId) -> Bool {
   world.net.held == id
     and world.society.fish.get(id)?.place == :netted
     and world.wrasses.get(id)?.errand == :held
-}
-
-// A fish who was in the net is still there, and so still alive and in no group.
-pub spec fn keeps_net(before: World, after: World) -> Bool {
-  if before.net.held is some(id) and is_in_net(before, id) { is_in_net(after, id) } else { true }
 }
 
 // The nearest fish to a place, if any is within reach of it.
@@ -49,9 +43,7 @@ pub spec fn has_only_moved(before: Society, after: Society, id: FishId, place: P
 
 // It takes any fish but one who has begun to slip away.
 pub fn scoop(edit world: World, id: FishId) {
-  claim keeps_endings(old world, world)
   claim world.society.population() == old world.society.population()
-  claim keeps_farewells(old world, world)
   spec is_leaving = (old world.wrasses).get(id)?.errand is some(:departing(_))
   claim if old world.net.held is none and (old world.society.fish).has(id) and not is_leaving {
     is_in_net(world, id) and has_only_moved(old world.society, world.society, id, :netted)
@@ -72,6 +64,8 @@ pub fn scoop(edit world: World, id: FishId) {
     world.journal.stories[world.journal.moves].deed.took(id, (old world.society.fish)[id].group())
   }
 
+  claim keeps_promises(old world, world)
+
   one = world.society.fish.get(id) else return
   if world.net.held is not none or world.wrasses[id].errand is :departing(_) { return }
 
@@ -84,17 +78,13 @@ pub fn scoop(edit world: World, id: FishId) {
   world.record(:netted(id, one.group()), cause)
   prove has_begun_move(old world.journal, world.journal) and world.journal.is_latest(cause)
   prove world.journal.stories[world.journal.moves].deed.took(id, one.group())
+  prove keeps_endings(old world, world)
   if one.group() is some(reef) { cascade.stir(edit world, reef, cause) }
 }
 
 // A fish who is let go on a reef joins its group. Anywhere else, she has to find one for herself.
 pub fn release(edit world: World) {
-  claim if old world.net.held is some(id) and is_in_net(old world, id) {
-    keeps_endings(old world, world)
-  }
-
   claim world.society.population() == old world.society.population()
-  claim keeps_farewells(old world, world)
   claim world.net.held is none
   claim if old world.net.held is some(id) {
     place: Place = if reef_under(old world, old world.net.hand) is some(reef) {
@@ -119,6 +109,13 @@ pub fn release(edit world: World) {
   claim if old world.net.held is some(id) {
     move = (old world.wrasses)[id].cause
     world.wrasses[id].cause == move and credits_heads(old world, world, move)
+  }
+
+  // This is the one way out of the net, so it keeps only the other two promises. Her story isn't
+  // over, because it waits for her while she's in there.
+  claim keeps_farewells(old world, world)
+  claim if old world.net.held is some(id) and is_in_net(old world, id) {
+    keeps_endings(old world, world)
   }
 
   id = world.net.held.take() else return
@@ -153,9 +150,8 @@ pub fn reef_under(world: World, at: Vec2) -> ReefId? {
 
 // The net moves in the viewer's own time, even while the world is paused.
 pub fn carry(edit world: World, seconds: F32) {
-  claim keeps_endings(old world, world)
-  claim identical(world.society, old world.society) and keeps_net(old world, world)
-  claim keeps_farewells(old world, world)
+  claim identical(world.society, old world.society)
+  claim keeps_promises(old world, world)
 
   edit net = world.net
   net.at = net.at.mix(net.hand, min(seconds * 9, 1))

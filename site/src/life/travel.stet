@@ -6,12 +6,13 @@ import ../rules/fish { Fish, FishId, ReefId, ticks_per_second }
 import ./body { cruise, dash, dawdle }
 import ./cascade { Cause, Urge }
 import ./credit
-import ./ending { keeps_endings, keeps_other_endings }
-import ./generations { keeps_farewells }
+import ./ending
+import ./generations
 import ./journal { Known, Places }
 import ./lagoon { Reef }
 import ./meetings { meeting_distance }
-import ./net { has_only_moved, keeps_net }
+import ./net { has_only_moved }
+import ./promises { keeps_promises, keeps_promises_but_for }
 import ./world { World }
 import ./wrasse { Visit }
 
@@ -20,9 +21,7 @@ const longest_visit = 15 * ticks_per_second
 const shortest_visit = 2 * ticks_per_second
 
 pub fn carry_on(edit world: World, id: FishId) {
-  claim keeps_endings(old world, world)
-  claim keeps_net(old world, world)
-  claim keeps_farewells(old world, world)
+  claim keeps_promises(old world, world)
 
   match copy world.wrasses[id].errand {
     :grazing | :held => {}
@@ -60,9 +59,8 @@ pub fn known_to(world: World, id: FishId, reef: ReefId) -> Known {
 
 // A visitor swims up to each of the residents in turn.
 fn look_round(edit world: World, id: FishId, take visit: Visit) {
-  claim old world.wrasses[id].errand is not :visiting(_) or keeps_endings(old world, world)
-  claim old world.wrasses[id].errand == :held or keeps_net(old world, world)
-  claim old world.wrasses[id].errand is :departing(_) or keeps_farewells(old world, world)
+  proved require world.wrasses[id].errand is :visiting(_)
+  claim keeps_promises(old world, world)
 
   (reef, at) = (world.lagoon.reefs[visit.reef], world.wrasses[id].body.at)
   if visit.ticks > 0 or reef.is_in_range(at) { visit.ticks += 1 }
@@ -113,9 +111,7 @@ spec fn has_chosen(world: World, id: FishId, reef: ReefId) -> Bool {
 }
 
 fn decide(edit world: World, id: FishId, visit: Visit) {
-  claim old world.wrasses[id].errand is not :visiting(_) or keeps_endings(old world, world)
-  claim old world.wrasses[id].errand == :held or keeps_net(old world, world)
-  claim old world.wrasses[id].errand is :departing(_) or keeps_farewells(old world, world)
+  proved require world.wrasses[id].errand is :visiting(_)
 
   // A female who has seen two reefs goes to the one that she prefers, whether or not she has a
   // group.
@@ -124,6 +120,8 @@ fn decide(edit world: World, id: FishId, visit: Visit) {
     prefers_second = old world.wrasses[id].temper.would_move(first.prospect, second.prospect)
     has_chosen(world, id, if prefers_second { visit.reef } else { first.reef })
   }
+
+  claim keeps_promises(old world, world)
 
   one = world.society.fish[id]
   if one.sex != :female { return claim_territory(edit world, one, visit.reef) }
@@ -145,21 +143,12 @@ fn decide(edit world: World, id: FishId, visit: Visit) {
 }
 
 fn end_scouting(edit world: World, id: FishId, home: Known, here: Known, moves: Bool) {
-  claim if old world.wrasses[id].errand is :visiting(_)
-      and (old world.society.fish).get(id)?.sex == :female {
-    keeps_endings(old world, world)
-  }
-
-  claim old world.wrasses[id].errand == :held or keeps_net(old world, world)
-  claim old world.wrasses[id].errand is :departing(_) or keeps_farewells(old world, world)
+  proved require world.wrasses[id].errand is :visiting(_) and world.society.fish[id].sex == :female
   claim has_chosen(world, id, if moves { here.reef } else { home.reef })
+  claim keeps_promises(old world, world)
 
   // The story that sent her has been waiting for her.
-  prove if world.wrasses.get(id)?.errand is some(:visiting(_))
-      and world.society.fish.get(id)?.sex == :female
-      and world.wrasses.get(id)?.urge?.cause.move() is some(move) {
-    not ending.is_over(world, move)
-  }
+  prove if world.wrasses[id].urge?.cause.move() is some(move) { not ending.is_over(world, move) }
 
   urge = world.wrasses[id].urge.take()
   var cause = urge?.cause else :nature
@@ -172,7 +161,9 @@ fn end_scouting(edit world: World, id: FishId, home: Known, here: Known, moves: 
     world.wrasses[id].errand = :homing(home.reef)
   }
 
-  prove old world.wrasses[id].errand is :departing(_) or keeps_farewells(old world, world)
+  prove has_chosen(world, id, if moves { here.reef } else { home.reef })
+  prove if cause.move() is some(move) { not ending.is_over(old world, move) }
+  prove keeps_promises_but_for(old world, world, cause)
   if urge is some(prompt) {
     cascade.pass_on(edit world, id, home.reef, Urge { ..prompt, cause }, moves)
   }
@@ -191,9 +182,8 @@ fn claim_territory(edit world: World, rover: Fish, reef: ReefId) {
 }
 
 fn go_home(edit world: World, id: FishId, reef: ReefId) {
-  claim keeps_endings(old world, world)
-  claim old world.wrasses[id].errand == :held or keeps_net(old world, world)
-  claim old world.wrasses[id].errand is :departing(_) or keeps_farewells(old world, world)
+  proved require world.wrasses[id].errand is :homing(_)
+  claim keeps_promises(old world, world)
 
   (one, home) = (world.society.fish[id], world.lagoon.reefs[reef])
   if not home.is_in_range(world.wrasses[id].body.at) {
@@ -217,23 +207,18 @@ fn is_heir(world: World, one: Fish) -> Bool {
 
 // A scout who has become the head of her group drops everything, and hurries back to it.
 pub fn recall_heir(edit world: World, reef: ReefId) {
-  claim keeps_endings(old world, world)
-  claim keeps_net(old world, world)
-  claim keeps_farewells(old world, world)
+  claim keeps_promises(old world, world)
 
   if world.society.queue(reef).first() is some(head) and head.place is :scouting(_) {
     world.wrasses[head.id].errand = :homing(reef)
   }
 }
 
+// A male who has lost his reef goes off to look for another.
 pub fn send_wandering(edit world: World, id: FishId, cause: Cause) {
-  claim old world.society.fish[id].sex == :female or keeps_other_endings(old world, world, cause)
+  proved require world.society.fish[id].sex != :female and world.society.fish[id].place is :home(_)
   claim has_only_moved(old world.society, world.society, id, :adrift)
-  claim old world.wrasses[id].errand == :held or keeps_net(old world, world)
-  claim old world.wrasses[id].errand is :departing(_) or keeps_farewells(old world, world)
-  claim if old world.society.fish[id].place is :home(_) {
-    keeps_net(old world, world) and keeps_farewells(old world, world)
-  }
+  claim keeps_promises_but_for(old world, world, cause)
 
   credit.relocate(edit world, id, :adrift, cause)
   rove(edit world, id)

@@ -88,10 +88,12 @@ test "a fish who is changing, and has no group, looks for a territory as a male 
   var world = World.new()
   id = line_at(world, 1)[0]
   send_wandering(edit world, id, :nature)
-  decide(edit world, id, Visit { reef: 0 })
-  expect world.wrasses[id].errand is :wandering(_)
-  decide(edit world, id, Visit { reef: 1 })
-  expect world.wrasses[id].errand == :homing(1)
+  for reef in [0, 1] {
+    world.wrasses[id].errand = :visiting(Visit { reef })
+    decide(edit world, id, Visit { reef })
+    errand = world.wrasses[id].errand
+    expect if reef == 0 { errand is :wandering(_) } else { errand == :homing(1) }
+  }
 }
 
 test "a largest female who is away when her male disappears is back in time to replace him" {
@@ -128,7 +130,8 @@ test "of two males on one reef, the smaller is driven off" {
 test "a female with no group finds one" {
   var world = World.new()
   id = line_at(world, 0)[3]
-  send_wandering(edit world, id, :nature)
+  credit.relocate(edit world, id, :adrift, :nature)
+  rove(edit world, id)
   expect run_until(edit world, 60, later => later.society.fish[id].place is :home(_))
 }
 

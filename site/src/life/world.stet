@@ -8,15 +8,16 @@ import ../rules/fish { Fish, FishId, ReefId, ticks_per_second }
 import ../rules/society { Society }
 import ./cascade { Cause }
 import ./credit
-import ./ending { keeps_endings, keeps_other_endings }
+import ./ending
 import ./founding
-import ./generations { Egg, keeps_farewells, lifespan }
+import ./generations { Egg, lifespan }
 import ./growth
 import ./home
 import ./journal { Journal, News }
 import ./lagoon { Lagoon, Reef }
 import ./meetings
-import ./net { Net, keeps_net }
+import ./net { Net }
+import ./promises { keeps_endings_but_for, keeps_promises, keeps_promises_but_for }
 import ./travel
 import ./wrasse { Wrasse }
 
@@ -44,11 +45,7 @@ pub fn World.new(seed: Int = 1, is_tall: Bool = false) -> World {
 }
 
 pub fn World.step(edit self, seconds: F32) {
-  claim keeps_endings(old self, self)
-
-  // However long she's held, nothing that goes on in the lagoon takes a fish from the net.
-  claim keeps_net(old self, self)
-  claim keeps_farewells(old self, self)
+  claim keeps_promises(old self, self)
 
   @time += seconds
   while F64(@now) < @time * F64(ticks_per_second) { @tick() }
@@ -56,10 +53,8 @@ pub fn World.step(edit self, seconds: F32) {
 }
 
 fn World.tick(edit self) {
-  claim keeps_endings(old self, self)
   claim World.meet_and_age.calls.size == 1
-  claim keeps_net(old self, self)
-  claim keeps_farewells(old self, self)
+  claim keeps_promises(old self, self)
 
   ending.note_ends(edit self)
   @now += 1
@@ -72,8 +67,6 @@ fn World.tick(edit self) {
 
 // Once the lagoon is founded, this is the only way that time passes for a fish, as app.stet claims.
 fn World.meet_and_age(edit self) {
-  claim keeps_endings(old self, self)
-
   // A female's count is of the ticks at home since she last swam by someone who holds her back.
   claim every id, was in old @society.fish {
     if was.sex == :female {
@@ -92,8 +85,7 @@ fn World.meet_and_age(edit self) {
     }
   }
 
-  claim keeps_net(old self, self)
-  claim keeps_farewells(old self, self)
+  claim keeps_promises(old self, self)
 
   meetings.hold(edit self)
   before = @society.fish.values()
@@ -129,8 +121,8 @@ fn World.record_changes(edit self, before: [Fish]) {
 // Returns the cause to give whatever comes of it.
 pub fn World.record(edit self, news: News, cause: Cause = :nature) -> ignorable Cause {
   proved require @journal.allows(news, cause)
-  claim keeps_other_endings(old self, self, cause)
   claim identical(self, World { ..old self, journal: @journal })
+  claim keeps_promises_but_for(old self, self, cause)
 
   @journal.record(@now, news, cause)
 }
@@ -155,10 +147,12 @@ pub fn World.remove_fish(edit self, id: FishId) {
 
 // She takes up life at this reef, as a member of its group.
 pub fn World.settle(edit self, id: FishId, reef: ReefId, cause: Cause) {
-  claim keeps_other_endings(old self, self, cause)
   claim credit.credits_heads(old self, self, cause) and identical(@journal, old @journal)
   claim @wrasses[id].cause
     == (if old @society.fish[id].group() == reef { old @wrasses[id].cause } else { cause })
+
+  // The fish may be the one in the net, so the other two promises are up to its caller.
+  claim keeps_endings_but_for(old self, self, cause)
 
   credit.relocate(edit self, id, :home(reef), cause)
   edit wrasse = @wrasses[id]
