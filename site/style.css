@@ -58,7 +58,7 @@ canvas { position: fixed; inset: 0; width: 100%; height: 100%; touch-action: non
 @keyframes appear { from { opacity: 0; } }
 
 canvas.over-fish { cursor: grab; }
-canvas.coral { cursor: cell; }
+canvas.grow_reef { cursor: cell; }
 
 .profile { top: 14px; right: 14px; z-index: 2; width: 260px; max-width: calc(100vw - var(--room-left) - 8px); padding: 10px 14px 12px; font-size: 0.82rem; line-height: 1.35; pointer-events: none; }
 .profile.picked { pointer-events: auto; touch-action: none; cursor: pointer; }

@@ -48,8 +48,8 @@ claim never uses Society.feed except [credit.feed]
 
 // Only the two tools make a move. Only a held press can ask which is the latest, and only putting a
 // fish back can ask for one by its number. So whatever else goes back to a move has been handed it.
-claim never uses journal.Journal.begin_move except [net.scoop, growth.tend]
-claim never uses journal.Journal.resume_move except [growth.tend]
+claim never uses journal.Journal.begin_move except [net.scoop, growth.grow_reef]
+claim never uses journal.Journal.resume_move except [growth.grow_reef]
 claim never uses journal.Journal.recall_move except [homecoming.put_back]
 
 // Only the passing of time notes that a story is over.
@@ -62,7 +62,7 @@ claim never uses keeper.animate except [play]
 claim never uses keeper.scoop except [hands.move]
 claim never uses keeper.move_net except [hands.move, session.look_through]
 claim never uses keeper.release except [hands.let_go]
-claim never uses keeper.tend except [hands.keep_tending, hands.lift]
+claim never uses keeper.grow_reef except [hands.keep_growing, hands.lift]
 claim never uses homecoming.put_back except [story_panel.PutBackButton]
 
 // It's only replaced as the page opens, and by New lagoon.

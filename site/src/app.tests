@@ -150,7 +150,7 @@ test "a fish who is dragged is carried in a net, which goes once she's let go" {
   expect count_around(tab, 480.0, 500.0, 6.0, is_yellow) == 0
 }
 
-test "holding the coral tool on open sand grows a reef there" {
+test "holding Grow reef on open sand grows a reef there" {
   set_time_limit(480s)
   tab = open_lagoon()
   tab.set_gpu_drawing(false)

@@ -7,8 +7,8 @@ import ../life/wrasse
 import ../rules/fish { FishId }
 import ./mark { Mark, gold, pale }
 
-// `planting_at` is where the coral tool is hovering.
-pub data Cursor { fish: FishId? = none, planting_at: Vec2? = none }
+// `grow_reef_at` is where the mouse is hovering with Grow reef.
+pub data Cursor { fish: FishId? = none, grow_reef_at: Vec2? = none }
 
 pub fn Cursor.marks(self, world: World) -> List<Mark> {
   var marks = List<Mark>()
@@ -22,7 +22,7 @@ pub fn Cursor.marks(self, world: World) -> List<Mark> {
     marks.push(mark.ring_on_floor(reef.at, reef.range() + 2, gold.with_alpha(0.7)))
   }
 
-  if @planting_at is some(at) {
+  if @grow_reef_at is some(at) {
     reef = world.lagoon.nearest_reef(at)
     marks.push(match growth.free_plot(world, at) {
       some(plot) => mark.ring_on_floor(plot, 10, white.with_alpha(0.7))

@@ -46,7 +46,7 @@ test "moving a fish stirs the reef that she leaves, and then the one that she jo
 
 test "richer coral stirs a reef, and so does the loss of an old fish" {
   var world = World.new()
-  for _ in 0..3 { _ = growth.tend(edit world, world.lagoon.reefs[5].at) }
+  for _ in 0..3 { _ = growth.grow_reef(edit world, world.lagoon.reefs[5].at) }
   expect is_stirred(world, 5, by_viewer: true) and not is_stirred(world, 0, by_viewer: false)
   world.wrasses[line_at(world, 0)[0]].departs_at = 0
   generations.pass(edit world)

@@ -54,11 +54,11 @@ fn Outing.grow_reef(edit self) {
   (move, place) = (@historian.moves + 1, @somewhere())
   for step in 0..@luck.between(1, 4) {
     var trial = copy @world
-    if not growth.tend(edit trial, place) { break }
+    if not growth.grow_reef(edit trial, place) { break }
     @historian.allow(
       edit @world,
       move,
-      (edit world) => _ = growth.tend(edit world, place, is_repeat: step > 0),
+      (edit world) => _ = growth.grow_reef(edit world, place, is_repeat: step > 0),
     )
     growth.show(edit @world, 1)
     @linger(25)

@@ -7,14 +7,14 @@ import ./trials { drag_to_reef, keep_everyone_home, let_go_at, line_at, run, run
 test "a story waits for its own press to be lifted, and keeps the time when that was" {
   var world = World.new()
   keep_everyone_home(edit world)
-  _ = growth.tend(edit world, world.lagoon.reefs[5].at)
+  _ = growth.grow_reef(edit world, world.lagoon.reefs[5].at)
   run(edit world, 3)
   expect waits(world, 1) == [] and end_of(world, 1) is none
 
   world.journal.lift_press()
   lifted_at = world.now
   expect end_of(world, 1) == lifted_at
-  _ = growth.tend(edit world, world.lagoon.reefs[5].at)
+  _ = growth.grow_reef(edit world, world.lagoon.reefs[5].at)
   run(edit world, 3)
   expect end_of(world, 1) == lifted_at and end_of(world, 2) is none
 }

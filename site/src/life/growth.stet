@@ -22,9 +22,10 @@ pub fn free_plot(world: World, at: Vec2) -> Vec2? {
   if is_crowded or world.lagoon.reefs.size == lagoon.most_reefs { none } else { plot }
 }
 
-// Plants a new reef if there's room, and otherwise enriches the nearest. Returns false if that one
-// is as rich as coral can be. `is_repeat` means that this press has already grown something.
-pub fn tend(edit world: World, at: Vec2, is_repeat: Bool = false) -> Bool {
+// One step of Grow reef. It plants a new reef if there's room, and otherwise enriches the nearest.
+// Returns false if that one is as rich as coral can be. `is_repeat` means that this press has
+// already grown something.
+pub fn grow_reef(edit world: World, at: Vec2, is_repeat: Bool = false) -> Bool {
   claim identical(world.society.fish, old world.society.fish)
 
   // A press begins a move with its first step, and one that grows nothing isn't a move.

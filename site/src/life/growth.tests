@@ -3,25 +3,25 @@ import ./trials { line_at, run }
 
 const open_sand = vec2(96, 100)
 
-test "tending open sand plants a reef, and tending it again enriches that one, up to a limit" {
+test "Grow reef plants a reef on open sand, and then enriches that one, up to a limit" {
   var world = World.new()
-  expect tend(edit world, open_sand)
+  expect grow_reef(edit world, open_sand)
   expect world.lagoon.reefs.size == 8 and world.lagoon.reefs[7].at == open_sand
-  for _ in 0..8 { expect tend(edit world, open_sand) }
-  expect not tend(edit world, open_sand)
+  for _ in 0..8 { expect grow_reef(edit world, open_sand) }
+  expect not grow_reef(edit world, open_sand)
   expect world.lagoon.reefs.size == 8 and world.society.corals[7].richness == 10
 }
 
-test "tending a wide reef enriches it, even where a small one's middle is nearer" {
+test "Grow reef enriches a wide reef, even where a small one's middle is nearer" {
   var world = World.new()
-  _ = tend(edit world, vec2(96, 98.5))
-  _ = tend(edit world, vec2(96, 81.5))
+  _ = grow_reef(edit world, vec2(96, 98.5))
+  _ = grow_reef(edit world, vec2(96, 81.5))
   expect (world.society.corals[0].richness, world.society.corals[7].richness) == (10, 2)
 }
 
 test "a rich new reef draws a group from its neighbors, and one of them becomes its male" {
   var world = World.new()
-  for _ in 0..7 { _ = tend(edit world, open_sand) }
+  for _ in 0..7 { _ = grow_reef(edit world, open_sand) }
   run(edit world, 90)
   expect line_at(world, 7).size >= 3
   expect world.society.queue(7)[0].sex == :male
@@ -31,7 +31,7 @@ test "wherever the viewer presses, reefs stay apart and inside the lagoon" (
   presses: List<(i16, i16)>,
 ) {
   var world = World.new()
-  for (x, y) in presses { _ = tend(edit world, vec2(F32(x % 260), F32(y % 180))) }
+  for (x, y) in presses { _ = grow_reef(edit world, vec2(F32(x % 260), F32(y % 180))) }
   for i, reef in world.lagoon.reefs {
     expect 10 < reef.at.x < 182 and 10 < reef.at.y < 110
     expect world.lagoon.reefs[..i].all(other => (other.at - reef.at).length() >= 31)
@@ -44,7 +44,7 @@ test "a press in a reef's oval never goes to a reef whose oval it's outside" (se
     at = world.lagoon.random_place(edit luck)
     before = world.society.corals.map(coral => coral.richness)
     under = world.lagoon.reefs.filter(reef => reef.is_in_range(at)).map(reef => reef.id)
-    _ = tend(edit world, at)
+    _ = grow_reef(edit world, at)
     show(edit world, 1)
     if under.is_empty() { continue }
     expect world.lagoon.reefs.size == before.size
@@ -57,7 +57,7 @@ test "a press in a reef's oval never goes to a reef whose oval it's outside" (se
 test "there's room for five new reefs, and no more" {
   var world = World.new()
   for k in 0..400 {
-    _ = tend(edit world, vec2(F32(k % 20) * 10, F32(k / 20) * 6))
+    _ = grow_reef(edit world, vec2(F32(k % 20) * 10, F32(k / 20) * 6))
   }
 
   expect world.lagoon.reefs.size == 12

@@ -57,13 +57,13 @@ test "only a listed netting whose fish has been let go has an offer" {
   var world = World.new()
   expect refusal(world, 1) is none
   net.scoop(edit world, juno)
-  _ = growth.tend(edit world, world.lagoon.reefs[6].at)
+  _ = growth.grow_reef(edit world, world.lagoon.reefs[6].at)
   expect refusal(world, 1) is none and refusal(world, 2) is none
 
   let_go_at(edit world, sand)
-  for _ in 0..6 { _ = growth.tend(edit world, world.lagoon.reefs[6].at) }
+  for _ in 0..6 { _ = growth.grow_reef(edit world, world.lagoon.reefs[6].at) }
   expect offer_of(world, 1)?.verdict == :ready(0)
-  _ = growth.tend(edit world, world.lagoon.reefs[6].at)
+  _ = growth.grow_reef(edit world, world.lagoon.reefs[6].at)
   expect refusal(world, 1) is none
 }
 

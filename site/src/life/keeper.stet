@@ -44,6 +44,6 @@ pub fn release() {
 
 pub fn put_back(move: Size) { homecoming.put_back(edit @world, move) }
 
-pub fn tend(place: Vec2, is_repeat: Bool) -> Bool {
-  growth.tend(edit @world, place, is_repeat: is_repeat)
+pub fn grow_reef(place: Vec2, is_repeat: Bool) -> Bool {
+  growth.grow_reef(edit @world, place, is_repeat: is_repeat)
 }

@@ -12,7 +12,7 @@ test "a story says what the viewer did, and a netting's goes on to say where she
   net.scoop(edit world, 0)
   expect world.journal.stories[1].deed == :netted(0, 0)
 
-  for _ in 0..2 { _ = growth.tend(edit world, vec2(96, 100)) }
+  for _ in 0..2 { _ = growth.grow_reef(edit world, vec2(96, 100)) }
   let_go_at(edit world, world.lagoon.reefs[5].at)
   expect world.journal.stories[1].deed == :let_go(0, 0, 5)
   expect world.journal.stories[2].deed == :planted(7)
@@ -46,7 +46,7 @@ test "what comes of a move that's no longer listed is gold, but is in no story" 
   var world = World.new()
   [male, heir, ..] = line_at(world, 0) else panic("the group is too small")
   drag_to_reef(edit world, male, 5)
-  for _ in 0..8 { _ = growth.tend(edit world, world.lagoon.reefs[6].at) }
+  for _ in 0..8 { _ = growth.grow_reef(edit world, world.lagoon.reefs[6].at) }
   expect run_until(edit world, 30, later => later.society.fish[heir].sex != :female)
 
   change = News.began_changing(heir, 0)

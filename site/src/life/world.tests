@@ -45,7 +45,7 @@ fn somewhere(world: World, edit luck: Rng) -> Vec2 {
   Vec2 { x: x * 1.2 - 0.1, y: y * 1.2 - 0.1 } * world.lagoon.size
 }
 
-// A restless viewer, who nets a fish every ten seconds or so, and now and then tends the coral.
+// A restless viewer, who nets a fish every ten seconds or so, and now and then grows some reef.
 // A fish who is slipping away often catches their eye.
 fn meddle(edit world: World, edit luck: Rng) {
   if world.net.held is not none {
@@ -56,7 +56,7 @@ fn meddle(edit world: World, edit luck: Rng) {
     anyone = world.wrasses.key_at(luck.below(world.wrasses.size))
     net.scoop(edit world, heads.get(luck.below(4)) else anyone)
   } else if luck.below(1500) == 0 {
-    _ = growth.tend(edit world, somewhere(world, edit luck))
+    _ = growth.grow_reef(edit world, somewhere(world, edit luck))
   } else {
     leaving = world.wrasses.keys().first_where(id => world.wrasses[id].errand is :departing(_))
     if leaving is some(id) and luck.below(100) == 0 { net.scoop(edit world, id) }

@@ -6,11 +6,11 @@ import ./hands
 import ./reader
 import ./session
 
-type Action = net | coral | pause | hurry | story | close_story | start_over | help
+type Action = net | grow_reef | pause | hurry | story | close_story | start_over | help
 
 const commands: List<Command<Action>> = [
   Command { id: :net, label: "Net", keys: "n" },
-  Command { id: :coral, label: "Grow reef", keys: "g" },
+  Command { id: :grow_reef, label: "Grow reef", keys: "g" },
   Command { id: :pause, label: "Pause", keys: "p" },
   Command { id: :hurry, label: "Fast forward", keys: "f" },
   Command { id: :story, label: "Story", keys: "s" },
@@ -24,7 +24,7 @@ var shows_help = false
 fn run(chosen: Action) {
   match chosen {
     :net => hands.choose(:net)
-    :coral => hands.choose(:coral)
+    :grow_reef => hands.choose(:grow_reef)
     :pause => session.toggle_pace(:paused)
     :hurry => session.toggle_pace(:fast)
     :story => if reader.is_open { close_story() } else { reader.open() }
@@ -63,10 +63,10 @@ pub view Toolbar() {
         <Icon name={icons.fish}/>"Net"
       </button>
       <button
-        aria-pressed={hands.tool == :coral}
+        aria-pressed={hands.tool == :grow_reef}
         data-tip="Tap or hold still on sand or coral"
         data-tip-keys="G"
-        on.click={run(:coral)}
+        on.click={run(:grow_reef)}
       >
         <Icon name={icons.sprout}/>"Grow reef"
       </button>

@@ -6,7 +6,7 @@ import ../life/net
 import ../rules/fish { FishId }
 import ./session
 
-pub type Tool = net | coral
+pub type Tool = net | grow_reef
 
 pub var tool = Tool.net
 
@@ -16,10 +16,10 @@ pub fn choose(next: Tool) {
 }
 
 // What the press that's under way is doing. A touch only becomes netting once it's a drag, so that
-// a press of any length can pick out a fish without disturbing her. Aiming the coral tool waits a
-// moment, in case a drag or a pinch is on its way. Its spot is a place in the lagoon, so that
-// moving the view doesn't change what grows.
-type Grip = free | touching(FishId) | netting | aiming(Vec2) | tending(Vec2)
+// a press of any length can pick out a fish without disturbing her. With Grow reef, a press
+// only aims for a moment, in case a drag or a pinch is on its way. Its spot is a place in the
+// lagoon, so that moving the view doesn't change what grows.
+type Grip = free | touching(FishId) | netting | aiming(Vec2) | growing(Vec2)
 
 var pointers = gestures.Pointers.new()
 var grip = Grip.free
@@ -34,9 +34,9 @@ pub fn press(event: PointerEvent) {
 
   // A second finger turns the press into a pinch.
   if @pointers.count() > 1 { return let_go() }
-  if @tool == :coral {
+  if @tool == :grow_reef {
     @grip = :aiming(session.lens.place_under(point_of(event)))
-    keep_tending()
+    keep_growing()
   } else if session.fish_at(point_of(event)) is some(id) {
     @grip = :touching(id)
     session.pick(id)
@@ -44,20 +44,20 @@ pub fn press(event: PointerEvent) {
 }
 
 // The reef goes on growing for as long as the press lasts.
-action keep_tending() {
+action keep_growing() {
   restart if running
 
   await sleep(300ms)
-  if @grip is :aiming(place) { @grip = :tending(place) }
+  if @grip is :aiming(place) { @grip = :growing(place) }
   var is_repeat = false
-  while @grip is :tending(place) and tend(place, is_repeat) {
+  while @grip is :growing(place) and grow_reef(place, is_repeat) {
     is_repeat = true
     await sleep(550ms)
   }
 }
 
-fn tend(place: Vec2, is_repeat: Bool) -> Bool {
-  has_grown = session.tend(place, is_repeat)
+fn grow_reef(place: Vec2, is_repeat: Bool) -> Bool {
+  has_grown = session.grow_reef(place, is_repeat)
   if not has_grown { toasts.show("That reef is as rich as coral can be.") }
   has_grown
 }
@@ -70,14 +70,14 @@ pub fn move(event: PointerEvent) {
   match @grip {
     :touching(id) => @grip = if session.scoop(id) { :netting } else { :free }
     :aiming(_) => @grip = :free
-    :free | :netting | :tending(_) => {}
+    :free | :netting | :growing(_) => {}
   }
 
   if @tool == :net { leave() }
   if @grip == :netting { session.move_net(point_of(event)) }
   if @grip == :free {
     session.move_lens(motion)
-    if @tool == :coral and not event.touch { hover(point_of(event)) }
+    if @tool == :grow_reef and not event.touch { hover(point_of(event)) }
   }
 }
 
@@ -94,7 +94,7 @@ pub fn lift(event: PointerEvent) {
   if @grip is :touching(_) | :netting { move(event) }
   is_tap = @pointers.lift(event)
   if is_tap and @grip == :free { session.pick(none) }
-  if @grip is :aiming(place) { _ = tend(place, is_repeat: false) }
+  if @grip is :aiming(place) { _ = grow_reef(place, is_repeat: false) }
   let_go()
 }
 

@@ -68,7 +68,7 @@ test "a fish is let go under the pointer, however the view has changed since it 
   expect doings(tab) == [netted, "You let Juno go at Brain Rock."]
 }
 
-test "the coral tool's ring stays round the pointer as the view moves" {
+test "Grow reef's ring stays round the pointer as the view moves" {
   set_time_limit(480s)
   tab = open_paused(on: small_computer)
   tab.press("g")

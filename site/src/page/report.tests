@@ -6,14 +6,14 @@ import ../life/trials { run }
 import ./profile { Profile }
 import ./telling { Telling }
 
-type Move = scoop(u8) | carry(x: u8, y: u8) | release | tend(x: u8, y: u8) | watch(u8)
+type Move = scoop(u8) | carry(x: u8, y: u8) | release | grow_reef(x: u8, y: u8) | watch(u8)
 
 fn play(edit world: World, move: Move) {
   match move {
     :scoop(k) => net.scoop(edit world, world.wrasses.key_at(Int(k) % world.wrasses.size))
     :carry(x, y) => world.net.hand = vec2(F32(x), F32(y))
     :release => net.release(edit world)
-    :tend(x, y) => _ = growth.tend(edit world, vec2(F32(x), F32(y)))
+    :grow_reef(x, y) => _ = growth.grow_reef(edit world, vec2(F32(x), F32(y)))
     :watch(seconds) => run(edit world, Int(seconds) % 12)
   }
 

@@ -35,7 +35,7 @@ var hovered: FishId? = none
 // Where the mouse is hovering, with Net or with Grow reef. They're in the window's pixels, so that
 // they stay with the pointer as the view moves.
 var fishing_point: Vec2? = none
-var planting_point: Vec2? = none
+var grow_reef_point: Vec2? = none
 
 pub live has_picked = @picked is not none
 pub live is_over_fish = @hovered is not none
@@ -86,10 +86,10 @@ pub fn advance(seconds: F64) {
 
 pub fn draw(canvas: HTMLCanvasElement, window: Vec2) {
   if @lens.window != window { @lens.fit(window, @lens.has_panel) }
-  planting_at = @planting_point.map(point => @lens.place_under(point))
+  grow_reef_at = @grow_reef_point.map(point => @lens.place_under(point))
   scene.draw(
     keeper.world,
-    Cursor { fish: @picked else @hovered, planting_at },
+    Cursor { fish: @picked else @hovered, grow_reef_at },
     reader.telling?.routes,
     @lens.camera(),
     canvas,
@@ -133,10 +133,10 @@ pub fn fish_at(point: Vec2) -> FishId? {
   shoal.fish_at(keeper.world, @lens.place_under(point), max(5, 26 / @lens.scale()))
 }
 
-pub fn hover(fishing: Vec2?, planting: Vec2?) {
+pub fn hover(fishing: Vec2?, growing: Vec2?) {
   claim identical(keeper.world, old keeper.world)
 
-  (@fishing_point, @planting_point) = (fishing, planting)
+  (@fishing_point, @grow_reef_point) = (fishing, growing)
   refresh_card()
 }
 
@@ -169,4 +169,4 @@ pub fn put_back(move: Size) {
   refresh()
 }
 
-pub fn tend(place: Vec2, is_repeat: Bool) -> Bool { keeper.tend(place, is_repeat) }
+pub fn grow_reef(place: Vec2, is_repeat: Bool) -> Bool { keeper.grow_reef(place, is_repeat) }
