@@ -6,6 +6,8 @@ import shading { Vec2, vec2 }
 import extra/gestures { Pointers }
 import widgets/toasts
 import widgets/tooltips
+import ./draw/cursor { Cursor }
+import ./draw/scene
 import ./life/credit
 import ./life/ending
 import ./life/founding
@@ -18,12 +20,15 @@ import ./life/keeper
 import ./life/net
 import ./life/travel
 import ./life/world { World }
+import ./page/card
 import ./page/controls { Toolbar }
 import ./page/hands
+import ./page/pace
 import ./page/panels { Card, Heading, Journal, Tags }
 import ./page/reader
 import ./page/session
 import ./page/story_panel { Signposts, StoryPanel }
+import ./page/viewport
 import ./rules/society { Society }
 
 // Whatever the page does, a fish's wait only goes up once the tick's meetings have been held.
@@ -40,7 +45,7 @@ claim never uses Society.depart except [generations.slip_away, World.new]
 claim never uses home.graze except [World.tick]
 claim never uses generations.hatch except [World.tick]
 claim never uses generations.slip_away except [World.tick]
-claim never uses World.tick except [session.advance]
+claim never uses World.tick except [pace.advance]
 
 // Nobody changes groups or grows without a note of what that goes back to. A scout keeps her group.
 claim never uses Society.relocate except [credit.relocate, travel.go_scouting]
@@ -60,7 +65,7 @@ claim never uses journal.Journal.end_story except [ending.note_ends]
 claim never uses keeper.step except [play]
 claim never uses keeper.animate except [play]
 claim never uses keeper.scoop except [hands.move]
-claim never uses keeper.move_net except [hands.move, session.look_through]
+claim never uses keeper.move_net except [hands.move, viewport.look_through]
 claim never uses keeper.release except [hands.let_go]
 claim never uses keeper.grow_reef except [hands.keep_growing, hands.lift]
 claim never uses homecoming.put_back except [story_panel.PutBackButton]
@@ -106,11 +111,17 @@ task play {
   var last_frame = await Window.next_frame()
   loop {
     now = await Window.next_frame()
-    session.advance(min((now - last_frame) / 1000.0, longest_gap))
+    pace.advance(min((now - last_frame) / 1000.0, longest_gap))
     last_frame = now
     graphics.resize_to_display(canvas)
-    session.draw(canvas, size_of(canvas))
+    viewport.fit(size_of(canvas))
+    scene.draw(keeper.world, cursor(), reader.telling?.routes, viewport.lens.camera(), canvas)
   }
+}
+
+fn cursor() -> Cursor {
+  place = hands.hover_point.map(point => viewport.lens.place_under(point))
+  Cursor { fish: card.subject, grow_reef_at: if hands.tool == :grow_reef { place } else { none } }
 }
 
 view Page() {
@@ -119,7 +130,7 @@ view Page() {
       role="img"
       aria-label="A lagoon, where groups of wrasses live on patches of coral."
       class={hands.tool.name}
-      class.over-fish={session.is_over_fish or hands.is_netting}
+      class.over-fish={card.is_over_fish or hands.is_netting}
       on.mount={@screen = element}
       on.pointerdown={hands.press(event)}
       on.pointermove={hands.move(event)}

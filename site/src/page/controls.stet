@@ -3,8 +3,10 @@ import icons { Icon }
 import widgets/dialog
 import widgets/shortcuts { Command }
 import ./hands
+import ./pace
 import ./reader
 import ./session
+import ./viewport
 
 type Action = net | grow_reef | pause | hurry | story | close_story | start_over | help
 
@@ -25,8 +27,8 @@ fn run(chosen: Action) {
   match chosen {
     :net => hands.choose(:net)
     :grow_reef => hands.choose(:grow_reef)
-    :pause => session.toggle_pace(:paused)
-    :hurry => session.toggle_pace(:fast)
+    :pause => pace.toggle(:paused)
+    :hurry => pace.toggle(:fast)
     :story => if reader.is_open { close_story() } else { reader.open() }
     :close_story => if reader.is_open { close_story() }
     :start_over => start_over()
@@ -40,7 +42,7 @@ fn close_story() {
 }
 
 fn start_over() {
-  session.begin(session.lens.window, seed: Random.below(1_000_000))
+  session.begin(viewport.lens.window, seed: Random.below(1_000_000))
 }
 
 pub fn press_key(event: KeyEvent) {
@@ -85,13 +87,13 @@ pub view Toolbar() {
     <IconButton
       label="Pause"
       icon={icons.pause}
-      aria-pressed={session.pace == :paused}
+      aria-pressed={pace.current == :paused}
       on.click={run(:pause)}
     />
     <IconButton
       label="Fast forward"
       icon={icons.fast_forward}
-      aria-pressed={session.pace == :fast}
+      aria-pressed={pace.current == :fast}
       on.click={run(:hurry)}
     />
     <IconButton label="New lagoon" icon={icons.rotate_ccw} on.click={run(:start_over)}/>

@@ -1,12 +1,14 @@
 // The words that float over the lagoon.
 import shading { Vec2 }
 import extra/gestures
+import ./card
 import ./hands
 import ./labels
 import ./profile { Profile }
 import ./reader
 import ./report { Tag }
 import ./session
+import ./viewport
 
 pub view Heading() {
   <header class="heading">
@@ -20,7 +22,7 @@ pub view Heading() {
 }
 
 pub view Tags() {
-  live points = labels.points_of(session.report.tags, session.lens)
+  live points = labels.points_of(session.report.tags, viewport.lens)
 
   for index, tag in session.report.tags { <ReefTag tag={tag} point={@points[index]}/> }
 }
@@ -55,7 +57,7 @@ pub view Journal() {
 }
 
 pub view Card() {
-  if session.profile is some(profile) { <FishCard profile={profile}/> }
+  if card.profile is some(profile) { <FishCard profile={profile}/> }
 }
 
 // The card of a fish who has been picked out takes the presses that begin on it. One that only
@@ -66,12 +68,12 @@ view FishCard(profile: Profile) {
   // A click won't do, since a finger's also goes to a card that has appeared under it.
   <aside
     class="profile panel"
-    class.picked={session.has_picked}
-    style.--room-left="{session.lens.room_left().to_int_clamped()}px"
+    class.picked={card.has_picked}
+    style.--room-left="{viewport.lens.room_left().to_int_clamped()}px"
     aria-label="About this fish"
     on.pointerdown={if event.button == 0 { @pointers.press(event) }}
     on.pointermove={_ = @pointers.move(event)}
-    on.pointerup={if @pointers.lift(event) { session.pick(none) }}
+    on.pointerup={if @pointers.lift(event) { card.pick(none) }}
     on.pointercancel={@pointers.cancel(event)}
     on.wheel.prevent={hands.turn_wheel(event)}
   >

@@ -1,12 +1,13 @@
 // Whether the story panel is open, and what's being read in it.
 import ../life/keeper
-import ./session
+import ./card
 import ./telling { Telling }
+import ./viewport
 import ./words
 
 pub data Title { move: Size, text: Text }
 
-pub live is_open = session.lens.has_panel
+pub live is_open = viewport.lens.has_panel
 
 // These are worked out a few times a second, while the panel is open. The newest title is first.
 pub var titles: List<Title> = []
@@ -41,17 +42,17 @@ pub fn refresh() {
 }
 
 pub fn open() {
-  claim session.has_only_looked(old keeper.world, keeper.world)
+  claim viewport.has_only_looked(old keeper.world, keeper.world)
 
-  session.make_room(has_panel: true)
+  viewport.make_room(has_panel: true)
   refresh()
 }
 
 pub fn close() {
-  claim session.has_only_looked(old keeper.world, keeper.world)
+  claim viewport.has_only_looked(old keeper.world, keeper.world)
 
   drop_step()
-  session.make_room(has_panel: false)
+  viewport.make_room(has_panel: false)
   refresh()
 }
 
@@ -77,12 +78,12 @@ pub fn choose_step(move: Size, number: Size) {
   drop_step()
   if is_new and @shown_move == move { @chosen_step = number }
   refresh()
-  if @telling?.choice is some(choice) { session.pick(choice.who) }
+  if @telling?.choice is some(choice) { card.pick(choice.who) }
 }
 
 fn drop_step() {
   claim identical(keeper.world, old keeper.world) and @chosen_step is none
 
   @chosen_step = none
-  if @telling?.choice is some(choice) { session.put_away_card(choice.who) }
+  if @telling?.choice is some(choice) { card.put_away(choice.who) }
 }

@@ -1,13 +1,15 @@
 // The panel that lists the latest moves, and tells the story of one.
 import widgets/list_keys
 import widgets/tabs
+import ../life/keeper
 import ./reader
 import ./session
 import ./telling { Choice, PutBack, Row, Telling }
+import ./viewport
 
 pub view StoryPanel() {
-  live is_below = session.lens.is_tall()
-  live is_short = @is_below or session.lens.window.y <= 500
+  live is_below = viewport.lens.is_tall()
+  live is_short = @is_below or viewport.lens.window.y <= 500
   live shown = reader.titles.first_where(title => title.move == reader.telling?.move)
 
   // On a phone, only two or three of the moves fit at once, and a title may grow.
@@ -22,8 +24,8 @@ pub view StoryPanel() {
     class="story panel"
     class.below={@is_below}
     class.short={@is_short}
-    style.--room-left="{session.lens.room_left().to_int_clamped()}px"
-    style.--room-bottom="{session.lens.room_bottom().to_int_clamped()}px"
+    style.--room-left="{viewport.lens.room_left().to_int_clamped()}px"
+    style.--room-bottom="{viewport.lens.room_bottom().to_int_clamped()}px"
     aria-label="Stories of your moves"
     tabindex="-1"
     autofocus
@@ -89,9 +91,14 @@ view PutBackButton(move: Size, offer: PutBack) {
       <button disabled aria-describedby="refusal">{offer.label}</button>
       <small id="refusal">{why}</small>
     } else {
-      <button on.click={session.put_back(move)}>{offer.label}</button>
+      <button on.click={put_back(move)}>{offer.label}</button>
     }
   </div>
+}
+
+fn put_back(move: Size) {
+  keeper.put_back(move)
+  session.refresh()
 }
 
 view StepRow(move: Size, row: Row, choice: Choice?) {
@@ -129,7 +136,7 @@ pub view Signposts() {
   choice = reader.telling?.choice else return
 
   for index, signpost in choice.signposts key index {
-    point = session.lens.point_of(signpost.at)
+    point = viewport.lens.point_of(signpost.at)
     <b
       class="signpost"
       style.left="{point.x.to_int_clamped()}px"
