@@ -1,6 +1,10 @@
 @import "stet/look";
 @palette { color: #19b5c9 }
 
+/* src/page/layout.stet says what each size of window gets. It places the story panel, and gives the
+   page --toolbar-width, --toolbar-height and --room-left. A rule that's marked "Twin" has sizes that
+   another file counts on, so change them together. The only media queries are at the end. */
+
 :root {
   color-scheme: dark;
   --radius: 12px;
@@ -19,6 +23,7 @@ canvas { position: fixed; inset: 0; width: 100%; height: 100%; touch-action: non
 .notice { top: 45%; left: 50%; translate: -50%; padding: 1rem 1.5rem; }
 .toasts { --toasts-inset: auto 1rem 5rem auto; }
 
+/* Twin: toolbar_width and toolbar_height in layout.stet, which are the room that this needs. */
 .toolbar { bottom: 12px; left: 50%; translate: -50%; display: flex; align-items: center; gap: 2px; padding: 6px; white-space: nowrap; }
 .toolbar .segmented { background: none; border: none; }
 .toolbar button { color: var(--faint); }
@@ -29,6 +34,8 @@ canvas { position: fixed; inset: 0; width: 100%; height: 100%; touch-action: non
 .help p { color: #d3eef4; }
 
 .heading, .tag, .journal { position: fixed; pointer-events: none; }
+
+/* Twin: heading_height in layout.stet. */
 .heading { top: 14px; left: 20px; z-index: 1; text-shadow: 0 1px 3px #021c33, 0 0 10px rgb(2 28 51 / 0.7); }
 .heading h1 { margin: 0; font: italic 500 clamp(1.2rem, 2.1vw, 1.9rem) / 1.2 var(--font-heading); letter-spacing: 0; }
 .census { display: flex; gap: 14px; margin: 4px 0 0; padding: 0; list-style: none; font-size: 0.82rem; color: #d3eef4; }
@@ -40,13 +47,14 @@ canvas { position: fixed; inset: 0; width: 100%; height: 100%; touch-action: non
 .bead.male { background: linear-gradient(90deg, #4a62ff 42%, white 42% 56%, #25e08a 56%); }
 .bead.away { opacity: 0.35; }
 
+/* Twins: label_height, widest_name, bead_gap and queue_padding in layout.stet. */
 .tag { translate: -50%; display: grid; justify-items: center; gap: 3px; white-space: nowrap; font-size: max(0.78rem, 11px); line-height: 1.2; }
 .tag .name { padding: 0 6px; border-radius: 9px; background: var(--plate); box-shadow: 0 0 0 1px var(--plate); }
 .tag small { display: inline-block; color: #ffc2d4; font-size: max(0.9em, 11px); }
 .queue { display: flex; align-items: center; gap: 2px; padding: 3px 6px; border-radius: 9px; background: rgb(3 26 48 / 0.5); }
 .queue:empty { display: none; }
 
-.journal { left: 12px; bottom: 12px; max-width: calc(50vw - 240px); padding: 8px 12px; border-radius: 14px; background: rgb(3 26 48 / 0.62); font-size: 0.82rem; line-height: 1.35; }
+.journal { left: 12px; bottom: 12px; max-width: calc(50vw - var(--toolbar-width) / 2); padding: 8px 12px; border-radius: 14px; background: rgb(3 26 48 / 0.62); font-size: 0.82rem; line-height: 1.35; }
 .journal ol { margin: 0; padding: 0; list-style: none; }
 .journal li { margin: 0; padding-left: 0.8em; text-indent: -0.8em; color: #d3eef4; animation: appear 0.6s; }
 .journal li.yours, .tally { color: var(--gold); }
@@ -69,7 +77,7 @@ canvas.grow_reef { cursor: cell; }
 .profile label { gap: 4px; margin-top: 6px; font-size: 0.75rem; font-weight: 400; color: white; }
 .profile progress { width: 100%; height: 5px; }
 
-.story { container-type: size; top: 84px; bottom: 12px; left: 12px; z-index: 1; width: calc(var(--room-left) - 40px); display: flex; flex-direction: column; overflow: hidden; background: #062440; font-size: 0.82rem; line-height: 1.35; outline: none; }
+.story { z-index: 1; display: flex; flex-direction: column; overflow: hidden; background: #062440; font-size: 0.82rem; line-height: 1.35; outline: none; }
 .story p, .story ol, .story ul, .story li { margin: 0; padding: 0; list-style: none; }
 .story small { font-size: max(0.75rem, 11px); color: var(--faint); }
 .story .how { padding: 14px; color: #d3eef4; }
@@ -98,46 +106,40 @@ canvas.grow_reef { cursor: cell; }
 .signpost { position: fixed; translate: -50% -50%; min-width: 22px; padding: 0 6px; border-radius: 11px; box-shadow: 0 0 0 2px var(--plate); font-size: 0.82rem; line-height: 22px; text-align: center; white-space: nowrap; pointer-events: none; }
 .ending { max-height: 35%; overflow-y: auto; }
 
-.story.below { inset: var(--room-bottom) 8px 72px; width: auto; }
+/* layout.stet chooses which of these three classes the panel has. It may have any mix of them. */
+main:has(.story.hides-heading) .heading { visibility: hidden; }
 
-/* Below the lagoon or in a low window, the moves are in a row that scrolls sideways. */
-.story.short [role="tablist"] { padding: 6px 8px; }
-.story.short [role="tab"] { min-height: 32px; white-space: nowrap; }
-.story.short .put-back { padding-top: 6px; }
-.story.short .counts, .story.short .ending { padding-block: 4px; }
-.story.short .ending { display: flex; flex-wrap: wrap; gap: 0 0.4em; }
-.story.short .ending ul { display: contents; }
-.story.short .ending li:not(:last-child)::after { content: ","; }
+/* The moves are in a row that scrolls sideways, and the ending runs on as one sentence. */
+.story.moves-in-row [role="tablist"] { padding: 6px 8px; }
+.story.moves-in-row [role="tab"] { min-height: 32px; white-space: nowrap; }
+.story.moves-in-row .put-back { padding-top: 6px; }
+.story.moves-in-row :is(.counts, .ending) { padding-block: 4px; }
+.story.moves-in-row .ending { display: flex; flex-wrap: wrap; gap: 0 0.4em; }
+.story.moves-in-row .ending ul { display: contents; }
+.story.moves-in-row .ending li:not(:last-child)::after { content: ","; }
 
-/* A small panel has no room to keep the counts and the ending in sight, so they scroll with the
-   steps, above them. One that's at the side is never over 340 wide, and its moves take more room. */
-@container (max-height: 299px) or (max-width: 299px) or ((max-width: 340px) and (max-height: 439px)) {
-  .story.short [role="tablist"] { padding-block: 4px; scrollbar-width: thin; }
-  .story.short [role="tab"], .put-back button { min-height: 28px; }
-  .story .put-back, .story.short .put-back { gap: 0 8px; padding: 4px 12px; border-bottom: 1px solid rgb(169 211 222 / 0.2); }
-  .story .put-back small { font-size: 11px; line-height: 1.2; }
-  .story .counts, .ending { flex: none; max-height: none; padding-inline: 12px; }
-  .told { line-height: 1.25; scrollbar-width: thin; }
-  .steps { order: 1; flex: none; min-height: 0; padding: 0 4px 4px; overflow: visible; }
-  .step { gap: 0 6px; padding: 4px 6px; }
-}
+/* The counts and the ending scroll with the steps, above them, and everything is tighter. */
+.story.compact .put-back { gap: 0 8px; padding: 4px 12px; border-bottom: 1px solid rgb(169 211 222 / 0.2); }
+.story.compact .put-back button { min-height: 28px; }
+.story.compact .put-back small { font-size: 11px; line-height: 1.2; }
+.story.compact :is(.counts, .ending) { flex: none; max-height: none; padding-inline: 12px; }
+.story.compact .told { line-height: 1.25; scrollbar-width: thin; }
+.story.compact .steps { order: 1; flex: none; min-height: 0; padding: 0 4px 4px; overflow: visible; }
+.story.compact .step { gap: 0 6px; padding: 4px 6px; }
+.story.compact.moves-in-row [role="tablist"] { padding-block: 4px; scrollbar-width: thin; }
+.story.compact.moves-in-row [role="tab"] { min-height: 28px; }
 
-/* The story stops short of a toolbar that reaches under it, and in a low window replaces the title. */
-@media (max-width: 1200px) { .story { bottom: 72px; } }
-@media (max-height: 500px) {
-  .story { top: 8px; }
-  main:has(.story:not(.below)) .heading { visibility: hidden; }
-}
-@media (max-width: 760px) { .story { width: calc(var(--room-left) - 16px); } }
-
-/* The journal stops short of The Terraces' label, which is 22% of the lagoon left of its middle. */
+/* In a wide window the journal stops short of The Terraces' label. That's 22% of the lagoon left of
+   its middle, and the lagoon is 1.6 times as wide as it's high.
+   Twins: first_plots and Lagoon.new in src/life/lagoon.stet. */
 @media (min-width: 1100px) {
   .journal { max-width: calc(50vw - 0.22 * min(100vw, 160vh) - 100px); }
 }
 
-/* A narrow window has no room beside the toolbar, so a shorter journal goes above it. */
+/* A narrow or low window has no room beside the toolbar, so a shorter journal goes above it.
+   Twins: is_narrow, is_low and short_journal_height in layout.stet. */
 @media (max-width: 900px), (max-height: 500px) {
-  .journal { left: 12px; bottom: 72px; max-width: calc(100vw - 24px); padding: 5px 10px; font-size: 0.75rem; }
+  .journal { left: 12px; bottom: var(--toolbar-height); max-width: calc(100vw - 24px); padding: 5px 10px; font-size: 0.75rem; }
   .journal li:nth-last-child(n + 2) { display: none; }
   .profile { top: 8px; right: 8px; width: min(100vw - 16px, 380px); background: #062440; }
   .tag { font-size: max(0.7rem, 11px); }

@@ -23,6 +23,7 @@ import ./life/world { World }
 import ./page/card
 import ./page/controls { Toolbar }
 import ./page/hands
+import ./page/layout
 import ./page/pace
 import ./page/panels { Card, Heading, Journal, Tags }
 import ./page/reader
@@ -125,7 +126,12 @@ fn cursor() -> Cursor {
 }
 
 view Page() {
-  <main class="dark" on.keydown={controls.press_key(event)}>
+  <main
+    class="dark"
+    style.--toolbar-width="{layout.toolbar_width}px"
+    style.--toolbar-height="{layout.toolbar_height}px"
+    on.keydown={controls.press_key(event)}
+  >
     <canvas
       role="img"
       aria-label="A lagoon, where groups of wrasses live on patches of coral."

@@ -1,15 +1,9 @@
 // Where each reef's label goes in the window. It hangs under its reef, unless it would be hidden
-// there. Sizes are in pixels, and are a little more than style.css ever makes them.
+// there.
 import shading { Vec2, vec2 }
+import ./layout { bead_gap, label_height, queue_padding, toolbar_width, widest_name }
 import ./lens { Lens }
 import ./report { Tag }
-
-const label_height: F32 = 35
-const widest_name: F32 = 144
-const toolbar_size = vec2(480, 72)
-
-// In a tall, narrow window the journal is above the toolbar.
-const journal_height: F32 = 48
 
 // Something that a label has to stay above. `top` is the middle of its top edge.
 data Obstacle { top: Vec2, width: F32 }
@@ -17,7 +11,7 @@ data Obstacle { top: Vec2, width: F32 }
 // The middle of the top edge of each of these labels.
 pub fn points_of(tags: [Tag], lens: Lens) -> List<Vec2> {
   var points = tags.map(tag => lens.point_of(tag.at))
-  var obstacles: List<Obstacle> = [toolbar_in(lens)]
+  var obstacles: List<Obstacle> = [toolbar_in(lens.window)]
 
   // A label that's lifted may lift another in turn, so the lowest go first.
   for index in List.filled_by(tags.size, k => k).sorted_by(k => -tags[k].at.y) {
@@ -41,12 +35,13 @@ pub fn points_of(tags: [Tag], lens: Lens) -> List<Vec2> {
   points
 }
 
-fn toolbar_in(lens: Lens) -> Obstacle {
-  height =
-    toolbar_size.y + (if lens.is_tall() and lens.window.x <= 900 { journal_height } else { 0 })
-  Obstacle { top: vec2(lens.window.x / 2, lens.window.y - height), width: toolbar_size.x }
+fn toolbar_in(window: Vec2) -> Obstacle {
+  Obstacle {
+    top: vec2(window.x / 2, window.y - F32(layout.label_clearance(window))),
+    width: toolbar_width,
+  }
 }
 
 fn width_of(tag: Tag) -> F32 {
-  max(F32(tag.beads.sum(bead => bead.width + 2) + 12), widest_name)
+  F32(max(tag.beads.sum(bead => bead.width + bead_gap) + 2 * queue_padding, widest_name))
 }

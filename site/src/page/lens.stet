@@ -1,6 +1,7 @@
 // Which part of the lagoon the window shows. Points in the window are in CSS pixels.
 import shading { Camera2d, Vec2, vec2 }
 import extra/gestures { Motion }
+import ./layout
 
 const most_zoom: F32 = 5
 
@@ -18,15 +19,12 @@ pub fn Lens.new(lagoon_size: Vec2, window: Vec2, has_panel: Bool = false) -> Len
   Lens { lagoon_size, window, middle: lagoon_size * 0.5, has_panel }
 }
 
-// The panel goes along the bottom of a tall window, and down the left of any other.
-pub fn Lens.is_tall(self) -> Bool { @window.y > @window.x }
-
 pub fn Lens.room_left(self) -> F32 {
-  if @has_panel and not @is_tall() { min(@window.x * 0.45, 380) } else { 0 }
+  if @has_panel { layout.room_left(@window) } else { 0 }
 }
 
-pub fn Lens.room_bottom(self) -> F32 {
-  if @has_panel and @is_tall() { @window.y * 0.52 } else { @window.y }
+fn Lens.room_bottom(self) -> F32 {
+  if @has_panel { layout.room_bottom(@window) } else { @window.y }
 }
 
 fn Lens.room_middle(self) -> Vec2 { vec2(@room_left() + @window.x, @room_bottom()) * 0.5 }
@@ -62,6 +60,6 @@ pub fn Lens.fit(edit self, window: Vec2, has_panel: Bool) {
 // card.
 fn Lens.center_on(edit self, place: Vec2) {
   var margin = @lagoon_size * (0.5 / @zoom)
-  if @has_panel and @is_tall() { margin.y = 0 }
+  if @has_panel and layout.is_tall(@window) { margin.y = 0 }
   @middle = place.max(margin).min(@lagoon_size - margin)
 }

@@ -1,6 +1,7 @@
 // What the page says about the world. It's worked out a few times a second, so that the views
 // needn't follow every step.
 import shading { Vec2, vec2 }
+import ../life/lagoon { slant }
 import ../life/world { World }
 import ../life/wrasse
 import ../rules/fish { Fish, FishId, ReefId }
@@ -61,7 +62,7 @@ fn tag_of(world: World, id: ReefId) -> Tag {
     name: words.reef_name(world, id),
     richness: world.society.corals[id].richness,
     reef_at: reef.at,
-    at: reef.at + vec2(0, reef.radius() * 0.62 + 4),
+    at: reef.at + vec2(0, reef.radius() * slant + 4),
     beads: world.society.queue(id).map(bead_of),
   }
 }

@@ -2,6 +2,7 @@
 import shading { Vec2 }
 import ../life/keeper
 import ./card
+import ./layout
 import ./reader
 import ./report { Report }
 import ./viewport
@@ -9,7 +10,7 @@ import ./viewport
 pub var report = Report {}
 
 pub fn begin(window: Vec2, seed: Int = 1) {
-  keeper.start_over(seed, is_tall: window.y > window.x)
+  keeper.start_over(seed, is_tall: layout.is_tall(window))
   viewport.show_whole_lagoon(window)
   card.pick(none)
   refresh()

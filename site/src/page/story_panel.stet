@@ -2,14 +2,14 @@
 import widgets/list_keys
 import widgets/tabs
 import ../life/keeper
+import ./layout
 import ./reader
 import ./session
 import ./telling { Choice, PutBack, Row, Telling }
 import ./viewport
 
 pub view StoryPanel() {
-  live is_below = viewport.lens.is_tall()
-  live is_short = @is_below or viewport.lens.window.y <= 500
+  live panel = layout.panel_in(viewport.lens.window)
   live shown = reader.titles.first_where(title => title.move == reader.telling?.move)
 
   // On a phone, only two or three of the moves fit at once, and a title may grow.
@@ -22,10 +22,13 @@ pub view StoryPanel() {
   <section
     id="story"
     class="story panel"
-    class.below={@is_below}
-    class.short={@is_short}
-    style.--room-left="{viewport.lens.room_left().to_int_clamped()}px"
-    style.--room-bottom="{viewport.lens.room_bottom().to_int_clamped()}px"
+    class.moves-in-row={@panel.has_moves_in_row}
+    class.compact={@panel.is_compact(viewport.lens.window)}
+    class.hides-heading={@panel.hides_heading}
+    style.top="{@panel.top}px"
+    style.bottom="{@panel.bottom}px"
+    style.left="{@panel.left}px"
+    style.width="{@panel.width}px"
     aria-label="Stories of your moves"
     tabindex="-1"
     autofocus
@@ -37,7 +40,7 @@ pub view StoryPanel() {
         aria-label="Your moves"
         items={reader.titles.map(title => title.move)}
         selected={telling.move}
-        is_vertical={not @is_short}
+        is_vertical={not @panel.has_moves_in_row}
         on.select={reader.choose_move(value)}
       >
         view label(move) {
@@ -59,7 +62,7 @@ pub view StoryPanel() {
 view Story(telling: Telling) {
   if telling.put_back is some(offer) { <PutBackButton move={telling.move} offer={offer}/> }
 
-  // The steps scroll by themselves, or in a small panel together with the counts and the ending.
+  // The steps scroll by themselves, or in a compact panel together with the counts and the ending.
   <div class="told" follow={telling.move}>
     <p class="counts">{telling.counts}</p>
     <div class="steps" follow={telling.move}>
