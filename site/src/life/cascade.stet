@@ -106,6 +106,6 @@ fn candidates(world: World, from: ReefId, to: ReefId) -> List<Candidate> {
 fn true_prospect(world: World, one: Fish, reef: ReefId) -> Prospect {
   Prospect {
     richness: world.society.corals[reef].richness,
-    rivals: world.society.members(reef).count(other => other.outranks(one)),
+    rivals: world.society.count_ahead(one, reef),
   }
 }

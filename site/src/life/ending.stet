@@ -98,11 +98,7 @@ fn reason_for(world: World, one: Fish, move: Size) -> Reason? {
   }
 
   if one.sex != :female { return none }
-  if wrasse.rose_by.move() == move
-      and one.group() is not none
-      and not world.society.fish.any((_, other) => one.is_behind(other)) {
-    return :yet_to_change
-  }
+  if wrasse.rose_by.move() == move and world.society.is_head(one) { return :yet_to_change }
 
   // A head keeps her urge, and would act on it if a larger fish came. A scout who has been called
   // home drops hers as she gets there.

@@ -37,7 +37,7 @@ pub fn carry_on(edit world: World, id: FishId) {
 pub fn would_scout(world: World, one: Fish) -> Bool {
   claim result == (one.sex == :female and world.society.has_senior(one))
 
-  one.sex == :female and world.society.fish.any((_, other) => one.is_behind(other))
+  one.sex == :female and one.group() is not none and not world.society.is_head(one)
 }
 
 pub fn go_scouting(edit world: World, id: FishId, home: ReefId, reef: ReefId) {
@@ -171,7 +171,7 @@ fn end_scouting(edit world: World, id: FishId, home: Known, here: Known, moves: 
 
 // Her place in this reef's queue, or the one that she'd have there, whoever she has met.
 fn place_at(world: World, id: FishId, reef: ReefId) -> Size {
-  world.society.members(reef).count(other => other.outranks(world.society.fish[id])) + 1
+  world.society.count_ahead(world.society.fish[id], reef) + 1
 }
 
 // A roving male moves in where there's no male, or a smaller one. He leaves a reef alone while one
@@ -189,7 +189,7 @@ fn go_home(edit world: World, id: FishId, reef: ReefId) {
   if not home.is_in_range(world.wrasses[id].body.at) {
     return world.wrasses[id].body.aim(
       home.middle(),
-      if is_heir(world, one) { dash } else { cruise },
+      if world.society.is_head(one) { dash } else { cruise },
     )
   }
 
@@ -199,10 +199,6 @@ fn go_home(edit world: World, id: FishId, reef: ReefId) {
   settling = world.record(:settled(id, reef), world.wrasses[id].cause)
   world.settle(id, reef, settling)
   cascade.stir(edit world, reef, settling)
-}
-
-fn is_heir(world: World, one: Fish) -> Bool {
-  one.group() is some(reef) and world.society.queue(reef)[0].id == one.id
 }
 
 // A scout who has become the head of her group drops everything, and hurries back to it.

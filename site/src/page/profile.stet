@@ -33,7 +33,7 @@ pub fn Profile.of(world: World, id: FishId) -> Profile? {
 
 fn standing_of(world: World, one: Fish) -> Text {
   reef = one.group() else return "In no group"
-  ahead = world.society.members(reef).count(other => other.outranks(one))
+  ahead = world.society.count_ahead(one, reef)
   match ahead {
     0 => "Head of {reef_name(world, reef)}"
     1 => "Next in line at {reef_name(world, reef)}"

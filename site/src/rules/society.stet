@@ -69,6 +69,18 @@ pub spec fn Society.has_senior(self, female: Fish) -> Bool {
   any _, other in @fish { holds_back(other, female) }
 }
 
+// How many are ahead of her in this reef's queue, or would be if she joined it.
+pub fn Society.count_ahead(self, one: Fish, reef: ReefId) -> Size {
+  @members(reef).count(other => other.outranks(one))
+}
+
+// She has a group, and nobody in it is ahead of her.
+pub fn Society.is_head(self, one: Fish) -> Bool {
+  claim if one.sex == :female { result == (one.group() is not none and not @has_senior(one)) }
+
+  one.group() is not none and not @fish.any((_, other) => one.is_behind(other))
+}
+
 // A reef's group, from its head to the last in line.
 pub fn Society.queue(self, reef: ReefId) -> List<Fish> {
   claim is_permutation(result, @members(reef))

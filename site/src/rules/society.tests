@@ -42,6 +42,16 @@ test "a fish who joins a group leaves her old one, but a scout doesn't" {
   expect society.queue(1).map(one => one.id) == [0]
 }
 
+test "a scout counts in her own queue, and a fish with no group heads none" {
+  var society = with_group([5000, 9000, 7000, 8000])
+  society.relocate(1, :scouting(0))
+  society.relocate(3, :netted)
+  everyone = society.fish.values()
+  expect everyone.map(one => society.count_ahead(one, 0)) == [2, 0, 1, 1]
+  expect everyone.all(one => society.count_ahead(one, 1) == 0)
+  expect everyone.map(one => society.is_head(one)) == [false, true, false, false]
+}
+
 test "a fish grows faster on rich coral, and not at all without food" {
   var society = with_group([5000, 5000])
   society.relocate(1, :home(1))
