@@ -1,4 +1,5 @@
-import ../life/cascade { Cause }
+import ../life/cascade
+import ../life/credit { Cause }
 import ../life/net
 import ../life/trials { stage_move, line_at, run, run_until }
 

@@ -3,18 +3,10 @@
 // depends on whom they meet, and each one who does move stirs another reef.
 import ../rules/choice { Prospect }
 import ../rules/fish { Fish, FishId, ReefId, ticks_per_second }
-import ./credit { keeps_credits }
-import ./journal { Origin }
+import ./credit { Cause, keeps_credits }
 import ./promises { keeps_promises_but_for }
 import ./travel
 import ./world { World }
-
-// What something goes back to, which is one of the viewer's moves or none.
-pub type Cause = nature | viewer(Origin)
-
-pub fn Cause.move(self) -> Size? {
-  if self is :viewer(origin) { origin.move } else { none }
-}
 
 // Nature's own chains of scouts are cut short, or the lagoon would never be calm enough for the
 // viewer's to stand out.

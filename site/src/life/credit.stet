@@ -1,11 +1,19 @@
-// What a fish's place in life goes back to. It's noted as it comes about, because the change or the
-// eviction that follows may be minutes off. Fish only change groups or grow through here.
+// Causes, and what each fish's place in life goes back to. That's noted as it comes about, because
+// the change or the eviction that follows may be minutes off. Fish only change groups or grow
+// through here.
 import ../rules/fish { Fish, FishId, Place, ReefId }
-import ./cascade { Cause }
+import ./journal { Origin }
 import ./net { has_only_moved }
 import ./promises { keeps_endings_but_for, keeps_promises }
 import ./world { World }
 import ./wrasse { Wrasse }
+
+// What something goes back to, which is one of the viewer's moves or none.
+pub type Cause = nature | viewer(Origin)
+
+pub fn Cause.move(self) -> Size? {
+  if self is :viewer(origin) { origin.move } else { none }
+}
 
 // The group that she heads, if she's a female with nobody ahead of her.
 spec fn group_led_by(world: World, id: FishId) -> ReefId? {
@@ -50,7 +58,7 @@ pub proof fn credits_journey(
 pub spec fn keeps_credits(before: World, after: World) -> Bool {
   every id, wrasse in after.wrasses {
     before.wrasses.get(id) is some(was)
-      and wrasse.cause == was.cause
+      and wrasse.placed_by == was.placed_by
       and wrasse.rose_by == was.rose_by
   }
 }
@@ -75,9 +83,10 @@ pub fn relocate(edit world: World, id: FishId, place: Place, cause: Cause) {
   claim every other, wrasse in world.wrasses {
     before = (old world.wrasses)[other]
     if other == id and not has_stayed {
-      wrasse.cause == cause and every _, anyone in old world.wrasses { anyone.turn < wrasse.turn }
+      wrasse.placed_by == cause
+        and every _, anyone in old world.wrasses { anyone.placing_order < wrasse.placing_order }
     } else {
-      wrasse.cause == before.cause and wrasse.turn == before.turn
+      wrasse.placed_by == before.placed_by and wrasse.placing_order == before.placing_order
     }
   }
 
@@ -88,16 +97,16 @@ pub fn relocate(edit world: World, id: FishId, place: Place, cause: Cause) {
   world.society.relocate(id, place)
   if place.group() is some(reef) and was.group() == reef { return }
 
-  turn = next_turn(world)
+  order = next_in_order(world)
   move_up_behind(edit world, was, cause)
   edit wrasse = world.wrasses[id]
-  (wrasse.cause, wrasse.turn, wrasse.rose_by) = (cause, turn, cause)
+  (wrasse.placed_by, wrasse.placing_order, wrasse.rose_by) = (cause, order, cause)
 }
 
-fn next_turn(world: World) -> Int {
-  claim every _, wrasse in world.wrasses { wrasse.turn < result }
+fn next_in_order(world: World) -> Int {
+  claim every _, wrasse in world.wrasses { wrasse.placing_order < result }
 
-  (world.wrasses.map((_, wrasse) => wrasse.turn).max() else 0) + 1
+  (world.wrasses.map((_, wrasse) => wrasse.placing_order).max() else 0) + 1
 }
 
 fn move_up_behind(edit world: World, gone: Fish, cause: Cause) {
@@ -115,7 +124,7 @@ fn move_up_behind(edit world: World, gone: Fish, cause: Cause) {
 // Two fish share a group because of whatever brought the one who came last.
 pub fn cause_of_sharing(world: World, a: FishId, b: FishId) -> Cause {
   (first, second) = (world.wrasses[a], world.wrasses[b])
-  if first.turn > second.turn { first.cause } else { second.cause }
+  if first.placing_order > second.placing_order { first.placed_by } else { second.placed_by }
 }
 
 // Outgrowing another fish is her own doing.

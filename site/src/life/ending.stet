@@ -1,6 +1,6 @@
 // What a story is still waiting for, and when it's over.
 import ../rules/fish { Fish, FishId }
-import ./cascade { Cause }
+import ./credit { Cause }
 import ./promises { keeps_endings, keeps_promises }
 import ./world { World }
 
@@ -21,10 +21,10 @@ pub spec fn is_awaited(world: World, id: FishId, move: Size) -> Bool {
       and other.sex != :female
       and other.group() == one.group()
       and world.wrasses.get(other_id) is some(resident)
-      and resident.turn <= wrasse.turn
+      and resident.placing_order <= wrasse.placing_order
   }
 
-  ((is_loose or is_intruder) and wrasse.cause.move() == move)
+  ((is_loose or is_intruder) and wrasse.placed_by.move() == move)
     or (is_scout and wrasse.urge?.cause.move() == move)
     or (is_heir and wrasse.rose_by.move() == move)
 }
@@ -88,7 +88,7 @@ pub fn waits(world: World, move: Size) -> List<Wait> {
 
 fn reason_for(world: World, one: Fish, move: Size) -> Reason? {
   wrasse = world.wrasses[one.id]
-  if wrasse.cause.move() == move {
+  if wrasse.placed_by.move() == move {
     if one.group() is none {
       return if one.place == :netted { :in_net } else { :adrift }
     }
@@ -116,7 +116,7 @@ fn came_after(world: World, one: Fish, is_male: Bool) -> Bool {
       and other.group() == one.group()
       and other.sex != :female
       and (other.sex == :male) == is_male
-      and world.wrasses[id].turn <= world.wrasses[one.id].turn
+      and world.wrasses[id].placing_order <= world.wrasses[one.id].placing_order
   )
 }
 

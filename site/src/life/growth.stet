@@ -2,7 +2,8 @@
 import shading { Vec2, vec2 }
 import ../rules/coral { Richness }
 import ../rules/fish { ReefId, ticks_per_second }
-import ./cascade { Cause }
+import ./cascade
+import ./credit { Cause }
 import ./journal { has_begun_move, keeps_tally }
 import ./promises { keeps_promises }
 import ./story { Deed }

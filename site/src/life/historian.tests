@@ -4,7 +4,8 @@
 // writes her own story of each move.
 import ../page/words
 import ../rules/fish { FishId, ReefId, Sex }
-import ./cascade { Cause, Urge }
+import ./cascade { Urge }
+import ./credit { Cause }
 import ./ending
 import ./homecoming { Verdict }
 import ./journal { Entry, Places, Tally }

@@ -1,8 +1,8 @@
 // Putting a fish back where she was netted. It's a second thought about that move, and not a new
 // one.
 import ../rules/fish { FishId, ReefId }
-import ./cascade { Cause }
-import ./credit { credits_heads }
+import ./cascade
+import ./credit { Cause, credits_heads }
 import ./ending
 import ./journal { keeps_tally }
 import ./net { has_only_moved }
@@ -81,7 +81,7 @@ pub fn put_back(edit world: World, move: Size) {
 
   // She owes her place to that step, and so does any female who has come to head her group.
   claim if offered is some(offer) and offer.verdict is :ready(_) {
-    cause = world.wrasses[offer.who].cause
+    cause = world.wrasses[offer.who].placed_by
     cause is :viewer(origin)
       and origin.move == move
       and origin.step == world.journal.stories[move].steps.size
@@ -123,7 +123,7 @@ fn take_away(edit world: World, id: FishId, cause: Cause) {
 fn let_go(edit world: World, id: FishId, reef: ReefId, cause: Cause) {
   proved require is_free(world, id) and world.society.fish[id].group() is none
   claim has_only_moved(old world.society, world.society, id, :home(reef))
-  claim credits_heads(old world, world, cause) and world.wrasses[id].cause == cause
+  claim credits_heads(old world, world, cause) and world.wrasses[id].placed_by == cause
   claim identical(world.journal, old world.journal)
   claim keeps_promises_but_for(old world, world, cause)
 

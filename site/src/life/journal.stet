@@ -2,7 +2,7 @@
 // page to tell and to draw.
 import ../rules/choice { Prospect }
 import ../rules/fish { FishId, ReefId }
-import ./cascade { Cause }
+import ./credit { Cause }
 import ./story { Deed, Step, Story }
 
 // A reef, as one fish found it.

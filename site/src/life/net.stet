@@ -53,7 +53,7 @@ pub fn scoop(edit world: World, id: FishId) {
 
   // A netting begins a move, which is why she's in the net and why any heir now heads her group.
   claim if world.net.held != old world.net.held {
-    move = world.wrasses[id].cause
+    move = world.wrasses[id].placed_by
     has_begun_move(old world.journal, world.journal)
       and world.journal.is_latest(move)
       and credits_heads(old world, world, move)
@@ -107,8 +107,8 @@ pub fn release(edit world: World) {
   // This is the rest of the move that netted her, even if another has begun since.
   claim keeps_tally(old world.journal, world.journal)
   claim if old world.net.held is some(id) {
-    move = (old world.wrasses)[id].cause
-    world.wrasses[id].cause == move and credits_heads(old world, world, move)
+    move = (old world.wrasses)[id].placed_by
+    world.wrasses[id].placed_by == move and credits_heads(old world, world, move)
   }
 
   // This is the one way out of the net, so it keeps only the other two promises. Her story isn't
@@ -119,7 +119,7 @@ pub fn release(edit world: World) {
   }
 
   id = world.net.held.take() else return
-  (cause, hand) = (world.wrasses[id].cause, world.net.hand)
+  (cause, hand) = (world.wrasses[id].placed_by, world.net.hand)
   landing = reef_under(world, hand)
   world.record(:released(id, landing), cause)
   prove keeps_tally(old world.journal, world.journal)

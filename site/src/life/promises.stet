@@ -14,7 +14,7 @@
 // function is handed a fish and gives her one, begin it with a `proved require` that says what she
 // must be doing.
 import ../rules/fish { FishId }
-import ./cascade { Cause }
+import ./credit { Cause }
 import ./ending { is_over }
 import ./generations { has_left }
 import ./net { is_in_net }

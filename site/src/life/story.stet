@@ -1,5 +1,6 @@
-// What one move set off, step by step. The journal keeps these, and nothing in the lagoon reads
-// them.
+// What one move set off, step by step. The journal keeps these. No fish's own choice depends on
+// them, but putting a fish back reads her story, to learn where she came from and whether that's
+// allowed.
 import ../rules/fish { FishId, ReefId }
 import ./journal { News }
 

@@ -4,8 +4,8 @@ import shading { Vec2, vec2 }
 import ../rules/choice { Prospect }
 import ../rules/fish { Fish, FishId, ReefId, ticks_per_second }
 import ./body { cruise, dash, dawdle }
-import ./cascade { Cause, Urge }
-import ./credit
+import ./cascade { Urge }
+import ./credit { Cause }
 import ./ending
 import ./generations
 import ./journal { Known, Places }
@@ -196,7 +196,7 @@ fn go_home(edit world: World, id: FishId, reef: ReefId) {
   // A scout never left her group, so nothing comes of her return.
   if one.group() is not none { return world.settle(id, reef, :nature) }
 
-  settling = world.record(:settled(id, reef), world.wrasses[id].cause)
+  settling = world.record(:settled(id, reef), world.wrasses[id].placed_by)
   world.settle(id, reef, settling)
   cascade.stir(edit world, reef, settling)
 }

@@ -1,7 +1,7 @@
 // Helpers for the tests of the living world.
 import shading { Vec2 }
 import ../rules/fish { FishId, ReefId }
-import ./cascade { Cause }
+import ./credit { Cause }
 import ./journal { News }
 import ./net
 import ./world { World }

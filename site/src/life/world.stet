@@ -6,8 +6,7 @@ import ../rules/choice { Temper }
 import ../rules/coral { Richness }
 import ../rules/fish { Fish, FishId, ReefId, ticks_per_second }
 import ../rules/society { Society }
-import ./cascade { Cause }
-import ./credit
+import ./credit { Cause }
 import ./ending
 import ./founding
 import ./generations { Egg, lifespan }
@@ -148,8 +147,8 @@ pub fn World.remove_fish(edit self, id: FishId) {
 // She takes up life at this reef, as a member of its group.
 pub fn World.settle(edit self, id: FishId, reef: ReefId, cause: Cause) {
   claim credit.credits_heads(old self, self, cause) and identical(@journal, old @journal)
-  claim @wrasses[id].cause
-    == (if old @society.fish[id].group() == reef { old @wrasses[id].cause } else { cause })
+  claim @wrasses[id].placed_by
+    == (if old @society.fish[id].group() == reef { old @wrasses[id].placed_by } else { cause })
 
   // The fish may be the one in the net, so the other two promises are up to its caller.
   claim keeps_endings_but_for(old self, self, cause)

@@ -3,7 +3,8 @@ import shading { Vec2 }
 import ../rules/choice { Rivals, Temper }
 import ../rules/fish { Fish, FishId, ReefId }
 import ./body { Body }
-import ./cascade { Cause, Urge }
+import ./cascade { Urge }
+import ./credit { Cause }
 import ./journal { Known }
 
 // `fallback` is the reef that she'll go to if this one is no better. `ticks` counts from when she
@@ -20,10 +21,7 @@ pub type Errand =
   | departing(gone_at: Int)
 
 // `morsel` is where she means to take her next bite, and `next_trip_at` is the tick when she'll
-// next feel like scouting. Until `rests_until`, no stir will move her. `cause` is why she's in her
-// group, or in none, and of two fish the one with the higher `turn` came there last. `rose_by` is
-// what put her in her queue or last moved her up it, so for the head of a group it's what made her
-// that.
+// next feel like scouting. Until `rests_until`, no stir will move her.
 pub data Wrasse {
   body: Body,
   temper: Temper,
@@ -35,8 +33,11 @@ pub data Wrasse {
   next_trip_at: Int = 0,
   rests_until: Int = 0,
   urge: Urge? = none,
-  cause: Cause = :nature,
-  turn: Int = 0,
+  // What put her in her group, or left her without one.
+  placed_by: Cause = :nature,
+  // Of two fish, the one who was placed last has the higher number, even within one tick.
+  placing_order: Int = 0,
+  // What put her in her queue or last moved her up it. For a head, it's what made her that.
   rose_by: Cause = :nature,
 }
 
