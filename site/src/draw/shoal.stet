@@ -1,6 +1,5 @@
 // All the fish as the picture shows them: who is in front of whom, and whom a pointer is on.
 import shading { Vec2 }
-import ../life/net
 import ../life/world { World }
 import ../rules/fish { FishId }
 import ./figure { Figure }
@@ -18,5 +17,12 @@ pub fn back_to_front(world: World) -> List<(FishId, Figure)> {
 pub fn fish_at(world: World, place: Vec2, reach: F32) -> FishId? {
   drawn = back_to_front(world).filter(((_, one)) => one.covers(place))
   front = drawn.last_where(((_, one)) => one.opacity >= 0.5) else drawn.last()
-  front?.0 else net.fish_near(world, place, reach)
+  front?.0 else fish_near(world, place, reach)
+}
+
+// The nearest fish to a place, if any is within reach of it.
+fn fish_near(world: World, at: Vec2, reach: F32) -> FishId? {
+  (id, distance) =
+    try world.wrasses.map((id, one) => (id, (one.body.at - at).length())).min_by(pair => pair.1)
+  if distance <= reach { id } else { none }
 }

@@ -22,7 +22,7 @@ fn press_all_round(world: World, edit luck: random.Rng) -> Int {
     place = near.at + vec2(x - 0.5, (y - 0.5) * 0.5) * (near.length * 1.4)
     drawn = figures.filter(((_, one)) => paint_of(one, place) > 0)
     (id, front) = drawn.last() else {
-      expect fish_at(world, place, 5) == net.fish_near(world, place, 5)
+      expect fish_at(world, place, 5) == fish_near(world, place, 5)
       continue
     }
 
@@ -59,4 +59,10 @@ test "a fish who has mostly faded doesn't hide another, but can be pressed where
   world.wrasses[male].errand = :departing(ticks_left)
   expect fish_at(world, place + vec2(2, 0), 0) == on_both
   expect fish_at(world, place - vec2(2.8, 0), 0) == on_him
+}
+
+test "the nearest fish is only found if she's within reach" {
+  world = World.new()
+  expect fish_near(world, world.wrasses[20].body.at, 5) == 20
+  expect fish_near(world, vec2(2, 2), 5) is none
 }

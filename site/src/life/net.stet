@@ -23,13 +23,6 @@ pub spec fn is_in_net(world: World, id: FishId) -> Bool {
     and world.wrasses.get(id)?.errand == :held
 }
 
-// The nearest fish to a place, if any is within reach of it.
-pub fn fish_near(world: World, at: Vec2, reach: F32) -> FishId? {
-  (id, distance) =
-    try world.wrasses.map((id, one) => (id, (one.body.at - at).length())).min_by(pair => pair.1)
-  if distance <= reach { id } else { none }
-}
-
 // Nothing is different but where one fish is, and that her wait has started over. So nobody has
 // come, gone, grown or changed sex, and no food has been eaten.
 pub spec fn has_only_moved(before: Society, after: Society, id: FishId, place: Place) -> Bool {

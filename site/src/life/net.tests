@@ -104,10 +104,8 @@ test "an heir doesn't change once a male or a larger female has joined her, howe
   expect world.society.fish[heir].sex == :female and world.society.fish[newcomer].sex != :female
 }
 
-test "the net takes the nearest fish within reach, and only one at a time" {
+test "the net takes only one fish at a time" {
   var world = World.new()
-  expect fish_near(world, world.wrasses[20].body.at, 5) == 20
-  expect fish_near(world, vec2(2, 2), 5) is none
   scoop(edit world, 20)
   scoop(edit world, 21)
   expect world.society.fish.filter((_, one) => one.place == :netted).keys() == [20]
