@@ -87,6 +87,10 @@ pub fn waits(world: World, move: Size) -> List<Wait> {
 }
 
 fn reason_for(world: World, one: Fish, move: Size) -> Reason? {
+  claim if world.society.fish.get(one.id) == one {
+    (result is not none) == is_awaited(world, one.id, move)
+  }
+
   wrasse = world.wrasses[one.id]
   if wrasse.placed_by.move() == move {
     if one.group() is none {

@@ -3,6 +3,7 @@ import ../rules/fish { Fish, FishId, ReefId }
 import ./body { dash, dawdle }
 import ./credit
 import ./lagoon { Reef }
+import ./meetings { keeps_heads }
 import ./promises { keeps_promises }
 import ./travel
 import ./world { World }
@@ -51,6 +52,9 @@ fn set_out(edit world: World, id: FishId, home: ReefId, seniors: [Fish]) {
 
   target = world.wrasses[id].urge?.reef else world.random_neighbor(home)
   travel.go_scouting(edit world, id, home, target)
+
+  // A scout keeps her place in her queue, so no story starts waiting.
+  prove keeps_heads(old world.society, world.society)
 }
 
 fn most_overdue(juniors: [Fish]) -> FishId? {

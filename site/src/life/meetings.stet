@@ -36,7 +36,7 @@ pub spec fn is_held_back(world: World, female: Fish) -> Bool {
 }
 
 // No female has come to the head of her group, or lost her place there.
-spec fn keeps_heads(before: Society, after: Society) -> Bool {
+pub spec fn keeps_heads(before: Society, after: Society) -> Bool {
   every female: Fish { after.has_senior(female) == before.has_senior(female) }
 }
 

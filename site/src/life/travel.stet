@@ -151,19 +151,21 @@ fn end_scouting(edit world: World, id: FishId, home: Known, here: Known, moves: 
   prove if world.wrasses[id].urge?.cause.move() is some(move) { not ending.is_over(world, move) }
 
   urge = world.wrasses[id].urge.take()
+  prove keeps_promises(old world, world)
   var cause = urge?.cause else :nature
   if moves {
     places = Places { from: place_at(world, id, home.reef), to: place_at(world, id, here.reef) }
     cause = world.record(:transferred(id, home, here, places), cause)
     world.settle(id, here.reef, cause)
+    prove keeps_promises_but_for(old world, world, cause)
   } else {
     world.journal.count_stay(cause)
     world.wrasses[id].errand = :homing(home.reef)
+    prove keeps_promises_but_for(old world, world, cause)
   }
 
   prove has_chosen(world, id, if moves { here.reef } else { home.reef })
   prove if cause.move() is some(move) { not ending.is_over(old world, move) }
-  prove keeps_promises_but_for(old world, world, cause)
   if urge is some(prompt) {
     cascade.pass_on(edit world, id, home.reef, Urge { ..prompt, cause }, moves)
   }
