@@ -14,6 +14,21 @@ fn places(tab: BrowserTab) -> List<Text> { tab.texts(css(".step .places")) }
 
 fn is_open(tab: BrowserTab) -> Bool { tab.count(css(".story")) == 1 }
 
+test "README's example reads as it's shown" {
+  set_time_limit(480s)
+  tab = open_paused()
+  drag_juno_to(tab, 180, 335)
+  tab.press("s")
+  run_for(tab, 15s)
+  expect tab.texts(css(".step .when"))
+    == ["0 s, after your move", "8 s, after your move", "13 s, after your move"]
+  expect sentences(tab) == [
+    "Juno drove Kai from Brain Rock.",
+    "Wren began to change at Fan Garden.",
+    "Bo moved to Fan Garden, for richer coral.",
+  ]
+}
+
 test "the button, S and the tally open the panel, and the button, S and Escape close it" {
   set_time_limit(480s)
   tab = open_paused()
