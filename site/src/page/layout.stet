@@ -80,7 +80,7 @@ const heading_height = 84
 fn side_panel(window: Vec2) -> Panel {
   reaches_toolbar = window.x <= 1200
 
-  // Labels overhang the lagoon's edge, so they get a gap if the window can spare one.
+  // A small window can't spare much of a gap between the panel and the lagoon.
   gap = if window.x <= 760 { 4 } else { 28 }
   Panel {
     top: if is_low(window) { 8 } else { heading_height },
